@@ -3,6 +3,14 @@
 pub module
 
 import ./core/fixed
+import ./core/problem
+import ./core/seconds
 
 // A number with 64 bits before the point and 128 after it, such as a phase in turns.
 pub type Fixed = fixed.Fixed
+
+// A time or a length of time, read from decimal text.
+pub type Seconds = seconds.Seconds
+
+// Why a call was refused.
+pub type Problem = problem.Problem

@@ -1,5 +1,7 @@
 // Signed 192-bit fixed point, with 64 bits before the point and 128 after it.
 
+import big { Integer, Nat }
+
 // The number `whole + high / 2^64 + low / 2^128`. The fraction is never negative, so -0.25 has a
 // `whole` of -1.
 pub data Fixed { whole: Int, high: u64 = 0, low: u64 = 0 }
@@ -126,4 +128,26 @@ pub fn Fixed.to_float(self) -> F64 {
 
   // The words are complemented, so that a number just below 0 isn't lost in -1 + 0.999….
   -(F64(~@whole) + (F64(~@high) + (F64(~@low) + 1.0) / word) / word)
+}
+
+// Returns the number in decimal, rounded to this many places. 39 are enough to read it back.
+pub fn Fixed.to_decimal(self, places: Size) -> Text {
+  half = Integer.from_int(1).shl(127)
+  scaled = @to_units().abs().mul(Integer.from_int(10).pow(places)).add(half).shr(128)
+  sign = if @is_negative() and not scaled.is_zero() { "-" } else { "" }
+  digits = scaled.decimal().pad_start(places + 1, '0')
+  point = digits.size - places
+  if places == 0 { "{sign}{digits}" } else { "{sign}{digits[..point]}.{digits[point..]}" }
+}
+
+// Returns the number in units of 2^-128.
+internal fn Fixed.to_units(self) -> Integer {
+  Integer.from_int(@whole).shl(128).add(Nat.from_limbs([@low, @high]).to_integer())
+}
+
+// Returns this many units of 2^-128, or none if that doesn't fit.
+internal fn Fixed.from_units(units: Integer) -> Fixed? {
+  whole = units.shr(128)
+  words = units.sub(whole.shl(128)).magnitude.low_limbs(2)
+  Fixed { whole: try whole.to_int(), high: words[1], low: words[0] }
 }

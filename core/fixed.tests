@@ -45,3 +45,12 @@ test "a float keeps a tiny number of either sign" {
   expect Fixed { whole: -7, high: 3 << 62 }.to_float() == -6.25
   expect Fixed { whole: -7, high: 3 << 62 }.fraction().to_float() == 0.75
 }
+
+test "decimal text is rounded to the places asked for" {
+  quarter_below = Fixed { whole: -7, high: 3 << 62 }
+  expect quarter_below.to_decimal(3) == "-6.250"
+  expect quarter_below.to_decimal(0) == "-6"
+  expect Fixed { whole: 9, high: u64.max_value() }.to_decimal(2) == "10.00"
+  expect Fixed { whole: 0 }.sub(unit).to_decimal(2) == "0.00"
+  expect smallest.to_decimal(1) == "-9223372036854775808.0"
+}

@@ -1,0 +1,70 @@
+import ./seconds { Seconds }
+
+test "every usual spelling is read" {
+  text = each("-6.25", " -6.250\t", "-625e-2", "-.625E+1", "-0.0625D2", "-625.d-02")
+  expect parse_fixed(text) == Fixed { whole: -7, high: 3 << 62 }
+  expect parse_fixed("+3") == Fixed { whole: 3 }
+  expect parse_fixed("-0") == Fixed { whole: 0 }
+}
+
+test "anything else is refused" {
+  text = each(
+    "",
+    ".",
+    "-",
+    "e5",
+    "1e",
+    "1e+",
+    "1.2.3",
+    "--1",
+    "-+1",
+    "++1",
+    ".-5",
+    "1 2",
+    "1e2.5",
+    "1e2e3",
+    "nan",
+    "inf",
+    "0x10",
+    "1,5",
+    "−1",
+  )
+  expect parse_fixed(text) fails :not_a_number(_)
+}
+
+test "a number is rounded to the nearest unit" {
+  expect parse_fixed("0.1")
+    == Fixed { whole: 0, high: 0x1999_9999_9999_9999, low: 0x9999_9999_9999_999a }
+
+  // Half a unit is 1.4693…e-39.
+  expect parse_fixed("1.469e-39") == Fixed { whole: 0 }
+  expect parse_fixed("1.470e-39") == Fixed { whole: 0, low: 1 }
+}
+
+test "what's written reads back" (x: Fixed) { expect parse_fixed(x.to_decimal(39)) == x }
+
+test "a number that doesn't fit is refused" {
+  expect parse_fixed("-9223372036854775808") == Fixed { whole: Int.min_value() }
+  expect parse_fixed("9223372036854775808") fails :too_large(_)
+  expect parse_fixed("-9223372036854775808.1") fails :too_large(_)
+}
+
+test "a huge exponent takes no time" {
+  exponent = each("400", "999999999", "99999999999999999999999")
+  expect parse_fixed("1e{exponent}") fails :too_large(_)
+  expect parse_fixed("1e-{exponent}") == Fixed { whole: 0 }
+  expect parse_fixed("0e{exponent}") == Fixed { whole: 0 }
+}
+
+test "many digits can cancel a large exponent" {
+  zeros = "0".repeat(6000)
+  expect parse_fixed("7{zeros}e-6000") == Fixed { whole: 7 }
+  expect parse_fixed("0.{zeros}7e6001") == Fixed { whole: 7 }
+}
+
+test "days are turned into seconds before they're rounded" {
+  expect Seconds.parse_days("55000.1") == Seconds.parse("4752008640")
+  expect Seconds.parse_days("2e14") fails :too_large(_)
+  expect Seconds.parse("1.5").checked_add(Seconds.parse("-2")) == Seconds.parse("-0.5")
+  expect Seconds.parse("9e18").checked_add(Seconds.parse("9e18")) is none
+}

@@ -1,0 +1,12 @@
+// The one type that the package's calls fail with.
+
+pub type Problem = not_a_number(Text) | too_large(Text)
+
+pub Problem is Shown {
+  fn text(self) -> Text {
+    match self {
+      :not_a_number(text) => "\"{text}\" isn't a decimal number"
+      :too_large(text) => "{text} is too large for 192-bit fixed point"
+    }
+  }
+}
