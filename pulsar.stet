@@ -3,6 +3,7 @@
 pub module
 
 import ./core/fixed
+import ./core/model
 import ./core/problem
 import ./core/seconds
 
@@ -11,6 +12,9 @@ pub type Fixed = fixed.Fixed
 
 // A time or a length of time, read from decimal text.
 pub type Seconds = seconds.Seconds
+
+// A star's spin, which gives its phase at any time.
+pub type Model = model.Model
 
 // Why a call was refused.
 pub type Problem = problem.Problem

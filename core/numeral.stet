@@ -32,6 +32,8 @@ fn read_numeral(text: Str) -> Numeral? {
   }
 }
 
+pub fn Numeral.is_positive(self) -> Bool { @digits.sign() > 0 }
+
 // Returns the Fixed that's nearest to `self * multiplier / divisor`, or none if that doesn't fit.
 pub fn Numeral.scaled(self, multiplier: Nat, divisor: Nat) -> Fixed? {
   require not multiplier.is_zero(), not divisor.is_zero()
