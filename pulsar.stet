@@ -16,5 +16,8 @@ pub type Seconds = seconds.Seconds
 // A star's spin, which gives its phase at any time.
 pub type Model = model.Model
 
+// A pulse's turn number and timing offset.
+pub type Arrival = model.Arrival
+
 // Why a call was refused.
 pub type Problem = problem.Problem

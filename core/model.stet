@@ -6,6 +6,8 @@
 // Multiplying by a fraction never magnifies an error, so every coefficient needs the same
 // precision.
 
+part arrival
+
 import big { Nat }
 import ./fixed { Fixed, Fraction }
 import ./numeral { Numeral }
@@ -18,6 +20,10 @@ type Scale = Int where 1 <= it <= 62
 // Within the reach, the phase and its slope stay below 2^62, which is half of what a Fixed holds.
 // The other half is room for rounding.
 const max_turns = 4_611_686_018_427_387_904.0
+
+// 2^-64 of a turn. That's more than rounding can move a phase, even counting what a few times lose
+// when they're read, since no frequency is above 2^61 Hz.
+const rounding_margin = Fixed { whole: 0, high: 1 }
 
 pub type Model {
   pub readonly epoch: Seconds,
@@ -101,6 +107,35 @@ internal fn Model.phase_after(self, elapsed: Fixed) -> Fixed {
   var phase = @coefficients[last]
   for power in reverse 0..last { phase = place.multiply_add(phase, @coefficients[power]) }
   phase
+}
+
+// Returns the phase, and the spin frequency in Hz, which is none if the star isn't turning forward.
+fn Model.phase_and_frequency_after(self, elapsed: Fixed) -> (Fixed, F64?) {
+  place = @place(elapsed)
+  last = @coefficients.size - 1
+  var slope = @coefficients[last]
+  var phase = place.multiply_add(slope, @coefficients[last - 1])
+  for power in reverse 0..last - 1 {
+    slope = place.multiply_add(slope, phase)
+    phase = place.multiply_add(phase, @coefficients[power])
+  }
+
+  // A slope that's within rounding of 0 may really be 0.
+  (phase, if slope > rounding_margin { slope.to_float() / F64(@reach()) } else { none })
+}
+
+// Returns an upper bound on the size of a derivative of the phase, in turns per second^order, at
+// all times up to `distance` seconds from the epoch. It's in floats, so allow for their rounding.
+internal fn Model.derivative_bound(self, order: Size, distance: F64) -> F64 {
+  per_second = 1.0 / F64(@reach())
+  var bound = 0.0
+  for power in reverse order..@coefficients.size {
+    var term = @coefficients[power].to_float().abs()
+    for taken in 0..order { term *= F64(power - taken) * per_second }
+    bound = bound * distance * per_second + term
+  }
+
+  bound
 }
 
 // The reach is a power of two, so this is a shift, and loses nothing.

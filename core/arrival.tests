@@ -1,0 +1,87 @@
+import big { Integer }
+import random
+import ./exact { Star, any_span, any_star, any_time, integer, seconds_of }
+import ./model { Arrival, Model }
+import ./seconds { Seconds }
+
+fn arrival_for(rates: [Str], time: Str, uncertainty: Str) -> Arrival {
+  Model.new(Seconds.parse("0"), rates).arrival(Seconds.parse(time), Seconds.parse(uncertainty))
+}
+
+fn exact_turn(star: Star, time: Integer) -> Int? {
+  star.phase(time).add(integer(1).shl(127)).shr(128).to_int()
+}
+
+test "a nanosecond shows after 500 billion turns" {
+  late = arrival_for(["500"], "1000000000.000000001", "1e-6")
+  expect late.turn == 500_000_000_000 and not late.is_ambiguous
+  expect (late.offset - 1e-9).abs() < 1e-24 and (late.phase_offset - 5e-7).abs() < 1e-21
+
+  early = arrival_for(["500"], "-1000000000.000000001", "1e-6")
+  expect early.turn == -500_000_000_000 and early.offset == -late.offset
+}
+
+test "the offset uses the frequency at the arrival" {
+  // At 2 s the phase is 0.0625 + 20 - 2 + 4 - 2 turns, and the frequency is 10 - 2 + 6 - 4 Hz.
+  model = Model.new(Seconds.parse("0"), ["10", "-1", "3", "-3"], phase: "0.0625")
+  expect model.arrival(Seconds.parse("2"), Seconds.parse("0"))
+    == Arrival { turn: 20, offset: 0.00625, phase_offset: 0.0625, is_ambiguous: false }
+
+  slowed = arrival_for(["10", "-1"], "6.5", "0")
+  expect slowed.turn == 44 and slowed.offset == -0.125 / 3.5
+}
+
+test "an uncertainty that reaches half a turn is flagged" {
+  time = each("1000000.04", "1000000.06", "-1000000.04", "-1000000.06")
+  expect not arrival_for(["10"], time, "0.00999999999999999").is_ambiguous
+  expect arrival_for(["10"], time, "0.01").is_ambiguous
+  expect arrival_for(["10"], time, "0.01000000000000001").is_ambiguous
+}
+
+test "an arrival that's exactly between two turns is flagged" {
+  expect arrival_for(["10"], each("0.05", "0.15", "0.25", "-0.35"), "0").is_ambiguous
+}
+
+test "an uncertainty of many turns is flagged, even one past the reach" {
+  expect arrival_for(
+    ["10"],
+    each("7", "-7"),
+    each("0.1", "1", "1e9", "1e18", "9223372036854775807"),
+  ).is_ambiguous
+}
+
+test "a star that stops, and turns back within the uncertainty, is flagged" {
+  // The phase is 0.6 at 1 s, but below 0.5 at both ends, 0.3 s and 1.5 s.
+  expect arrival_for(["1.2", "-1.2"], "0.9", "0.6").is_ambiguous
+}
+
+test "an arrival that can't be numbered is refused" {
+  expect arrival_for(["10"], "1", "-1e-9") fails :negative_uncertainty
+  expect arrival_for(["10"], "1e18", "0") fails :out_of_reach
+  expect arrival_for(["0.3", "-0.1"], each("3", "4"), "0") fails :stopped
+}
+
+test "turns and flags agree with exact arithmetic" (seed: u64) {
+  var rng = random.new(seed)
+  star = any_star(edit rng)
+  model = star.model()
+  time = any_time(edit rng, model.reach() / 2)
+  spread = any_span(edit rng, rng.between(-12, 4))
+  moved = star.phase(time.add(integer(1).shl(100))).sub(star.phase(time))
+  if moved.negative {
+    expect model.arrival(seconds_of(time), seconds_of(spread)) fails :stopped
+    return
+  }
+
+  arrival = model.arrival(seconds_of(time), seconds_of(spread))
+  expect arrival.turn == exact_turn(star, time)
+  others = [-4, -3, -2, -1, 1, 2, 3, 4].map(
+    quarters => exact_turn(star, time.add(spread.mul_int(quarters).shr(2)))
+  )
+  expect arrival.is_ambiguous == others.any(turn => turn != arrival.turn)
+
+  // `moved` is how far the phase goes in 2^-28 s.
+  late_by = star.phase(time).sub(integer(arrival.turn).shl(128))
+  offset = late_by.divide_to_float(moved.shl(28)) else panic("the star is turning")
+  expect (arrival.offset - offset).abs() <= 1e-6 * offset.abs()
+}
