@@ -53,10 +53,35 @@ pub inline fn Fixed.sub(self, other: Fixed) -> Fixed {
   @checked_sub(other) else panic("a difference doesn't fit in 192 bits")
 }
 
+// Adds modulo 1, for phases whose whole turns don't matter.
+internal inline fn Fixed.add_fractions(self, other: Fixed) -> Fixed {
+  claim result.units() == (@units() + other.units()).floor_mod(1 << 128)
+
+  low = @low +% other.low
+  Fixed { whole: 0, high: @high +% other.high +% u64(low < @low), low }
+}
+
+// Subtracts modulo 1.
+internal inline fn Fixed.sub_fractions(self, other: Fixed) -> Fixed {
+  claim result.units() == (@units() - other.units()).floor_mod(1 << 128)
+
+  Fixed { whole: 0, high: @high -% other.high -% u64(@low < other.low), low: @low -% other.low }
+}
+
 pub fn Fixed.is_negative(self) -> Bool { @whole < 0 }
 
 pub fn Fixed.abs(self) -> Fixed {
   if @is_negative() { Fixed { whole: 0 }.sub(self) } else { self }
+}
+
+// Returns the exact product, which has to fit.
+internal fn Fixed.times_count(self, count: Int) -> Fixed {
+  require count >= 0
+  claim result.units() == @units() * count
+
+  (first_carry, low) = multiply_add(@low, u64(count), 0, 0)
+  (second_carry, high) = multiply_add(@high, u64(count), first_carry, 0)
+  Fixed { whole: Int(i128(@whole) * count + second_carry), high, low }
 }
 
 // Returns the product, rounded down to a unit. It always fits, since the factor is less than 1.

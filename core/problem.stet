@@ -1,5 +1,8 @@
 // The one type that the package's calls fail with.
 
+// This keeps the narrowest bin 256 times as wide as the error of a stepped phase.
+pub const max_bins = 1 << 24
+
 pub type Problem =
   | not_a_number(Text)
   | too_large(Text)
@@ -7,6 +10,9 @@ pub type Problem =
   | out_of_reach
   | stopped
   | negative_uncertainty
+  | bad_interval
+  | bad_bin_count(Int)
+  | too_many_samples
 
 pub Problem is Shown {
   fn text(self) -> Text {
@@ -17,6 +23,9 @@ pub Problem is Shown {
       :out_of_reach => "the time is so far from the epoch that the count of turns might not fit"
       :stopped => "the model's spin frequency isn't above 0 at that time"
       :negative_uncertainty => "an uncertainty can't be negative"
+      :bad_interval => "the interval between samples has to be above 0"
+      :bad_bin_count(bins) => "a profile has from 1 to {max_bins} bins, and not {bins}"
+      :too_many_samples => "the count of samples doesn't fit in 63 bits"
     }
   }
 }

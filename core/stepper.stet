@@ -1,0 +1,209 @@
+// Finds the phases of evenly spaced samples by finite differences.
+//
+// Samples are stepped in *runs*. A run restarts from four direct evaluations, and follows the cubic
+// through them with three additions a sample. Where runs begin depends only on the samples'
+// numbers, so a sample's phase never depends on which others were asked for.
+//
+// The errors in a run, in turns:
+// - The model may not be a cubic. `run_size` keeps that error within 2^-34.
+// - Each seed is rounded down by less than 1.5 units, and a unit is at most 2^-62. In j steps that
+//   grows to 1.5 * (1 + j + 2 C(j, 2) + 4 C(j, 3)) units, and j is below 256, so it's under 2^-37.
+// - Direct evaluation's own error grows to less than 2^-64.
+// Those come to less than 2^-33 either way. Every phase is given a lead of 2^-33, so that it's
+// never behind, and a sample that's exactly on the edge of a bin always goes into the bin that
+// starts there.
+
+import ./fixed { Fixed }
+import ./model { Model }
+import ./problem { Problem, max_bins }
+import ./seconds { Seconds }
+
+// A stepped phase is ahead of the directly evaluated one by between 0 and this many turns: 2^-32.
+pub const step_bound = 1.0 / 4_294_967_296.0
+
+const lead = Fixed { whole: 0, high: 1 << 31 }
+const max_cubic_error = step_bound / 4.0
+
+// A block is one run, or several equal ones.
+pub const block_size = 4096
+
+// A cubic's table holds a value and three differences.
+const table_size = 4
+
+// Each lane steps through every 16th sample. That's two AVX-512 vectors, so that one can be worked
+// on while the other waits for its last addition.
+const lanes = 16
+const seed_count = table_size * lanes
+
+pub type BinCount = Int where 1 <= it <= max_bins
+
+// A *position* is a phase's fraction in units of 2^-shift of a bin. So its top bits are its bin,
+// whatever the number of bins, with nothing to multiply.
+pub type Stepper {
+  model: Model,
+  start: Fixed,  // Sample 0's time, in seconds from the epoch
+  interval: Fixed,
+  pub readonly bins: BinCount,
+  pub readonly samples_in_reach: Int,
+}
+
+pub fn Stepper.new(take model: Model, start: Seconds, interval: Seconds, bins: Int) -> Stepper
+    fails Problem {
+  bin_count = BinCount.of(bins) else fail :bad_bin_count(bins)
+  if interval.value <= (Fixed { whole: 0 }) { fail :bad_interval }
+  elapsed = model.elapsed(start) else fail :out_of_reach
+
+  time_left = Fixed { whole: model.reach() }.to_units().sub(elapsed.to_units())
+  count =
+    time_left.div_rounded(interval.value.to_units(), :ceiling) else panic("the interval is above 0")
+
+  // If the count doesn't fit, then every sample that an Int can number is in reach.
+  samples_in_reach = count.to_int() else Int.max_value()
+  Stepper { model, start: elapsed, interval: interval.value, bins: bin_count, samples_in_reach }
+}
+
+fn Stepper.shift(self) -> Int { 63 - @bins.bit_width() }
+
+// The position of one whole turn. It's from 2^62 up to 2^63, so the sum of two positions fits.
+fn Stepper.turn(self) -> u64 { u64(@bins) << @shift() }
+
+// Fails unless the `count` samples from number `first` on can all be stepped.
+pub fn Stepper.check_range(self, first: Int, count: Int) fails Problem {
+  require first >= 0, count >= 0
+
+  end = first.checked_add(count) else fail :too_many_samples
+  if end > @samples_in_reach { fail :out_of_reach }
+}
+
+// Returns the stepped phases of the `count` samples from number `first` on, each from 0 up to 1.
+pub fn Stepper.phases(self, first: Int, count: Size) -> List<F64> fails Problem {
+  require first >= 0
+
+  @check_range(first, count)
+
+  // Without their last 10 bits, positions are exact as floats, so no phase is rounded up to 1.
+  turn = F64(@turn() >> 10)
+  var phases = List<F64>(), positions = List.filled(block_size, u64(0))
+  while phases.size < count {
+    decreases count - phases.size
+
+    sample = first + phases.size
+    @step_block(sample / block_size, edit positions, position => position)
+    wanted = positions[sample % block_size..].first_items(count - phases.size)
+    for position in wanted { phases.push(F64(position >> 10) / turn) }
+  }
+
+  phases
+}
+
+// Writes the bin of each sample in a block. The entries for samples out of reach mean nothing.
+pub fn Stepper.write_bins(self, block: Int, edit out: [u32]) {
+  shift = @shift()
+  @step_block(block, edit out, position => u32.wrap(position >> shift))
+}
+
+fn Stepper.step_block<T: Plain>(self, block: Int, edit out: [T], convert: fn(u64) -> T) {
+  require out.size == block_size
+
+  first = block * block_size
+  size = @run_size(first)
+  var seeds = [u64(0); seed_count]
+  for at in 0..min(block_size, @samples_in_reach - first) by size {
+    @restart(first + at, edit seeds[..min(size, seed_count)])
+    if size <= seed_count {
+      for i in 0..size { out[at + i] = convert(seeds[i]) }
+    } else {
+      step_lanes(seeds, @turn(), edit out[at..at + size], convert)
+    }
+  }
+}
+
+// Returns how many samples a cubic can cover in the block that starts at sample `first`. Over a
+// time t, it strays by at most t^4 / 24 times the phase's fourth derivative.
+fn Stepper.run_size(self, first: Int) -> Size {
+  interval = @interval.to_float()
+  farthest = @elapsed_at(first).to_float().abs() + F64(block_size) * interval
+  error_rate = @model.derivative_bound(4, farthest) / 24.0
+
+  // The shortest run is the four direct evaluations alone, which has no such error.
+  var size: Size = block_size
+  while size > table_size and not (error_rate * (F64(size) * interval).powi(4) <= max_cubic_error) {
+    size /= 2
+  }
+
+  size
+}
+
+fn Stepper.elapsed_at(self, sample: Int) -> Fixed { @start.add(@interval.times_count(sample)) }
+
+// Writes the positions of a run's first samples. These are stepped with all 128 bits of the
+// fraction, since the lanes magnify any error in them.
+fn Stepper.restart(self, first: Int, edit seeds: [u64]) {
+  var table = [Fixed { whole: 0 }; table_size]
+  for i in 0..min(table_size, @samples_in_reach - first) {
+    table[i] = @model.phase_after(@elapsed_at(first + i)).add_fractions(lead)
+  }
+
+  for order in 1..table_size {
+    for i in reverse order..table_size { table[i] = table[i].sub_fractions(table[i - 1]) }
+  }
+
+  turn = @turn()
+  for edit seed in seeds {
+    seed = table[0].high.mul_high(turn)
+    for order in 1..table_size {
+      table[order - 1] = table[order - 1].add_fractions(table[order])
+    }
+  }
+}
+
+// Carries a run on from its seeds, with additions alone.
+simd fn step_lanes<T: Plain>(
+  seeds: [u64; seed_count],
+  turn: u64,
+  edit out: [T],
+  convert: fn(u64) -> T,
+) {
+  require out.size % lanes == 0
+
+  var table = [[u64(0); lanes]; table_size]
+  for i in 0..table_size {
+    for lane in 0..lanes { table[i][lane] = seeds[i * lanes + lane] }
+  }
+
+  for order in 1..table_size {
+    for i in reverse order..table_size {
+      for lane in 0..lanes {
+        table[i][lane] = sub_positions(table[i][lane], table[i - 1][lane], turn)
+      }
+    }
+  }
+
+  for row in 0..out.size / lanes {
+    for lane in 0..lanes { out[row * lanes + lane] = convert(table[0][lane]) }
+    for order in 1..table_size {
+      for lane in 0..lanes {
+        table[order - 1][lane] = add_positions(table[order - 1][lane], table[order][lane], turn)
+      }
+    }
+  }
+}
+
+// Adds modulo a turn. Of the two candidates, the wrong one is always the larger.
+inline fn add_positions(a: u64, b: u64, turn: u64) -> u64 {
+  claim if a < turn and b < turn and turn <= 1 << 63 {
+    result == if a + b < turn { a + b } else { a + b - turn }
+  }
+
+  sum = a +% b
+  min(sum, sum -% turn)
+}
+
+inline fn sub_positions(a: u64, b: u64, turn: u64) -> u64 {
+  claim if a < turn and b < turn and turn <= 1 << 63 {
+    result == if a >= b { a - b } else { a + turn - b }
+  }
+
+  difference = a -% b
+  min(difference, difference +% turn)
+}
