@@ -1,11 +1,15 @@
-// Counts a pulsar's turns over decades, in 192-bit fixed point.
+// Counts a pulsar's turns over decades, in 192-bit fixed point, and folds samples into a pulse
+// profile.
 
 pub module
 
 import ./core/fixed
+import ./core/fold
 import ./core/model
 import ./core/problem
 import ./core/seconds
+import ./core/stepper
+import ./core/tally
 
 // A number with 64 bits before the point and 128 after it, such as a phase in turns.
 pub type Fixed = fixed.Fixed
@@ -19,5 +23,17 @@ pub type Model = model.Model
 // A pulse's turn number and timing offset.
 pub type Arrival = model.Arrival
 
+// A profile that's being built from batches of samples.
+pub type Fold = fold.Fold
+
+// The sum and the count of the samples in each phase bin.
+pub type Profile = tally.Profile
+
 // Why a call was refused.
 pub type Problem = problem.Problem
+
+// A stepped phase is ahead of the directly evaluated one by between 0 and this many turns: 2^-32.
+pub const step_bound = stepper.step_bound
+
+// The most bins that a profile can have: 2^24.
+pub const max_bins = problem.max_bins

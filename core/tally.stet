@@ -13,6 +13,16 @@ pub fn Profile.mean(self, bin: Size) -> F64? {
   if @counts[bin] == 0 { none } else { F64(@sums[bin]) / F64(@counts[bin]) }
 }
 
+// Adds the profile of other samples, which has the same number of bins.
+pub fn Profile.merge(edit self, other: Profile) {
+  require other.sums.size == @sums.size
+
+  for bin in 0..@sums.size {
+    @sums[bin] += other.sums[bin]
+    @counts[bin] += other.counts[bin]
+  }
+}
+
 // A cell has a count in its top 16 bits and a sum below, so that one addition updates both. Each
 // sample is raised by `bias` to keep that sum from going negative.
 const count_shift = 48
