@@ -39,6 +39,11 @@ test "runs get shorter as a model gets further from a cubic" {
   expect stepper.is_within_bound(0, 5000, stride: 3)
 }
 
+test "runs allow for a fourth derivative that starts at 0 and grows within the block" {
+  stepper = stepper_for(["300", "0", "0", "0", "1e-5"], "0", "1e-3", 100)
+  expect stepper.is_within_bound(0, block_size, stride: 3)
+}
+
 test "any star's phases stay within the bound" (seed: u64) {
   var rng = random.new(seed)
   model = any_star(edit rng).model()
