@@ -1,7 +1,5 @@
 // Adds samples into bins. The sums are exact integers, so their order can't change them.
 
-import hint
-
 // The sum and the count of the samples in each bin. Of n bins, bin i has the phases from i / n up
 // to (i + 1) / n.
 pub data Profile { sums: List<i128>, counts: List<Int> } where sums.size == counts.size
@@ -99,7 +97,6 @@ fn scatter<T: Sample>(
 inline fn record(sample: i32, bin: u32, edit cell: u64, edit spilled: Profile) {
   cell = with_sample(cell, sample)
   if cell >= full {
-    hint.cold_path()
     spilled.add_cell(bin, cell)
     cell = 0
   }
