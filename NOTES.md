@@ -12,3 +12,14 @@
 3. How I split my data into batches never changes my profile.
 4. A stepped phase is always within the stated bound of the directly evaluated one.
 5. If my arrival's uncertainty spans two turn numbers, it's flagged as ambiguous.
+
+## Other rules
+- An uncertainty is the half-width of a hard interval, with both ends included. Pass a multiple of a standard deviation if that's what you have.
+- A phase that's exactly between two turns gets the later one. An uncertainty that comes within 2^-64 turns of such a phase is ambiguous, even if it's 0.
+- An arrival is also flagged if its uncertainty runs past the model's reach, or if the star might stop within it.
+- An offset in seconds is the offset in turns divided by the spin frequency at the arrival, and not at the epoch.
+- F0 has to be above 0. An arrival is refused at a time when the model has stopped or is turning backward, but phases and folds carry on there.
+- A batch with any sample out of reach is refused whole.
+- White space around a number is ignored. A number that's too small for fixed point is 0, so an interval of 1e-50 s is refused.
+- A bin with no samples has no mean.
+- A negative count or sample number, or merging profiles with different numbers of bins, is the caller's bug, and panics. Nothing stops two merged profiles from holding the same samples.

@@ -1,3 +1,73 @@
 # pulsar
 
-A Stet package that counts a pulsar's turns over decades in 192-bit fixed point, and folds samples into a pulse profile.
+A Stet package that counts a pulsar's turns over decades, and folds samples into a pulse profile. After 600 billion turns a double has only four decimal places left for the phase. This package keeps 64 bits of turns and 128 bits of fraction, and reads its rates and times from decimal text, so nothing is lost on the way in.
+
+Add it to your project with `stet add PATH/TO/THIS/FOLDER sky/pulsar`, and then:
+
+```stet
+import sky/pulsar { Fold, Model, Seconds }
+
+fn main() {
+  // F0 in Hz, F1 in Hz a second, and as many more as you have, at the epoch MJD 50000.
+  star = Model.new(Seconds.parse_days("50000"), ["641.92822458211", "-4.330987e-14"])
+
+  // 30 years later.
+  start = Seconds.parse_days("61000")
+  Console.print(star.phase_at(start).to_decimal(10))  // 610088565082.7972911104
+
+  // A pulse that was timed to within 2 microseconds.
+  pulse = star.arrival(Seconds.parse_days("61000.25"), uncertainty: Seconds.parse("2e-6"))
+  if pulse.is_ambiguous {
+    Console.print("it could belong to either of two turns")
+  } else {
+    Console.print("turn {pulse.turn}, {pulse.offset.to_fixed(9)} s")  // turn 610102430732, -0.000686741 s
+  }
+
+  // Samples come in batches of any size.
+  var fold = Fold.new(star, start, interval: Seconds.parse("256e-6"), bins: 4)
+  samples: List<i16> = [3, 1, 40, 2, 0, 1, 2, 4, 38, 1]
+  fold.add(samples[..3])
+  fold.add(samples[3..])
+  profile = fold.profile()
+  Console.print("{profile.sums} {profile.counts}")  // [78, 3, 1, 10] [2, 3, 1, 4]
+}
+```
+
+demo/main.stet finds a faint pulsar in noise, and draws its profile: `stet build demo/main.stet -o tmp/demo && tmp/demo`.
+
+## Calls
+| Call | What it does |
+|-|-|
+| `Seconds.parse(text)`, `Seconds.parse_days(text)` | Read a time or a length of time, such as `64e-6`, `1.5D-3` or `55000.25`. |
+| `Model.new(epoch, rates, phase: "0")` | Makes the polynomial `phase + F0 t + F1 t²/2 + F2 t³/6 + …`, where t is the seconds since the epoch. |
+| `model.phase_at(time)` | Returns the count of turns as a `Fixed`, which has `whole`, `fraction()`, `nearest()`, `residual()`, `to_float()` and `to_decimal(places)`. |
+| `model.reach()` | Says how many seconds from its epoch the model can be used before its count of turns might not fit. For the star above, that's 140 million years. |
+| `model.arrival(time, uncertainty)` | Returns the nearest `turn`, the `offset` from it in seconds (positive if late), the `phase_offset` in turns, and `is_ambiguous`. |
+| `Fold.new(model, start, interval, bins)` | Starts a profile of 1 to 2^24 bins. Sample n is at `start + n * interval`. |
+| `fold.add(samples)` | Folds the next samples, which are u8, i8, u16, i16 or i32. Scale and round floats first. |
+| `fold.skip(count)` | Passes over a gap. |
+| `fold.profile()` | Returns each bin's exact `sums` and `counts`, with `mean(bin)`. |
+| `profile.merge(other)` | Adds another profile. To share out an observation, give every Fold the same `start`, and `skip` each to its own part. |
+| `fold.phases(first, count)` | Returns the stepped phases that decide those samples' bins. |
+
+A call that's refused fails with a `Problem`, and changes nothing. Times have to be at the barycenter already, since the package knows nothing of clocks, orbits or dispersion.
+
+## Accuracy and speed
+- **Direct evaluation** of a model with n rates is within 2(n + 1) × 2^-128 turns of the exact polynomial. Times are rounded to 2^-128 s as they're read.
+- **A stepped phase** is ahead of the direct one by between 0 and `step_bound`, which is 2^-32 turns, modulo a whole turn. It's never behind, so a sample that's exactly on a bin's edge goes into the bin that starts there.
+- **Stepping** takes only additions, and restarts from direct evaluation every 4,096 samples. It restarts sooner if F3 or a later rate would take it past the bound.
+
+On one core of an AMD EPYC, folding into up to 1,024 bins takes about 1 ns a sample (1.4 ns without AVX-512), and an arrival takes about 100 ns. A model that has to restart every four samples takes about 50 ns a sample. To time it yourself: `stet build bench/main.stet -o tmp/bench && tmp/bench`.
+
+## What's proved
+- 192-bit sums and differences are exact, and are refused just when they don't fit. Multiplying by a fraction loses less than 2^-128, and multiplying by a count loses nothing.
+- Rounding a phase to a turn number gives the nearest one.
+- Two phases are said to share a turn only if every phase between them has the same turn number. Finding the two phases at the ends of an arrival's uncertainty, and that the phase stays between them, is only tested.
+- Each addition that steps a phase is exact, modulo a turn. Adding a sample to a counter that isn't full raises its count by one and its sum by the sample. The loops around those two are only tested.
+
+## What's only tested
+- Reading decimal text, and the accuracy of phases, turn numbers, offsets and ambiguity flags. They're compared with big integers, for generated stars of up to 8 rates, out to the end of their reach.
+- Stepped phases stay within the bound. core/stepper.stet gives the argument, and tests compare them with direct evaluation.
+- Every sample goes into exactly one bin, and no split into batches changes the profile. Tests compare a fold with a plain version, and a script checks the optimized build's totals on two billion samples.
+
+Indexes, and sums that aren't meant to wrap, are checked at run time wherever they aren't proved.
