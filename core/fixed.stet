@@ -121,7 +121,7 @@ inline fn shifted_product(word: u64, factor: Fraction, carried: Fraction) -> Fra
 }
 
 // Returns the high and low words of `a * b + c + d`, which always fits in two.
-inline fn multiply_add(a: u64, b: u64, c: u64, d: u64) -> (u64, u64) {
+internal inline fn multiply_add(a: u64, b: u64, c: u64, d: u64) -> (u64, u64) {
   claim Int(result.0) * (1 << 64) + Int(result.1) == Int(a) * Int(b) + Int(c) + Int(d)
 
   low = i128(a *% b) + i128(c) + i128(d)

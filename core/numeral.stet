@@ -1,8 +1,10 @@
 // Reads decimal text exactly, so that a number is rounded only once, after it has been scaled.
 
+part short_numeral
+
 import big { Integer, Nat }
 import system
-import ./fixed { Fixed }
+import ./fixed { Fixed, multiply_add }
 import ./problem { Problem }
 
 // Timing files that come from Fortran write the exponent with a D.
@@ -60,7 +62,19 @@ pub fn Numeral.scaled(self, multiplier: Nat, divisor: Nat) -> Fixed? {
   if @exponent.negative { Fixed { whole: 0 } } else { none }
 }
 
-// Reads a number, multiplies it by `unit`, and returns the nearest Fixed.
-pub fn parse_fixed(text: Str, unit: u64 = 1) -> Fixed fails Problem {
-  Numeral.parse(text).scaled(Nat.from_u64(unit), Nat.from_u64(1)) else fail :too_large(text)
+// What a time in text is counted in.
+pub table Unit | seconds: u64 {
+  second       | 1
+  day          | 86_400
+}
+
+// Reads a number of `unit`s, and returns the nearest Fixed to that many seconds.
+pub inline fn parse_fixed(text: Str, unit: Unit = :second) -> Fixed fails Problem {
+  tested claim same as parse_any
+
+  read_bare(text, unit) else read_short(text, unit) else parse_any(text, unit)
+}
+
+fn parse_any(text: Str, unit: Unit) -> Fixed fails Problem {
+  Numeral.parse(text).scaled(Nat.from_u64(unit.seconds), Nat.from_u64(1)) else fail :too_large(text)
 }

@@ -1,3 +1,4 @@
+import random { Rng }
 import ./seconds { Seconds }
 
 test "every usual spelling is read" {
@@ -67,4 +68,58 @@ test "days are turned into seconds before they're rounded" {
   expect Seconds.parse_days("2e14") fails :too_large(_)
   expect Seconds.parse("1.5").checked_add(Seconds.parse("-2")) == Seconds.parse("-0.5")
   expect Seconds.parse("9e18").checked_add(Seconds.parse("9e18")) is none
+}
+
+fn any_digits(edit rng: Rng, most: Int) -> Text {
+  alphabet =
+    rng.choice(["0123456789", "0123456789", "09", "9", "05"]) else panic("there's a choice")
+  var digits = ""
+  for _ in 0..rng.between(0, most) { digits.push(alphabet[rng.below(alphabet.size)]) }
+  digits
+}
+
+// Returns a number that's on either side of each limit of `read_short`, or now and then bad text.
+fn any_numeral(edit rng: Rng) -> Text {
+  signs = ["", "", "-", "+"]
+  var text = "{signs[rng.below(4)]}{any_digits(edit rng, if rng.chance(0.7) { 6 } else { 21 })}"
+  if rng.chance(0.8) { text.add(".{any_digits(edit rng, 21)}") }
+  if rng.chance(0.5) {
+    text.add("{Char("eEdD"[rng.below(4)])}{signs[rng.below(4)]}{rng.below(30)}")
+  }
+
+  if rng.chance(0.1) {
+    text.insert(rng.between(0, text.size), ["/", ":", ".", " ", "-", "e", "0", "é"][rng.below(8)])
+  }
+
+  text
+}
+
+test "a short number is read just as big integers read it" (seed: u64, unit: Unit) {
+  var rng = random.new(seed)
+  for _ in 0..50 {
+    text = any_numeral(edit rng)
+    expected = parse_any(text, unit) catch _ {
+      expect read_short(text, unit) is none
+      continue
+    }
+
+    expect parse_fixed(text, unit) == expected
+  }
+}
+
+test "dates and uncertainties need no big integers" {
+  text = each("60957.123456789012345", "-3.5", "64e-6", "1.25D-05", "0.0000371", "7", ".5", "1e-27")
+  unit = each(Unit.all)
+  expect read_short(text, unit) == parse_any(text, unit)
+}
+
+// Each is as near to a tie as 19 digits and that many places can come, on one side or the other.
+test "a short number that's nearly a tie is rounded the right way" {
+  text = each(
+    "9999988218445227526e-19",
+    "9999992708068444349e-19",
+    "8740880406353246656e-27",
+    "6160280787494409594e-27",
+  )
+  expect read_short(text, :second) == parse_any(text, :second)
 }

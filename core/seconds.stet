@@ -4,8 +4,6 @@ import ./fixed { Fixed }
 import ./numeral
 import ./problem { Problem }
 
-const seconds_in_day = 86_400
-
 // A length of time, or a time counted from any origin that all of a model's times share.
 pub data Seconds { value: Fixed }
 
@@ -16,7 +14,7 @@ pub fn Seconds.parse(text: Str) -> Seconds fails Problem {
 
 // Reads a number of days of 86,400 seconds, such as the Modified Julian Date "55000.25".
 pub fn Seconds.parse_days(text: Str) -> Seconds fails Problem {
-  Seconds { value: numeral.parse_fixed(text, seconds_in_day) }
+  Seconds { value: numeral.parse_fixed(text, :day) }
 }
 
 // Returns the exact sum, or none if it's beyond 2^63 seconds.
