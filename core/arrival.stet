@@ -21,12 +21,33 @@ pub fn Model.arrival(self, time: Seconds, uncertainty: Seconds) -> Arrival fails
   frequency = forward_frequency else fail :stopped
 
   phase_offset = phase.residual().to_float()
-  Arrival {
-    turn: phase.nearest(),
-    offset: phase_offset / frequency,
-    phase_offset,
-    is_ambiguous: not @stays_in_one_turn(elapsed, uncertainty.value, frequency),
-  }
+  is_ambiguous = @judge_by_tangent(elapsed, uncertainty.value, phase_offset, frequency)
+    else (not @stays_in_one_turn(elapsed, uncertainty.value, frequency))
+  Arrival { turn: phase.nearest(), offset: phase_offset / frequency, phase_offset, is_ambiguous }
+}
+
+// Judges whether an arrival is ambiguous from the tangent to its phase, in floats. It returns none
+// unless `stays_in_one_turn` would surely agree.
+inline fn Model.judge_by_tangent(
+  self,
+  elapsed: Fixed,
+  spread: Fixed,
+  phase_offset: F64,
+  frequency: F64,
+) -> Bool? {
+  if spread.whole != 0 or not (1 - @reach() < elapsed.whole < @reach() - 1) { return none }
+
+  // The spread is rounded up to a whole number of ticks.
+  tick = 1.0 / F64(1 << 62)
+  seconds = F64(Int(spread.high >> 2) + 1) * tick
+  frequency_change = @max_acceleration * seconds
+  if 4.0 * frequency_change >= frequency { return none }
+
+  // The doubt is twice what the curve and that tick could come to, and far more than the floats and
+  // `rounding_margin` could.
+  past_half = phase_offset.abs() + frequency * seconds - 0.5
+  doubt = frequency_change * seconds + 2.0 * tick * frequency + 1.0 / F64(1 << 40)
+  if past_half.abs() > doubt { past_half > 0.0 } else { none }
 }
 
 // Returns true only if every time within `spread` of `elapsed` surely has the same turn number.

@@ -1,7 +1,8 @@
 import big { Integer }
 import random
-import ./exact { Star, any_span, any_star, any_time, integer, seconds_of }
+import ./exact { Star, any_span, any_star, any_time, integer, seconds_of, units_of }
 import ./model { Arrival, Model }
+import ./problem { Problem }
 import ./seconds { Seconds }
 
 fn arrival_for(rates: [Str], time: Str, uncertainty: Str) -> Arrival {
@@ -84,4 +85,67 @@ test "turns and flags agree with exact arithmetic" (seed: u64) {
   late_by = star.phase(time).sub(integer(arrival.turn).shl(128))
   offset = late_by.divide_to_float(moved.shl(28)) else panic("the star is turning")
   expect (arrival.offset - offset).abs() <= 1e-6 * offset.abs()
+}
+
+// The plain version evaluates the phase in full, at the arrival and at both ends of its
+// uncertainty.
+fn Model.plain_arrival(self, time: Seconds, uncertainty: Seconds) -> Arrival {
+  if uncertainty.value.is_negative() { fail Problem.negative_uncertainty }
+  elapsed = @elapsed(time) else fail Problem.out_of_reach
+  (phase, forward_frequency) = @phase_and_frequency_after(elapsed)
+  frequency = forward_frequency else fail Problem.stopped
+  Arrival {
+    turn: phase.nearest(),
+    offset: phase.residual().to_float() / frequency,
+    phase_offset: phase.residual().to_float(),
+    is_ambiguous: not @stays_in_one_turn(elapsed, uncertainty.value, frequency),
+  }
+}
+
+// Returns a time that's about `turns` after the whole turn that's nearest to `time`.
+fn Model.time_near_turn(self, time: Integer, turns: F64) -> Integer {
+  var near = copy time
+  for _ in 0..2 {
+    arrival = @plain_arrival(seconds_of(near), seconds_of(integer(0))) catch _ { return near }
+    if arrival.phase_offset == 0.0 { return near }
+    seconds = (turns - arrival.phase_offset) * arrival.offset / arrival.phase_offset
+    near = near.add(units_of(Seconds.parse("{seconds}").value))
+  }
+
+  near
+}
+
+fn Model.agrees_with_plain(self, time: Integer, spread: Integer) -> Bool {
+  plain = @plain_arrival(seconds_of(time), seconds_of(spread)) catch expected {
+    _ = @arrival(seconds_of(time), seconds_of(spread)) catch problem { return problem == expected }
+    return false
+  }
+
+  @arrival(seconds_of(time), seconds_of(spread)) == plain
+}
+
+test "an uncertainty that ends near half a turn is judged as the plain version does" (seed: u64) {
+  var rng = random.new(seed)
+  model = any_star(edit rng).model()
+  time = any_time(edit rng, model.reach())
+  for _ in 0..5 {
+    spread = any_span(edit rng, rng.between(-30, 2))
+    expect model.agrees_with_plain(time, spread)
+
+    miss = any_span(edit rng, rng.between(-70, -10)).mul_int(rng.between(-1, 1))
+    half_turn = model.time_near_turn(time, 0.5 - 1e-15).add(miss)
+    expect model.agrees_with_plain(half_turn.add(spread), spread)
+    expect model.agrees_with_plain(half_turn.sub(spread), spread)
+  }
+}
+
+test "a short uncertainty that runs past the reach is flagged" {
+  // The reach is 2^62 s, and these times are half a second inside it.
+  time = each("4611686018427387903.5", "-4611686018427387903.5")
+  expect not arrival_for(["0.001"], time, "0.4").is_ambiguous
+  expect arrival_for(["0.001"], time, "0.5").is_ambiguous
+}
+
+test "a star that might stop within a short uncertainty is flagged, though it's mid-turn" {
+  expect arrival_for(["0.001", "-1"], "0", "0.01").is_ambiguous
 }

@@ -29,6 +29,8 @@ pub type Model {
   pub readonly epoch: Seconds,
   scale: Scale,
   coefficients: List<Fixed>,  // The constant term is first.
+  // The most Hz that the star gains or loses in a second, within reach
+  max_acceleration: F64 = 0.0,
 } where coefficients.size >= 2
 
 // A time's distance from the epoch, as a fraction of the reach.
@@ -59,7 +61,9 @@ pub fn Model.new(epoch: Seconds, rates: [Str], phase: Str = "0") -> Model fails 
     scale = middle
   }
 
-  Model { epoch, scale, coefficients }
+  var model = Model { epoch, scale, coefficients }
+  model.max_acceleration = model.derivative_bound(2, F64(model.reach()))
+  model
 }
 
 type TooLarge { power: Int }
