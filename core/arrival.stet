@@ -17,13 +17,16 @@ pub data Arrival {
 pub fn Model.arrival(self, time: Seconds, uncertainty: Seconds) -> Arrival fails Problem {
   if uncertainty.value.is_negative() { fail :negative_uncertainty }
   elapsed = @elapsed(time) else fail :out_of_reach
-  (phase, forward_frequency) = @phase_and_frequency_after(elapsed)
-  frequency = forward_frequency else fail :stopped
-
-  phase_offset = phase.residual().to_float()
+  Reading { turn, phase_offset, frequency } = @read(elapsed) else fail :stopped
   is_ambiguous = @judge_by_tangent(elapsed, uncertainty.value, phase_offset, frequency)
     else (not @stays_in_one_turn(elapsed, uncertainty.value, frequency))
-  Arrival { turn: phase.nearest(), offset: phase_offset / frequency, phase_offset, is_ambiguous }
+  Arrival { turn, offset: phase_offset / frequency, phase_offset, is_ambiguous }
+}
+
+// Returns none if the star isn't turning forward.
+inline fn Model.read(self, elapsed: Fixed) -> Reading? {
+  if @estimator is some(estimator) and estimator.read(elapsed) is some(reading) { return reading }
+  @read_in_full(elapsed)
 }
 
 // Judges whether an arrival is ambiguous from the tangent to its phase, in floats. It returns none

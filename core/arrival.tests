@@ -92,8 +92,9 @@ test "turns and flags agree with exact arithmetic" (seed: u64) {
 fn Model.plain_arrival(self, time: Seconds, uncertainty: Seconds) -> Arrival {
   if uncertainty.value.is_negative() { fail Problem.negative_uncertainty }
   elapsed = @elapsed(time) else fail Problem.out_of_reach
-  (phase, forward_frequency) = @phase_and_frequency_after(elapsed)
-  frequency = forward_frequency else fail Problem.stopped
+  reading = @read_in_full(elapsed) else fail Problem.stopped
+  frequency = reading.frequency
+  phase = @phase_after(elapsed)
   Arrival {
     turn: phase.nearest(),
     offset: phase.residual().to_float() / frequency,
@@ -148,4 +149,39 @@ test "a short uncertainty that runs past the reach is flagged" {
 
 test "a star that might stop within a short uncertainty is flagged, though it's mid-turn" {
   expect arrival_for(["0.001", "-1"], "0", "0.01").is_ambiguous
+}
+
+// The nearer a pulse is to a whole turn, the more bits its offset needs.
+test "an arrival near the epoch has the plain version's answer, to the last bit" (seed: u64) {
+  var rng = random.new(seed)
+  model = any_star(edit rng).model()
+  for _ in 0..5 {
+    time = any_time(edit rng, min(model.reach(), 1 << 33))
+    miss = any_span(edit rng, rng.between(-60, -10)).mul_int(rng.between(-1, 1))
+    for near in [time, model.time_near_turn(time, 0.0), model.time_near_turn(time, 0.5 - 1e-15)] {
+      expect model.agrees_with_plain(near.add(miss), any_span(edit rng, -20))
+    }
+  }
+}
+
+test "a real star's arrivals seldom need the full evaluation" {
+  model = Model.new(
+    Seconds.parse("0"),
+    each(
+      ["641.92822458211", "-4.330987e-14"][..],
+      ["29.946923", "-3.77535e-10", "1.1147e-20", "-2e-30", "3e-40"][..],
+      ["0.7478"][..],
+    ),
+    phase: each("0", "-123456789.3"),
+  )
+  estimator = model.estimator else panic("a real star has an estimator")
+
+  var rng = random.new(1), unsettled = 0
+  for i in 0..200 {
+    elapsed = seconds_of(any_span(edit rng, 30).mul_int(if i % 2 == 0 { 1 } else { -1 })).value
+    estimate = estimator.read(elapsed)
+    if estimate is none { unsettled += 1 } else { expect estimate == model.read_in_full(elapsed) }
+  }
+
+  expect unsettled <= 1
 }

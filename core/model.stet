@@ -9,6 +9,7 @@
 part arrival
 
 import big { Nat }
+import ./estimate { Estimator, Reading }
 import ./fixed { Fixed, Fraction }
 import ./numeral { Numeral }
 import ./problem { Problem }
@@ -29,6 +30,7 @@ pub type Model {
   pub readonly epoch: Seconds,
   scale: Scale,
   coefficients: List<Fixed>,  // The constant term is first.
+  estimator: Estimator?,
   // The most Hz that the star gains or loses in a second, within reach
   max_acceleration: F64 = 0.0,
 } where coefficients.size >= 2
@@ -61,7 +63,7 @@ pub fn Model.new(epoch: Seconds, rates: [Str], phase: Str = "0") -> Model fails 
     scale = middle
   }
 
-  var model = Model { epoch, scale, coefficients }
+  var model = Model { epoch, scale, estimator: Estimator.new(coefficients, scale), coefficients }
   model.max_acceleration = model.derivative_bound(2, F64(model.reach()))
   model
 }
@@ -113,8 +115,8 @@ internal fn Model.phase_after(self, elapsed: Fixed) -> Fixed {
   phase
 }
 
-// Returns the phase, and the spin frequency in Hz, which is none if the star isn't turning forward.
-fn Model.phase_and_frequency_after(self, elapsed: Fixed) -> (Fixed, F64?) {
+// Evaluates the phase and its slope. Returns none if the star isn't turning forward.
+fn Model.read_in_full(self, elapsed: Fixed) -> Reading? {
   place = @place(elapsed)
   last = @coefficients.size - 1
   var slope = @coefficients[last]
@@ -125,7 +127,12 @@ fn Model.phase_and_frequency_after(self, elapsed: Fixed) -> (Fixed, F64?) {
   }
 
   // A slope that's within rounding of 0 may really be 0.
-  (phase, if slope > rounding_margin { slope.to_float() / F64(@reach()) } else { none })
+  if slope <= rounding_margin { return none }
+  Reading {
+    turn: phase.nearest(),
+    phase_offset: phase.residual().to_float(),
+    frequency: slope.to_float() / F64(@reach()),
+  }
 }
 
 // Returns an upper bound on the size of a derivative of the phase, in turns per second^order, at
