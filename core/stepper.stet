@@ -15,7 +15,8 @@
 
 import ./fixed { Fixed }
 import ./model { Model }
-import ./problem { Problem, max_bins }
+import ./positions { BinCount, add_positions, bin_shift, sub_positions, whole_turn }
+import ./problem { Problem }
 import ./seconds { Seconds }
 
 // A stepped phase is ahead of the directly evaluated one by between 0 and this many turns: 2^-32.
@@ -35,10 +36,6 @@ const table_size = 4
 const lanes = 16
 const seed_count = table_size * lanes
 
-pub type BinCount = Int where 1 <= it <= max_bins
-
-// A *position* is a phase's fraction in units of 2^-shift of a bin. So its top bits are its bin,
-// whatever the number of bins, with nothing to multiply.
 pub type Stepper {
   model: Model,
   start: Fixed,  // Sample 0's time, in seconds from the epoch
@@ -62,11 +59,6 @@ pub fn Stepper.new(take model: Model, start: Seconds, interval: Seconds, bins: I
   Stepper { model, start: elapsed, interval: interval.value, bins: bin_count, samples_in_reach }
 }
 
-fn Stepper.shift(self) -> Int { 63 - @bins.bit_width() }
-
-// The position of one whole turn. It's from 2^62 up to 2^63, so the sum of two positions fits.
-fn Stepper.turn(self) -> u64 { u64(@bins) << @shift() }
-
 // Fails unless the `count` samples from number `first` on can all be stepped.
 pub fn Stepper.check_range(self, first: Int, count: Int) fails Problem {
   require first >= 0, count >= 0
@@ -82,7 +74,7 @@ pub fn Stepper.phases(self, first: Int, count: Size) -> List<F64> fails Problem 
   @check_range(first, count)
 
   // Without their last 10 bits, positions are exact as floats, so no phase is rounded up to 1.
-  turn = F64(@turn() >> 10)
+  turn = F64(whole_turn(@bins) >> 10)
   var phases = List<F64>(), positions = List.filled(block_size, u64(0))
   while phases.size < count {
     decreases count - phases.size
@@ -98,7 +90,7 @@ pub fn Stepper.phases(self, first: Int, count: Size) -> List<F64> fails Problem 
 
 // Writes the bin of each sample in a block. The entries for samples out of reach mean nothing.
 pub fn Stepper.write_bins(self, block: Int, edit out: [u32]) {
-  shift = @shift()
+  shift = bin_shift(@bins)
   @step_block(block, edit out, position => u32.wrap(position >> shift))
 }
 
@@ -113,7 +105,7 @@ fn Stepper.step_block<T: Plain>(self, block: Int, edit out: [T], convert: fn(u64
     if size <= seed_count {
       for i in 0..size { out[at + i] = convert(seeds[i]) }
     } else {
-      step_lanes(seeds, @turn(), edit out[at..at + size], convert)
+      step_lanes(seeds, whole_turn(@bins), edit out[at..at + size], convert)
     }
   }
 }
@@ -148,7 +140,7 @@ fn Stepper.restart(self, first: Int, edit seeds: [u64]) {
     for i in reverse order..table_size { table[i] = table[i].sub_fractions(table[i - 1]) }
   }
 
-  turn = @turn()
+  turn = whole_turn(@bins)
   for edit seed in seeds {
     seed = table[0].high.mul_high(turn)
     for order in 1..table_size {
@@ -187,23 +179,4 @@ simd fn step_lanes<T: Plain>(
       }
     }
   }
-}
-
-// Adds modulo a turn. Of the two candidates, the wrong one is always the larger.
-inline fn add_positions(a: u64, b: u64, turn: u64) -> u64 {
-  claim if a < turn and b < turn and turn <= 1 << 63 {
-    result == if a + b < turn { a + b } else { a + b - turn }
-  }
-
-  sum = a +% b
-  min(sum, sum -% turn)
-}
-
-inline fn sub_positions(a: u64, b: u64, turn: u64) -> u64 {
-  claim if a < turn and b < turn and turn <= 1 << 63 {
-    result == if a >= b { a - b } else { a + turn - b }
-  }
-
-  difference = a -% b
-  min(difference, difference +% turn)
 }

@@ -1,5 +1,6 @@
 import random
 import ./exact { any_span, any_star, any_time, integer, seconds_of, units_of }
+import ./problem { max_bins }
 
 fn stepper_for(rates: [Str], start: Str, interval: Str, bins: Int) -> Stepper {
   model = Model.new(Seconds.parse("0"), rates)
