@@ -1,0 +1,247 @@
+// Adds up rows of samples column by column, and works out each bin's total from the few moments
+// when a column changes its bin.
+//
+// In each row, column c is at the position `start + c * step`. If a row spans nearly a whole number
+// of turns, `start` hardly moves from one row to the next, so most columns stay in their bins, and
+// the row is added with vector instructions. All columns move together, so they always reach the
+// edges of their bins in the same order, and only the next in that order has to be looked at.
+//
+// A column's *cell* is its count and its sum so far, in one word. When a column crosses an edge,
+// its cell is noted there. A bin's total is the cells that left it or are still in it, less those
+// that came in. Cells are added modulo 2^64, which loses nothing, since that total fits.
+
+import ./positions { BinCount, add_positions, bin_shift, sub_positions, whole_turn }
+import ./tally { Profile, Sample }
+
+// A Column numbers itself and its bin in 16 bits.
+pub const max_width = 1 << 16
+pub const max_column_bins = 1 << 16
+pub type Width = Int where 1 <= it <= max_width
+
+// Samples here have up to 16 bits. So this many rows keep a column's sum within an i32, and this
+// many samples keep a bin's within the 40 bits that a cell has for it.
+pub const max_rows = 1 << 15
+pub const max_samples = 1 << 23
+const count_shift = 40
+
+// Where a column is in a row that starts at position 0: its bin, and 32 bits of how far into it.
+data Column { depth: u32, index: u16, bin: u16 }
+
+pub type Columns {
+  bins: BinCount,
+  sums: List<i32>,
+  by_depth: List<Column>,
+  // The cells that have come up into each bin, less those that have gone back down. Each bin is
+  // here twice, so that a sum of two bins needs no remainder.
+  crossings: List<u64>,
+  // Where the row starts.
+  start_bin: Size = 0,
+  start_depth: u32 = 0,
+  // The columns from here on in `by_depth` are so deep that `start_depth` carries them into the
+  // next bin.
+  first_carried: Size,
+  rows_done: Size = 0,
+  pub readonly next_column: Size = 0,
+}
+
+// `step` and `start` are positions. The step has to be odd, so that no two columns tie.
+pub fn Columns.new(bins: BinCount, width: Width, step: u64, start: u64) -> Columns {
+  require bins <= max_column_bins, step % 2 == 1, step < whole_turn(bins), start < whole_turn(bins)
+
+  by_depth = sorted_columns(bins, width, step)
+  (start_bin, start_depth) = bin_and_depth(start, bins)
+  Columns {
+    bins,
+    sums: List.filled(width, i32(0)),
+    crossings: List.filled(2 * bins, u64(0)),
+    start_bin,
+    start_depth,
+    first_carried: by_depth.partition_point(column => column.depth <= ~start_depth),
+    by_depth,
+  }
+}
+
+inline fn bin_and_depth(position: u64, bins: BinCount) -> (Size, u32) {
+  top = position >> (bin_shift(bins) - 32)
+  (Int(top >> 32), u32.wrap(top))
+}
+
+// By the three-distance theorem, the next deeper column is always `shallowest` columns later, or
+// `deepest` earlier, or both. Those two are the columns of least and most depth, apart from
+// column 0.
+fn sorted_columns(bins: BinCount, width: Width, step: u64) -> List<Column> {
+  turn = whole_turn(bins)
+  in_bin = (u64(1) << bin_shift(bins)) - 1
+  var shallowest = 1, shallowest_at = step, deepest = 1, deepest_at = step
+  while shallowest + deepest < width {
+    decreases width - shallowest - deepest
+
+    both_at = add_positions(shallowest_at, deepest_at, turn)
+    if both_at & in_bin < shallowest_at & in_bin {
+      (shallowest, shallowest_at) = (shallowest + deepest, both_at)
+    } else {
+      (deepest, deepest_at) = (shallowest + deepest, both_at)
+    }
+  }
+
+  back = sub_positions(0, deepest_at, turn)
+  both = add_positions(shallowest_at, back, turn)
+  var columns = List.filled(width, Column { depth: 0, index: 0, bin: 0 })
+  var index = 0, position: u64 = 0
+  for edit column in columns {
+    (bin, depth) = bin_and_depth(position, bins)
+    column = Column { depth, index: u16(index), bin: u16(bin) }
+
+    goes_on = index < deepest
+    goes_back = index >= width - shallowest
+    index += (if goes_on { shallowest } else { 0 }) - (if goes_back { deepest } else { 0 })
+    position = add_positions(
+      position,
+      if goes_back {
+        if goes_on { both } else { back }
+      } else {
+        shallowest_at
+      },
+      turn,
+    )
+  }
+
+  columns
+}
+
+pub fn Columns.width(self) -> Size { @sums.size }
+
+// Adds samples of up to 16 bits to the row, which has to have room for them.
+pub fn Columns.add<T: Sample>(edit self, samples: [T]) {
+  require samples.size <= @width() - @next_column
+
+  add_each(samples, edit @sums[@next_column..@next_column + samples.size])
+  @next_column += samples.size
+}
+
+// Two AVX-512 vectors of sums, and one cache line of 16-bit samples.
+const lanes = 32
+
+// Samples usually come from far away in memory, so they're asked for this many ahead.
+const look_ahead = 1024
+
+// The additions can't wrap within `max_rows`.
+simd fn add_each<T: Sample>(samples: [T], edit sums: [i32]) {
+  require sums.size == samples.size
+
+  var at: Size = 0
+  while at + lanes <= samples.size {
+    samples.prefetch(at + look_ahead)
+    for half in 0..2 {
+      var row = [i32(0); 16]
+      for k in 0..16 {
+        row[k] = sums[at + 16 * half + k] +% samples[at + 16 * half + k].widened()
+      }
+
+      for k in 0..16 { sums[at + 16 * half + k] = row[k] }
+    }
+
+    at += lanes
+  }
+
+  for i in at..samples.size { sums[i] = sums[i] +% samples[i].widened() }
+}
+
+// Says whether the limits on a cell leave room for a row after this one.
+pub fn Columns.has_room(self) -> Bool {
+  @rows_done + 2 <= max_rows and (@rows_done + 2) * @width() <= max_samples
+}
+
+// Ends a row that's full, and begins one at the position `start`.
+pub fn Columns.next_row(edit self, start: u64) {
+  require @next_column == @width(), @has_room(), start < whole_turn(@bins)
+
+  @rows_done += 1
+  @next_column = 0
+  (bin, depth) = bin_and_depth(start, @bins)
+
+  // Either way around gives the same totals, so this takes the shorter.
+  while @start_bin != bin {
+    if (bin - @start_bin).floor_mod(@bins) <= @bins / 2 {
+      @carry_deeper_than(-1)
+      (@start_bin, @first_carried) = ((@start_bin + 1) % @bins, @width())
+    } else {
+      @carry_deeper_than(u32.max_value())
+      (@start_bin, @first_carried) = ((@start_bin - 1).floor_mod(@bins), 0)
+    }
+  }
+
+  @start_depth = depth
+  @carry_deeper_than(~depth)
+}
+
+// Moves columns across their edges, until just those that are deeper than `limit` are carried.
+fn Columns.carry_deeper_than(edit self, limit: Int) {
+  edit edges = @crossings[@start_bin + 1..]
+  sums = @sums[..]
+  by_depth = @by_depth[..]
+  count = u64(@rows_done) << count_shift
+  var at = @first_carried
+  while at > 0 and by_depth[at - 1].depth > limit {
+    at -= 1
+    column = by_depth[at]
+    edges[column.bin] = edges[column.bin] +% (count +% u64.wrap(sums[column.index]))
+  }
+
+  while at < by_depth.size and by_depth[at].depth <= limit {
+    column = by_depth[at]
+    edges[column.bin] = edges[column.bin] -% (count +% u64.wrap(sums[column.index]))
+    at += 1
+  }
+
+  @first_carried = at
+}
+
+inline fn Columns.bin_at(self, rank: Size) -> Size {
+  bin = @start_bin + @by_depth[rank].bin + Int(rank >= @first_carried)
+  if bin < @bins { bin } else { bin - @bins }
+}
+
+// A column of the row, and the bin that it's in.
+pub data Placed { column: Size, bin: Size }
+
+// Adds to `found` each column that's within `margin` of an edge of its bin, in units of 2^-32 of a
+// bin. A column's depth is less than 2 units short of its exact one.
+pub fn Columns.find_near_edges(self, margin: u32, edit found: List<Placed>) {
+  require margin < 1 << 31
+
+  // The columns that were carried last are just past an edge, and the next to be are just short.
+  var rank = @first_carried
+  for _ in 0..@width() {
+    if rank == @width() { rank = 0 }
+    if @by_depth[rank].depth +% @start_depth > margin { break }
+    found.push(Placed { column: @by_depth[rank].index, bin: @bin_at(rank) })
+    rank += 1
+  }
+
+  rank = @first_carried
+  for _ in 0..@width() {
+    rank = (if rank == 0 { @width() } else { rank }) - 1
+    if ~(@by_depth[rank].depth +% @start_depth) > margin { break }
+    found.push(Placed { column: @by_depth[rank].index, bin: @bin_at(rank) })
+  }
+}
+
+// Adds all the samples so far to a profile.
+pub fn Columns.add_to(self, edit profile: Profile) {
+  require profile.counts.size == @bins
+
+  came_in = List.filled_by(@bins, bin => @crossings[bin] +% @crossings[bin + @bins])
+  var totals = List.filled_by(@bins, bin => came_in[(bin + 1) % @bins] -% came_in[bin])
+  for rank, column in @by_depth {
+    count = u64(@rows_done + Int(column.index < @next_column)) << count_shift
+    edit total = totals[@bin_at(rank)]
+    total = total +% (count +% u64.wrap(@sums[column.index]))
+  }
+
+  for bin, total in totals {
+    sum = Int.wrap(total <<% (64 - count_shift)) >> (64 - count_shift)
+    profile.sums[bin] += sum
+    profile.counts[bin] += Int((total -% u64.wrap(sum)) >> count_shift)
+  }
+}
