@@ -2,9 +2,14 @@
 
 import ./model { Model }
 import ./problem { Problem }
+import ./rows { Layout, Rows }
 import ./seconds { Seconds }
 import ./stepper { Stepper, block_size }
 import ./tally { Profile, Sample, Tally }
+
+// Each time that rows turn out not to pay, the wait for the next try doubles, up to the longest.
+const first_wait = 8192
+const longest_wait = 1 << 24
 
 pub type Fold {
   stepper: Stepper,
@@ -14,6 +19,11 @@ pub type Fold {
   // The bins of the last block that was stepped, kept for a batch that ends partway through it.
   block: Int?,
   block_bins: List<u32>,
+  // While samples are being folded in rows, the tally doesn't have them yet.
+  rows: Rows? = none,
+  // Rows take time to set up, so this many more samples are folded one by one before they're tried.
+  samples_to_wait: Int = first_wait,
+  last_wait: Int = 0,
 } where next_sample >= 0 and block_bins.size == block_size
 
 // Sample n is at the time `start + n * interval`. `bins` is from 1 to `max_bins`.
@@ -28,23 +38,79 @@ pub fn Fold.new(take model: Model, start: Seconds, interval: Seconds, bins: Int)
 // this fails and folds none of them.
 pub fn Fold.add<T: Sample>(edit self, samples: [T]) fails Problem {
   @stepper.check_range(@next_sample, samples.size)
+  if not T.is_narrow { @end_rows() }
 
   var done: Size = 0
   while done < samples.size {
     decreases samples.size - done
 
-    block = @next_sample / block_size
-    if @block != block {
-      @stepper.write_bins(block, edit @block_bins)
-      @block = block
+    if T.is_narrow and @rows is none and @samples_to_wait <= 0 { @start_rows() }
+    done += if @rows is none {
+      @add_one_by_one(samples[done..])
+    } else {
+      @add_to_row(samples[done..])
     }
-
-    at = @next_sample % block_size
-    count = min(block_size - at, samples.size - done)
-    @tally.add(samples[done..done + count], @block_bins[at..at + count])
-    @next_sample += count
-    done += count
   }
+}
+
+// Folds samples up to the end of a block, and returns how many.
+fn Fold.add_one_by_one<T: Sample>(edit self, samples: [T]) -> Size {
+  @step_block_of(@next_sample)
+  at = @next_sample % block_size
+  count = min(block_size - at, samples.size)
+  @tally.add(samples[..count], @block_bins[at..at + count])
+  @next_sample += count
+  @samples_to_wait -= count
+  count
+}
+
+fn Fold.step_block_of(edit self, sample: Int) {
+  block = sample / block_size
+  if @block == block { return }
+  @stepper.write_bins(block, edit @block_bins)
+  @block = block
+}
+
+// Folds samples up to the end of a row, and returns how many.
+fn Fold.add_to_row<T: Sample>(edit self, samples: [T]) -> Size {
+  first = @next_sample
+  count = @open_rows().add(samples)
+  @next_sample += count
+
+  while @open_rows().pop_doubtful() is some(doubtful) {
+    bin = @stepped_bin(doubtful.sample)
+    @tally.move(samples[doubtful.sample - first].widened(), from: doubtful.bin, to: bin)
+  }
+
+  if not @open_rows().go_on() { @end_rows() }
+  count
+}
+
+fn Fold.open_rows(self) -> edit Rows { @rows else panic("rows have been started") }
+
+fn Fold.stepped_bin(edit self, sample: Int) -> Size {
+  if @stepper.certain_bin(sample) is some(bin) { return bin }
+  @step_block_of(sample)
+  @block_bins[sample % block_size]
+}
+
+fn Fold.start_rows(edit self) {
+  if Layout.best(@stepper, @next_sample) is some(layout) {
+    @rows = Rows.new(@stepper, @next_sample, layout)
+  }
+
+  if @rows is none { @wait_longer() }
+}
+
+fn Fold.end_rows(edit self) {
+  rows = @rows.take() else return
+  rows.add_to(edit @tally.totals())
+  if rows.have_paid() { @last_wait = 0 } else { @wait_longer() }
+}
+
+fn Fold.wait_longer(edit self) {
+  @last_wait = (2 * @last_wait).clamp(first_wait, longest_wait)
+  @samples_to_wait = @last_wait
 }
 
 // Passes over samples that were lost, are spoiled, or belong to another Fold. It takes no time.
@@ -52,11 +118,16 @@ pub fn Fold.skip(edit self, count: Int) fails Problem {
   require count >= 0
 
   @stepper.check_range(@next_sample, count)
+  if count > 0 { @end_rows() }
   @next_sample += count
 }
 
 // Returns the profile of the samples so far. More can be added afterward.
-pub fn Fold.profile(self) -> Profile { @tally.profile() }
+pub fn Fold.profile(self) -> Profile {
+  var profile = @tally.profile()
+  if @rows is some(rows) { rows.add_to(edit profile) }
+  profile
+}
 
 // Returns the stepped phases, from 0 up to 1, that decide the bins of the `count` samples from
 // number `first` on.

@@ -25,6 +25,9 @@ pub const step_bound = 1.0 / 4_294_967_296.0
 const lead = Fixed { whole: 0, high: 1 << 31 }
 const max_cubic_error = step_bound / 4.0
 
+// How far a stepped phase can be from the direct one with its lead, with 2^-36 to spare.
+pub const max_error = 3.0 * step_bound / 8.0
+
 // A block is one run, or several equal ones.
 pub const block_size = 4096
 
@@ -131,22 +134,63 @@ fn Stepper.elapsed_at(self, sample: Int) -> Fixed { @start.add(@interval.times_c
 // Writes the positions of a run's first samples. These are stepped with all 128 bits of the
 // fraction, since the lanes magnify any error in them.
 fn Stepper.restart(self, first: Int, edit seeds: [u64]) {
+  var cubic = @cubic(first, stride: 1)
+  turn = whole_turn(@bins)
+  for edit seed in seeds {
+    seed = cubic.position(turn)
+    cubic.advance()
+  }
+}
+
+// A phase, with its lead, and its first three differences.
+pub type Cubic { table: [Fixed; table_size] }
+
+// Returns the cubic through the phases of four samples that are `stride` apart. If some are out of
+// reach, it only goes through the others.
+pub fn Stepper.cubic(self, first: Int, stride: Size) -> Cubic {
+  require stride > 0
+
   var table = [Fixed { whole: 0 }; table_size]
-  for i in 0..min(table_size, @samples_in_reach - first) {
-    table[i] = @model.phase_after(@elapsed_at(first + i)).add_fractions(lead)
+  for i in 0..table_size {
+    if i * stride >= @samples_in_reach - first { break }
+    table[i] = @model.phase_after(@elapsed_at(first + i * stride)).add_fractions(lead)
   }
 
   for order in 1..table_size {
     for i in reverse order..table_size { table[i] = table[i].sub_fractions(table[i - 1]) }
   }
 
-  turn = whole_turn(@bins)
-  for edit seed in seeds {
-    seed = table[0].high.mul_high(turn)
-    for order in 1..table_size {
-      table[order - 1] = table[order - 1].add_fractions(table[order])
-    }
+  Cubic { table }
+}
+
+pub inline fn Cubic.position(self, turn: u64) -> u64 { @table[0].high.mul_high(turn) }
+
+pub inline fn Cubic.advance(edit self) {
+  for order in 1..table_size {
+    @table[order - 1] = @table[order - 1].add_fractions(@table[order])
   }
+}
+
+// Returns how far the position moves from this sample to the next, which has to be in reach.
+pub fn Stepper.step_after(self, sample: Int) -> u64 {
+  next = @model.phase_after(@elapsed_at(sample + 1))
+  next.sub_fractions(@model.phase_after(@elapsed_at(sample))).high.mul_high(whole_turn(@bins))
+}
+
+// Returns an upper bound on the size of a derivative of the phase, in turns per sample^order, over
+// the `count` samples from `first` on. It's in floats, so allow for their rounding.
+pub fn Stepper.derivative_bound(self, order: Size, first: Int, count: Size) -> F64 {
+  interval = @interval.to_float()
+  farthest = @elapsed_at(first).to_float().abs() + F64(count) * interval
+  @model.derivative_bound(order, farthest) * interval.powi(order)
+}
+
+// Returns the bin that stepping gives a sample, if every phase within the bound of its direct
+// evaluation is in that bin.
+pub fn Stepper.certain_bin(self, sample: Int) -> Size? {
+  least = @model.phase_after(@elapsed_at(sample)).high
+  bin = least.mul_high(u64(@bins))
+  if (least +% (2 * lead.high + 1)).mul_high(u64(@bins)) == bin { Int(bin) } else { none }
 }
 
 // Carries a run on from its seeds, with additions alone.

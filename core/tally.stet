@@ -42,7 +42,10 @@ pub fn Tally.new(bins: Size) -> Tally {
 }
 
 // An integer of up to 32 bits.
-pub trait Sample { widened(self) -> i32 }
+pub trait Sample {
+  const is_narrow: Bool = true  // It has up to 16 bits.
+  widened(self) -> i32
+}
 
 pub u8 is Sample {
   fn widened(self) -> i32 { self }
@@ -61,6 +64,7 @@ pub i16 is Sample {
 }
 
 pub i32 is Sample {
+  is_narrow = false
   fn widened(self) -> i32 { self }
 }
 
@@ -123,6 +127,17 @@ fn Profile.add_cell(edit self, bin: Size, cell: u64) {
   @sums[bin] += sum_in(cell)
   @counts[bin] += count_in(cell)
 }
+
+// Counts a sample in the bin `to`, in place of the bin `from`.
+pub fn Tally.move(edit self, sample: i32, from: Size, to: Size) {
+  @spilled.sums[from] -= sample
+  @spilled.counts[from] -= 1
+  @spilled.sums[to] += sample
+  @spilled.counts[to] += 1
+}
+
+// Lends the totals, to add samples that were counted elsewhere.
+pub fn Tally.totals(self) -> edit Profile { @spilled }
 
 pub fn Tally.profile(self) -> Profile {
   var profile = copy @spilled

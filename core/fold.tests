@@ -1,0 +1,88 @@
+import random
+import ./exact { any_span, any_star, any_time, seconds_of }
+
+fn fold_for(rates: [Str], start: Str, interval: Str, bins: Int) -> Fold {
+  model = Model.new(Seconds.parse("0"), rates)
+  Fold.new(model, Seconds.parse(start), Seconds.parse(interval), bins)
+}
+
+fn noise(count: Size) -> List<i16> {
+  var rng = random.new(7)
+  List.filled_by(count, _ => i16.wrap(rng.next()))
+}
+
+const recording = noise(20_000)
+
+// The plain version never uses rows.
+fn Fold.plain_add<T: Sample>(edit self, samples: [T]) {
+  var done: Size = 0
+  while done < samples.size { done += @add_one_by_one(samples[done..]) }
+}
+
+test "rows give the plain version's profile, through any batches and gaps" (seed: u64) {
+  var rng = random.new(seed)
+  model = any_star(edit rng).model()
+  start = seconds_of(any_time(edit rng, min(model.reach() / 2, 1 << 31)))
+  interval = seconds_of(any_span(edit rng, rng.between(-20, -10)).add_int(1))
+  var fold = Fold.new(model, start, interval, rng.between(1, 1 << rng.between(0, 8)))
+  var plain = copy fold
+  for _ in 0..4 {
+    fold.samples_to_wait = 0
+    batch =
+      recording[..min(rng.below(4000), (fold.stepper.samples_in_reach - fold.next_sample) / 2)]
+    match rng.below(8) {
+      0 => {
+        fold.skip(batch.size)
+        plain.skip(batch.size)
+        continue
+      }
+      1 => fold.add(batch.map(sample => i32(sample)))
+      else => fold.add(batch)
+    }
+
+    plain.plain_add(batch)
+    expect fold.next_sample == plain.next_sample and fold.profile() == plain.profile()
+  }
+}
+
+test "a real star is folded in rows, whatever the type of its narrow samples" {
+  var fold =
+    fold_for(["29.946923", "-3.77535e-10", "1.1147e-20"], "1e9", "64e-6", each(1, 64, 1000))
+  var plain = copy fold
+  unsigned = recording.map(sample => u16.wrap(sample))
+  bytes = recording.map(sample => u8.wrap(sample))
+  signed_bytes = recording.map(sample => i8.wrap(sample))
+  fold.add(recording)
+  fold.add(unsigned)
+  fold.add(bytes)
+  fold.add(signed_bytes)
+  plain.plain_add(recording)
+  plain.plain_add(unsigned)
+  plain.plain_add(bytes)
+  plain.plain_add(signed_bytes)
+  expect fold.rows is not none and fold.profile() == plain.profile()
+}
+
+// The lead is 1.16415321827e-10 turns. So with it, one sample in 625 is on an edge, or nearer to
+// one than any bound can settle.
+test "a sample that stepping only just puts in a bin is put in the same one by rows" {
+  phase = each("-1.2e-10", "-1.16415321827e-10", "-1.16415321826e-10", "-1.1e-10")
+  model = Model.new(Seconds.parse("0"), ["100"], phase)
+  var fold = Fold.new(model, Seconds.parse("0"), Seconds.parse("64e-6"), each(64, 127))
+  var plain = copy fold
+  fold.samples_to_wait = 0
+  for batch in recording.chunks(each(7, 10_000)) { fold.add(batch) }
+  plain.plain_add(recording)
+  expect fold.samples_to_wait <= 0 and fold.profile() == plain.profile()
+}
+
+test "rows that keep being cut short are tried less and less often" {
+  var fold = fold_for(["641.92822458211"], "0", "64e-6", 128), tries = 0
+  for _ in 0..200 {
+    fold.add(recording[..1000])
+    tries += Int(fold.rows is not none)
+    fold.skip(1)
+  }
+
+  expect 1 <= tries <= 5
+}
