@@ -115,36 +115,61 @@ pub fn Columns.width(self) -> Size { @sums.size }
 pub fn Columns.add<T: Sample>(edit self, samples: [T]) {
   require samples.size <= @width() - @next_column
 
-  add_each(samples, edit @sums[@next_column..@next_column + samples.size])
+  head = (-@next_column).floor_mod(lanes)
+  add_each(samples, edit @sums[@next_column..@next_column + samples.size], head)
   @next_column += samples.size
 }
 
-// Two AVX-512 vectors of sums, and one cache line of 16-bit samples.
-const lanes = 32
+// One AVX-512 vector of sums, which is also a cache line.
+const lanes = 16
 
 // Samples usually come from far away in memory, so they're asked for this many ahead.
-const look_ahead = 1024
+const look_ahead = 2048
 
+// The first `head` sums are added separately, so that each vector after them fills one cache line.
 // The additions can't wrap within `max_rows`.
-simd fn add_each<T: Sample>(samples: [T], edit sums: [i32]) {
-  require sums.size == samples.size
+simd fn add_each<T: Sample>(samples: [T], edit sums: [i32], head: Size) {
+  require sums.size == samples.size, head < lanes
 
-  var at: Size = 0
-  while at + lanes <= samples.size {
+  if samples.size < 2 * lanes {
+    for i, sample in samples { sums[i] = sums[i] +% sample.widened() }
+    return
+  }
+
+  add_lanes(samples, edit sums, 0, k => k < i32(head))
+  var at = head
+  while at + 2 * lanes <= samples.size {
     samples.prefetch(at + look_ahead)
-    for half in 0..2 {
-      var row = [i32(0); 16]
-      for k in 0..16 {
-        row[k] = sums[at + 16 * half + k] +% samples[at + 16 * half + k].widened()
-      }
+    add_lanes(samples, edit sums, at, _ => true)
+    add_lanes(samples, edit sums, at + lanes, _ => true)
+    at += 2 * lanes
+  }
 
-      for k in 0..16 { sums[at + 16 * half + k] = row[k] }
-    }
-
+  samples.prefetch(at + look_ahead)
+  if at + lanes <= samples.size {
+    add_lanes(samples, edit sums, at, _ => true)
     at += lanes
   }
 
-  for i in at..samples.size { sums[i] = sums[i] +% samples[i].widened() }
+  last = samples.size - lanes
+  add_lanes(samples, edit sums, last, k => k >= i32(at - last))
+}
+
+inline fn add_lanes<T: Sample>(
+  samples: [T],
+  edit sums: [i32],
+  at: Size,
+  is_wanted: fn(i32) -> Bool,
+) {
+  require sums.size == samples.size, at + lanes <= samples.size
+
+  var row = [i32(0); lanes]
+  for k in 0..lanes { row[k] = samples[at + k].widened() }
+  for k in 0..lanes {
+    row[k] = sums[at + k] +% (if is_wanted(i32(k)) { row[k] } else { 0 })
+  }
+
+  for k in 0..lanes { sums[at + k] = row[k] }
 }
 
 // Says whether the limits on a cell leave room for a row after this one.
