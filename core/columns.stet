@@ -21,7 +21,7 @@ pub type Width = Int where 1 <= it <= max_width
 // Samples here have up to 16 bits. So this many rows keep a column's sum within an i32, and this
 // many samples keep a bin's within the 40 bits that a cell has for it.
 pub const max_rows = 1 << 15
-pub const max_samples = 1 << 23
+const max_count = 1 << 23
 const count_shift = 40
 
 // Where a column is in a row that starts at position 0: its bin, and 32 bits of how far into it.
@@ -41,6 +41,7 @@ pub type Columns {
   // next bin.
   first_carried: Size,
   rows_done: Size = 0,
+  row_limit: Size,
   pub readonly next_column: Size = 0,
 }
 
@@ -50,6 +51,12 @@ pub fn Columns.new(bins: BinCount, width: Width, step: u64, start: u64) -> Colum
 
   by_depth = sorted_columns(bins, width, step)
   (start_bin, start_depth) = bin_and_depth(start, bins)
+
+  // Wherever a row starts, a bin's columns are from just two of the bins that they begin in.
+  var counts = List.filled(bins, 0)
+  for column in by_depth { counts[column.bin] += 1 }
+  most_in_a_bin = min(width, 2 * (counts.max() else panic("there's a bin")))
+
   Columns {
     bins,
     sums: List.filled(width, i32(0)),
@@ -58,6 +65,7 @@ pub fn Columns.new(bins: BinCount, width: Width, step: u64, start: u64) -> Colum
     start_depth,
     first_carried: by_depth.partition_point(column => column.depth <= ~start_depth),
     by_depth,
+    row_limit: min(max_rows, max_count / most_in_a_bin),
   }
 }
 
@@ -173,9 +181,7 @@ inline fn add_lanes<T: Sample>(
 }
 
 // Says whether the limits on a cell leave room for a row after this one.
-pub fn Columns.has_room(self) -> Bool {
-  @rows_done + 2 <= max_rows and (@rows_done + 2) * @width() <= max_samples
-}
+pub fn Columns.has_room(self) -> Bool { @rows_done + 2 <= @row_limit }
 
 // Ends a row that's full, and begins one at the position `start`.
 pub fn Columns.next_row(edit self, start: u64) {

@@ -90,6 +90,18 @@ test "sums stay exact up to the limits on rows and samples" {
   set_time_limit(120s)
   expect is_exact_when_full(u16.max_value(), 1, max_rows)
   expect is_exact_when_full(i16.min_value(), 1, max_rows)
-  expect is_exact_when_full(u16.max_value(), 4096, max_samples)
-  expect is_exact_when_full(i16.min_value(), 4096, max_samples)
+  expect is_exact_when_full(u16.max_value(), 4096, max_count)
+  expect is_exact_when_full(i16.min_value(), 4096, max_count)
+}
+
+test "the limit on rows allows for the fullest that a bin can get" (seed: u64) {
+  var rng = random.new(seed)
+  bins = rng.between(1, 1 << rng.between(0, 4))
+  width = rng.between(257, 1000)
+  step = any_position(edit rng, bins) | 1
+  start = any_position(edit rng, bins)
+  var counts = List.filled(bins, 0)
+  for column in 0..width { counts[plain_place(bins, step, start, column) >> 32] += 1 }
+  row_limit = Columns.new(bins, width, step, 0).row_limit
+  expect counts.all(count => count * row_limit <= max_count)
 }

@@ -12,10 +12,13 @@
 // - The true difference changes by at most n times the second derivative, for each of a row's
 //   steps.
 
-import ./columns { Columns, Placed, Width, max_column_bins, max_rows, max_samples, max_width }
+import ./columns { Columns, Placed, Width, max_column_bins, max_rows, max_width }
 import ./positions { bin_shift, whole_turn }
 import ./stepper { Cubic, Stepper, max_error }
 import ./tally { Profile, Sample }
+
+// Rows restart within this many samples, which is as far ahead as the derivatives are bounded.
+const max_samples = 1 << 25
 
 // What things cost, in units of folding one sample on its own. These only affect speed.
 const sample_cost = 0.06
@@ -26,6 +29,7 @@ const crossing_cost = 0.8
 const column_cost = 3.0  // To sort it at the start, and add it up at the end
 const bin_cost = 3.0
 const doubt_cost = 40.0
+const likely_samples = 1 << 23  // How many are expected to share the cost of a restart
 
 pub data Layout {
   width: Width,
@@ -70,7 +74,7 @@ fn cost_of_a_sample(width: Width, drift: F64, bins: Int, second: F64) -> F64 {
   restart = restart_cost(width, bins)
   doubts_over_n_squared = F64(bins) * F64(width) * second
   samples = min(
-    F64(min(max_samples, max_rows * width)),
+    F64(min(likely_samples, max_rows * width)),
     (restart / doubt_cost / doubts_over_n_squared).sqrt(),
   )
 
@@ -155,7 +159,9 @@ pub inline fn Rows.pop_doubtful(edit self) -> Doubtful? {
 // Begins another row if this one is full. Returns false if it's time to restart instead.
 pub fn Rows.go_on(edit self) -> Bool {
   if @columns.next_column < @layout.width { return true }
-  if not @columns.has_room() { return false }
+  if not @columns.has_room() or @row_start - @first + 2 * @layout.width > max_samples {
+    return false
+  }
 
   @row_start += @layout.width
   @cubic.advance()
