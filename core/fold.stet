@@ -21,8 +21,8 @@ pub type Fold {
   block_bins: List<u32>,
   // While samples are being folded in rows, the tally doesn't have them yet.
   rows: Rows? = none,
-  // Rows take time to set up, so this many more samples are folded one by one before they're tried.
-  samples_to_wait: Int = first_wait,
+  // This many more samples are folded one by one before rows are tried.
+  samples_to_wait: Int = 0,
   last_wait: Int = 0,
 } where next_sample >= 0 and block_bins.size == block_size
 
@@ -38,13 +38,13 @@ pub fn Fold.new(take model: Model, start: Seconds, interval: Seconds, bins: Int)
 // this fails and folds none of them.
 pub fn Fold.add<T: Sample>(edit self, samples: [T]) fails Problem {
   @stepper.check_range(@next_sample, samples.size)
-  if not T.is_narrow { @end_rows() }
+  if not T.is_narrow and @rows is not none { @end_rows() }
 
   var done: Size = 0
   while done < samples.size {
     decreases samples.size - done
 
-    if T.is_narrow and @rows is none and @samples_to_wait <= 0 { @start_rows() }
+    if T.is_narrow and @rows is none and @samples_to_wait <= 0 { @start_rows(samples.size - done) }
     done += if @rows is none {
       @add_one_by_one(samples[done..])
     } else {
@@ -94,11 +94,17 @@ fn Fold.stepped_bin(edit self, sample: Int) -> Size {
   @block_bins[sample % block_size]
 }
 
-fn Fold.start_rows(edit self) {
-  if Layout.best(@stepper, @next_sample) is some(layout) {
-    @rows = Rows.new(@stepper, @next_sample, layout)
+// Rows take time to set up, so they're put off until the observation is known to be long enough.
+fn Fold.start_rows(edit self, in_hand: Size) {
+  known = @next_sample + in_hand
+  if known < block_size { return }
+  layout = Layout.best(@stepper, @next_sample) else return @wait_longer()
+  if known < layout.restart_cost {
+    @samples_to_wait = max(in_hand, layout.restart_cost - known)
+    return
   }
 
+  @rows = Rows.new(@stepper, @next_sample, layout)
   if @rows is none { @wait_longer() }
 }
 

@@ -25,6 +25,7 @@ test "rows give the plain version's profile, through any batches and gaps" (seed
   start = seconds_of(any_time(edit rng, min(model.reach() / 2, 1 << 31)))
   interval = seconds_of(any_span(edit rng, rng.between(-20, -10)).add_int(1))
   var fold = Fold.new(model, start, interval, rng.between(1, 1 << rng.between(0, 8)))
+  fold.skip(min(1_000_000, fold.stepper.samples_in_reach / 2))  // So that rows are worth starting
   var plain = copy fold
   for _ in 0..4 {
     fold.samples_to_wait = 0
@@ -69,8 +70,8 @@ test "a sample that stepping only just puts in a bin is put in the same one by r
   phase = each("-1.2e-10", "-1.16415321827e-10", "-1.16415321826e-10", "-1.1e-10")
   model = Model.new(Seconds.parse("0"), ["100"], phase)
   var fold = Fold.new(model, Seconds.parse("0"), Seconds.parse("64e-6"), each(64, 127))
+  fold.skip(1_000_000)
   var plain = copy fold
-  fold.samples_to_wait = 0
   for batch in recording.chunks(each(7, 10_000)) { fold.add(batch) }
   plain.plain_add(recording)
   expect fold.samples_to_wait <= 0 and fold.profile() == plain.profile()
@@ -85,4 +86,13 @@ test "rows that keep being cut short are tried less and less often" {
   }
 
   expect 1 <= tries <= 5
+}
+
+test "a short observation isn't folded in rows, but a longer one comes to be" {
+  var fold = fold_for(["641.92822458211"], "0", "64e-6", 128)
+  fold.add(recording[..each(1, 4095, 5000)])
+  expect fold.rows is none
+
+  for _ in 0..5 { fold.add(recording) }
+  expect fold.rows is not none
 }

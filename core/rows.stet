@@ -26,9 +26,9 @@ const wide_sample_cost = 0.085  // If the columns' sums don't fit in the nearest
 const max_cached_width = 8192
 const row_cost = 30.0
 const crossing_cost = 0.8
-const column_cost = 3.0  // To sort it at the start, and add it up at the end
-const bin_cost = 3.0
-const doubt_cost = 40.0
+const column_cost = 3  // To sort it at the start, and add it up at the end
+const bin_cost = 3
+const doubt_cost = 40
 const likely_samples = 1 << 23  // How many are expected to share the cost of a restart
 
 pub data Layout {
@@ -37,6 +37,7 @@ pub data Layout {
   // Bounds on the phase's second and fourth derivatives, in turns and samples.
   second: F64,
   fourth: F64,
+  restart_cost: Int,
 }
 
 // Returns the cheapest layout for rows that begin at sample `first`, or none if no rows would pay.
@@ -65,29 +66,29 @@ pub fn Layout.best(stepper: Stepper, first: Int) -> Layout? {
     if count > max_width { break }
   }
 
-  Layout { width: try best, step, second, fourth: stepper.derivative_bound(4, first, max_samples) }
+  width = try best
+  fourth = stepper.derivative_bound(4, first, max_samples)
+  Layout { width, step, second, fourth, restart_cost: restart_cost(width, stepper.bins) }
 }
 
 // `drift` is how many bins the columns move in each row.
 fn cost_of_a_sample(width: Width, drift: F64, bins: Int, second: F64) -> F64 {
   // Rows last until their limits, or until their doubtful samples have cost as much as a restart.
-  restart = restart_cost(width, bins)
+  restart = F64(restart_cost(width, bins))
   doubts_over_n_squared = F64(bins) * F64(width) * second
   samples = min(
     F64(min(likely_samples, max_rows * width)),
-    (restart / doubt_cost / doubts_over_n_squared).sqrt(),
+    (restart / F64(doubt_cost) / doubts_over_n_squared).sqrt(),
   )
 
   (if width <= max_cached_width { sample_cost } else { wide_sample_cost })
     + row_cost / F64(width)
     + crossing_cost * drift
     + restart / samples
-    + doubt_cost * doubts_over_n_squared * samples
+    + F64(doubt_cost) * doubts_over_n_squared * samples
 }
 
-fn restart_cost(width: Size, bins: Int) -> F64 {
-  column_cost * F64(width) + bin_cost * F64(bins) + 500.0
-}
+fn restart_cost(width: Size, bins: Int) -> Int { column_cost * width + bin_cost * bins + 2000 }
 
 pub type Rows {
   columns: Columns,
@@ -112,10 +113,7 @@ pub fn Rows.new(stepper: Stepper, first: Int, layout: Layout) -> Rows? {
     first,
     row_start: first,
     cubic,
-    doubts_left: (restart_cost(layout.width, stepper.bins) / doubt_cost).to_int_clamped(
-      0,
-      max_width,
-    ),
+    doubts_left: layout.restart_cost / doubt_cost,
   }
 
   if rows.find_doubtful() { rows } else { none }
@@ -172,6 +170,4 @@ pub fn Rows.go_on(edit self) -> Bool {
 pub fn Rows.add_to(self, edit profile: Profile) { @columns.add_to(edit profile) }
 
 // Says whether these rows have saved well over what they cost to set up, and to check.
-pub fn Rows.have_paid(self) -> Bool {
-  F64(@row_start - @first) >= 4.0 * restart_cost(@layout.width, @bins)
-}
+pub fn Rows.have_paid(self) -> Bool { @row_start - @first >= 3 * @layout.restart_cost }

@@ -17,10 +17,10 @@ fn check_rows(stepper: Stepper, width: Width, count: Size) -> Int {
     step: stepper.step_after(0) | 1,
     second: stepper.derivative_bound(2, 0, count + width),
     fourth: stepper.derivative_bound(4, 0, count + width),
+    restart_cost: Int.max_value(),
   }
 
   var rows = Rows.new(stepper, 0, layout) else return 0
-  rows.doubts_left = Int.max_value()
 
   var bins = List.filled(count.round_up(block_size), u32(0))
   for block in 0..bins.size / block_size {
