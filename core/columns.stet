@@ -23,6 +23,7 @@ pub type Width = Int where 1 <= it <= max_width
 pub const max_rows = 1 << 15
 const max_count = 1 << 23
 const count_shift = 40
+type RowCount = Int where 0 <= it <= max_rows
 
 // Where a column is in a row that starts at position 0: its bin, and 32 bits of how far into it.
 data Column { depth: u32, index: u16, bin: u16 }
@@ -40,8 +41,8 @@ pub type Columns {
   // The columns from here on in `by_depth` are so deep that `start_depth` carries them into the
   // next bin.
   first_carried: Size,
-  rows_done: Size = 0,
-  row_limit: Size,
+  rows_done: RowCount = 0,
+  row_limit: RowCount,
   pub readonly next_column: Size = 0,
 }
 
@@ -262,17 +263,29 @@ pub fn Columns.find_near_edges(self, margin: u32, edit found: List<Placed>) {
 pub fn Columns.add_to(self, edit profile: Profile) {
   require profile.counts.size == @bins
 
-  came_in = List.filled_by(@bins, bin => @crossings[bin] +% @crossings[bin + @bins])
-  var totals = List.filled_by(@bins, bin => came_in[(bin + 1) % @bins] -% came_in[bin])
-  for rank, column in @by_depth {
-    count = u64(@rows_done + Int(column.index < @next_column)) << count_shift
-    edit total = totals[@bin_at(rank)]
-    total = total +% (count +% u64.wrap(@sums[column.index]))
+  // Each bin is here twice, as in `crossings`. Nothing ever comes up into the first.
+  var totals = List.filled(2 * @bins, u64(0))
+  for bin in 1..2 * @bins {
+    totals[bin - 1] = totals[bin - 1] +% @crossings[bin]
+    totals[bin] = 0 -% @crossings[bin]
   }
 
-  for bin, total in totals {
+  @add_cells(@by_depth[..@first_carried], edit totals[@start_bin..])
+  @add_cells(@by_depth[@first_carried..], edit totals[@start_bin + 1..])
+
+  for bin in 0..@bins {
+    total = totals[bin] +% totals[bin + @bins]
     sum = Int.wrap(total <<% (64 - count_shift)) >> (64 - count_shift)
     profile.sums[bin] += sum
     profile.counts[bin] += Int((total -% u64.wrap(sum)) >> count_shift)
+  }
+}
+
+fn Columns.add_cells(self, columns: [Column], edit totals: [u64]) {
+  sums = @sums[..]
+  (rows_done, next_column) = (@rows_done, @next_column)
+  for column in columns {
+    count = u64(rows_done + Int(column.index < next_column)) << count_shift
+    totals[column.bin] = totals[column.bin] +% (count +% u64.wrap(sums[column.index]))
   }
 }
