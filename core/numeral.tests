@@ -82,7 +82,10 @@ fn any_digits(edit rng: Rng, most: Int) -> Text {
 fn any_numeral(edit rng: Rng) -> Text {
   signs = ["", "", "-", "+"]
   var text = "{signs[rng.below(4)]}{any_digits(edit rng, if rng.chance(0.7) { 6 } else { 21 })}"
-  if rng.chance(0.8) { text.add(".{any_digits(edit rng, 21)}") }
+  if rng.chance(0.8) {
+    text.add(".{"0".repeat(rng.below(2) * rng.below(10))}{any_digits(edit rng, 21)}")
+  }
+
   if rng.chance(0.5) {
     text.add("{Char("eEdD"[rng.below(4)])}{signs[rng.below(4)]}{rng.below(30)}")
   }
@@ -108,7 +111,17 @@ test "a short number is read just as big integers read it" (seed: u64, unit: Uni
 }
 
 test "dates and uncertainties need no big integers" {
-  text = each("60957.123456789012345", "-3.5", "64e-6", "1.25D-05", "0.0000371", "7", ".5", "1e-27")
+  text = each(
+    "60957.123456789012345",
+    "-3.5",
+    "64e-6",
+    "1.25D-05",
+    "0.0000371",
+    "0.000037123456789012345",
+    "7",
+    ".5",
+    "1e-27",
+  )
   unit = each(Unit.all)
   expect read_short(text, unit) == parse_any(text, unit)
 }

@@ -11,6 +11,9 @@ part of numeral
 const max_digits = 19
 const max_places = 27
 
+// What comes before the first digit that counts.
+const leading = ascii_set("0.")
+
 // A number with 64 bits before the point and 256 after it. The highest word is first.
 type PlaceValue = [u64; 5]
 
@@ -56,7 +59,9 @@ inline fn read_bare(text: [u8], unit: Unit) -> Fixed? {
   }
 
   digits = read_digits(text, first_place, whole.value)
-  if not (1 <= digits.end - Int(has_point) <= max_digits) { return none }
+  count = digits.end - Int(has_point)
+  if count == 0 { return none }
+  if count > max_digits and digits.end - text.skip(0, leading) > max_digits { return none }
   exponent = if digits.end == text.size { 0 } else { try read_exponent(text[digits.end..]) }
   in_seconds(digits.value, digits.end - first_place - exponent, unit)
 }
@@ -94,7 +99,7 @@ inline fn digit(byte: u8) -> Int? {
   if value <= 9 { value } else { none }
 }
 
-// `value` is modulo 2^64, so it's only the digits' value if there are up to `max_digits`.
+// `value` is modulo 2^64, so it's only the digits' value if up to `max_digits` of them count.
 data Digits { value: u64, end: Size }
 
 // Reads the digits from `start` on, as if they followed those of `before`.
