@@ -13,8 +13,8 @@
 import ./positions { BinCount, add_positions, bin_shift, sub_positions, whole_turn }
 import ./tally { Profile, Sample }
 
-// A Column numbers itself and its bin in 16 bits.
-pub const max_width = 1 << 16
+// A Column numbers itself and its bin in 16 bits. Rows that used all 16 would be no faster.
+pub const max_width = 1 << 15
 pub const max_column_bins = 1 << 16
 pub type Width = Int where 1 <= it <= max_width
 
