@@ -104,15 +104,8 @@ fn sorted_columns(bins: BinCount, width: Width, step: u64) -> List<Column> {
     goes_on = index < deepest
     goes_back = index >= width - shallowest
     index += (if goes_on { shallowest } else { 0 }) - (if goes_back { deepest } else { 0 })
-    position = add_positions(
-      position,
-      if goes_back {
-        if goes_on { both } else { back }
-      } else {
-        shallowest_at
-      },
-      turn,
-    )
+    move = if not goes_back { shallowest_at } else if goes_on { both } else { back }
+    position = add_positions(position, move, turn)
   }
 
   columns
@@ -193,13 +186,16 @@ pub fn Columns.next_row(edit self, start: u64) {
   (bin, depth) = bin_and_depth(start, @bins)
 
   // Either way around gives the same totals, so this takes the shorter.
-  while @start_bin != bin {
-    if (bin - @start_bin).floor_mod(@bins) <= @bins / 2 {
+  ahead = if bin >= @start_bin { bin - @start_bin } else { bin + @bins - @start_bin }
+  if ahead <= @bins / 2 {
+    for _ in 0..ahead {
       @carry_deeper_than(-1)
       (@start_bin, @first_carried) = ((@start_bin + 1) % @bins, @width())
-    } else {
+    }
+  } else {
+    for _ in ahead..@bins {
       @carry_deeper_than(u32.max_value())
-      (@start_bin, @first_carried) = ((@start_bin - 1).floor_mod(@bins), 0)
+      (@start_bin, @first_carried) = ((@start_bin + @bins - 1) % @bins, 0)
     }
   }
 

@@ -13,7 +13,7 @@
 //   steps.
 
 import ./columns { Columns, Placed, Width, max_column_bins, max_rows, max_width }
-import ./positions { bin_shift, whole_turn }
+import ./positions { BinCount, bin_shift, whole_turn }
 import ./stepper { Cubic, Stepper, max_error }
 import ./tally { Profile, Sample }
 
@@ -51,7 +51,7 @@ pub fn Layout.best(stepper: Stepper, first: Int) -> Layout? {
   // any smaller one does. It misses by `miss`. A row is one of those counts, or a multiple of one.
   var best: Width? = none, least_cost = 0.75
   var count = 1, miss = step, last_count = 0, last_miss = whole_turn(stepper.bins)
-  loop {
+  while count <= max_width {
     var width = count
     while width <= max_width and 4 * width <= stepper.samples_in_reach - first {
       drift = F64(miss) / bin_size * F64(width / count)
@@ -63,7 +63,6 @@ pub fn Layout.best(stepper: Stepper, first: Int) -> Layout? {
     if miss == 0 or last_miss / miss > max_width { break }
     (count, last_count) = (last_count + count * Int(last_miss / miss), count)
     (miss, last_miss) = (last_miss % miss, miss)
-    if count > max_width { break }
   }
 
   width = try best
@@ -93,7 +92,7 @@ fn restart_cost(width: Size, bins: Int) -> Int { column_cost * width + bin_cost 
 pub type Rows {
   columns: Columns,
   layout: Layout,
-  bins: Int,
+  bins: BinCount,
   first: Int,
   row_start: Int,  // The number of this row's first sample
   cubic: Cubic,
