@@ -185,3 +185,9 @@ test "a real star's arrivals seldom need the full evaluation" {
 
   expect unsettled <= 1
 }
+
+test "an uncertainty that ends exactly on half a turn is flagged, however its floats round" {
+  // At 10 Hz, half a turn is 50 ms.
+  micros = 499 * each(1..100)
+  expect arrival_for(["10"], "{micros}e-6", "{50_000 - micros}e-6").is_ambiguous
+}

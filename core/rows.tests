@@ -93,3 +93,9 @@ test "rows aren't used where they wouldn't pay, or would run out of reach" {
   expect Layout.best(stepper_for(["300", "1e3"], "0", "1e-3", 64), 0) is none
   expect Layout.best(stepper_for(["716"], "{(1 << 52) - each(1, 4, 100)}", "1", 64), 0) is none
 }
+
+// With its lead, each sample is just past an edge, and the Stepper's rounding takes some back over.
+test "the margin covers the Stepper's own rounding" {
+  start = each("-1.16e-11", "-1.163e-11", "-1.1639e-11")
+  expect check_rows(stepper_for(["10"], start, "0.001", 50_000), 200, block_size) == block_size
+}
