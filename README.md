@@ -56,18 +56,32 @@ A call that's refused fails with a `Problem`, and changes nothing. Times have to
 - **Direct evaluation** of a model with n rates is within 2(n + 1) × 2^-128 turns of the exact polynomial. Times are rounded to 2^-128 s as they're read.
 - **A stepped phase** is ahead of the direct one by between 0 and `step_bound`, which is 2^-32 turns, modulo a whole turn. It's never behind, so a sample that's exactly on a bin's edge goes into the bin that starts there.
 - **Stepping** takes only additions, and restarts from direct evaluation every 4,096 samples. It restarts sooner if F3 or a later rate would take it past the bound.
+- **A long fold** lays its samples out in rows that span nearly a whole number of turns, so that each column stays in one bin for many rows, and adds the rows with vector instructions. The few samples that come near a bin's edge are checked on their own, so each sample is still in the bin that its stepped phase names.
+- **Reading a number and numbering an arrival** use shorter arithmetic wherever that's sure to give the same answer, to the last bit.
 
-On one core of an AMD EPYC, folding into up to 1,024 bins takes about 1 ns a sample (1.4 ns without AVX-512), and an arrival takes about 100 ns. A model that has to restart every four samples takes about 50 ns a sample. To time it yourself: `stet build bench/main.stet -o tmp/bench && tmp/bench`.
+These times are for one core of a shared Intel Xeon, where they vary by a half from run to run.
+
+| Job | Time |
+|-|-|
+| Folding a long observation of 8-bit or 16-bit samples into up to 1,024 bins | 0.1 to 0.15 ns a sample, which is near the speed of reading them from memory |
+| Folding i32 samples, fewer than about 30,000 between gaps, or a star in a tight orbit | About 1 ns a sample |
+| Folding for a model that has to restart every four samples | About 50 ns a sample |
+| `fold.profile()` | 5 to 50 µs, so don't call it after every small batch |
+| Reading a date or an uncertainty | 10 to 15 ns, or about 200 ns if it has far more digits than a word holds |
+| An arrival within 136 years of the epoch | 20 to 30 ns for two to five rates |
+
+To time it yourself: `stet build bench/main.stet -o tmp/bench && tmp/bench`. bench/candidates.stet times a check of 300 trial stars on 10 million samples, and then 3 million arrivals. That takes about 0.6 s, and under 1 MB besides the samples.
 
 ## What's proved
 - 192-bit sums and differences are exact, and are refused just when they don't fit. Multiplying by a fraction loses less than 2^-128, and multiplying by a count loses nothing.
-- Rounding a phase to a turn number gives the nearest one.
-- Two phases are said to share a turn only if every phase between them has the same turn number. Finding the two phases at the ends of an arrival's uncertainty, and that the phase stays between them, is only tested.
-- Each addition that steps a phase is exact, modulo a turn. Adding a sample to a counter that isn't full raises its count by one and its sum by the sample. The loops around those two are only tested.
+- Rounding a `Fixed` to a turn number gives the nearest one. Most arrivals get theirs from a 128-bit estimate instead, which is only tested.
+- Two phases are said to share a turn only if every phase between them has the same turn number. That decides an arrival whose uncertainty ends very near half a turn. Most others are judged in floats, which is only tested. So is finding the two phases at the ends of an uncertainty, and that the phase stays between them.
+- Each addition that steps a phase is exact, modulo a turn. Adding a sample on its own to a counter that isn't full raises its count by one and its sum by the sample. The loops around those two are only tested, and so is folding in rows, which takes most samples of a long fold.
 
 ## What's only tested
 - Reading decimal text, and the accuracy of phases, turn numbers, offsets and ambiguity flags. They're compared with big integers, for generated stars of up to 8 rates, out to the end of their reach.
 - Stepped phases stay within the bound. core/stepper.stet gives the argument, and tests compare them with direct evaluation.
 - Every sample goes into exactly one bin, and no split into batches changes the profile. Tests compare a fold with a plain version, and a script checks the optimized build's totals on two billion samples.
+- The shortcuts change no answer. Tests compare short numbers with big integers, arrivals with full evaluation, and rows with stepping through each sample. core/short_numeral.stet, core/estimate.stet and core/rows.stet give the arguments. A script checks that the optimized build gives the same answers for bench/candidates.stet as the package did without them.
 
-Indexes, and sums that aren't meant to wrap, are checked at run time wherever they aren't proved.
+Indexes, and sums that aren't meant to wrap, are checked at run time wherever they aren't proved. The sums of a row's columns aren't checked. A limit on the number of rows keeps them in range, and tests fill them to that limit.

@@ -119,7 +119,8 @@ fn Fold.wait_longer(edit self) {
   @samples_to_wait = @last_wait
 }
 
-// Passes over samples that were lost, are spoiled, or belong to another Fold. It takes no time.
+// Passes over samples that were lost, are spoiled, or belong to another Fold. It takes no longer
+// for many than for one.
 pub fn Fold.skip(edit self, count: Int) fails Problem {
   require count >= 0
 
@@ -128,7 +129,8 @@ pub fn Fold.skip(edit self, count: Int) fails Problem {
   @next_sample += count
 }
 
-// Returns the profile of the samples so far. More can be added afterward.
+// Returns the profile of the samples so far. More can be added afterward. It may have to add up a
+// whole row, which takes as long as folding some 100,000 samples.
 pub fn Fold.profile(self) -> Profile {
   var profile = @tally.profile()
   if @rows is some(rows) { rows.add_to(edit profile) }
