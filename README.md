@@ -59,18 +59,18 @@ A call that's refused fails with a `Problem`, and changes nothing. Times have to
 - **A long fold** lays its samples out in rows that span nearly a whole number of turns, so that each column stays in one bin for many rows, and adds the rows with vector instructions. The few samples that come near a bin's edge are checked on their own, so each sample is still in the bin that its stepped phase names.
 - **Reading a number and numbering an arrival** use shorter arithmetic wherever that's sure to give the same answer, to the last bit.
 
-These times are for one core of a shared Intel Xeon, where they vary by a half from run to run.
+These times are for one core of a shared Intel Xeon, and can be twice as long when it's busy.
 
 | Job | Time |
 |-|-|
-| Folding a long observation of 8-bit or 16-bit samples into up to 1,024 bins | 0.1 to 0.15 ns a sample, which is near the speed of reading them from memory |
+| Folding a long observation of 8-bit or 16-bit samples into up to 1,024 bins | About 0.1 ns a sample, which is near the speed of reading them from memory |
 | Folding i32 samples, fewer than about 30,000 between gaps, or a star in a tight orbit | About 1 ns a sample |
 | Folding for a model that has to restart every four samples | About 50 ns a sample |
 | `fold.profile()` | 5 to 50 µs, so don't call it after every small batch |
 | Reading a date or an uncertainty | 10 to 15 ns, or about 200 ns if it has far more digits than a word holds |
 | An arrival within 136 years of the epoch | 20 to 30 ns for two to five rates |
 
-To time it yourself: `stet build bench/main.stet -o tmp/bench && tmp/bench`. bench/candidates.stet times a check of 300 trial stars on 10 million samples, and then 3 million arrivals. That takes about 0.6 s, and under 1 MB besides the samples.
+To time it yourself: `stet build bench/main.stet -o tmp/bench && tmp/bench`. bench/candidates.stet times a check of 300 trial stars on 10 million samples, and then 3 million arrivals. That takes about 0.5 s, and under 1 MB besides the samples.
 
 ## What's proved
 - 192-bit sums and differences are exact, and are refused just when they don't fit. Multiplying by a fraction loses less than 2^-128, and multiplying by a count loses nothing.
