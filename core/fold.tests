@@ -96,3 +96,31 @@ test "a short observation isn't folded in rows, but a longer one comes to be" {
   for _ in 0..5 { fold.add(recording) }
   expect fold.rows is not none
 }
+
+// A turn takes 16 samples, and each is in the middle of a sixteenth, so none is ever in doubt.
+test "no sample is lost or wrapped when rows restart at a limit" {
+  set_time_limit(120s)
+  (width, bins, limit) = each(
+    (16, 16, 16 << 15),   // The limit on rows
+    (4096, 1, 1 << 23),   // On the samples in a bin
+    (4096, 16, 1 << 25),  // On all the samples
+  )
+  var fold = fold_for(["1"], "0.03125", "0.0625", bins)
+  layout = Layout.best(fold.stepper, 0) else panic("rows pay for this star")
+  fold.rows = Rows.new(fold.stepper, 0, Layout { ..layout, width })
+
+  batch = List.filled(1 << 16, u16.max_value())
+  for _ in 1..limit / batch.size { fold.add(batch) }
+  fold.add(batch[1..])
+  expect fold.rows is not none
+
+  var at_limit = copy fold
+  at_limit.add(batch[..1])
+  expect at_limit.rows is none
+
+  fold.add(batch[..20_001])
+  count = (limit + 20_000) / bins
+  expect fold.rows is not none
+  expect fold.profile()
+    == Profile { sums: List.filled(bins, i128(65_535) * count), counts: List.filled(bins, count) }
+}

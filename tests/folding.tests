@@ -15,9 +15,29 @@ fn new_fold(is_wild: Bool, bins: Int) -> Fold {
   Fold.new(Model.new(Seconds.parse("0"), rates), Seconds.parse(start), Seconds.parse("0.001"), bins)
 }
 
-fn noise(count: Size) -> List<i32> {
+// A long observation of any of these but i32 is folded in rows.
+type SampleType = as_u8 | as_i8 | as_u16 | as_i16 | as_i32
+
+// Returns samples from all over a type's range.
+fn noise(count: Size, kind: SampleType = :as_i32) -> List<i32> {
   var rng = random.new(7)
-  List.filled_by(count, _ => i32.wrap(rng.next()))
+  List.filled_by(count, _ => match kind {
+    :as_u8 => i32(u8.wrap(rng.next()))
+    :as_i8 => i32(i8.wrap(rng.next()))
+    :as_u16 => i32(u16.wrap(rng.next()))
+    :as_i16 => i32(i16.wrap(rng.next()))
+    :as_i32 => i32.wrap(rng.next())
+  })
+}
+
+fn add_as(edit fold: Fold, samples: [i32], kind: SampleType) {
+  match kind {
+    :as_u8 => fold.add(samples.map(sample => u8(sample)))
+    :as_i8 => fold.add(samples.map(sample => i8(sample)))
+    :as_u16 => fold.add(samples.map(sample => u16(sample)))
+    :as_i16 => fold.add(samples.map(sample => i16(sample)))
+    :as_i32 => fold.add(samples)
+  }
 }
 
 fn empty_profile(bins: Size) -> Profile {
@@ -34,7 +54,7 @@ fn plain_add(edit profile: Profile, sample_number: Int, sample: i32) {
 }
 
 type BatchSize = Int where 0 <= it <= 5000
-type Step = add(BatchSize) | skip(u16)
+type Step = add(BatchSize, SampleType) | skip(u16)
 type Steps = List<Step> where it.size <= 6
 
 test "a fold agrees with the plain version" (steps: Steps, extra_bins: u8) {
@@ -44,9 +64,9 @@ test "a fold agrees with the plain version" (steps: Steps, extra_bins: u8) {
   var expected = empty_profile(bins), next = 0
   for step in steps {
     match step {
-      :add(count) => {
-        samples = noise(count)
-        fold.add(samples)
+      :add(count, kind) => {
+        samples = noise(count, kind)
+        add_as(edit fold, samples, kind)
         for i, sample in samples { plain_add(edit expected, next + i, sample) }
         next += count
       }
@@ -60,19 +80,61 @@ test "a fold agrees with the plain version" (steps: Steps, extra_bins: u8) {
   }
 }
 
-test "each sample is in the one bin that its stepped phase names" {
-  bins = each(1, 2, 127, 1024, 50_000)
-  var fold = new_fold(each(false, true), bins), expected = empty_profile(bins)
-  samples = noise(9000)
-  fold.add(samples)
-  for i, phase in fold.phases(0, samples.size) {
+fn profile_by_phases(phases: [F64], samples: [i32], bins: Size) -> Profile {
+  var profile = empty_profile(bins)
+  for i, phase in phases {
     bin = (phase * F64(bins)).floor().to_int() else panic("a phase is finite")
-    expected.sums[bin] += samples[i]
-    expected.counts[bin] += 1
+    profile.sums[bin] += samples[i]
+    profile.counts[bin] += 1
   }
 
-  expect fold.profile() == expected
+  profile
+}
+
+test "each sample is in the one bin that its stepped phase names" {
+  bins = each(1, 2, 127, 1024, 50_000)
+  var fold = new_fold(each(false, true), bins)
+  samples = noise(9000)
+  fold.add(samples)
+  expect fold.profile() == profile_by_phases(fold.phases(0, samples.size), samples, bins)
   expect fold.profile().counts.sum() == samples.size
+}
+
+// Rows are only started once an observation is known to be long, as it is by this sample.
+const late = 1_000_000
+
+fn late_fold(bins: Int) -> Fold {
+  var fold = new_fold(is_wild: false, bins)
+  fold.skip(late)
+  fold
+}
+
+test "each sample of a long observation is in that one bin too, whatever its type" {
+  (bins, kind) = (each(1, 2, 127, 1024), each(SampleType.all))
+  samples = noise(40_000, kind)
+  var fold = late_fold(bins)
+  add_as(edit fold, samples, kind)
+  expect fold.profile() == profile_by_phases(fold.phases(late, samples.size), samples, bins)
+}
+
+test "batches of any sizes and types give a long observation the same profile" (
+  batches: List<(BatchSize, SampleType)>,
+) {
+  samples = noise(30_000).map(sample => sample & 127)  // These fit in every type.
+  var fold = late_fold(100), merged = empty_profile(100), at: Size = 0
+  for (size, kind) in batches.map(((size, kind)) => (Int(size), kind)) + [(samples.size, :as_i16)] {
+    batch = samples[at..].first_items(size)
+    add_as(edit fold, batch, kind)
+
+    var separate = late_fold(100)
+    separate.skip(at)
+    add_as(edit separate, batch, kind)
+    merged.merge(separate.profile())
+    at += batch.size
+  }
+
+  expected = profile_by_phases(fold.phases(late, samples.size), samples, 100)
+  expect fold.profile() == expected and merged == expected
 }
 
 const recording = noise(13_000)
