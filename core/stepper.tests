@@ -94,3 +94,80 @@ test "bad sampling is refused" {
   expect stepper_for(["1"], "0", "1", each(0, -1, max_bins + 1)) fails :bad_bin_count(_)
   expect stepper_for(["1000"], "1e18", "1", 8) fails :out_of_reach
 }
+
+// Returns the most that a block's stepped phases are from the direct ones with their lead.
+fn Stepper.worst_error(self) -> F64 {
+  var worst = 0.0
+  for sample, phase in @phases(0, block_size) {
+    error = phase - @model.phase_after(@elapsed_at(sample)).fraction().to_float() - 0.5.powi(33)
+    worst = max(worst, (error - error.round()).abs())
+  }
+
+  worst
+}
+
+// Random stars are seldom this near the limit. Rows rely on `max_error` having 2^-36 to spare.
+test "a run is within its error for the wildest star that gets one so long" {
+  size = 1 << each(3..13)
+  sign = each("", "-")
+  var tame = 1e-30, wild = 1e10
+  for _ in 0..30 {
+    snap = (tame * wild).sqrt()
+    stepper = stepper_for(["300.1", "0.01", "-1e-4", "{sign}{snap}"], "-2", "1e-3", 1000)
+    if stepper.run_size(0) >= size { tame = snap } else { wild = snap }
+  }
+
+  stepper = stepper_for(["300.1", "0.01", "-1e-4", "{sign}{tame}"], "-2", "1e-3", 1000)
+  expect stepper.run_size(0) == size
+  expect 0.5.powi(37) < stepper.worst_error() <= max_error - 0.5.powi(36)
+}
+
+test "a bound on a derivative covers the exact phase's differences" (seed: u64) {
+  var rng = random.new(seed)
+  star = any_star(edit rng)
+  model = star.model()
+  start = any_time(edit rng, model.reach())
+  interval = any_span(edit rng, rng.between(-20, 8)).add_int(1)
+  stepper = Stepper.new(model, seconds_of(start), seconds_of(interval), 1)
+  count = 1 << rng.between(2, 25)
+  for order in [2, 4] {
+    for first in [0, count - order] {
+      var phases =
+        List.filled_by(order + 1, i => star.phase(start.add(interval.mul_int(first + i))))
+      for _ in 0..order {
+        phases = List.filled_by(phases.size - 1, i => phases[i + 1].sub(phases[i]))
+      }
+
+      // Each exact phase was rounded down by up to a unit.
+      units = phases[0].abs().sub_int(16).to_float() else panic("a phase is finite")
+      expect units * 0.5.powi(128) <= 1.000_001 * stepper.derivative_bound(order, 0, count)
+    }
+  }
+}
+
+test "a certain bin is the one that stepping gives" (seed: u64) {
+  var rng = random.new(seed)
+  model = any_star(edit rng).model()
+  start = seconds_of(any_time(edit rng, model.reach()))
+  interval = seconds_of(any_span(edit rng, rng.between(-20, 8)).add_int(1))
+  stepper = Stepper.new(model, start, interval, rng.between(1, 1 << rng.between(0, 24)))
+  var bins = List.filled(block_size, u32(0))
+  stepper.write_bins(0, edit bins)
+  for sample in 0..min(block_size, stepper.samples_in_reach) by 13 {
+    expect (stepper.certain_bin(sample) else bins[sample]) == bins[sample]
+  }
+}
+
+// The bound is 2.3283e-10 turns.
+test "a bin is uncertain just when the phase is within the bound of its end" {
+  (phase, bin) = each(
+    ("0.25", some(1)),
+    ("0.24999999999999999999999", none),
+    ("0.24999999976718", none),
+    ("0.24999999976716", some(0)),
+    ("-2.3282e-10", none),
+    ("-2.3284e-10", some(3)),
+  )
+  expect stepper_for(["1"], phase, "1", 4).certain_bin(0) == bin
+  expect stepper_for(["1"], phase, "1", 1).certain_bin(0) == 0
+}
