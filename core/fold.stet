@@ -25,6 +25,7 @@ pub type Fold {
   samples_to_wait: Int = 0,
   last_wait: Int = 0,
 } where next_sample >= 0 and block_bins.size == block_size
+  claim @tally.has_bins(@stepper.bins)
 
 // Sample n is at the time `start + n * interval`. `bins` is from 1 to `max_bins`.
 pub fn Fold.new(take model: Model, start: Seconds, interval: Seconds, bins: Int) -> Fold
