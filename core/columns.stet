@@ -10,7 +10,11 @@
 // its cell is noted there. A bin's total is the cells that left it or are still in it, less those
 // that came in. Cells are added modulo 2^64, which loses nothing, since that total fits.
 
-import ./positions { BinCount, add_positions, bin_shift, sub_positions, whole_turn }
+part proofs/columns
+
+import ./positions {
+  BinCount, Shift, add_positions, bin_shift, is_in_a_bin, place_of, sub_positions, whole_turn,
+}
 import ./tally { Profile, Sample }
 
 // A Column numbers itself and its bin in 16 bits. Rows that used all 16 would be no faster.
@@ -71,21 +75,30 @@ pub fn Columns.new(bins: BinCount, width: Width, step: u64, start: u64) -> Colum
 }
 
 inline fn bin_and_depth(position: u64, bins: BinCount) -> (Size, u32) {
+  claim (result.0 << 32) + result.1 == place_of(position, bins)
+  claim if position < whole_turn(bins) { result.0 < bins } by { is_in_a_bin(position, bins) }
+
   top = position >> (bin_shift(bins) - 32)
   (Int(top >> 32), u32.wrap(top))
 }
 
 // By the three-distance theorem, the next deeper column is always `shallowest` columns later, or
 // `deepest` earlier, or both. Those two are the columns of least and most depth, apart from
-// column 0.
+// column 0. The proofs don't rest on that theorem, since the order is checked as it's made.
 fn sorted_columns(bins: BinCount, width: Width, step: u64) -> List<Column> {
+  proved require step < whole_turn(bins)
+  claim result.size == width and are_in_order(result) and are_stepped(result, bins, step)
+
   turn = whole_turn(bins)
   in_bin = (u64(1) << bin_shift(bins)) - 1
   var shallowest = 1, shallowest_at = step, deepest = 1, deepest_at = step
   while shallowest + deepest < width {
     decreases width - shallowest - deepest
+    invariant shallowest >= 1 and shallowest_at == position_of(shallowest, step, turn)
+    invariant deepest >= 1 and deepest_at == position_of(deepest, step, turn)
 
     both_at = add_positions(shallowest_at, deepest_at, turn)
+    proof positions_add(shallowest, deepest, step, turn)
     if both_at & in_bin < shallowest_at & in_bin {
       (shallowest, shallowest_at) = (shallowest + deepest, both_at)
     } else {
@@ -95,9 +108,29 @@ fn sorted_columns(bins: BinCount, width: Width, step: u64) -> List<Column> {
 
   back = sub_positions(0, deepest_at, turn)
   both = add_positions(shallowest_at, back, turn)
+  proof positions_add(deepest, -deepest, step, turn)
+  proof positions_add(shallowest, -deepest, step, turn)
+  prove back == position_of(-deepest, step, turn)
+  prove both == position_of(shallowest - deepest, step, turn)
+
   var columns = List.filled(width, Column { depth: 0, index: 0, bin: 0 })
-  var index = 0, position: u64 = 0
-  for edit column in columns {
+  var index = 0, position: u64 = 0, last_depth = -1
+  for rank, edit column in columns {
+    invariant position == position_of(index, step, turn)
+    invariant are_in_order(columns[..rank])
+    invariant every i in 0..rank {
+      columns[i].index < width
+        and columns[i].is_stepped(bins, step)
+        and position_of(columns[i].index, step, turn) & in_bin <= last_depth
+        and columns[i].depth <= last_depth >> (bin_shift(bins) - 32)
+    }
+
+    if index >= width or Int(position & in_bin) <= last_depth {
+      panic("each column is deeper than the last")
+    }
+
+    proof depths_keep_order(last_depth, position, bin_shift(bins))
+    last_depth = Int(position & in_bin)
     (bin, depth) = bin_and_depth(position, bins)
     column = Column { depth, index: u16(index), bin: u16(bin) }
 
@@ -105,6 +138,8 @@ fn sorted_columns(bins: BinCount, width: Width, step: u64) -> List<Column> {
     goes_back = index >= width - shallowest
     index += (if goes_on { shallowest } else { 0 }) - (if goes_back { deepest } else { 0 })
     move = if not goes_back { shallowest_at } else if goes_on { both } else { back }
+    spec hop = (if goes_on { shallowest } else { 0 }) - (if goes_back { deepest } else { 0 })
+    proof positions_add(index - hop, hop, step, turn)
     position = add_positions(position, move, turn)
   }
 
@@ -132,6 +167,7 @@ const look_ahead = 2048
 // The additions can't wrap within `max_rows`.
 simd fn add_each<T: Sample>(samples: [T], edit sums: [i32], head: Size) {
   require sums.size == samples.size, head < lanes
+  claim has_added(samples, sums, old sums, samples.size)
 
   if samples.size < 2 * lanes {
     for i, sample in samples { sums[i] = sums[i] +% sample.widened() }
@@ -141,6 +177,8 @@ simd fn add_each<T: Sample>(samples: [T], edit sums: [i32], head: Size) {
   add_lanes(samples, edit sums, 0, k => k < i32(head))
   var at = head
   while at + 2 * lanes <= samples.size {
+    invariant at <= samples.size and has_added(samples, sums, old sums, at)
+
     samples.prefetch(at + look_ahead)
     add_lanes(samples, edit sums, at, _ => true)
     add_lanes(samples, edit sums, at + lanes, _ => true)
@@ -164,6 +202,14 @@ inline fn add_lanes<T: Sample>(
   is_wanted: fn(i32) -> Bool,
 ) {
   require sums.size == samples.size, at + lanes <= samples.size
+  claim every i in 0..sums.size {
+    sums[i]
+      == if at <= i < at + lanes and is_wanted(i32(i - at)) {
+        (old sums)[i] +% samples[i].widened()
+      } else {
+        (old sums)[i]
+      }
+  }
 
   var row = [i32(0); lanes]
   for k in 0..lanes { row[k] = samples[at + k].widened() }
