@@ -10,12 +10,13 @@
 // its cell is noted there. A bin's total is the cells that left it or are still in it, less those
 // that came in. Cells are added modulo 2^64, which loses nothing, since that total fits.
 
-part proofs/columns
+part proofs/columns, proofs/crossings
 
+import ./entries { Entry, Measure, one_more, total_of }
 import ./positions {
   BinCount, Shift, add_positions, bin_shift, is_in_a_bin, place_of, sub_positions, whole_turn,
 }
-import ./tally { Profile, Sample }
+import ./tally { Profile, Sample, fits_16_bits }
 
 // A Column numbers itself and its bin in 16 bits. Rows that used all 16 would be no faster.
 pub const max_width = 1 << 15
@@ -48,30 +49,50 @@ pub type Columns {
   rows_done: RowCount = 0,
   row_limit: RowCount,
   pub readonly next_column: Size = 0,
+  // Each sample so far, and the bin that its column was in.
+  pub readonly entries: ProofOnly<List<Entry>> = proof_only([]),
+  // Where each column is in `by_depth`.
+  ranks: ProofOnly<List<Size>>,
+  most_in_a_bin: ProofOnly<Int>,
 }
 
 // `step` and `start` are positions. The step has to be odd, so that no two columns tie.
 pub fn Columns.new(bins: BinCount, width: Width, step: u64, start: u64) -> Columns {
   require bins <= max_column_bins, step % 2 == 1, step < whole_turn(bins), start < whole_turn(bins)
+  claim result.is_valid(bins) and result.width() == width
+  claim result.next_column == 0 and result.entries.is_empty()
 
   by_depth = sorted_columns(bins, width, step)
   (start_bin, start_depth) = bin_and_depth(start, bins)
 
   // Wherever a row starts, a bin's columns are from just two of the bins that they begin in.
   var counts = List.filled(bins, 0)
-  for column in by_depth { counts[column.bin] += 1 }
+  for rank, column in by_depth {
+    invariant every bin in 0..bins {
+      counts[bin] == by_depth[..rank].count(other => other.bin == bin)
+    }
+
+    counts[column.bin] += 1
+  }
+
   most_in_a_bin = min(width, 2 * (counts.max() else panic("there's a bin")))
 
-  Columns {
+  proof all_have_ranks(by_depth)
+  columns = Columns {
     bins,
     sums: List.filled(width, i32(0)),
     crossings: List.filled(2 * bins, u64(0)),
     start_bin,
     start_depth,
     first_carried: by_depth.partition_point(column => column.depth <= ~start_depth),
+    ranks: proof_only(ranks_in(by_depth)),
     by_depth,
     row_limit: min(max_rows, max_count / most_in_a_bin),
+    most_in_a_bin: proof_only(most_in_a_bin),
   }
+
+  proof columns.starts_empty()
+  columns
 }
 
 inline fn bin_and_depth(position: u64, bins: BinCount) -> (Size, u32) {
@@ -151,10 +172,25 @@ pub fn Columns.width(self) -> Size { @sums.size }
 // Adds samples of up to 16 bits to the row, which has to have room for them.
 pub fn Columns.add<T: Sample>(edit self, samples: [T]) {
   require samples.size <= @width() - @next_column
+  proved require T.is_narrow, @is_valid(@bins)
+  claim @is_valid(@bins) and @next_column == old @next_column + samples.size
+  claim @entries == old @entries + (old self).entries_for(samples)
+  claim identical(self, Columns {
+    ..old self,
+    sums: @sums,
+    next_column: @next_column,
+    entries: proof_only(@entries),
+  })
 
+  claim @width() == (old self).width()
+
+  spec before = self
+  spec added = @entries_for(samples)
   head = (-@next_column).floor_mod(lanes)
   add_each(samples, edit @sums[@next_column..@next_column + samples.size], head)
   @next_column += samples.size
+  @entries = proof_only(@entries + added)
+  proof before.adding_keeps_totals(self, added)
 }
 
 // One AVX-512 vector of sums, which is also a cache line.
@@ -226,22 +262,35 @@ pub fn Columns.has_room(self) -> Bool { @rows_done + 2 <= @row_limit }
 // Ends a row that's full, and begins one at the position `start`.
 pub fn Columns.next_row(edit self, start: u64) {
   require @next_column == @width(), @has_room(), start < whole_turn(@bins)
+  proved require @is_valid(@bins)
+  claim @is_valid(old @bins) and @width() == (old self).width()
+  claim @next_column == 0 and @entries == old @entries
 
+  spec full = self
   @rows_done += 1
   @next_column = 0
+  proof full.ending_a_row_keeps_totals(self)
   (bin, depth) = bin_and_depth(start, @bins)
 
   // Either way around gives the same totals, so this takes the shorter.
   ahead = if bin >= @start_bin { bin - @start_bin } else { bin + @bins - @start_bin }
   if ahead <= @bins / 2 {
     for _ in 0..ahead {
+      invariant @is_valid(old @bins)
+
       @carry_deeper_than(-1)
+      spec before = self
       (@start_bin, @first_carried) = ((@start_bin + 1) % @bins, @width())
+      proof before.renaming_keeps_totals(self)
     }
   } else {
     for _ in ahead..@bins {
+      invariant @is_valid(old @bins)
+
       @carry_deeper_than(u32.max_value())
+      spec before = self
       (@start_bin, @first_carried) = ((@start_bin + @bins - 1) % @bins, 0)
+      proof @renaming_keeps_totals(before)
     }
   }
 
@@ -251,24 +300,40 @@ pub fn Columns.next_row(edit self, start: u64) {
 
 // Moves columns across their edges, until just those that are deeper than `limit` are carried.
 fn Columns.carry_deeper_than(edit self, limit: Int) {
+  proved require @is_valid(@bins), @next_column == 0
+  claim @is_valid(@bins)
+  claim identical(self, Columns {
+    ..old self,
+    crossings: @crossings,
+    first_carried: @first_carried,
+  })
+
+  spec before = self
   edit edges = @crossings[@start_bin + 1..]
   sums = @sums[..]
   by_depth = @by_depth[..]
   count = u64(@rows_done) << count_shift
   var at = @first_carried
   while at > 0 and by_depth[at - 1].depth > limit {
+    invariant at <= by_depth.size and before.has_noted(edges, at)
+
     at -= 1
+    proof before.one_more_cell(at)
     column = by_depth[at]
     edges[column.bin] = edges[column.bin] +% (count +% u64.wrap(sums[column.index]))
   }
 
   while at < by_depth.size and by_depth[at].depth <= limit {
+    invariant at <= by_depth.size and before.has_noted(edges, at)
+
     column = by_depth[at]
     edges[column.bin] = edges[column.bin] -% (count +% u64.wrap(sums[column.index]))
+    proof before.one_more_cell(at)
     at += 1
   }
 
   @first_carried = at
+  proof before.crossing_keeps_totals(self)
 }
 
 inline fn Columns.bin_at(self, rank: Size) -> Size {
@@ -304,29 +369,91 @@ pub fn Columns.find_near_edges(self, margin: u32, edit found: List<Placed>) {
 // Adds all the samples so far to a profile.
 pub fn Columns.add_to(self, edit profile: Profile) {
   require profile.counts.size == @bins
+  proved require @is_valid(@bins)
+  claim profile.counts.size == @bins
+  claim every bin in 0..@bins {
+    every measure: Measure {
+      profile.total(bin, measure)
+        == (old profile).total(bin, measure) + total_of(@entries, bin, measure)
+    }
+  }
 
-  // Each bin is here twice, as in `crossings`. Nothing ever comes up into the first.
+  totals = @packed_totals()
+  for bin in 0..@bins {
+    invariant profile.counts.size == @bins
+    invariant every other in 0..@bins {
+      every measure: Measure {
+        profile.total(other, measure) - (old profile).total(other, measure)
+          == if other < bin { total_of(@entries, other, measure) } else { 0 }
+      }
+    }
+
+    proof @total_fits(bin)
+    (count, sum) = unpacked(totals[bin] +% totals[bin + @bins])
+    prove count == total_of(@entries, bin, :count) and sum == total_of(@entries, bin, :sum)
+    profile.sums[bin] += sum
+    profile.counts[bin] += count
+  }
+}
+
+// Returns a cell's count and its sum.
+inline fn unpacked(cell: u64) -> (Int, Int) {
+  claim 0 <= result.0 < 1 << (64 - count_shift)
+  claim -(1 << (count_shift - 1)) <= result.1 < 1 << (count_shift - 1)
+  claim is_same_word(cell, packed(result.0, result.1))
+
+  sum = Int.wrap(cell <<% (64 - count_shift)) >> (64 - count_shift)
+  (Int((cell -% u64.wrap(sum)) >> count_shift), sum)
+}
+
+// Each bin is here twice, as in `crossings`. Nothing ever comes up into the first.
+fn Columns.packed_totals(self) -> List<u64> {
+  proved require @is_laid_out()
+  claim result.size == 2 * @bins
+  claim every slot, total in result {
+    is_same_word(
+      total,
+      @left(slot) + packed(@in_slot(@cells(:count), slot), @in_slot(@cells(:sum), slot)),
+    )
+  }
+
   var totals = List.filled(2 * @bins, u64(0))
   for bin in 1..2 * @bins {
+    invariant every slot in 0..bin - 1 { is_same_word(totals[slot], @left(slot)) }
+    invariant is_same_word(totals[bin - 1], -@came_up(bin - 1))
+
     totals[bin - 1] = totals[bin - 1] +% @crossings[bin]
     totals[bin] = 0 -% @crossings[bin]
   }
 
-  @add_cells(@by_depth[..@first_carried], edit totals[@start_bin..])
-  @add_cells(@by_depth[@first_carried..], edit totals[@start_bin + 1..])
-
-  for bin in 0..@bins {
-    total = totals[bin] +% totals[bin + @bins]
-    sum = Int.wrap(total <<% (64 - count_shift)) >> (64 - count_shift)
-    profile.sums[bin] += sum
-    profile.counts[bin] += Int((total -% u64.wrap(sum)) >> count_shift)
+  prove every slot, total in totals { is_same_word(total, @left(slot)) }
+  @add_cells(0, @first_carried, edit totals[@start_bin..])
+  prove every slot, total in totals {
+    is_same_word(total, @left(slot) + @packed_up_to(@first_carried, slot - @start_bin))
   }
+
+  @add_cells(@first_carried, @width(), edit totals[@start_bin + 1..])
+  totals
 }
 
-fn Columns.add_cells(self, columns: [Column], edit totals: [u64]) {
+// Adds the cells of the columns in `by_depth[from..to]`.
+fn Columns.add_cells(self, from: Size, to: Size, edit totals: [u64]) {
+  proved require @is_laid_out()
+  claim every bin, total in totals {
+    is_same_word(total, Int((old totals)[bin]) + @packed_up_to(to, bin) - @packed_up_to(from, bin))
+  }
+
   sums = @sums[..]
   (rows_done, next_column) = (@rows_done, @next_column)
-  for column in columns {
+  for i, column in @by_depth[from..to] {
+    invariant every bin, total in totals {
+      is_same_word(
+        total,
+        Int((old totals)[bin]) + @packed_up_to(from + i, bin) - @packed_up_to(from, bin),
+      )
+    }
+
+    proof @one_more_cell(from + i)
     count = u64(rows_done + Int(column.index < next_column)) << count_shift
     totals[column.bin] = totals[column.bin] +% (count +% u64.wrap(sums[column.index]))
   }

@@ -44,6 +44,7 @@ pub fn Fold.add<T: Sample>(edit self, samples: [T]) fails Problem {
   var done: Size = 0
   while done < samples.size {
     decreases samples.size - done
+    invariant T.is_narrow or @rows is none
 
     if T.is_narrow and @rows is none and @samples_to_wait <= 0 { @start_rows(samples.size - done) }
     done += if @rows is none {
@@ -74,6 +75,8 @@ fn Fold.step_block_of(edit self, sample: Int) {
 
 // Folds samples up to the end of a row, and returns how many.
 fn Fold.add_to_row<T: Sample>(edit self, samples: [T]) -> Size {
+  proved require T.is_narrow
+
   first = @next_sample
   count = @open_rows().add(samples)
   @next_sample += count

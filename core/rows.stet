@@ -100,6 +100,7 @@ pub type Rows {
   doubtful: List<Placed> = [],
   doubts_left: Int,
 }
+  claim @columns.is_valid(@bins)
 
 // Begins at sample `first`. Returns none if too many samples would be doubtful.
 pub fn Rows.new(stepper: Stepper, first: Int, layout: Layout) -> Rows? {
@@ -137,6 +138,8 @@ fn Rows.find_doubtful(edit self) -> Bool {
 
 // Folds samples of up to 16 bits until the row is full, and returns how many.
 pub fn Rows.add<T: Sample>(edit self, samples: [T]) -> Size {
+  proved require T.is_narrow
+
   count = min(samples.size, @layout.width - @columns.next_column)
   @columns.add(samples[..count])
   count

@@ -97,7 +97,10 @@ pub fn Tally.new(bins: Size) -> Tally {
 pub trait Sample {
   const is_narrow: Bool = true  // It has up to 16 bits.
   widened(self) -> i32
+    claim if Self.is_narrow { fits_16_bits(result) }
 }
+
+pub spec fn fits_16_bits(sample: Int) -> Bool { -32_768 <= sample <= 65_535 }
 
 pub u8 is Sample {
   fn widened(self) -> i32 { self }
