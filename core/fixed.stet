@@ -167,12 +167,29 @@ pub fn Fixed.to_decimal(self, places: Size) -> Text {
 
 // Returns the number in units of 2^-128.
 internal fn Fixed.to_units(self) -> Integer {
+  claim result.value() == @units()
+
   Integer.from_int(@whole).shl(128).add(Nat.from_limbs([@low, @high]).to_integer())
 }
 
 // Returns this many units of 2^-128, or none if that doesn't fit.
 internal fn Fixed.from_units(units: Integer) -> Fixed? {
+  claim (result is not none) == fits(units.value())
+  claim if result is some(number) { number.units() == units.value() }
+
   whole = units.shr(128)
   words = units.sub(whole.shl(128)).magnitude.low_limbs(2)
   Fixed { whole: try whole.to_int(), high: words[1], low: words[0] }
+}
+
+// Shifting a word up by `64 - down` bits leaves its two parts in two words.
+pub proof fn word_splits(word: u64, down: Int) {
+  require 1 <= down <= 63
+  claim Int(word >> down) * (1 << 64) + Int(word <<% (64 - down)) == Int(word) * (1 << (64 - down))
+}
+
+// The parts of two neighboring words don't overlap.
+pub proof fn words_join(high: u64, low: u64, down: Int) {
+  require 1 <= down <= 63
+  claim Int((high <<% (64 - down)) | (low >> down)) == Int(high <<% (64 - down)) + Int(low >> down)
 }

@@ -10,8 +10,12 @@ part arrival
 
 import big { Nat }
 import ./estimate { Estimator, Reading }
-import ./fixed { Fixed, Fraction }
+import ./fixed { Fixed, Fraction, word_splits, words_join }
 import ./numeral { Numeral }
+import ./polynomial {
+  horner, is_light, magnitude, of_reach, rounded_product, weight_covers_step, weight_falls,
+  weight_from, weight_grows,
+}
 import ./problem { Problem }
 import ./seconds { Seconds }
 
@@ -20,7 +24,7 @@ type Scale = Int where 1 <= it <= 62
 
 // Within the reach, the phase and its slope stay below 2^62, which is half of what a Fixed holds.
 // The other half is room for rounding.
-const max_turns = 4_611_686_018_427_387_904.0
+const max_turns = 1 << 62
 
 // 2^-64 of a turn. That's more than rounding can move a phase, even counting what a few times lose
 // when they're read, since no frequency is above 2^61 Hz.
@@ -34,9 +38,14 @@ pub type Model {
   // The most Hz that the star gains or loses in a second, within reach
   max_acceleration: F64 = 0.0,
 } where coefficients.size >= 2
+  claim is_light(@coefficients)
 
 // A time's distance from the epoch, as a fraction of the reach.
 data Place { is_before: Bool, distance: Fraction }
+
+spec fn Place.units(self) -> Int {
+  if @is_before { -@distance.units() } else { @distance.units() }
+}
 
 // `rates` are the spin frequency at `epoch` in Hz, and then as many of its derivatives as are
 // known: a timing file's F0, F1, F2 and so on. `phase` is the count of turns at `epoch`.
@@ -53,6 +62,7 @@ pub fn Model.new(epoch: Seconds, rates: [Str], phase: Str = "0") -> Model fails 
   var scale: Scale = 1, too_long = 63
   while too_long - scale > 1 {
     decreases too_long - scale
+    invariant is_light(coefficients)
 
     middle = (scale + too_long) / 2
     coefficients = scaled_terms(numerals, middle) catch _ {
@@ -72,18 +82,33 @@ type TooLarge { power: Int }
 
 // Returns the Taylor coefficients, where the one of x^n is `numerals[n] * reach^n / n!`.
 fn scaled_terms(numerals: [Numeral], scale: Scale) -> List<Fixed> fails TooLarge {
-  var coefficients = List<Fixed>(), factorial = Nat.from_u64(1), turns = 0.0
+  claim if succeeds { is_light(result) }
+
+  var coefficients = List<Fixed>(), factorial = Nat.from_u64(1), turns = Fixed { whole: 0 }
   for power, term in numerals {
+    invariant coefficients.size == power and is_light(coefficients)
+    invariant turns.units() == weight_from(coefficients, 0)
+
     weight = max(power, 1)
     factorial = factorial.mul(Nat.from_u64(u64(weight)))
     coefficient = term.scaled(Nat.from_u64(1).shl(scale * power), factorial)
       else fail TooLarge { power }
-    turns += F64(weight) * coefficient.to_float().abs()
-    if turns >= max_turns { fail TooLarge { power } }
+    turns = with_term(turns, coefficient, weight) else fail TooLarge { power }
+    proof weight_grows(coefficients, 0, coefficient)
     coefficients.push(coefficient)
   }
 
   coefficients
+}
+
+// Returns `turns + weight * |coefficient|`, if that's below `max_turns`.
+fn with_term(turns: Fixed, coefficient: Fixed, weight: Size) -> Fixed? {
+  spec total = turns.units() + weight * magnitude(coefficient.units())
+
+  claim if result is some(sum) { sum.units() == total and total < 1 << 190 }
+
+  sum = try Fixed.from_units(turns.to_units().add(coefficient.to_units().abs().mul_int(weight)))
+  if sum.whole < max_turns { sum } else { none }
 }
 
 // The model covers the times that are less than this many seconds from its epoch. Further out, its
@@ -93,7 +118,25 @@ pub fn Model.reach(self) -> Int { 1 << @scale }
 // Returns the count of turns at `time`, with its fraction. For a model of n rates, it's within
 // 2(n + 1) units of 2^-128 of the exact polynomial.
 pub fn Model.phase_at(self, time: Seconds) -> Fixed fails Problem {
+  spec elapsed = time.value.units() - @epoch.value.units()
+
+  claim never panics
+  claim if @covers(elapsed) {
+    succeeds and result.units() == @phase(elapsed)
+  } else {
+    fails :out_of_reach
+  }
+
   @phase_after(@elapsed(time) else fail :out_of_reach)
+}
+
+// In claims, a time is in units of 2^-128 s from the epoch, and a phase in units of 2^-128 turns.
+internal spec fn Model.covers(self, elapsed: Int) -> Bool {
+  magnitude(elapsed) < (1 << @scale) * (1 << 128)
+}
+
+internal spec fn Model.phase(self, elapsed: Int) -> Int {
+  horner(@coefficients, 0, of_reach(elapsed, @scale))
 }
 
 // Returns the seconds from the epoch to `time`, or none if that's out of reach.
@@ -103,27 +146,56 @@ internal fn Model.elapsed(self, time: Seconds) -> Fixed? {
 }
 
 internal fn Model.reaches(self, elapsed: Fixed) -> Bool {
+  claim result == @covers(elapsed.units())
+
   Fixed { whole: -@reach() } < elapsed and elapsed.whole < @reach()
 }
 
 // Evaluates the phase at this many seconds from the epoch, by Horner's rule.
 internal fn Model.phase_after(self, elapsed: Fixed) -> Fixed {
+  require @reaches(elapsed)
+  claim never panics
+  claim result.units() == @phase(elapsed.units()) and magnitude(result.units()) < 1 << 190
+
   place = @place(elapsed)
   last = @coefficients.size - 1
   var phase = @coefficients[last]
-  for power in reverse 0..last { phase = place.multiply_add(phase, @coefficients[power]) }
+  for power in reverse 0..last {
+    invariant phase.units() == horner(@coefficients, power, place.units())
+    invariant magnitude(phase.units()) <= weight_from(@coefficients, power)
+
+    proof weight_falls(@coefficients, power)
+    phase = place.multiply_add(phase, @coefficients[power])
+  }
+
   phase
 }
 
 // Evaluates the phase and its slope. Returns none if the star isn't turning forward.
 fn Model.read_in_full(self, elapsed: Fixed) -> Reading? {
+  require @reaches(elapsed)
+  claim never panics
+  claim if result is some(reading) { reading.turn == turn_number(@phase(elapsed.units())) }
+
   place = @place(elapsed)
   last = @coefficients.size - 1
   var slope = @coefficients[last]
+  proof weight_falls(@coefficients, last - 1)
+  prove weight_from(@coefficients, last) == last * magnitude(slope.units())
   var phase = place.multiply_add(slope, @coefficients[last - 1])
+  proof weight_covers_step(@coefficients, last - 1, 0, slope.units(), phase.units())
   for power in reverse 0..last - 1 {
+    invariant phase.units() == horner(@coefficients, power, place.units())
+    invariant magnitude(phase.units()) <= weight_from(@coefficients, power)
+    invariant magnitude(slope.units()) + power * magnitude(phase.units())
+      <= weight_from(@coefficients, power)
+
+    proof weight_falls(@coefficients, power)
+    spec slope_before = slope.units()
+    spec phase_before = phase.units()
     slope = place.multiply_add(slope, phase)
     phase = place.multiply_add(phase, @coefficients[power])
+    proof weight_covers_step(@coefficients, power, slope_before, phase_before, phase.units())
   }
 
   // A slope that's within rounding of 0 may really be 0.
@@ -152,20 +224,32 @@ internal fn Model.derivative_bound(self, order: Size, distance: F64) -> F64 {
 // The reach is a power of two, so this is a shift, and loses nothing.
 inline fn Model.place(self, elapsed: Fixed) -> Place {
   require @reaches(elapsed)
+  claim result.units() == of_reach(elapsed.units(), @scale)
 
   size = elapsed.abs()
   up = 64 - @scale
+  proof word_splits(size.high, @scale)
+  proof word_splits(size.low, @scale)
+  proof words_join(u64(size.whole), size.high, @scale)
+  proof words_join(size.high, size.low, @scale)
   distance = Fraction {
     high: (u64(size.whole) << up) | (size.high >> @scale),
     middle: (size.high <<% up) | (size.low >> @scale),
     low: size.low <<% up,
   }
 
+  prove distance.units() == size.units() * (1 << up)
   Place { is_before: elapsed.is_negative(), distance }
 }
 
 // Returns `self * factor + term`.
 inline fn Place.multiply_add(self, factor: Fixed, term: Fixed) -> Fixed {
+  proved require magnitude(factor.units()) + magnitude(term.units()) < 1 << 191
+  claim never panics
+  claim result.units() == term.units() + rounded_product(factor.units(), @units())
+  claim magnitude(result.units()) <= magnitude(factor.units()) + magnitude(term.units())
+
   product = factor.times(@distance)
+  prove product.units() == rounded_product(factor.units(), @distance.units())
   if @is_before { term.sub(product) } else { term.add(product) }
 }
