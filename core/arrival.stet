@@ -17,7 +17,7 @@ pub data Arrival {
 pub fn Model.arrival(self, time: Seconds, uncertainty: Seconds) -> Arrival fails Problem {
   if uncertainty.value.is_negative() { fail :negative_uncertainty }
   elapsed = @elapsed(time) else fail :out_of_reach
-  Reading { turn, phase_offset, frequency } = @read(elapsed) else fail :stopped
+  Reading { turn, phase_offset, frequency, .. } = @read(elapsed) else fail :stopped
   is_ambiguous = @judge_by_tangent(elapsed, uncertainty.value, phase_offset, frequency)
     else (not @stays_in_one_turn(elapsed, uncertainty.value, frequency))
   Arrival { turn, offset: phase_offset / frequency, phase_offset, is_ambiguous }

@@ -5,7 +5,13 @@
 // float's worth of the fraction, so the estimate nearly always settles what the full evaluation
 // would give, to the last bit. Where it doesn't, it gives no answer.
 
-import ./fixed { Fixed }
+part proofs/estimate
+
+import big
+import ./fixed { Fixed, word_splits }
+import ./polynomial {
+  horner, horner_slope, magnitude, of_reach, product_is_bounded, rounded_product,
+}
 
 // An estimate covers a *window* of 2^33 seconds, which is 136 years on each side of the epoch.
 const window_bits = 33
@@ -13,10 +19,21 @@ const half_window = 1 << (window_bits - 1)
 
 // How many units an estimate can be from the full evaluation. Each step of Horner's rule loses
 // under 4, and at least halves what was lost before. The full evaluation loses under 1 in all.
-const max_error = 16.0
+const max_error = 16
 
 // What an arrival needs to know of the phase.
-pub data Reading { turn: Int, phase_offset: F64, frequency: F64 }
+pub data Reading {
+  turn: Int,
+  residual: Int,  // The phase less `turn`, in units of 2^-64 turns, rounded down
+  slope: Int,     // In turns per reach, rounded down
+  phase_offset: F64,
+  frequency: F64,
+}
+
+// The phase and the slope are in units of 2^-128. This says nothing of the floats.
+pub spec fn Reading.is_of(self, phase: Int, slope: Int) -> Bool {
+  @turn * (1 << 64) + @residual == phase.floor_div(1 << 64) and @slope == slope.floor_div(1 << 128)
+}
 
 // The coefficients of one power of `elapsed / window`. The phase's is in units of
 // 2^-(64 + extra_bits) turns, and its slope's in units of 2^-64 turns per reach.
@@ -31,12 +48,23 @@ pub type Estimator {
   extra_bits: ExtraBits,
   phase_error: F64,  // In units of 2^-64 turns
   per_reach: F64,
+  // The model's own
+  coefficients: ProofOnly<List<Fixed>>,
+  scale: ProofOnly<Int>,
 } where terms.size >= 2
+  claim window_bits <= @scale <= 64 and @terms.size == @coefficients.size and have_room(@terms)
+  claim are_for(@terms, @coefficients, @scale - window_bits, @extra_bits)
+  claim @phase_error == F64(max_error << (53 - @extra_bits)) / F64(1 << 53)
+
+pub spec fn Estimator.is_for(self, coefficients: [Fixed], scale: Int) -> Bool {
+  @coefficients == coefficients and @scale == scale
+}
 
 // Takes the coefficients of a model whose reach is 2^scale seconds. Returns none if the model's
 // count of turns grows too large within the window.
 pub fn Estimator.new(coefficients: [Fixed], scale: Int) -> Estimator? {
-  require coefficients.size >= 2
+  require coefficients.size >= 2, scale <= 64
+  claim if result is some(estimator) { estimator.is_for(coefficients, scale) }
 
   narrowing = scale - window_bits
   if narrowing < 0 { return none }
@@ -52,62 +80,158 @@ pub fn Estimator.new(coefficients: [Fixed], scale: Int) -> Estimator? {
 
   var terms = List<Term>()
   for power in reverse 0..coefficients.size {
+    invariant terms.size == coefficients.size - power
+    invariant every i, term in terms {
+      term.is_for(coefficients, coefficients.size - 1 - i, narrowing, extra_bits)
+    }
+
     dropped = 64 + narrowing * power
     next = coefficients.get(power + 1) else Fixed { whole: 0 }
     terms.push(Term {
-      phase: shifted_down(coefficients[power], dropped - extra_bits),
-      slope: shifted_down(next.times_count(power + 1), dropped),
+      phase: try shifted_down(coefficients[power], dropped - extra_bits),
+      slope: try shifted_down(next.times_count(power + 1), dropped),
     })
   }
 
+  if not leave_room(terms) { return none }
   Estimator {
     terms,
     extra_bits,
-    phase_error: max_error * 0.5.powi(extra_bits),
+    phase_error: F64(max_error << (53 - extra_bits)) / F64(1 << 53),
     per_reach: 0.5.powi(scale),
+    coefficients: proof_only(coefficients),
+    scale: proof_only(scale),
   }
 }
 
-// Returns the number in units of 2^(bits - 128), rounded down. That has to fit.
-fn shifted_down(number: Fixed, bits: Int) -> i128 {
-  top = (i128(number.whole) << 64) + i128(number.high)
-  if bits >= 64 {
-    top >> min(bits - 64, 127)
-  } else {
-    (top << (64 - bits)) + i128(number.low >> bits)
+// Returns the number in units of 2^(bits - 128), rounded down, or none if that doesn't fit.
+fn shifted_down(number: Fixed, bits: Size) -> i128? {
+  claim if result is some(units) {
+    is_rounded_down(Int(units), number.units(), big.power(2, bits))
   }
+
+  number.to_units().shr(bits).to_i128()
 }
+
+// No sum of terms has a high word above this, so none overflows.
+const max_high_word = 3 << 61
+
+// Checks what the floats that chose `extra_bits` were meant to ensure.
+fn leave_room(terms: [Term]) -> Bool {
+  claim if result { have_room(terms) }
+
+  var phases: i128 = 0, slopes: i128 = 0
+  for i, term in terms {
+    invariant phases == phase_words(terms, i) and slopes == slope_words(terms, i)
+    invariant every count in 0..i + 1 {
+      phase_words(terms, count) <= phases and slope_words(terms, count) <= slopes
+    }
+
+    phases += words_in(term.phase)
+    slopes += words_in(term.slope)
+  }
+
+  phases <= max_high_word and slopes <= max_high_word
+}
+
+// The most that adding a term, with some rounding, can move a high word.
+fn words_in(term: i128) -> i128 { max(term >> 64, -(term >> 64)) + 2 }
 
 // Returns what the full evaluation gives at this many seconds from the epoch, if the estimate
 // settles that, and the star is turning forward.
 pub inline fn Estimator.read(self, elapsed: Fixed) -> Reading? {
+  spec phase_in_full = @phase_in_full(elapsed, 0)
+  spec slope_in_full = @slope_in_full(elapsed, 0)
+
+  claim never panics
+  claim if result is some(reading) {
+    reading.is_of(phase_in_full, slope_in_full) and slope_in_full > 1 << 64
+  }
+
   if not (-half_window <= elapsed.whole < half_window - 1) { return none }
+  (phase, slope) = @evaluate(elapsed)
+
+  // The residual's words are complemented if it's negative, as `Fixed.to_float` does.
+  (turn, residual, rest) = split(phase, @extra_bits)
+  sign = residual >> 63
+  size = try settled(residual ^ sign, rest ^ u64.wrap(sign), @phase_error)
+  proof is_clear_of_ends(rest ^ u64.wrap(sign), max_error << (53 - @extra_bits))
+  proof flips_or_keeps(rest, sign)
+  proof phase_is_settled(Int(phase), phase_in_full, turn * (1 << 64) + residual, rest, @extra_bits)
+
+  if slope < 0 { return none }
+  turns_per_reach = try settled(high_word(slope), u64.wrap(slope), min_doubt)
+  proof is_clear_of_ends(u64.wrap(slope), 8)
+  Reading {
+    turn,
+    residual,
+    slope: high_word(slope),
+    phase_offset: size * (F64(sign | 1) / word),
+    frequency: turns_per_reach * @per_reach,
+  }
+}
+
+// Estimates the phase and its slope, at a time in the window.
+inline fn Estimator.evaluate(self, elapsed: Fixed) -> (i128, i128) {
+  proved require -half_window <= elapsed.whole < half_window - 1
+  claim never panics
+  claim is_close(Int(result.0), @phase_in_full(elapsed, 0), 1 << (64 - @extra_bits))
+  claim is_close(Int(result.1), @slope_in_full(elapsed, 0), 1 << 64)
+
+  place = place_in_window(elapsed)
+
+  // The highest power has no term in the slope, so that starts a step later.
+  proof @starts_close(elapsed)
+  product = place.times(@terms[0].phase)
+  proof @stays_close(elapsed, 1, Int(@terms[0].phase), 0, Int(product), 0)
+  var phase = product + @terms[1].phase, slope = @terms[1].slope
+  for i, term in @terms[2..] {
+    invariant @has_followed(elapsed, i + 2, Int(phase), Int(slope))
+    invariant is_small(Int(phase)) and is_small(Int(slope))
+
+    (phase_product, slope_product) = (place.times(phase), place.times(slope))
+    proof @stays_close(
+      elapsed,
+      i + 2,
+      Int(phase),
+      Int(slope),
+      Int(phase_product),
+      Int(slope_product),
+    )
+    phase = phase_product + term.phase
+    slope = slope_product + term.slope
+  }
+
+  proof @ends_close(elapsed, Int(phase), Int(slope))
+  (phase, slope)
+}
+
+// Returns `elapsed / window`, in units of 2^-128.
+inline fn place_in_window(elapsed: Fixed) -> Words {
+  proved require -half_window <= elapsed.whole < half_window - 1
+  claim never panics
+  claim result.value() == elapsed.units().floor_div(1 << window_bits)
+
   up = 64 - window_bits
-  place = Words.of(
+  Words.of(
     (elapsed.whole << up) | Int(elapsed.high >> window_bits),
     (elapsed.high <<% up) | (elapsed.low >> window_bits),
   )
+}
 
-  // The highest power has no term in the slope, so that starts a step later.
-  var phase = place.times(@terms[0].phase) + @terms[1].phase, slope = @terms[1].slope
-  for term in @terms[2..] {
-    phase = place.times(phase) + term.phase
-    slope = place.times(slope) + term.slope
-  }
+// Splits a phase into the nearest turn, and the two words of its residual.
+inline fn split(phase: i128, extra_bits: ExtraBits) -> (Int, Int, u64) {
+  claim never panics
+  claim (result.0 * (1 << 64) + result.1) * (1 << 64) + result.2
+    == Int(phase) * (1 << (64 - extra_bits))
 
-  // The residual is the phase with its whole turns shifted out. Its words are complemented if it's
-  // negative, as `Fixed.to_float` does.
   (high, low) = (high_word(phase), u64.wrap(phase))
-  residual = (high <<% (64 - @extra_bits)) | Int(low >> @extra_bits)
-  sign = residual >> 63
-  size = try settled(residual ^ sign, (low <<% (64 - @extra_bits)) ^ u64.wrap(sign), @phase_error)
-
-  if slope < 0 { return none }
-  Reading {
-    turn: (high >> @extra_bits) - sign,
-    phase_offset: size * (F64(sign | 1) / word),
-    frequency: (try settled(high_word(slope), u64.wrap(slope), min_doubt)) * @per_reach,
-  }
+  residual = (high <<% (64 - extra_bits)) | Int(low >> extra_bits)
+  proof word_splits(low, extra_bits)
+  prove residual == (high <<% (64 - extra_bits)) + Int(low >> extra_bits)
+  prove ((high >> extra_bits) - (residual >> 63)) * (1 << 64) + (high <<% (64 - extra_bits))
+    == high * (1 << (64 - extra_bits))
+  ((high >> extra_bits) - (residual >> 63), residual, low <<% (64 - extra_bits))
 }
 
 const word = 18_446_744_073_709_551_616.0
@@ -117,14 +241,30 @@ inline fn high_word(number: i128) -> Int { Int.wrap(number >> 64) }
 // The number `high * 2^64 + low`. Both words are signed, so their products need no corrections.
 data Words { high: Int, low: Int }
 
+spec fn Words.value(self) -> Int { @high * (1 << 64) + @low }
+
 inline fn Words.of(high: Int, low: u64) -> Words {
+  claim result.value() == high * (1 << 64) + low
+
   Words { high: high + Int(low >> 63), low: Int.wrap(low) }
 }
 
 // Returns `self * number / 2^128`, to within 2.25, by leaving out the product of the low words.
 inline fn Words.times(self, number: i128) -> i128 {
+  proved require is_small(Int(number))
+  claim never panics
+  claim is_product(Int(result), @value(), Int(number))
+
   other = Words.of(high_word(number), u64.wrap(number))
+  prove other.value() == number
+  proof product_is_bounded(@low, 1 << 63, other.low, 1 << 63)
   crossed = high_word(i128(@high) * other.low) + high_word(i128(@low) * other.high)
+  prove 0 <= @high * other.low + @low * other.high - crossed * (1 << 64) < 1 << 65
+  proof big.multiply_both_sides(@value(), other.value(), Int(number))
+  prove @value() * number
+    == @high * other.high * (1 << 128)
+      + (@high * other.low + @low * other.high) * (1 << 64)
+      + @low * other.low
   i128(@high) * other.high + crossed
 }
 
@@ -135,6 +275,8 @@ const min_doubt = 1.0 / F64(1 << 50)
 // Returns what `Fixed.to_float` gives for `whole + fraction / 2^64`, if it would give the same for
 // each number within `doubt` of that. It never falls as the fraction grows, so the two ends decide.
 inline fn settled(whole: Int, fraction: u64, doubt: F64) -> F64? {
+  claim if result is not none { is_clear(fraction, doubt) }
+
   middle = F64(Int(fraction >> 11)) / F64(1 << 53)
   (least, most) = (middle - doubt, middle + doubt)
   float = F64(whole) + least

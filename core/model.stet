@@ -13,8 +13,8 @@ import ./estimate { Estimator, Reading }
 import ./fixed { Fixed, Fraction, word_splits, words_join }
 import ./numeral { Numeral }
 import ./polynomial {
-  horner, is_light, magnitude, of_reach, rounded_product, weight_covers_step, weight_falls,
-  weight_from, weight_grows,
+  horner, horner_slope, is_light, magnitude, of_reach, rounded_product, weight_covers_step,
+  weight_falls, weight_from, weight_grows,
 }
 import ./problem { Problem }
 import ./seconds { Seconds }
@@ -39,6 +39,7 @@ pub type Model {
   max_acceleration: F64 = 0.0,
 } where coefficients.size >= 2
   claim is_light(@coefficients)
+  claim if @estimator is some(estimator) { estimator.is_for(@coefficients, @scale) }
 
 // A time's distance from the epoch, as a fraction of the reach.
 data Place { is_before: Bool, distance: Fraction }
@@ -139,6 +140,10 @@ internal spec fn Model.phase(self, elapsed: Int) -> Int {
   horner(@coefficients, 0, of_reach(elapsed, @scale))
 }
 
+spec fn Model.slope(self, elapsed: Int) -> Int {
+  horner_slope(@coefficients, 0, of_reach(elapsed, @scale))
+}
+
 // Returns the seconds from the epoch to `time`, or none if that's out of reach.
 internal fn Model.elapsed(self, time: Seconds) -> Fixed? {
   elapsed = try time.value.checked_sub(@epoch.value)
@@ -171,11 +176,12 @@ internal fn Model.phase_after(self, elapsed: Fixed) -> Fixed {
   phase
 }
 
-// Evaluates the phase and its slope. Returns none if the star isn't turning forward.
-fn Model.read_in_full(self, elapsed: Fixed) -> Reading? {
+// Evaluates the phase and its slope, which is in turns per reach.
+inline fn Model.phase_and_slope(self, elapsed: Fixed) -> (Fixed, Fixed) {
   require @reaches(elapsed)
   claim never panics
-  claim if result is some(reading) { reading.turn == turn_number(@phase(elapsed.units())) }
+  claim result.0.units() == @phase(elapsed.units()) and magnitude(result.0.units()) < 1 << 190
+  claim result.1.units() == @slope(elapsed.units()) and magnitude(result.1.units()) < 1 << 190
 
   place = @place(elapsed)
   last = @coefficients.size - 1
@@ -187,6 +193,7 @@ fn Model.read_in_full(self, elapsed: Fixed) -> Reading? {
   for power in reverse 0..last - 1 {
     invariant phase.units() == horner(@coefficients, power, place.units())
     invariant magnitude(phase.units()) <= weight_from(@coefficients, power)
+    invariant slope.units() == horner_slope(@coefficients, power, place.units())
     invariant magnitude(slope.units()) + power * magnitude(phase.units())
       <= weight_from(@coefficients, power)
 
@@ -198,10 +205,26 @@ fn Model.read_in_full(self, elapsed: Fixed) -> Reading? {
     proof weight_covers_step(@coefficients, power, slope_before, phase_before, phase.units())
   }
 
+  (phase, slope)
+}
+
+// Returns none if the star isn't turning forward.
+fn Model.read_in_full(self, elapsed: Fixed) -> Reading? {
+  require @reaches(elapsed)
+  claim never panics
+  claim (result is not none) == (@slope(elapsed.units()) > 1 << 64)
+  claim if result is some(reading) {
+    reading.is_of(@phase(elapsed.units()), @slope(elapsed.units()))
+  }
+
+  (phase, slope) = @phase_and_slope(elapsed)
+
   // A slope that's within rounding of 0 may really be 0.
   if slope <= rounding_margin { return none }
   Reading {
     turn: phase.nearest(),
+    residual: Int.wrap(phase.high),
+    slope: slope.whole,
     phase_offset: phase.residual().to_float(),
     frequency: slope.to_float() / F64(@reach()),
   }

@@ -38,6 +38,14 @@ pub spec fn horner(coefficients: [Fixed], power: Int, x: Int) -> Int {
   coefficients[power].units() + rounded_product(horner(coefficients, power + 1, x), x)
 }
 
+// The slope that Horner's rule finds along the way, in units of 2^-128 turns per reach.
+pub spec fn horner_slope(coefficients: [Fixed], power: Int, x: Int) -> Int {
+  decreases coefficients.size - power
+
+  if not (0 <= power < coefficients.size) { return 0 }
+  horner(coefficients, power + 1, x) + rounded_product(horner_slope(coefficients, power + 1, x), x)
+}
+
 pub spec fn rounded_product(value: Int, x: Int) -> Int {
   opaque
 
