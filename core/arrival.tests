@@ -99,7 +99,7 @@ fn Model.plain_arrival(self, time: Seconds, uncertainty: Seconds) -> Arrival {
     turn: phase.nearest(),
     offset: phase.residual().to_float() / frequency,
     phase_offset: phase.residual().to_float(),
-    is_ambiguous: not @stays_in_one_turn(elapsed, uncertainty.value, frequency),
+    is_ambiguous: not @stays_in_one_turn(elapsed, uncertainty.value),
   }
 }
 
@@ -190,4 +190,27 @@ test "an uncertainty that ends exactly on half a turn is flagged, however its fl
   // At 10 Hz, half a turn is 50 ms.
   micros = 499 * each(1..100)
   expect arrival_for(["10"], "{micros}e-6", "{50_000 - micros}e-6").is_ambiguous
+}
+
+test "a slow star's uncertainty is judged exactly, from seconds to weeks" {
+  (frequency, short, half_turn) = each(
+    ("0.1", "4.99999999999", "5"),
+    ("1e-5", "49999.9999999", "50000"),
+    ("1e-7", "4999999.99999", "5000000"),
+  )
+  expect not arrival_for([frequency], "1e9", short).is_ambiguous
+  expect arrival_for([frequency], "1e9", half_turn).is_ambiguous
+}
+
+test "a star is only taken to be stopping if it could lose half of its speed" {
+  expect not arrival_for(["0.001", "-1"], "0", "0.000499").is_ambiguous
+  expect arrival_for(["0.001", "-1"], "0", "0.000501").is_ambiguous
+}
+
+test "a real star's arrivals are judged by the tangent" {
+  model = Model.new(Seconds.parse("0"), ["29.946923", "-3.77535e-10", "1.1147e-20", "-2e-30"])
+  elapsed = Seconds.parse(each("-1e9", "1234.5", "1e9")).value
+  reading = model.read(elapsed) else panic("the star is turning")
+  expect model.judge_by_tangent(elapsed, Seconds.parse("1e-6").value, reading) == false
+  expect model.judge_by_tangent(elapsed, Seconds.parse("0.02").value, reading) == true
 }

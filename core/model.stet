@@ -6,15 +6,16 @@
 // Multiplying by a fraction never magnifies an error, so every coefficient needs the same
 // precision.
 
-part arrival
+part arrival, proofs/arrival
 
 import big { Nat }
+import ./curve { Near, bends_at_most, follows_tangent, slope_change }
 import ./estimate { Estimator, Reading }
 import ./fixed { Fixed, Fraction, word_splits, words_join }
 import ./numeral { Numeral }
 import ./polynomial {
-  horner, horner_slope, is_light, magnitude, of_reach, rounded_product, weight_covers_step,
-  weight_falls, weight_from, weight_grows,
+  horner, horner_slope, is_light, magnitude, of_reach, product_is_bounded, rounded_product,
+  weight_covers_step, weight_falls, weight_from, weight_grows,
 }
 import ./problem { Problem }
 import ./seconds { Seconds }
@@ -35,11 +36,12 @@ pub type Model {
   scale: Scale,
   coefficients: List<Fixed>,  // The constant term is first.
   estimator: Estimator?,
-  // The most Hz that the star gains or loses in a second, within reach
-  max_acceleration: F64 = 0.0,
+  // The most that the slope changes in a second, within reach. That's in turns per reach.
+  max_acceleration: Int?,
 } where coefficients.size >= 2
   claim is_light(@coefficients)
   claim if @estimator is some(estimator) { estimator.is_for(@coefficients, @scale) }
+  claim if @max_acceleration is some(most) { accelerates_at_most(@coefficients, @scale, most) }
 
 // A time's distance from the epoch, as a fraction of the reach.
 data Place { is_before: Bool, distance: Fraction }
@@ -74,9 +76,21 @@ pub fn Model.new(epoch: Seconds, rates: [Str], phase: Str = "0") -> Model fails 
     scale = middle
   }
 
-  var model = Model { epoch, scale, estimator: Estimator.new(coefficients, scale), coefficients }
-  model.max_acceleration = model.derivative_bound(2, F64(model.reach()))
-  model
+  Model {
+    epoch,
+    scale,
+    estimator: Estimator.new(coefficients, scale),
+    max_acceleration: max_acceleration(coefficients, scale),
+    coefficients,
+  }
+}
+
+fn max_acceleration(coefficients: [Fixed], scale: Scale) -> Int? {
+  claim if result is some(most) { accelerates_at_most(coefficients, scale, most) }
+
+  end = Fraction { high: u64.max_value(), middle: u64.max_value(), low: u64.max_value() }
+  second = Fraction { high: u64(1) << (64 - scale), middle: 0, low: 0 }
+  (try slope_change(coefficients, end, second)).whole.checked_add(1)
 }
 
 type TooLarge { power: Int }
@@ -119,7 +133,7 @@ pub fn Model.reach(self) -> Int { 1 << @scale }
 // Returns the count of turns at `time`, with its fraction. For a model of n rates, it's within
 // 2(n + 1) units of 2^-128 of the exact polynomial.
 pub fn Model.phase_at(self, time: Seconds) -> Fixed fails Problem {
-  spec elapsed = time.value.units() - @epoch.value.units()
+  spec elapsed = @since_epoch(time)
 
   claim never panics
   claim if @covers(elapsed) {
@@ -132,6 +146,10 @@ pub fn Model.phase_at(self, time: Seconds) -> Fixed fails Problem {
 }
 
 // In claims, a time is in units of 2^-128 s from the epoch, and a phase in units of 2^-128 turns.
+internal spec fn Model.since_epoch(self, time: Seconds) -> Int {
+  time.value.units() - @epoch.value.units()
+}
+
 internal spec fn Model.covers(self, elapsed: Int) -> Bool {
   magnitude(elapsed) < (1 << @scale) * (1 << 128)
 }
@@ -146,6 +164,10 @@ spec fn Model.slope(self, elapsed: Int) -> Int {
 
 // Returns the seconds from the epoch to `time`, or none if that's out of reach.
 internal fn Model.elapsed(self, time: Seconds) -> Fixed? {
+  claim never panics
+  claim (result is not none) == @covers(@since_epoch(time))
+  claim if result is some(elapsed) { elapsed.units() == @since_epoch(time) }
+
   elapsed = try time.value.checked_sub(@epoch.value)
   if @reaches(elapsed) { elapsed } else { none }
 }

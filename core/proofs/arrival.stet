@@ -1,0 +1,201 @@
+// Why the ends of an uncertainty, or the tangent, settle every time within it. None of this is
+// built.
+
+part of model
+
+spec fn accelerates_at_most(coefficients: [Fixed], scale: Scale, most: Int) -> Bool {
+  bends_at_most(coefficients, curve.one() - 1, of_reach(1 << 128, scale), most * (1 << 128))
+}
+
+// The most that the slope changes within an uncertainty that goes no further out than `far`.
+spec data Bend { far: Int, change: Int }
+
+spec fn Model.has_bend(self, center: Int, spread: Int, bend: Bend) -> Bool {
+  spread >= 0
+    and magnitude(of_reach(center, @scale)) + of_reach(spread, @scale) <= bend.far <= curve.one()
+    and bends_at_most(@coefficients, bend.far, of_reach(spread, @scale), bend.change)
+}
+
+// Says that the slope never falls below 0 within `spread` of `center`.
+spec fn Model.rises(self, center: Int, spread: Int) -> Bool {
+  opaque
+
+  any bend: Bend {
+    @has_bend(center, spread, bend) and bend.change <= @slope(center)
+  }
+}
+
+proof fn Model.rises_with_its_tangent(self, center: Int, spread: Int, bend: Bend) {
+  require @has_bend(center, spread, bend), bend.change <= @slope(center)
+  claim @rises(center, spread)
+}
+
+// The 2^60 units are for rounding.
+proof fn Model.rise_is_bounded(self, center: Int, spread: Int, bend: Bend, from: Int, to: Int) {
+  require @has_bend(center, spread, bend), center - spread <= from <= to <= center + spread
+
+  spec rise = @phase(to) - @phase(from)
+  spec length = of_reach(to, @scale) - of_reach(from, @scale)
+
+  claim length >= 0
+  claim (rise + (1 << 60)) * curve.one() >= (@slope(center) - bend.change) * length
+  claim (rise - (1 << 60)) * curve.one() <= (@slope(center) + bend.change) * length
+
+  spec near = Near {
+    x: of_reach(center, @scale),
+    spread: of_reach(spread, @scale),
+    from: of_reach(from, @scale),
+    to: of_reach(to, @scale),
+    far: bend.far,
+    change: bend.change,
+  }
+
+  keeps_order(center - spread, from, @scale)
+  keeps_order(from, to, @scale)
+  keeps_order(to, center + spread, @scale)
+  follows_tangent(@coefficients, near)
+}
+
+proof fn keeps_order(earlier: Int, later: Int, scale: Scale) {
+  require earlier <= later
+  claim of_reach(earlier, scale) <= of_reach(later, scale)
+}
+
+proof fn Model.never_falls(self, center: Int, spread: Int, from: Int, to: Int) {
+  require @rises(center, spread), center - spread <= from <= to <= center + spread
+  claim @phase(to) >= @phase(from) - (1 << 60)
+
+  prove every bend: Bend {
+    if @has_bend(center, spread, bend) and bend.change <= @slope(center) {
+      @phase(to) >= @phase(from) - (1 << 60)
+    }
+  } by {
+    @rise_is_bounded(center, spread, bend, from, to)
+    product_is_bounded(
+      0,
+      @slope(center) - bend.change,
+      0,
+      of_reach(to, @scale) - of_reach(from, @scale),
+    )
+  }
+}
+
+proof fn Model.stays_between_ends(self, center: Int, spread: Int, time: Int) {
+  require @ends_share_a_turn(center, spread),
+    @rises(center, spread),
+    magnitude(time - center) <= spread
+  claim @covers(time) and turn_number(@phase(time)) == turn_number(@phase(center))
+
+  @never_falls(center, spread, center - spread, time)
+  @never_falls(center, spread, time, center + spread)
+  @never_falls(center, spread, center - spread, center)
+  @never_falls(center, spread, center, center + spread)
+}
+
+// What `judge_by_tangent` works out.
+spec data Tangent { slope: Int, change: Int, ticks: Int, room: Int }
+
+spec fn Model.has_tangent(self, center: Int, spread: Int, tangent: Tangent) -> Bool {
+  @covers(center - spread)
+    and @covers(center + spread)
+    and tangent.slope == @slope(center).floor_div(1 << 128)
+    and 0 <= tangent.change <= tangent.slope
+    and 0 <= in_units(tangent.ticks) <= spread <= in_units(tangent.ticks + 1)
+    and @max_acceleration is some(most)
+    and most * (tangent.ticks + 1) <= (tangent.change - 1) * (1 << tick_bits)
+}
+
+spec fn in_units(ticks: Int) -> Int { ticks * (1 << (128 - tick_bits)) }
+
+spec fn Tangent.bend(self) -> Bend { Bend { far: curve.one() - 1, change: @change * (1 << 128) } }
+
+proof fn Model.tangent_has_bend(self, center: Int, spread: Int, tangent: Tangent) {
+  require @has_tangent(center, spread, tangent)
+  claim @has_bend(center, spread, tangent.bend())
+
+  spec most = @max_acceleration else 0
+  spec each_second = of_reach(2 * curve.bounds(@coefficients, 0, curve.one() - 1).curve, @scale)
+  product_is_bounded(each_second, most * curve.one(), spread, in_units(tangent.ticks + 1))
+  product_is_bounded(@coefficients.size, 1 << 64, @coefficients.size, 1 << 64)
+  @is_short_of_one(center - spread)
+  @is_short_of_one(center + spread)
+}
+
+proof fn Model.is_short_of_one(self, elapsed: Int) {
+  require @covers(elapsed)
+  claim magnitude(of_reach(elapsed, @scale)) < curve.one()
+
+  shift_of_sum(@scale, 64 - @scale)
+  product_is_bounded(
+    elapsed,
+    (1 << @scale) * (1 << 128) - 1,
+    1 << (64 - @scale),
+    1 << (64 - @scale),
+  )
+}
+
+// Says how far the phase moves in one half of the uncertainty, which starts at `from`.
+proof fn Model.tangent_bounds_half(self, center: Int, spread: Int, tangent: Tangent, from: Int) {
+  require @has_tangent(center, spread, tangent), center - spread <= from <= center
+
+  spec rise = @phase(from + spread) - @phase(from)
+
+  claim if tangent.falls_short(1 << @scale) { rise <= in_units(tangent.room - 2) + (1 << 60) }
+  claim if tangent.goes_past(1 << @scale) { rise >= in_units(tangent.room + 1) - (1 << 60) }
+
+  @tangent_has_bend(center, spread, tangent)
+  @rise_is_bounded(center, spread, tangent.bend(), from, from + spread)
+  spec most = @slope(center) + tangent.bend().change
+  spec least = @slope(center) - tangent.bend().change
+  product_is_bounded(
+    most,
+    (tangent.slope + tangent.change + 1) * (1 << 128),
+    spread,
+    in_units(tangent.ticks + 1),
+  )
+  product_is_bounded(
+    (tangent.slope - tangent.change) * (1 << 128),
+    least,
+    in_units(tangent.ticks),
+    spread,
+  )
+  divides_by_reach(most * spread, in_units(tangent.room - 2), @scale)
+  divides_by_reach(least * spread, in_units(tangent.room + 1), @scale)
+}
+
+proof fn divides_by_reach(product: Int, turns: Int, scale: Scale) {
+  spec limit = turns * (1 << scale) * (1 << 128)
+
+  claim if product <= limit { of_reach(product, scale) <= turns * curve.one() }
+  claim if product >= limit { of_reach(product, scale) >= turns * curve.one() }
+
+  shift_of_sum(scale, 64 - scale)
+  big.multiply_both_sides(turns, (1 << scale) * (1 << (64 - scale)), 1 << 64)
+  keeps_order(min(product, limit), max(product, limit), scale)
+}
+
+spec fn Tangent.falls_short(self, reach: Int) -> Bool {
+  (@slope + @change + 1) * (@ticks + 1) <= (@room - 2) * reach
+}
+
+spec fn Tangent.goes_past(self, reach: Int) -> Bool {
+  (@slope - @change) * @ticks >= (@room + 1) * reach
+}
+
+proof fn Model.tangent_decides(self, center: Int, spread: Int, tangent: Tangent) {
+  spec residual = @phase(center) - turn_number(@phase(center)) * (1 << 128)
+
+  require @has_tangent(center, spread, tangent)
+  require in_units(tangent.room - 1) <= (1 << 127) - magnitude(residual) <= in_units(tangent.room)
+
+  claim @rises(center, spread)
+  claim if tangent.falls_short(1 << @scale) { @ends_share_a_turn(center, spread) }
+  claim if tangent.goes_past(1 << @scale) { not @ends_share_a_turn(center, spread) }
+
+  @tangent_has_bend(center, spread, tangent)
+  @rises_with_its_tangent(center, spread, tangent.bend())
+  @never_falls(center, spread, center - spread, center)
+  @never_falls(center, spread, center, center + spread)
+  @tangent_bounds_half(center, spread, tangent, center - spread)
+  @tangent_bounds_half(center, spread, tangent, center)
+}
