@@ -38,7 +38,7 @@ pub fn slope_change(coefficients: [Fixed], far: Fraction, spread: Fraction) -> F
 }
 
 // Returns a unit or two more than `size * factor + term`.
-inline fn multiply_add_up(size: Fixed, factor: Fraction, term: Fixed) -> Fixed? {
+pub inline fn multiply_add_up(size: Fixed, factor: Fraction, term: Fixed) -> Fixed? {
   claim never panics
   claim if result is some(sum) {
     sum.units() > product_up(size.units(), factor.units()) + term.units() or size.units() < 0

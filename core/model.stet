@@ -10,6 +10,7 @@ part arrival, proofs/arrival
 
 import big { Nat }
 import ./curve { Near, bends_at_most, follows_tangent, slope_change }
+import ./differences { Grid, Order, Point }
 import ./estimate { Estimator, Reading }
 import ./fixed { Fixed, Fraction, word_splits, words_join }
 import ./numeral { Numeral }
@@ -250,6 +251,81 @@ fn Model.read_in_full(self, elapsed: Fixed) -> Reading? {
     phase_offset: phase.residual().to_float(),
     frequency: slope.to_float() / F64(@reach()),
   }
+}
+
+// Returns a bound on the phase's differences of this order, between times that are `step` apart,
+// from `first` to `last`. It's none if the step or the bound is too large.
+internal fn Model.max_difference(
+  self,
+  order: Order,
+  first: Fixed,
+  last: Fixed,
+  step: Fixed,
+) -> Fixed? {
+  require @reaches(first), @reaches(last), not step.is_negative()
+  claim never panics
+  claim terminates
+  claim if result is some(most) {
+    most.units() >= 0
+      and @bounds_differences(
+        order,
+        max(magnitude(first.units()), magnitude(last.units())),
+        step.units(),
+        most.units(),
+      )
+  }
+
+  if not @reaches(step) { return none }
+  far = @place(max(first.abs(), last.abs())).distance
+  differences.max_difference(@coefficients, order, far, @place(step).distance)
+}
+
+internal spec fn Model.bounds_differences(
+  self,
+  order: Int,
+  far: Int,
+  step: Int,
+  most: Int,
+) -> Bool {
+  differences.is_bound(@coefficients, 0, @grid(far, step), order, most)
+}
+
+spec fn Model.grid(self, far: Int, step: Int) -> Grid {
+  Grid { far: of_reach(far, @scale), step: of_reach(step, @scale) }
+}
+
+internal spec fn Model.difference(self, order: Int, elapsed: Int, step: Int) -> Int {
+  decreases order
+  claim result == differences.difference(
+    @coefficients,
+    0,
+    order,
+    of_reach(elapsed, @scale),
+    of_reach(step, @scale),
+  )
+
+  if order <= 0 { return @phase(elapsed) }
+  @difference(order - 1, elapsed + step, step) - @difference(order - 1, elapsed, step)
+}
+
+internal proof fn Model.difference_is_bounded(
+  self,
+  order: Order,
+  far: Int,
+  step: Int,
+  most: Int,
+  elapsed: Int,
+) {
+  require @bounds_differences(order, far, step, most),
+    -far <= elapsed,
+    elapsed + order * step <= far
+  claim magnitude(@difference(order, elapsed, step)) <= most
+
+  keeps_order(-far, elapsed, @scale)
+  keeps_order(elapsed + order * step, far, @scale)
+  prove differences.is_bound_at(@coefficients, 0, @grid(far, step), order, most, Point {
+    x: of_reach(elapsed, @scale),
+  })
 }
 
 // Returns an upper bound on the size of a derivative of the phase, in turns per second^order, at

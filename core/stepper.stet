@@ -13,8 +13,12 @@
 // never behind, and a sample that's exactly on the edge of a bin always goes into the bin that
 // starts there.
 
+part proofs/stepper
+
+import ./differences { Order }
 import ./fixed { Fixed }
 import ./model { Model }
+import ./polynomial { magnitude, product_is_bounded }
 import ./positions { BinCount, add_positions, bin_shift, sub_positions, whole_turn }
 import ./problem { Problem }
 import ./seconds { Seconds }
@@ -23,7 +27,7 @@ import ./seconds { Seconds }
 pub const step_bound = 1.0 / 4_294_967_296.0
 
 const lead = Fixed { whole: 0, high: 1 << 31 }
-const max_cubic_error = step_bound / 4.0
+const max_cubic_error = Fixed { whole: 0, high: 1 << 30 }
 
 // How far a stepped phase can be from the direct one with its lead, with 2^-36 to spare.
 pub const max_error = 3.0 * step_bound / 8.0
@@ -39,13 +43,28 @@ const table_size = 4
 const lanes = 16
 const seed_count = table_size * lanes
 
+const many_samples = 1 << 32
+
 pub type Stepper {
   model: Model,
   start: Fixed,  // Sample 0's time, in seconds from the epoch
   interval: Fixed,
   pub readonly bins: BinCount,
   pub readonly samples_in_reach: Int,
+  // A bound on the fourth differences of the first `many_samples`, if it lets each block be one
+  // run. That saves finding one for each block.
+  early_fourth: Fixed? = none,
 }
+  claim @interval.units() > 0 and @samples_in_reach >= 1
+  claim @model.covers(@time_of(0)) and @model.covers(@time_of(@samples_in_reach - 1))
+  claim if @early_fourth is some(fourth) {
+    is_short_enough(block_size, fourth) and @has_differences(4, 0, many_samples, 1, fourth)
+  }
+
+// A sample's time from the epoch, and its directly evaluated phase, in units of 2^-128.
+spec fn Stepper.time_of(self, sample: Int) -> Int { @start.units() + sample * @interval.units() }
+
+pub spec fn Stepper.direct(self, sample: Int) -> Int { @model.phase(@time_of(sample)) }
 
 pub fn Stepper.new(take model: Model, start: Seconds, interval: Seconds, bins: Int) -> Stepper
     fails Problem {
@@ -59,7 +78,26 @@ pub fn Stepper.new(take model: Model, start: Seconds, interval: Seconds, bins: I
 
   // If the count doesn't fit, then every sample that an Int can number is in reach.
   samples_in_reach = count.to_int() else Int.max_value()
-  Stepper { model, start: elapsed, interval: interval.value, bins: bin_count, samples_in_reach }
+  proof product_is_bounded(
+    samples_in_reach - 1,
+    count.value() - 1,
+    interval.value.units(),
+    interval.value.units(),
+  )
+  var stepper = Stepper {
+    model,
+    start: elapsed,
+    interval: interval.value,
+    bins: bin_count,
+    samples_in_reach,
+  }
+
+  if stepper.max_difference(4, 0, many_samples) is some(fourth)
+      and longest_run(fourth) == block_size {
+    stepper.early_fourth = fourth
+  }
+
+  stepper
 }
 
 // Fails unless the `count` samples from number `first` on can all be stepped.
@@ -113,23 +151,104 @@ fn Stepper.step_block<T: Plain>(self, block: Int, edit out: [T], convert: fn(u64
   }
 }
 
-// Returns how many samples a cubic can cover in the block that starts at sample `first`. Over a
-// time t, it strays by at most t^4 / 24 times the phase's fourth derivative.
+// Returns how many samples a cubic can cover in the block that starts at sample `first`.
 fn Stepper.run_size(self, first: Int) -> Size {
-  interval = @interval.to_float()
-  farthest = @elapsed_at(first).to_float().abs() + F64(block_size) * interval
-  error_rate = @model.derivative_bound(4, farthest) / 24.0
+  require 0 <= first < @samples_in_reach
+  claim never panics
+  claim terminates
+  claim is_run_size(result) and (result == table_size or @allows_runs(first, result))
 
-  // The shortest run is the four direct evaluations alone, which has no such error.
+  if first <= many_samples - block_size and @early_fourth is some(early) {
+    proof @bound_allows_runs(first, block_size, early)
+    return block_size
+  }
+
+  fourth = @max_difference(4, first, block_size) else return table_size
+  size = longest_run(fourth)
+  proof if size > table_size { @bound_allows_runs(first, size, fourth) }
+  size
+}
+
+// The shortest run is the four direct evaluations alone, which has no error from the cubic.
+fn longest_run(fourth: Fixed) -> Size {
+  require fourth.whole == 0
+  claim never panics
+  claim terminates
+  claim is_run_size(result) and (result == table_size or is_short_enough(result, fourth))
+
   var size: Size = block_size
-  while size > table_size and not (error_rate * (F64(size) * interval).powi(4) <= max_cubic_error) {
+  while size > table_size and cubic_error(fourth, size) > max_cubic_error {
+    invariant is_run_size(size)
+
     size /= 2
   }
 
   size
 }
 
-fn Stepper.elapsed_at(self, sample: Int) -> Fixed { @start.add(@interval.times_count(sample)) }
+// In this many steps, a cubic strays by at most steps^4 / 24 times the phase's fourth difference.
+pub inline fn cubic_error(fourth: Fixed, steps: Size) -> Fixed {
+  require fourth.whole == 0, steps <= 1 << 15
+  claim never panics
+  claim 24 * result.units() >= fourth.units() * fourth_power(steps) and 0 <= result.whole < 1 << 60
+
+  square = steps * steps
+  proof product_is_bounded(square, 1 << 30, square, 1 << 30)
+  count = (square * square).ceil_div(24)
+  proof product_is_bounded(fourth.units(), 1 << 128, count, 1 << 59)
+  proof product_is_bounded(fourth.units(), fourth.units(), square * square, 24 * count)
+  fourth.times_count(count)
+}
+
+// Returns a bound, of under a turn, on the direct phases' differences of this order. They're
+// between samples that are `stride` apart, among the `count` from `first` on that are in reach.
+pub fn Stepper.max_difference(
+  self,
+  order: Order,
+  first: Int,
+  count: Size,
+  stride: Size = 1,
+) -> Fixed? {
+  require 0 <= first < @samples_in_reach, count > 0
+  claim never panics
+  claim terminates
+  claim if result is some(most) {
+    most.whole == 0 and @has_differences(order, first, count, stride, most)
+  }
+
+  if stride >= @samples_in_reach { return none }
+  last = first + min(count, @samples_in_reach - first) - 1
+  (from, to) = (@elapsed_at(first), @elapsed_at(last))
+  step = @elapsed_at(stride).sub(@start)
+  most = try @model.max_difference(order, from, to, step)
+  prove every sample in first..last + 1 - order * stride {
+    magnitude(@difference(order, sample, stride)) <= most.units()
+  } by {
+    @times_rise(first, sample)
+    @times_rise(sample + order * stride, last)
+    @model.difference_is_bounded(
+      order,
+      max(magnitude(from.units()), magnitude(to.units())),
+      step.units(),
+      most.units(),
+      @time_of(sample),
+    )
+  }
+
+  if most.whole == 0 { most } else { none }
+}
+
+fn Stepper.elapsed_at(self, sample: Int) -> Fixed {
+  require 0 <= sample < @samples_in_reach
+  claim never panics
+  claim result.units() == @time_of(sample)
+    and @model.covers(result.units())
+    and result.units() >= @start.units()
+
+  proof @times_rise(0, sample)
+  proof @times_rise(sample, @samples_in_reach - 1)
+  @start.add(@interval.times_count(sample))
+}
 
 // Writes the positions of a run's first samples. These are stepped with all 128 bits of the
 // fraction, since the lanes magnify any error in them.
