@@ -37,14 +37,20 @@ pub fn slope_change(coefficients: [Fixed], far: Fraction, spread: Fraction) -> F
   (try half.checked_add(half)).checked_add(Fixed { whole: 0, high, low })
 }
 
-// Returns a unit or two more than `size * factor + term`.
+// Returns a little more than `size * factor + term`.
 pub inline fn multiply_add_up(size: Fixed, factor: Fraction, term: Fixed) -> Fixed? {
   claim never panics
   claim if result is some(sum) {
     sum.units() > product_up(size.units(), factor.units()) + term.units() or size.units() < 0
   }
 
-  (try size.times(factor).checked_add(term)).checked_add(Fixed { whole: 0, low: 2 })
+  // Many sizes are only rounding errors, which aren't worth a multiplication.
+  proof if size.units() >= 0 {
+    product_is_bounded(size.units(), size.units(), factor.units(), one())
+  }
+
+  product = if size < (Fixed { whole: 0, low: 1 << 16 }) { size } else { size.times(factor) }
+  (try product.checked_add(term)).checked_add(Fixed { whole: 0, low: 2 })
 }
 
 // The x at the end of the reach.

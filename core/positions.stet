@@ -1,6 +1,8 @@
 // A *position* is a phase's fraction in units of 2^-shift of a bin. So its top bits are its bin,
 // whatever the number of bins, with nothing to multiply.
 
+import ./fixed { Fixed }
+import ./polynomial { product_is_bounded }
 import ./problem { max_bins }
 
 pub type BinCount = Int where 1 <= it <= max_bins
@@ -44,4 +46,48 @@ pub inline fn sub_positions(a: u64, b: u64, turn: u64) -> u64 {
 
   difference = a -% b
   min(difference, difference +% turn)
+}
+
+// In claims, an *unwrapped* position keeps its whole turns. This drops them.
+pub spec fn wrapped(unwrapped: Int, turn: u64) -> u64 {
+  opaque
+
+  require turn > 0
+  claim result < turn and unwrapped == result + unwrapped.floor_div(turn) * turn
+  claim if 0 <= unwrapped < turn { result == unwrapped }
+
+  u64(unwrapped.floor_mod(turn))
+}
+
+pub proof fn wrapped_sum(a: Int, b: Int, turn: u64) {
+  require 0 < turn <= 1 << 63
+  claim wrapped(a + b, turn) == add_positions(wrapped(a, turn), wrapped(b, turn), turn)
+  claim wrapped(b, turn) == sub_positions(wrapped(a + b, turn), wrapped(a, turn), turn)
+}
+
+// The unwrapped position of a phase that's in units of 2^-128.
+pub spec fn position_for(phase: Int, turn: u64) -> Int {
+  opaque
+
+  claim if turn <= 1 << 63 { 0 <= phase * turn - result * (1 << 128) <= 3 << 127 }
+
+  proof product_is_bounded(phase.floor_mod(1 << 64), 1 << 64, turn, turn)
+
+  (phase.floor_div(1 << 64) * turn).floor_div(1 << 64)
+}
+
+pub proof fn position_ignores_turns(phase: Int, fraction: Fixed, turn: u64) {
+  require turn > 0, fraction.units() == phase.floor_mod(1 << 128)
+  claim fraction.high.mul_high(turn) == wrapped(position_for(phase, turn), turn)
+
+  spec turns = phase.floor_div(1 << 128)
+  prove phase.floor_div(1 << 64) == turns * (1 << 64) + fraction.high
+  product_is_bounded(fraction.high, (1 << 64) - 1, turn, turn)
+  prove position_for(phase, turn) == fraction.high.mul_high(turn) + turns * turn
+  remainder_is_unique(fraction.high.mul_high(turn), turns, turn)
+}
+
+pub proof fn remainder_is_unique(remainder: Int, quotient: Int, divisor: Int) {
+  require 0 <= remainder < divisor
+  claim (remainder + quotient * divisor).floor_mod(divisor) == remainder
 }

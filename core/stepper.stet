@@ -19,9 +19,15 @@ import ./differences { Order }
 import ./fixed { Fixed }
 import ./model { Model }
 import ./polynomial { magnitude, product_is_bounded }
-import ./positions { BinCount, add_positions, bin_shift, sub_positions, whole_turn }
+import ./positions {
+  BinCount, add_positions, bin_shift, is_in_a_bin, position_for, position_ignores_turns,
+  remainder_is_unique, sub_positions, whole_turn, wrapped, wrapped_sum,
+}
 import ./problem { Problem }
 import ./seconds { Seconds }
+import ./tables {
+  Smooth, Table, fourth_difference, fourth_power, fourth_powers_rise, rounding_grows,
+}
 
 // A stepped phase is ahead of the directly evaluated one by between 0 and this many turns: 2^-32.
 pub const step_bound = 1.0 / 4_294_967_296.0
@@ -65,6 +71,38 @@ pub type Stepper {
 spec fn Stepper.time_of(self, sample: Int) -> Int { @start.units() + sample * @interval.units() }
 
 pub spec fn Stepper.direct(self, sample: Int) -> Int { @model.phase(@time_of(sample)) }
+
+// The unwrapped position that stepping gives a sample. It depends on nothing but the sample's
+// number.
+pub spec fn Stepper.stepped(self, sample: Int) -> Int {
+  opaque
+
+  if not (0 <= sample < @samples_in_reach) { return 0 }
+  size = @run_size(sample - sample % block_size)
+  at = sample % block_size % size
+  in_run(@table(sample - at, 1), size, at, whole_turn(@bins))
+}
+
+pub spec fn Stepper.position(self, sample: Int) -> u64 {
+  wrapped(@stepped(sample), whole_turn(@bins))
+}
+
+pub spec fn Stepper.bin_of(self, sample: Int) -> Int {
+  claim 0 <= result < @bins by { is_in_a_bin(@position(sample), @bins) }
+
+  Int(@position(sample) >> bin_shift(@bins))
+}
+
+// A stepped phase is ahead of the direct one by between 0 and 2^-32 turns.
+pub proof fn Stepper.stays_within_bound(self, sample: Int) {
+  require 0 <= sample < @samples_in_reach
+
+  spec turn = whole_turn(@bins)
+
+  claim 0 < @stepped(sample) * (1 << 128) - @direct(sample) * turn < (1 << (128 - 32)) * turn
+
+  @is_near_its_lead(sample)
+}
 
 pub fn Stepper.new(take model: Model, start: Seconds, interval: Seconds, bins: Int) -> Stepper
     fails Problem {
@@ -131,23 +169,63 @@ pub fn Stepper.phases(self, first: Int, count: Size) -> List<F64> fails Problem 
 
 // Writes the bin of each sample in a block. The entries for samples out of reach mean nothing.
 pub fn Stepper.write_bins(self, block: Int, edit out: [u32]) {
+  claim @are_bins_of(block, out)
+
   shift = bin_shift(@bins)
   @step_block(block, edit out, position => u32.wrap(position >> shift))
 }
 
+pub spec fn Stepper.are_bins_of(self, block: Int, bins: [u32]) -> Bool {
+  every i, bin in bins {
+    block * block_size + i >= @samples_in_reach or bin == @bin_of(block * block_size + i)
+  }
+}
+
 fn Stepper.step_block<T: Plain>(self, block: Int, edit out: [T], convert: fn(u64) -> T) {
   require out.size == block_size
+  claim every i in 0..min(block_size, @samples_in_reach - block * block_size) {
+    identical(out[i], convert(@position(block * block_size + i)))
+  }
 
   first = block * block_size
   size = @run_size(first)
-  var seeds = [u64(0); seed_count]
-  for at in 0..min(block_size, @samples_in_reach - first) by size {
-    @restart(first + at, edit seeds[..min(size, seed_count)])
-    if size <= seed_count {
-      for i in 0..size { out[at + i] = convert(seeds[i]) }
-    } else {
-      step_lanes(seeds, whole_turn(@bins), edit out[at..at + size], convert)
+  end = min(block_size, @samples_in_reach - first)
+  var seeds = [u64(0); seed_count], at: Size = 0
+  while at < end {
+    decreases end - at
+    invariant at % size == 0
+    invariant every i in 0..min(at, end) { identical(out[i], convert(@position(first + i))) }
+
+    @step_run(first + at, edit seeds, edit out[at..at + size], convert)
+    prove every i in at..min(at + size, end) {
+      @stepped(first + i) == in_run(@table(first + at, 1), size, i - at, whole_turn(@bins))
+    } by {
+      remainder_is_unique(i - at, at / size, size)
+      prove (first + i) % block_size == i and i % size == i - at
     }
+
+    at += size
+  }
+}
+
+inline fn Stepper.step_run<T: Plain>(
+  self,
+  first: Int,
+  edit seeds: [u64; seed_count],
+  edit out: [T],
+  convert: fn(u64) -> T,
+) {
+  spec turn = whole_turn(@bins)
+
+  claim every i in 0..out.size {
+    identical(out[i], convert(wrapped(in_run(@table(first, 1), out.size, i, turn), turn)))
+  }
+
+  @restart(first, edit seeds[..min(out.size, seed_count)])
+  if out.size <= seed_count {
+    for i in 0..out.size { out[i] = convert(seeds[i]) }
+  } else {
+    step_lanes(seeds, proof_only(@table(first, 1)), whole_turn(@bins), edit out, convert)
   }
 }
 
@@ -253,41 +331,79 @@ fn Stepper.elapsed_at(self, sample: Int) -> Fixed {
 // Writes the positions of a run's first samples. These are stepped with all 128 bits of the
 // fraction, since the lanes magnify any error in them.
 fn Stepper.restart(self, first: Int, edit seeds: [u64]) {
+  claim are_seeds(seeds, @table(first, 1), whole_turn(@bins))
+
   var cubic = @cubic(first, stride: 1)
   turn = whole_turn(@bins)
-  for edit seed in seeds {
-    seed = cubic.position(turn)
+  for i, edit position in seeds {
+    invariant cubic.exact == @table(first, 1).after(i)
+      and are_seeds(seeds[..i], @table(first, 1), turn)
+
+    position = cubic.position(turn)
     cubic.advance()
   }
 }
 
-// A phase, with its lead, and its first three differences.
-pub type Cubic { table: [Fixed; table_size] }
+spec fn are_seeds(seeds: [u64], cubic: Table, turn: u64) -> Bool {
+  turn > 0 and every i, position in seeds { position == wrapped(seed(cubic, i, turn), turn) }
+}
+
+// A phase, with its lead, and its first three differences. Their whole turns are dropped.
+pub type Cubic { table: [Fixed; table_size], pub readonly exact: ProofOnly<Table> }
+  claim every order in 0..table_size { is_fraction_of(@table[order], @exact.entry(order)) }
 
 // Returns the cubic through the phases of four samples that are `stride` apart. If some are out of
 // reach, it only goes through the others.
 pub fn Stepper.cubic(self, first: Int, stride: Size) -> Cubic {
   require stride > 0
+  claim result.exact == @table(first, stride)
 
-  var table = [Fixed { whole: 0 }; table_size]
-  for i in 0..table_size {
-    if i * stride >= @samples_in_reach - first { break }
-    table[i] = @model.phase_after(@elapsed_at(first + i * stride)).add_fractions(lead)
-  }
-
-  for order in 1..table_size {
-    for i in reverse order..table_size { table[i] = table[i].sub_fractions(table[i - 1]) }
-  }
-
-  Cubic { table }
+  (a, b) = (@led_fraction(first, 0), @led_fraction(first, stride))
+  (c, d) = (@led_fraction(first, 2 * stride), @led_fraction(first, 3 * stride))
+  Cubic.through(a, b, c, d, proof_only(@table(first, stride)))
 }
 
-pub inline fn Cubic.position(self, turn: u64) -> u64 { @table[0].high.mul_high(turn) }
+inline fn Cubic.through(a: Fixed, b: Fixed, c: Fixed, d: Fixed, exact: ProofOnly<Table>) -> Cubic {
+  proved require is_fraction_of(a, exact.value), is_fraction_of(b, exact.next().value)
+  proved require is_fraction_of(c, exact.next().next().value)
+  proved require is_fraction_of(d, exact.next().next().next().value)
+  claim result.exact == exact
+
+  (ab, bc, cd) = (b.sub_fractions(a), c.sub_fractions(b), d.sub_fractions(c))
+  prove is_fraction_of(ab, exact.first) and is_fraction_of(bc, exact.next().first)
+  prove is_fraction_of(cd, exact.next().next().first)
+  (abc, bcd) = (bc.sub_fractions(ab), cd.sub_fractions(bc))
+  prove is_fraction_of(abc, exact.second) and is_fraction_of(bcd, exact.next().second)
+  Cubic { table: [a, ab, abc, bcd.sub_fractions(abc)], exact }
+}
+
+spec fn is_fraction_of(fraction: Fixed, units: Int) -> Bool {
+  fraction.units() == units.floor_mod(1 << 128)
+}
+
+fn Stepper.led_fraction(self, first: Int, later: Int) -> Fixed {
+  claim is_fraction_of(result, @led(first + later))
+
+  if later >= @samples_in_reach - first { return Fixed { whole: 0 } }
+  @model.phase_after(@elapsed_at(first + later)).add_fractions(lead)
+}
+
+pub inline fn Cubic.position(self, turn: u64) -> u64 {
+  claim if turn > 0 { result == wrapped(position_for(@exact.value, turn), turn) } by {
+    position_ignores_turns(@exact.value, @table[0], turn)
+  }
+
+  @table[0].high.mul_high(turn)
+}
 
 pub inline fn Cubic.advance(edit self) {
+  claim @exact == (old @exact).next()
+
   for order in 1..table_size {
     @table[order - 1] = @table[order - 1].add_fractions(@table[order])
   }
+
+  @exact = proof_only(@exact.next())
 }
 
 // Returns how far the position moves from this sample to the next, which has to be in reach.
@@ -315,31 +431,85 @@ pub fn Stepper.certain_bin(self, sample: Int) -> Size? {
 // Carries a run on from its seeds, with additions alone.
 simd fn step_lanes<T: Plain>(
   seeds: [u64; seed_count],
+  cubic: ProofOnly<Table>,
   turn: u64,
   edit out: [T],
   convert: fn(u64) -> T,
 ) {
   require out.size % lanes == 0
+  proved require turn <= 1 << 63, are_seeds(seeds, cubic, turn)
+  claim every i in 0..out.size {
+    identical(out[i], convert(wrapped(in_lanes(cubic, i, turn), turn)))
+  }
+
+  var table = lane_tables(seeds, cubic, turn)
+  for row in 0..out.size / lanes {
+    invariant lanes_hold(table, cubic, row, turn)
+    invariant every i in 0..row * lanes {
+      identical(out[i], convert(wrapped(in_lanes(cubic, i, turn), turn)))
+    }
+
+    for lane in 0..lanes {
+      invariant every i in 0..row * lanes + lane {
+        identical(out[i], convert(wrapped(in_lanes(cubic, i, turn), turn)))
+      }
+
+      prove table[0][lane] == wrapped(in_lanes(cubic, row * lanes + lane, turn), turn)
+      out[row * lanes + lane] = convert(table[0][lane])
+    }
+
+    advance_lanes(edit table, cubic, proof_only(row), turn)
+  }
+}
+
+// A table of positions for each lane.
+type LaneTables = [[u64; lanes]; table_size]
+
+inline fn lane_tables(seeds: [u64; seed_count], cubic: ProofOnly<Table>, turn: u64) -> LaneTables {
+  proved require turn <= 1 << 63, are_seeds(seeds, cubic, turn)
+  claim lanes_hold(result, cubic, 0, turn)
 
   var table = [[u64(0); lanes]; table_size]
-  for i in 0..table_size {
-    for lane in 0..lanes { table[i][lane] = seeds[i * lanes + lane] }
+  for lane in 0..lanes {
+    invariant every done in 0..lane { lane_holds(table, done, lane_table(cubic, done, turn), turn) }
+
+    (a, b, c, d) =
+      (seeds[lane], seeds[lane + lanes], seeds[lane + 2 * lanes], seeds[lane + 3 * lanes])
+    (ab, bc, cd) = (sub_positions(b, a, turn), sub_positions(c, b, turn), sub_positions(d, c, turn))
+    (abc, bcd) = (sub_positions(bc, ab, turn), sub_positions(cd, bc, turn))
+    spec exact = lane_table(cubic, lane, turn)
+    proof {
+      sums_wrap(exact, turn)
+      sums_wrap(exact.next(), turn)
+      sums_wrap(exact.next().next(), turn)
+    }
+
+    table[0][lane] = a
+    table[1][lane] = ab
+    table[2][lane] = abc
+    table[3][lane] = sub_positions(bcd, abc, turn)
   }
 
-  for order in 1..table_size {
-    for i in reverse order..table_size {
-      for lane in 0..lanes {
-        table[i][lane] = sub_positions(table[i][lane], table[i - 1][lane], turn)
-      }
-    }
-  }
+  table
+}
 
-  for row in 0..out.size / lanes {
-    for lane in 0..lanes { out[row * lanes + lane] = convert(table[0][lane]) }
-    for order in 1..table_size {
-      for lane in 0..lanes {
-        table[order - 1][lane] = add_positions(table[order - 1][lane], table[order][lane], turn)
-      }
+inline fn advance_lanes(
+  edit table: LaneTables,
+  cubic: ProofOnly<Table>,
+  row: ProofOnly<Int>,
+  turn: u64,
+) {
+  proved require row >= 0, turn <= 1 << 63, lanes_hold(table, cubic, row, turn)
+  claim lanes_hold(table, cubic, row + 1, turn)
+
+  for lane in 0..lanes {
+    invariant every other in 0..lanes {
+      lane_holds(table, other, lane_table(cubic, other, turn).after(row + Int(other < lane)), turn)
     }
+
+    proof sums_wrap(lane_table(cubic, lane, turn).after(row), turn)
+    table[0][lane] = add_positions(table[0][lane], table[1][lane], turn)
+    table[1][lane] = add_positions(table[1][lane], table[2][lane], turn)
+    table[2][lane] = add_positions(table[2][lane], table[3][lane], turn)
   }
 }

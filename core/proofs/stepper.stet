@@ -26,8 +26,6 @@ pub spec fn Stepper.has_differences(
   }
 }
 
-pub spec fn fourth_power(number: Int) -> Int { number * number * number * number }
-
 spec fn is_run_size(size: Int) -> Bool {
   size is 4 | 8 | 16 | 32 | 64 | 128 | 256 | 512 | 1024 | 2048 | 4096
 }
@@ -47,4 +45,188 @@ spec fn Stepper.allows_runs(self, first: Int, size: Int) -> Bool {
 proof fn Stepper.bound_allows_runs(self, first: Int, size: Int, fourth: Fixed) {
   require is_short_enough(size, fourth), @has_differences(4, first, block_size, 1, fourth)
   claim @allows_runs(first, size)
+}
+
+// The exact table of `Stepper.cubic`.
+pub spec fn Stepper.table(self, first: Int, stride: Int) -> Table {
+  opaque
+
+  Table.through(
+    @led(first),
+    @led(first + stride),
+    @led(first + 2 * stride),
+    @led(first + 3 * stride),
+  )
+}
+
+// The direct phase with its lead, or 0 if the sample is out of reach.
+pub spec fn Stepper.led(self, sample: Int) -> Int {
+  if sample < @samples_in_reach { @direct(sample) + lead.units() } else { 0 }
+}
+
+// The table that a lane starts from, in unwrapped positions.
+spec fn lane_table(cubic: Table, lane: Int, turn: u64) -> Table {
+  Table.through(
+    seed(cubic, lane, turn),
+    seed(cubic, lane + lanes, turn),
+    seed(cubic, lane + 2 * lanes, turn),
+    seed(cubic, lane + 3 * lanes, turn),
+  )
+}
+
+spec fn seed(cubic: Table, at: Int, turn: u64) -> Int { position_for(cubic.after(at).value, turn) }
+
+spec fn in_lanes(cubic: Table, at: Int, turn: u64) -> Int {
+  lane_table(cubic, at % lanes, turn).after(at / lanes).value
+}
+
+// The unwrapped position of a sample in a run of this size.
+spec fn in_run(cubic: Table, size: Int, at: Int, turn: u64) -> Int {
+  opaque
+
+  if size <= seed_count { seed(cubic, at, turn) } else { in_lanes(cubic, at, turn) }
+}
+
+// Says that one lane of a table of positions holds this exact table.
+spec fn lane_holds(table: LaneTables, lane: Int, exact: Table, turn: u64) -> Bool {
+  require 0 <= lane < lanes, turn > 0
+
+  table[0][lane] == wrapped(exact.value, turn)
+    and table[1][lane] == wrapped(exact.first, turn)
+    and table[2][lane] == wrapped(exact.second, turn)
+    and table[3][lane] == wrapped(exact.third, turn)
+}
+
+spec fn lanes_hold(table: LaneTables, cubic: Table, row: Int, turn: u64) -> Bool {
+  turn > 0 and every lane in 0..lanes {
+    lane_holds(table, lane, lane_table(cubic, lane, turn).after(row), turn)
+  }
+}
+
+spec fn is_sum(sum: Int, a: Int, b: Int, turn: u64) -> Bool {
+  require turn > 0
+
+  wrapped(sum, turn) == add_positions(wrapped(a, turn), wrapped(b, turn), turn)
+    and wrapped(b, turn) == sub_positions(wrapped(sum, turn), wrapped(a, turn), turn)
+}
+
+proof fn sums_wrap(table: Table, turn: u64) {
+  require 0 < turn <= 1 << 63
+  claim is_sum(table.next().value, table.value, table.first, turn)
+  claim is_sum(table.next().first, table.first, table.second, turn)
+  claim is_sum(table.next().second, table.second, table.third, turn)
+
+  wrapped_sum(table.value, table.first, turn)
+  wrapped_sum(table.first, table.second, turn)
+  wrapped_sum(table.second, table.third, turn)
+}
+
+// A cubic strays from the direct phases by no more than `cubic_error` allows for.
+pub proof fn Stepper.cubic_follows(
+  self,
+  first: Int,
+  count: Int,
+  stride: Int,
+  fourth: Fixed,
+  steps: Int,
+) {
+  require @has_differences(4, first, count, stride, fourth), fourth.whole == 0
+  require stride > 0, steps >= 0, steps * stride < min(count, @samples_in_reach - first)
+  claim 24 * magnitude(@table(first, stride).after(steps).value - @led(first + steps * stride))
+    <= fourth.units() * fourth_power(steps)
+
+  if steps < table_size {
+    @cubic_starts_exact(first, stride, steps)
+    fourth_powers_rise(steps, steps)
+  } else {
+    spec values = range_list(0, steps + 1).map(i => @led(first + i * stride))
+    prove every at in 0..values.size - 4 {
+      magnitude(fourth_difference(values, at)) <= fourth.units()
+    } by {
+      product_is_bounded(at + 4, steps, stride, stride)
+      product_is_bounded(0, at, 0, stride)
+      @fourth_is_of_five(first + at * stride, stride)
+      prove fourth_difference(values, at) == @difference(4, first + at * stride, stride)
+    }
+
+    spec table = @table(first, stride)
+    table.follows(Smooth { values, fourth: fourth.units() }, steps)
+  }
+}
+
+proof fn Stepper.fourth_is_of_five(self, sample: Int, stride: Int) {
+  claim @difference(4, sample, stride)
+      == @direct(sample + 4 * stride)
+        - 4 * @direct(sample + 3 * stride)
+        + 6 * @direct(sample + 2 * stride)
+        - 4 * @direct(sample + stride)
+        + @direct(sample) by {
+    unfold @model.difference(4, @time_of(sample), stride * @interval.units()) 5
+  }
+}
+
+proof fn Stepper.cubic_starts_exact(self, first: Int, stride: Int, steps: Int) {
+  require 0 <= steps < table_size
+  claim @table(first, stride).after(steps).value == @led(first + steps * stride) by { cases steps }
+
+  spec table = @table(first, stride)
+  table.starts_with_its_values()
+}
+
+proof fn Stepper.run_is_close(self, block_start: Int, size: Int, first: Int, at: Int) {
+  require size == table_size or @allows_runs(block_start, size)
+  require block_start <= first,
+    0 <= at < size,
+    first + at < min(block_start + block_size, @samples_in_reach)
+  claim magnitude(@table(first, 1).after(at).value - @led(first + at)) <= max_cubic_error.units()
+
+  if size == table_size {
+    @cubic_starts_exact(first, 1, at)
+  } else {
+    prove every fourth: Fixed {
+      if is_short_enough(size, fourth) and @has_differences(4, block_start, block_size, 1, fourth) {
+        magnitude(@table(first, 1).after(at).value - @led(first + at)) <= max_cubic_error.units()
+      }
+    } by {
+      @cubic_follows(first, at + 1, 1, fourth, at)
+      fourth_powers_rise(at, size)
+      product_is_bounded(fourth.units(), fourth.units(), fourth_power(at), fourth_power(size))
+    }
+  }
+}
+
+proof fn run_rounds_little(cubic: Table, size: Int, at: Int, turn: u64) {
+  require 0 <= at < block_size, turn < 1 << 63
+  claim magnitude(cubic.after(at).value * turn - in_run(cubic, size, at, turn) * (1 << 128))
+    <= 1 << (128 + 25)
+
+  if size > seed_count {
+    cubic.lane_is_the_same_cubic(at % lanes, at / lanes)
+    rounding_grows(
+      cubic.of_lane(at % lanes),
+      lane_table(cubic, at % lanes, turn),
+      Int(turn),
+      at / lanes,
+    )
+  }
+}
+
+// A stepped phase is within this many units of the direct one with its lead: 2^-34 + 2^-37 turns.
+pub spec fn stepping_error() -> Int { 9 << 91 }
+
+proof fn Stepper.is_near_its_lead(self, sample: Int) {
+  require 0 <= sample < @samples_in_reach
+
+  spec turn = whole_turn(@bins)
+
+  claim magnitude(@stepped(sample) * (1 << 128) - @led(sample) * turn) <= stepping_error() * turn
+
+  spec block_start = sample - sample % block_size
+  spec size = @run_size(block_start)
+  spec at = sample % block_size % size
+  spec cubic = @table(sample - at, 1)
+  prove @stepped(sample) == in_run(cubic, size, at, turn)
+  @run_is_close(block_start, size, sample - at, at)
+  run_rounds_little(cubic, size, at, turn)
+  product_is_bounded(cubic.after(at).value - @led(sample), max_cubic_error.units(), turn, turn)
 }
