@@ -15,6 +15,7 @@ part proofs/columns, proofs/crossings
 import ./entries { Entry, Measure, one_more, total_of }
 import ./positions {
   BinCount, Shift, add_positions, bin_shift, is_in_a_bin, place_of, sub_positions, whole_turn,
+  wrapped, wrapped_sum,
 }
 import ./tally { Profile, Sample, fits_16_bits }
 
@@ -28,7 +29,7 @@ pub type Width = Int where 1 <= it <= max_width
 pub const max_rows = 1 << 15
 const max_count = 1 << 23
 const count_shift = 40
-type RowCount = Int where 0 <= it <= max_rows
+pub type RowCount = Int where 0 <= it <= max_rows
 
 // Where a column is in a row that starts at position 0: its bin, and 32 bits of how far into it.
 data Column { depth: u32, index: u16, bin: u16 }
@@ -46,7 +47,7 @@ pub type Columns {
   // The columns from here on in `by_depth` are so deep that `start_depth` carries them into the
   // next bin.
   first_carried: Size,
-  rows_done: RowCount = 0,
+  pub readonly rows_done: RowCount = 0,
   row_limit: RowCount,
   pub readonly next_column: Size = 0,
   // Each sample so far, and the bin that its column was in.
@@ -54,13 +55,16 @@ pub type Columns {
   // Where each column is in `by_depth`.
   ranks: ProofOnly<List<Size>>,
   most_in_a_bin: ProofOnly<Int>,
+  pub readonly step: ProofOnly<u64>,
 }
+  claim are_in_order(@by_depth) and are_stepped(@by_depth, @bins, @step)
 
 // `step` and `start` are positions. The step has to be odd, so that no two columns tie.
 pub fn Columns.new(bins: BinCount, width: Width, step: u64, start: u64) -> Columns {
   require bins <= max_column_bins, step % 2 == 1, step < whole_turn(bins), start < whole_turn(bins)
   claim result.is_valid(bins) and result.width() == width
   claim result.next_column == 0 and result.entries.is_empty()
+  claim result.rows_done == 0 and result.step == step and result.starts_at(start)
 
   by_depth = sorted_columns(bins, width, step)
   (start_bin, start_depth) = bin_and_depth(start, bins)
@@ -89,6 +93,7 @@ pub fn Columns.new(bins: BinCount, width: Width, step: u64, start: u64) -> Colum
     by_depth,
     row_limit: min(max_rows, max_count / most_in_a_bin),
     most_in_a_bin: proof_only(most_in_a_bin),
+    step: proof_only(step),
   }
 
   proof columns.starts_empty()
@@ -265,6 +270,7 @@ pub fn Columns.next_row(edit self, start: u64) {
   proved require @is_valid(@bins)
   claim @is_valid(old @bins) and @width() == (old self).width()
   claim @next_column == 0 and @entries == old @entries
+  claim @rows_done == old @rows_done + 1 and @step == old @step and @starts_at(start)
 
   spec full = self
   @rows_done += 1
@@ -275,7 +281,8 @@ pub fn Columns.next_row(edit self, start: u64) {
   // Either way around gives the same totals, so this takes the shorter.
   ahead = if bin >= @start_bin { bin - @start_bin } else { bin + @bins - @start_bin }
   if ahead <= @bins / 2 {
-    for _ in 0..ahead {
+    for moved in 0..ahead {
+      invariant @start_bin == old @start_bin + moved or @start_bin == old @start_bin + moved - @bins
       invariant @is_valid(old @bins)
 
       @carry_deeper_than(-1)
@@ -284,7 +291,8 @@ pub fn Columns.next_row(edit self, start: u64) {
       proof before.renaming_keeps_totals(self)
     }
   } else {
-    for _ in ahead..@bins {
+    for moved in 0..@bins - ahead {
+      invariant @start_bin == old @start_bin - moved or @start_bin == old @start_bin - moved + @bins
       invariant @is_valid(old @bins)
 
       @carry_deeper_than(u32.max_value())
@@ -301,7 +309,7 @@ pub fn Columns.next_row(edit self, start: u64) {
 // Moves columns across their edges, until just those that are deeper than `limit` are carried.
 fn Columns.carry_deeper_than(edit self, limit: Int) {
   proved require @is_valid(@bins), @next_column == 0
-  claim @is_valid(@bins)
+  claim @is_valid(@bins) and @carries_past(limit)
   claim identical(self, Columns {
     ..old self,
     crossings: @crossings,
@@ -348,19 +356,66 @@ pub data Placed { column: Size, bin: Size }
 // bin. A column's depth is less than 2 units short of its exact one.
 pub fn Columns.find_near_edges(self, margin: u32, edit found: List<Placed>) {
   require margin < 1 << 31
+  proved require @is_valid(@bins), @carries_past(~@start_depth), found.is_empty()
+  claim @has_placed(found)
+  claim every column in 0..@width() {
+    if @is_near_an_edge(column, margin) { has_column(found, column) }
+  }
 
-  // The columns that were carried last are just past an edge, and the next to be are just short.
+  @find_just_past(margin, edit found)
+  spec shallow = found.size
+  @find_just_short(margin, edit found)
+  proof @found_each_once(found, shallow, found.size - shallow)
+}
+
+// The columns that were carried last are just past an edge.
+inline fn Columns.find_just_past(self, margin: u32, edit found: List<Placed>) {
+  proved require @is_laid_out(), @carries_past(~@start_depth), found.is_empty()
+  claim @has_found(found, found.size, 0)
+  claim every column in 0..@width() {
+    (@depth_of(column) <= margin) == (@order_of(column) < found.size)
+  }
+
   var rank = @first_carried
-  for _ in 0..@width() {
+  for count in 0..@width() {
+    invariant rank <= @width() and (rank == @first_carried + count or rank == @rank_at(count))
+    invariant @has_found(found, count, 0)
+    invariant every column in 0..@width() {
+      @order_of(column) >= count or @depth_of(column) <= margin
+    }
+
     if rank == @width() { rank = 0 }
+    proof @orders_follow_depths(rank)
     if @by_depth[rank].depth +% @start_depth > margin { break }
     found.push(Placed { column: @by_depth[rank].index, bin: @bin_at(rank) })
     rank += 1
   }
+}
 
-  rank = @first_carried
-  for _ in 0..@width() {
+// The next columns to be carried are just short of an edge.
+inline fn Columns.find_just_short(self, margin: u32, edit found: List<Placed>) {
+  spec shallow = old found.size
+
+  proved require @is_laid_out(),
+    @carries_past(~@start_depth),
+    margin < 1 << 31,
+    @has_found(found, shallow, 0)
+  proved require every column in 0..@width() {
+    @order_of(column) >= shallow or @depth_of(column) <= margin
+  }
+
+  claim found.size >= shallow and @has_found(found, shallow, found.size - shallow)
+  claim every column in 0..@width() {
+    ~@depth_of(column) > margin or @order_of(column) >= @width() - (found.size - shallow)
+  }
+
+  var rank = @first_carried
+  for count in 0..@width() {
+    invariant rank == @rank_at(@width() - count)
+    invariant @has_found(found, shallow, count)
+
     rank = (if rank == 0 { @width() } else { rank }) - 1
+    proof @orders_follow_depths(rank)
     if ~(@by_depth[rank].depth +% @start_depth) > margin { break }
     found.push(Placed { column: @by_depth[rank].index, bin: @bin_at(rank) })
   }

@@ -1,11 +1,12 @@
 // Folds a stream of evenly spaced samples into a pulse profile.
 
+import ./entries { Entry, Measure, one_more, total_of }
 import ./model { Model }
 import ./problem { Problem }
 import ./rows { Layout, Rows }
 import ./seconds { Seconds }
 import ./stepper { Stepper, block_size }
-import ./tally { Profile, Sample, Tally }
+import ./tally { Profile, Sample, Tally, paired }
 
 // Each time that rows turn out not to pay, the wait for the next try doubles, up to the longest.
 const first_wait = 8192
@@ -16,28 +17,102 @@ pub type Fold {
   tally: Tally,
   // The number of the next sample, counting from 0.
   pub readonly next_sample: Int,
-  // The bins of the last block that was stepped, kept for a batch that ends partway through it.
-  block: Int?,
-  block_bins: List<u32>,
+  block: Block,
   // While samples are being folded in rows, the tally doesn't have them yet.
   rows: Rows? = none,
   // This many more samples are folded one by one before rows are tried.
   samples_to_wait: Int = 0,
   last_wait: Int = 0,
-} where next_sample >= 0 and block_bins.size == block_size
+} where next_sample >= 0
   claim @tally.has_bins(@stepper.bins)
+  claim @block.is_of(@stepper)
+  claim if @rows is some(rows) {
+    rows.next_sample() == @next_sample
+      and rows.is_sure_from(@stepper, @next_sample)
+      and rows.has_room()
+  }
+
+// The bins of the last block that was stepped, kept for a batch that ends partway through it.
+type Block { number: Int? = none, bins: List<u32> } where bins.size == block_size
+
+spec fn Block.is_of(self, stepper: Stepper) -> Bool {
+  if @number is some(number) { stepper.are_bins_of(number, @bins) } else { true }
+}
+
+// Steps the block that has this sample, unless that was the last one.
+fn Block.move_to(edit self, stepper: Stepper, sample: Int) {
+  proved require @is_of(stepper)
+  claim @number == sample / block_size and @is_of(stepper)
+
+  number = sample / block_size
+  if @number == number { return }
+  stepper.write_bins(number, edit @bins)
+  @number = number
+}
+
+// The count or the sum of the samples that a bin has so far.
+internal spec fn Fold.total(self, bin: Int, measure: Measure) -> Int {
+  require 0 <= bin < @stepper.bins
+
+  @tally.total(bin, measure)
+    + if @rows is some(rows) { total_of(rows.entries(), bin, measure) } else { 0 }
+}
+
+// Puts each sample, from number `first` on, in the one bin that stepping gives its number.
+spec fn stepped_entries<T: Sample>(stepper: Stepper, first: Int, samples: [T]) -> [Entry] {
+  range_list(0, samples.size)
+    .map(i => Entry { sample: samples[i].widened(), bin: stepper.bin_of(first + i) })
+}
+
+// Says that each bin has what it had before, and just these entries more.
+spec fn Fold.has_gained(self, before: Fold, entries: [Entry]) -> Bool {
+  identical(@stepper, before.stepper) and every bin in 0..@stepper.bins {
+    every measure: Measure {
+      @total(bin, measure) == before.total(bin, measure) + total_of(entries, bin, measure)
+    }
+  }
+}
+
+spec fn Fold.has_folded<T: Sample>(self, before: Fold, samples: [T]) -> Bool {
+  @next_sample == before.next_sample + samples.size
+    and @has_gained(before, stepped_entries(before.stepper, before.next_sample, samples))
+}
+
+// Folding one batch and then another is the same as folding both at once.
+proof fn batches_join<T: Sample>(start: Fold, middle: Fold, end: Fold, samples: [T], cut: Int) {
+  require 0 <= cut <= samples.size,
+    middle.has_folded(start, samples[..cut]),
+    end.has_folded(middle, samples[cut..])
+  claim end.has_folded(start, samples)
+
+  prove stepped_entries(start.stepper, start.next_sample, samples)
+    == stepped_entries(start.stepper, start.next_sample, samples[..cut])
+      + stepped_entries(middle.stepper, middle.next_sample, samples[cut..])
+}
 
 // Sample n is at the time `start + n * interval`. `bins` is from 1 to `max_bins`.
 pub fn Fold.new(take model: Model, start: Seconds, interval: Seconds, bins: Int) -> Fold
     fails Problem {
+  claim if succeeds {
+    result.next_sample == 0
+      and result.stepper.is_for(model, start, interval, bins)
+      and every bin in 0..bins {
+        every measure: Measure { result.total(bin, measure) == 0 }
+      }
+  }
+
   stepper = Stepper.new(model, start, interval, bins)
   tally = Tally.new(stepper.bins)
-  Fold { stepper, tally, next_sample: 0, block: none, block_bins: List.filled(block_size, u32(0)) }
+  Fold { stepper, tally, next_sample: 0, block: Block { bins: List.filled(block_size, u32(0)) } }
 }
 
 // Folds the next samples, which are u8, i8, u16, i16 or i32. If any is out of the model's reach,
 // this fails and folds none of them.
 pub fn Fold.add<T: Sample>(edit self, samples: [T]) fails Problem {
+  claim terminates
+  claim succeeds == (old @next_sample + samples.size <= @stepper.samples_in_reach)
+  claim if succeeds { @has_folded(old self, samples) } else { identical(self, old self) }
+
   @stepper.check_range(@next_sample, samples.size)
   if not T.is_narrow and @rows is not none { @end_rows() }
 
@@ -45,61 +120,136 @@ pub fn Fold.add<T: Sample>(edit self, samples: [T]) fails Problem {
   while done < samples.size {
     decreases samples.size - done
     invariant T.is_narrow or @rows is none
+    invariant done <= samples.size and @has_folded(old self, samples[..done])
 
     if T.is_narrow and @rows is none and @samples_to_wait <= 0 { @start_rows(samples.size - done) }
-    done += if @rows is none {
+    spec middle = self
+    count = if @rows is none {
       @add_one_by_one(samples[done..])
     } else {
       @add_to_row(samples[done..])
     }
+
+    proof batches_join(old self, middle, self, samples[..done + count], done)
+    done += count
   }
 }
 
 // Folds samples up to the end of a block, and returns how many.
 fn Fold.add_one_by_one<T: Sample>(edit self, samples: [T]) -> Size {
-  @step_block_of(@next_sample)
+  proved require @rows is none, @next_sample + samples.size <= @stepper.samples_in_reach
+  claim min(samples.size, 1) <= result <= samples.size
+  claim @rows is none and @has_folded(old self, samples[..result])
+
+  @block.move_to(@stepper, @next_sample)
   at = @next_sample % block_size
   count = min(block_size - at, samples.size)
-  @tally.add(samples[..count], @block_bins[at..at + count])
+  prove paired(samples[..count], @block.bins[at..at + count])
+    == stepped_entries(@stepper, @next_sample, samples[..count])
+  @tally.add(samples[..count], @block.bins[at..at + count])
   @next_sample += count
   @samples_to_wait -= count
   count
 }
 
-fn Fold.step_block_of(edit self, sample: Int) {
-  block = sample / block_size
-  if @block == block { return }
-  @stepper.write_bins(block, edit @block_bins)
-  @block = block
-}
-
 // Folds samples up to the end of a row, and returns how many.
 fn Fold.add_to_row<T: Sample>(edit self, samples: [T]) -> Size {
-  proved require T.is_narrow
+  proved require T.is_narrow, @next_sample + samples.size <= @stepper.samples_in_reach
+  claim min(samples.size, 1) <= result <= samples.size
+  claim @has_folded(old self, samples[..result])
 
-  first = @next_sample
-  count = @open_rows().add(samples)
+  edit rows = @rows else panic("rows have been started")
+  count = rows.add(samples, @stepper)
+  move_doubtful(samples[..count], @next_sample, @stepper, edit rows, edit @block, edit @tally)
   @next_sample += count
-
-  while @open_rows().pop_doubtful() is some(doubtful) {
-    bin = @stepped_bin(doubtful.sample)
-    @tally.move(samples[doubtful.sample - first].widened(), from: doubtful.bin, to: bin)
+  if not rows.go_on(@stepper) {
+    ended = @rows.take() else panic("rows have been started")
+    @add_up(ended)
   }
 
-  if not @open_rows().go_on() { @end_rows() }
   count
 }
 
-fn Fold.open_rows(self) -> edit Rows { @rows else panic("rows have been started") }
+// Moves each doubtful sample of those that a row just took, from number `first` on, to its stepped
+// bin.
+inline fn move_doubtful<T: Sample>(
+  samples: [T],
+  first: Int,
+  stepper: Stepper,
+  edit rows: Rows,
+  edit block: Block,
+  edit tally: Tally,
+) {
+  spec in_row = (old rows).entries_for(samples, first)
+  spec stepped = stepped_entries(stepper, first, samples)
 
-fn Fold.stepped_bin(edit self, sample: Int) -> Size {
-  if @stepper.certain_bin(sample) is some(bin) { return bin }
-  @step_block_of(sample)
-  @block_bins[sample % block_size]
+  proved require first >= 0, first + samples.size <= stepper.samples_in_reach
+  proved require block.is_of(stepper), tally.has_bins(stepper.bins)
+  proved require rows.is_sure_from(stepper, first), rows.next_sample() == first + samples.size
+  claim rows.has_same_samples(old rows) and rows.is_sure_from(stepper, rows.next_sample())
+  claim block.is_of(stepper) and has_moved(tally, old tally, stepper.bins, in_row, stepped)
+
+  var done: Size = 0
+  while rows.pop_doubtful(stepper, proof_only(first + done)) is some(doubtful) {
+    decreases samples.size - done
+    invariant done <= samples.size and block.is_of(stepper)
+    invariant rows.has_same_samples(old rows) and rows.is_sure_from(stepper, first + done)
+    invariant has_moved(tally, old tally, stepper.bins, in_row[..done], stepped[..done])
+
+    at = doubtful.sample - first
+    proof none_to_move(tally, old tally, stepper.bins, in_row[..at], stepped[..at], done)
+    proof one_more(in_row, at)
+    proof one_more(stepped, at)
+    bin = block.bin_of(stepper, doubtful.sample)
+    tally.move(samples[at].widened(), from: doubtful.bin, to: bin)
+    done = at + 1
+  }
+
+  proof none_to_move(tally, old tally, stepper.bins, in_row, stepped, done)
+}
+
+// Says that a tally has lost the entries `from`, and gained the entries `to`.
+spec fn has_moved(tally: Tally, before: Tally, bins: Int, from: [Entry], to: [Entry]) -> Bool {
+  tally.has_bins(bins) and before.has_bins(bins) and every bin in 0..bins {
+    every measure: Measure {
+      tally.total(bin, measure) - before.total(bin, measure)
+        == total_of(to, bin, measure) - total_of(from, bin, measure)
+    }
+  }
+}
+
+proof fn none_to_move(
+  tally: Tally,
+  before: Tally,
+  bins: Int,
+  from: [Entry],
+  to: [Entry],
+  done: Int,
+) {
+  require 0 <= done <= from.size,
+    to.size == from.size,
+    has_moved(tally, before, bins, from[..done], to[..done])
+  require every i in done..from.size { from[i] == to[i] }
+  claim has_moved(tally, before, bins, from, to)
+
+  prove from == from[..done] + from[done..] and to == to[..done] + from[done..]
+}
+
+// Returns a sample's bin, and only steps its block if direct evaluation doesn't settle that.
+fn Block.bin_of(edit self, stepper: Stepper, sample: Int) -> Size {
+  proved require @is_of(stepper), 0 <= sample < stepper.samples_in_reach
+  claim @is_of(stepper) and result == stepper.bin_of(sample)
+
+  if stepper.certain_bin(sample) is some(bin) { return bin }
+  @move_to(stepper, sample)
+  @bins[sample % block_size]
 }
 
 // Rows take time to set up, so they're put off until the observation is known to be long enough.
 fn Fold.start_rows(edit self, in_hand: Size) {
+  proved require @rows is none
+  claim @next_sample == old @next_sample and @has_gained(old self, [])
+
   known = @next_sample + in_hand
   if known < block_size { return }
   layout = Layout.best(@stepper, @next_sample) else return @wait_longer()
@@ -113,7 +263,16 @@ fn Fold.start_rows(edit self, in_hand: Size) {
 }
 
 fn Fold.end_rows(edit self) {
-  rows = @rows.take() else return
+  claim @next_sample == old @next_sample and @has_gained(old self, [])
+  claim @rows is none
+
+  if @rows.take() is some(rows) { @add_up(rows) }
+}
+
+fn Fold.add_up(edit self, rows: Rows) {
+  proved require @rows is none
+  claim @rows is none and @next_sample == old @next_sample and @has_gained(old self, rows.entries())
+
   rows.add_to(edit @tally.totals())
   if rows.have_paid() { @last_wait = 0 } else { @wait_longer() }
 }
@@ -127,6 +286,12 @@ fn Fold.wait_longer(edit self) {
 // for many than for one.
 pub fn Fold.skip(edit self, count: Int) fails Problem {
   require count >= 0
+  claim succeeds == (old @next_sample + count <= @stepper.samples_in_reach)
+  claim if succeeds {
+    @next_sample == old @next_sample + count and @has_gained(old self, [])
+  } else {
+    identical(self, old self)
+  }
 
   @stepper.check_range(@next_sample, count)
   if count > 0 { @end_rows() }
@@ -136,6 +301,11 @@ pub fn Fold.skip(edit self, count: Int) fails Problem {
 // Returns the profile of the samples so far. More can be added afterward. It may have to add up a
 // whole row, which takes as long as folding some 100,000 samples.
 pub fn Fold.profile(self) -> Profile {
+  claim result.counts.size == @stepper.bins
+  claim every bin in 0..@stepper.bins {
+    result.counts[bin] == @total(bin, :count) and result.sums[bin] == @total(bin, :sum)
+  }
+
   var profile = @tally.profile()
   if @rows is some(rows) { rows.add_to(edit profile) }
   profile

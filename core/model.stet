@@ -328,20 +328,6 @@ internal proof fn Model.difference_is_bounded(
   })
 }
 
-// Returns an upper bound on the size of a derivative of the phase, in turns per second^order, at
-// all times up to `distance` seconds from the epoch. It's in floats, so allow for their rounding.
-internal fn Model.derivative_bound(self, order: Size, distance: F64) -> F64 {
-  per_second = 1.0 / F64(@reach())
-  var bound = 0.0
-  for power in reverse order..@coefficients.size {
-    var term = @coefficients[power].to_float().abs()
-    for taken in 0..order { term *= F64(power - taken) * per_second }
-    bound = bound * distance * per_second + term
-  }
-
-  bound
-}
-
 // The reach is a power of two, so this is a shift, and loses nothing.
 inline fn Model.place(self, elapsed: Fixed) -> Place {
   require @reaches(elapsed)

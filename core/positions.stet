@@ -1,6 +1,7 @@
 // A *position* is a phase's fraction in units of 2^-shift of a bin. So its top bits are its bin,
 // whatever the number of bins, with nothing to multiply.
 
+import big
 import ./fixed { Fixed }
 import ./polynomial { product_is_bounded }
 import ./problem { max_bins }
@@ -90,4 +91,47 @@ pub proof fn position_ignores_turns(phase: Int, fraction: Fixed, turn: u64) {
 pub proof fn remainder_is_unique(remainder: Int, quotient: Int, divisor: Int) {
   require 0 <= remainder < divisor
   claim (remainder + quotient * divisor).floor_mod(divisor) == remainder
+}
+
+pub spec fn turns_in(unwrapped: Int, bins: BinCount) -> Int {
+  unwrapped.floor_div(whole_turn(bins))
+}
+
+// The place of an unwrapped position, with its whole turns.
+pub spec fn unwrapped_place(unwrapped: Int, bins: BinCount) -> Int {
+  place_of(wrapped(unwrapped, whole_turn(bins)), bins)
+    + turns_in(unwrapped, bins) * bins * (1 << 32)
+}
+
+// A position that's within `error` of a phase has a place that's as near, but for its rounding
+// down.
+pub proof fn place_is_near(unwrapped: Int, phase: Int, error: Int, bins: BinCount) {
+  spec place = unwrapped_place(unwrapped, bins)
+  spec turn = whole_turn(bins)
+
+  require (phase - error) * turn <= unwrapped * (1 << 128) <= (phase + error) * turn
+
+  claim place * (1 << 96) <= (phase + error) * bins
+    and (phase - error) * bins < (place + 1) * (1 << 96)
+
+  spec unit = 1 << (bin_shift(bins) - 32)
+  prove turn == bins * (1 << 32) * unit
+  place_rounds_down(wrapped(unwrapped, turn), bins)
+  big.multiply_both_sides(turns_in(unwrapped, bins), Int(turn), bins * (1 << 32) * unit)
+  prove place * unit <= unwrapped < (place + 1) * unit
+  big.multiply_both_sides(phase + error, Int(turn), bins * (1 << 32) * unit)
+  big.multiply_both_sides(phase - error, Int(turn), bins * (1 << 32) * unit)
+  factor_cancels(place * (1 << 96), (phase + error) * bins, unit)
+  factor_cancels((place + 1) * (1 << 96), (phase - error) * bins, unit)
+}
+
+proof fn place_rounds_down(position: u64, bins: BinCount) {
+  spec unit = 1 << (bin_shift(bins) - 32)
+
+  claim place_of(position, bins) * unit <= position < (place_of(position, bins) + 1) * unit
+}
+
+pub proof fn factor_cancels(a: Int, b: Int, factor: Int) {
+  require factor > 0
+  claim (a * factor <= b * factor) == (a <= b)
 }

@@ -8,16 +8,24 @@
 //
 // The margin, in turns, after n samples:
 // - The Stepper's own error, whose spare part covers all the rounding here.
-// - The cubic strays by at most n^4 / 24 times the phase's fourth derivative.
-// - The true difference changes by at most n times the second derivative, for each of a row's
-//   steps.
+// - The cubic strays by at most r^4 / 24 times the fourth difference between rows, after r rows.
+// - The true step changes by at most n times the second difference, for each of a row's steps.
 
-import ./columns { Columns, Placed, Width, max_column_bins, max_rows, max_width }
-import ./positions { BinCount, bin_shift, whole_turn }
-import ./stepper { Cubic, Stepper, max_error }
+part proofs/rows
+
+import big
+import ./columns { Columns, Placed, Width, has_column, max_column_bins, max_rows, max_width }
+import ./entries { Entry, Measure, total_of }
+import ./fixed { Fixed }
+import ./polynomial { magnitude, product_is_bounded }
+import ./positions {
+  BinCount, bin_shift, place_is_near, position_for, turns_in, whole_turn, wrapped,
+}
+import ./stepper { Cubic, Stepper, cubic_error, max_error }
+import ./tables { fourth_power, fourth_powers_rise }
 import ./tally { Profile, Sample }
 
-// Rows restart within this many samples, which is as far ahead as the derivatives are bounded.
+// Rows restart within this many samples, which is as far ahead as the differences are bounded.
 const max_samples = 1 << 25
 
 // What things cost, in units of folding one sample on its own. These only affect speed.
@@ -33,18 +41,19 @@ const likely_samples = 1 << 23  // How many are expected to share the cost of a 
 
 pub data Layout {
   width: Width,
-  step: u64,  // From one sample's position to the next
-  // Bounds on the phase's second and fourth derivatives, in turns and samples.
-  second: F64,
-  fourth: F64,
+  step: u64,      // From one sample's position to the next
+  second: Fixed,  // A bound on the phase's second difference between samples
+  fourth: Fixed,  // And on its fourth difference between rows
   restart_cost: Int,
 }
 
 // Returns the cheapest layout for rows that begin at sample `first`, or none if no rows would pay.
 pub fn Layout.best(stepper: Stepper, first: Int) -> Layout? {
+  claim if result is some(layout) { layout.is_for(stepper, first) }
+
   if stepper.bins > max_column_bins or stepper.samples_in_reach - first < 4 { return none }
   step = stepper.step_after(first) | 1
-  second = stepper.derivative_bound(2, first, max_samples)
+  second = try stepper.max_difference(2, first, max_samples)
   bin_size = F64(u64(1) << bin_shift(stepper.bins))
 
   // Euclid's algorithm finds each count of steps that comes nearer to a whole number of turns than
@@ -55,7 +64,7 @@ pub fn Layout.best(stepper: Stepper, first: Int) -> Layout? {
     var width = count
     while width <= max_width and 4 * width <= stepper.samples_in_reach - first {
       drift = F64(miss) / bin_size * F64(width / count)
-      cost = cost_of_a_sample(width, drift, stepper.bins, second)
+      cost = cost_of_a_sample(width, drift, stepper.bins, second.to_float())
       if cost < least_cost { (best, least_cost) = (width, cost) }
       width *= 2
     }
@@ -66,7 +75,7 @@ pub fn Layout.best(stepper: Stepper, first: Int) -> Layout? {
   }
 
   width = try best
-  fourth = stepper.derivative_bound(4, first, max_samples)
+  fourth = try stepper.max_difference(4, first, max_samples, stride: width)
   Layout { width, step, second, fourth, restart_cost: restart_cost(width, stepper.bins) }
 }
 
@@ -100,10 +109,18 @@ pub type Rows {
   doubtful: List<Placed> = [],
   doubts_left: Int,
 }
-  claim @columns.is_valid(@bins)
+  claim @columns.is_valid(@bins) and @columns.width() == @layout.width
 
 // Begins at sample `first`. Returns none if too many samples would be doubtful.
 pub fn Rows.new(stepper: Stepper, first: Int, layout: Layout) -> Rows? {
+  proved require first >= 0, layout.is_for(stepper, first)
+  claim if result is some(rows) {
+    rows.entries().is_empty()
+      and rows.next_sample() == first
+      and rows.is_sure_from(stepper, first)
+      and rows.has_room()
+  }
+
   cubic = stepper.cubic(first, stride: layout.width)
   start = cubic.position(whole_turn(stepper.bins))
   var rows = Rows {
@@ -116,40 +133,87 @@ pub fn Rows.new(stepper: Stepper, first: Int, layout: Layout) -> Rows? {
     doubts_left: layout.restart_cost / doubt_cost,
   }
 
-  if rows.find_doubtful() { rows } else { none }
+  if rows.find_doubtful(stepper) { rows } else { none }
 }
 
 // Returns false if the row has more doubtful samples than are worth checking.
-fn Rows.find_doubtful(edit self) -> Bool {
-  width = F64(@layout.width)
-  samples = F64(@row_start - @first) + width
-  strayed = @layout.second * samples * width + @layout.fourth * samples.powi(4) / 24.0
+fn Rows.find_doubtful(edit self, stepper: Stepper) -> Bool {
+  proved require @follows(stepper), @doubtful.is_empty()
+  claim identical(self, Rows { ..old self, doubtful: @doubtful, doubts_left: @doubts_left })
+  claim if result { @is_sure_from(stepper, @row_start) }
 
-  // In units of 2^-32 of a bin. The 1.01 is for the floats' rounding, and the 3 for the depths'.
-  units = (max_error + 1.01 * strayed) * F64(@bins << 32) + 3.0
-  margin = units.to_int(0, (1 << 31) - 1) else return false
+  margin = @margin() else return false
+  prove every column in 0..@layout.width {
+    @columns.is_near_an_edge(column, margin) or @is_right(stepper, column)
+  } by {
+    @clear_column_is_right(stepper, column, margin)
+  }
 
-  @columns.find_near_edges(u32(margin), edit @doubtful)
+  @columns.find_near_edges(margin, edit @doubtful)
   @doubts_left -= @doubtful.size
   if @doubts_left < 0 { return false }
-  if @doubtful.size > 1 { @doubtful.sort_by_int(placed => -placed.column) }
+  if @doubtful.size > 1 { put_first_last(edit @doubtful) }
   true
 }
 
+fn put_first_last(edit found: [Placed]) {
+  proved require found.all_distinct(placed => placed.column)
+  claim are_falling(found)
+  claim every placed in found { (old found).has(placed) }
+  claim every placed in old found { has_column(found, placed.column) }
+
+  found.sort_by_int(placed => -placed.column)
+}
+
+// Returns this row's margin in units of 2^-32 of a bin, or none if it's half a bin or more.
+inline fn Rows.margin(self) -> u32? {
+  claim if result is some(margin) { @is_margin(margin) }
+
+  rows = @columns.rows_done + 1
+  along = @layout.second.times_count(rows * @layout.width * @layout.width)
+  turns = along.add(cubic_error(@layout.fourth, rows)).add(max_error)
+  if turns.whole != 0 { return none }
+
+  // The 4 is for this rounding down, and that of the depths.
+  units = turns.high.mul_high(u64(@bins) << 32) + 4
+  if units >= 1 << 31 { return none }
+  proof @margin_covers(turns, Int(units))
+  u32(units)
+}
+
 // Folds samples of up to 16 bits until the row is full, and returns how many.
-pub fn Rows.add<T: Sample>(edit self, samples: [T]) -> Size {
-  proved require T.is_narrow
+pub fn Rows.add<T: Sample>(edit self, samples: [T], stepper: Stepper) -> Size {
+  spec first = (old self).next_sample()
+
+  proved require T.is_narrow, @is_sure_from(stepper, first), @has_room()
+  claim min(samples.size, 1) <= result <= samples.size and @next_sample() == first + result
+  claim @is_sure_from(stepper, first)
+  claim @entries() == (old self).entries() + @entries_for(samples[..result], first)
 
   count = min(samples.size, @layout.width - @columns.next_column)
+  spec added = @columns.entries_for(samples[..count])
   @columns.add(samples[..count])
+  prove added == @entries_for(samples[..count], first)
   count
 }
 
 // A sample's number, and the bin that it was counted in.
 pub data Doubtful { sample: Int, bin: Size }
 
-// Returns the next doubtful sample of those that have been added.
-pub inline fn Rows.pop_doubtful(edit self) -> Doubtful? {
+// Returns the next doubtful sample of those that have been added. The caller has dealt with those
+// before number `from`.
+pub inline fn Rows.pop_doubtful(edit self, stepper: Stepper, from: ProofOnly<Int>) -> Doubtful? {
+  proved require @is_sure_from(stepper, from), from <= @next_sample()
+  claim @has_same_samples(old self)
+  claim if result is some(doubtful) {
+    from <= doubtful.sample < @next_sample()
+      and doubtful.bin == @bin_of(doubtful.sample)
+      and @are_right(stepper, from, doubtful.sample)
+      and @is_sure_from(stepper, doubtful.sample + 1)
+  } else {
+    @are_right(stepper, from, @next_sample()) and @is_sure_from(stepper, @next_sample())
+  }
+
   Placed { column, bin } = try @doubtful.last()
   if column >= @columns.next_column { return none }
   _ = @doubtful.pop()
@@ -157,19 +221,48 @@ pub inline fn Rows.pop_doubtful(edit self) -> Doubtful? {
 }
 
 // Begins another row if this one is full. Returns false if it's time to restart instead.
-pub fn Rows.go_on(edit self) -> Bool {
+pub fn Rows.go_on(edit self, stepper: Stepper) -> Bool {
+  proved require @is_sure_from(stepper, @next_sample())
+  claim @entries() == (old self).entries()
+  claim @next_sample() == (old self).next_sample()
+  claim if result { @is_sure_from(stepper, @next_sample()) and @has_room() }
+
   if @columns.next_column < @layout.width { return true }
   if not @columns.has_room() or @row_start - @first + 2 * @layout.width > max_samples {
     return false
   }
 
+  @next_row(stepper)
+  @find_doubtful(stepper)
+}
+
+inline fn Rows.next_row(edit self, stepper: Stepper) {
+  proved require @follows(stepper), @row_start - @first + 2 * @layout.width <= max_samples
+  claim identical(self, Rows {
+    ..old self,
+    row_start: old @row_start + @layout.width,
+    cubic: @cubic,
+    columns: @columns,
+  })
+
+  claim @entries() == (old self).entries() and @next_sample() == @row_start and @follows(stepper)
+
   @row_start += @layout.width
   @cubic.advance()
   @columns.next_row(@cubic.position(whole_turn(@bins)))
-  @find_doubtful()
 }
 
-pub fn Rows.add_to(self, edit profile: Profile) { @columns.add_to(edit profile) }
+pub fn Rows.add_to(self, edit profile: Profile) {
+  claim profile.counts.size == old profile.counts.size
+  claim every bin in 0..profile.counts.size {
+    every measure: Measure {
+      profile.total(bin, measure)
+        == (old profile).total(bin, measure) + total_of(@entries(), bin, measure)
+    }
+  }
+
+  @columns.add_to(edit profile)
+}
 
 // Says whether these rows have saved well over what they cost to set up, and to check.
 pub fn Rows.have_paid(self) -> Bool { @row_start - @first >= 3 * @layout.restart_cost }

@@ -15,8 +15,8 @@ fn check_rows(stepper: Stepper, width: Width, count: Size) -> Int {
   layout = Layout {
     width,
     step: stepper.step_after(0) | 1,
-    second: stepper.derivative_bound(2, 0, count + width),
-    fourth: stepper.derivative_bound(4, 0, count + width),
+    second: stepper.max_difference(2, 0, count + width) else return 0,
+    fourth: stepper.max_difference(4, 0, count + width, stride: width) else return 0,
     restart_cost: Int.max_value(),
   }
 
@@ -36,15 +36,15 @@ fn check_rows(stepper: Stepper, width: Width, count: Size) -> Int {
   var profile = copy expected, rng = random.new(1), done: Size = 0, doubts = 0
   samples = List.filled_by(count, _ => i16.wrap(rng.next()))
   while done < count {
-    added = rows.add(samples[done..].first_items(rng.between(1, 300)))
-    while rows.pop_doubtful() is some(doubtful) {
+    added = rows.add(samples[done..].first_items(rng.between(1, 300)), stepper)
+    while rows.pop_doubtful(stepper, proof_only(done)) is some(doubtful) {
       expect done <= doubtful.sample < done + added
       bins[doubtful.sample] = u32(doubtful.bin)
       doubts += 1
     }
 
     done += added
-    if not rows.go_on() { break }
+    if not rows.go_on(stepper) { break }
   }
 
   for i in 0..done {

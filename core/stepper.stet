@@ -20,8 +20,9 @@ import ./fixed { Fixed }
 import ./model { Model }
 import ./polynomial { magnitude, product_is_bounded }
 import ./positions {
-  BinCount, add_positions, bin_shift, is_in_a_bin, position_for, position_ignores_turns,
-  remainder_is_unique, sub_positions, whole_turn, wrapped, wrapped_sum,
+  BinCount, add_positions, bin_shift, is_in_a_bin, place_is_near, position_for,
+  position_ignores_turns, remainder_is_unique, sub_positions, turns_in, whole_turn, wrapped,
+  wrapped_sum,
 }
 import ./problem { Problem }
 import ./seconds { Seconds }
@@ -36,7 +37,7 @@ const lead = Fixed { whole: 0, high: 1 << 31 }
 const max_cubic_error = Fixed { whole: 0, high: 1 << 30 }
 
 // How far a stepped phase can be from the direct one with its lead, with 2^-36 to spare.
-pub const max_error = 3.0 * step_bound / 8.0
+pub const max_error = Fixed { whole: 0, high: 3 << 29 }
 
 // A block is one run, or several equal ones.
 pub const block_size = 4096
@@ -104,8 +105,24 @@ pub proof fn Stepper.stays_within_bound(self, sample: Int) {
   @is_near_its_lead(sample)
 }
 
+pub spec fn Stepper.is_for(
+  self,
+  model: Model,
+  start: Seconds,
+  interval: Seconds,
+  bins: Int,
+) -> Bool {
+  identical(@model, model)
+    and @start.units() == model.since_epoch(start)
+    and @interval == interval.value
+    and @bins == bins
+    and (@samples_in_reach == Int.max_value() or not model.covers(@time_of(@samples_in_reach)))
+}
+
 pub fn Stepper.new(take model: Model, start: Seconds, interval: Seconds, bins: Int) -> Stepper
     fails Problem {
+  claim if succeeds { result.is_for(model, start, interval, bins) }
+
   bin_count = BinCount.of(bins) else fail :bad_bin_count(bins)
   if interval.value <= (Fixed { whole: 0 }) { fail :bad_interval }
   elapsed = model.elapsed(start) else fail :out_of_reach
@@ -149,6 +166,7 @@ pub fn Stepper.check_range(self, first: Int, count: Int) fails Problem {
 // Returns the stepped phases of the `count` samples from number `first` on, each from 0 up to 1.
 pub fn Stepper.phases(self, first: Int, count: Size) -> List<F64> fails Problem {
   require first >= 0
+  claim if succeeds { result.size == count and @are_phases_from(first, result) }
 
   @check_range(first, count)
 
@@ -157,14 +175,26 @@ pub fn Stepper.phases(self, first: Int, count: Size) -> List<F64> fails Problem 
   var phases = List<F64>(), positions = List.filled(block_size, u64(0))
   while phases.size < count {
     decreases count - phases.size
+    invariant phases.size <= count and @are_phases_from(first, phases)
 
     sample = first + phases.size
     @step_block(sample / block_size, edit positions, position => position)
     wanted = positions[sample % block_size..].first_items(count - phases.size)
-    for position in wanted { phases.push(F64(position >> 10) / turn) }
+    for i, position in wanted {
+      invariant first + phases.size == sample + i and @are_phases_from(first, phases)
+
+      prove position == @position(sample + i)
+      phases.push(F64(position >> 10) / turn)
+    }
   }
 
   phases
+}
+
+spec fn Stepper.are_phases_from(self, first: Int, phases: [F64]) -> Bool {
+  every i, phase in phases {
+    identical(phase, F64(@position(first + i) >> 10) / F64(whole_turn(@bins) >> 10))
+  }
 }
 
 // Writes the bin of each sample in a block. The entries for samples out of reach mean nothing.
@@ -408,24 +438,25 @@ pub inline fn Cubic.advance(edit self) {
 
 // Returns how far the position moves from this sample to the next, which has to be in reach.
 pub fn Stepper.step_after(self, sample: Int) -> u64 {
-  next = @model.phase_after(@elapsed_at(sample + 1))
-  next.sub_fractions(@model.phase_after(@elapsed_at(sample))).high.mul_high(whole_turn(@bins))
-}
+  claim result == position_for(@difference(1, sample, 1).floor_mod(1 << 128), whole_turn(@bins))
 
-// Returns an upper bound on the size of a derivative of the phase, in turns per sample^order, over
-// the `count` samples from `first` on. It's in floats, so allow for their rounding.
-pub fn Stepper.derivative_bound(self, order: Size, first: Int, count: Size) -> F64 {
-  interval = @interval.to_float()
-  farthest = @elapsed_at(first).to_float().abs() + F64(count) * interval
-  @model.derivative_bound(order, farthest) * interval.powi(order)
+  next = @model.phase_after(@elapsed_at(sample + 1))
+  step = next.sub_fractions(@model.phase_after(@elapsed_at(sample)))
+  prove is_fraction_of(step, @difference(1, sample, 1))
+  prove step.units().floor_div(1 << 64) == step.high
+  step.high.mul_high(whole_turn(@bins))
 }
 
 // Returns the bin that stepping gives a sample, if every phase within the bound of its direct
 // evaluation is in that bin.
 pub fn Stepper.certain_bin(self, sample: Int) -> Size? {
+  claim if result is some(bin) { bin == @bin_of(sample) }
+
   least = @model.phase_after(@elapsed_at(sample)).high
   bin = least.mul_high(u64(@bins))
-  if (least +% (2 * lead.high + 1)).mul_high(u64(@bins)) == bin { Int(bin) } else { none }
+  if (least +% (2 * lead.high + 1)).mul_high(u64(@bins)) != bin { return none }
+  proof @ends_settle_the_bin(sample, least)
+  Int(bin)
 }
 
 // Carries a run on from its seeds, with additions alone.

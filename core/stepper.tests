@@ -119,28 +119,29 @@ test "a run is within its error for the wildest star that gets one so long" {
 
   stepper = stepper_for(["300.1", "0.01", "-1e-4", "{sign}{tame}"], "-2", "1e-3", 1000)
   expect stepper.run_size(0) == size
-  expect 0.5.powi(37) < stepper.worst_error() <= max_error - 0.5.powi(36)
+  expect 0.5.powi(37) < stepper.worst_error() <= max_error.to_float() - 0.5.powi(36)
 }
 
-test "a bound on a derivative covers the exact phase's differences" (seed: u64) {
+test "a bound on differences covers the exact phase's" (seed: u64) {
   var rng = random.new(seed)
   star = any_star(edit rng)
   model = star.model()
-  start = any_time(edit rng, model.reach())
-  interval = any_span(edit rng, rng.between(-20, 8)).add_int(1)
+  start = any_time(edit rng, model.reach() / 2)
+  interval = any_span(edit rng, rng.between(-20, -4)).add_int(1)
   stepper = Stepper.new(model, seconds_of(start), seconds_of(interval), 1)
-  count = 1 << rng.between(2, 25)
+  count = min(1 << rng.between(3, 25), stepper.samples_in_reach)
   for order in [2, 4] {
-    for first in [0, count - order] {
+    // There's no bound if the differences might come to a whole turn.
+    most = stepper.max_difference(order, 0, count) else continue
+    for first in [0, count - 1 - order] {
       var phases =
         List.filled_by(order + 1, i => star.phase(start.add(interval.mul_int(first + i))))
       for _ in 0..order {
         phases = List.filled_by(phases.size - 1, i => phases[i + 1].sub(phases[i]))
       }
 
-      // Each exact phase was rounded down by up to a unit.
-      units = phases[0].abs().sub_int(16).to_float() else panic("a phase is finite")
-      expect units * 0.5.powi(128) <= 1.000_001 * stepper.derivative_bound(order, 0, count)
+      // Each of up to 16 exact phases can be 18 units from the direct one.
+      expect phases[0].abs().sub_int(16 * 18).compare(units_of(most)) <= 0
     }
   }
 }

@@ -230,3 +230,84 @@ proof fn Stepper.is_near_its_lead(self, sample: Int) {
   run_rounds_little(cubic, size, at, turn)
   product_is_bounded(cubic.after(at).value - @led(sample), max_cubic_error.units(), turn, turn)
 }
+
+// If every phase within the error is in one bin of one turn, then stepping gives that bin.
+pub proof fn Stepper.bin_is_settled(self, sample: Int, turns: Int, bin: Int) {
+  require 0 <= sample < @samples_in_reach, 0 <= bin < @bins
+  require (turns * @bins + bin) * (1 << 128) <= (@led(sample) - stepping_error()) * @bins
+  require (@led(sample) + stepping_error()) * @bins < (turns * @bins + bin + 1) * (1 << 128)
+  claim @bin_of(sample) == bin
+
+  @is_near_its_lead(sample)
+  place_is_near(@stepped(sample), @led(sample), stepping_error(), @bins)
+  is_in_a_bin(@position(sample), @bins)
+  prove @bin_of(sample) + turns_in(@stepped(sample), @bins) * @bins == bin + turns * @bins
+  remainder_is_unique(bin, turns, @bins)
+  remainder_is_unique(@bin_of(sample), turns_in(@stepped(sample), @bins), @bins)
+}
+
+proof fn Stepper.ends_settle_the_bin(self, sample: Int, least: u64) {
+  spec most = least +% (2 * lead.high + 1)
+  spec bin = least.mul_high(u64(@bins))
+
+  require 0 <= sample < @samples_in_reach, most.mul_high(u64(@bins)) == bin
+  require least == @direct(sample).floor_div(1 << 64).floor_mod(1 << 64)
+
+  claim @bin_of(sample) == bin
+
+  product_is_bounded(least, (1 << 64) - 1, @bins, @bins)
+  if @bins > 1 {
+    // The ends of a bound that crossed a whole turn would be in the last bin and the first.
+    if most < least {
+      product_is_bounded(most, 1 << 33, @bins, 1 << 24)
+      product_is_bounded((1 << 64) - least, 1 << 33, @bins, 1 << 24)
+    }
+
+    prove most == least + (1 << 32) + 1
+    spec turns = @direct(sample).floor_div(1 << 128)
+    spec fraction = @led(sample) - turns * (1 << 128)
+    positions.factor_cancels(least * (1 << 64), fraction - stepping_error(), @bins)
+    positions.factor_cancels(fraction + stepping_error(), most * (1 << 64), @bins)
+    prove most * @bins < (bin + 1) * (1 << 64)
+    prove (fraction + stepping_error()) * @bins < (bin + 1) * (1 << 128)
+    @bin_is_settled(sample, turns, Int(bin))
+  }
+}
+
+// Along a row, the phase strays from a straight line by no more than its second differences allow.
+pub proof fn Stepper.line_follows(
+  self,
+  first: Int,
+  count: Int,
+  second: Fixed,
+  start: Int,
+  steps: Int,
+) {
+  require @has_differences(2, first, count, 1, second), second.whole == 0
+  require first <= start, steps >= 0, start + steps < min(first + count, @samples_in_reach)
+  decreases steps
+  claim magnitude(@direct(start + steps) - @direct(start) - steps * @difference(1, first, 1))
+    <= second.units() * count * steps
+
+  if steps > 0 {
+    @line_follows(first, count, second, start, steps - 1)
+    @step_drifts(first, count, second, start + steps - 1)
+    product_is_bounded(second.units(), second.units(), start + steps - 1 - first, count)
+  }
+}
+
+proof fn Stepper.step_drifts(self, first: Int, count: Int, second: Fixed, sample: Int) {
+  require @has_differences(2, first, count, 1, second)
+  require first <= sample < min(first + count, @samples_in_reach) - 1
+  decreases sample - first
+  claim magnitude(@direct(sample + 1) - @direct(sample) - @difference(1, first, 1))
+    <= second.units() * (sample - first)
+
+  if sample > first {
+    @step_drifts(first, count, second, sample - 1)
+    prove @difference(2, sample - 1, 1)
+        == @direct(sample + 1) - 2 * @direct(sample) + @direct(sample - 1) by {
+      unfold @model.difference(2, @time_of(sample - 1), @interval.units()) 3
+    }
+  }
+}
