@@ -13,9 +13,9 @@ import ./curve { Near, bends_at_most, follows_tangent, slope_change }
 import ./differences { Grid, Order, Point }
 import ./estimate { Estimator, Reading }
 import ./fixed { Fixed, Fraction, word_splits, words_join }
-import ./numeral { Numeral }
+import ./numeral { Numeral, Written, written }
 import ./polynomial {
-  horner, horner_slope, is_light, magnitude, of_reach, product_is_bounded, rounded_product,
+  Exact, horner, horner_slope, is_light, magnitude, of_reach, product_is_bounded, rounded_product,
   weight_covers_step, weight_falls, weight_from, weight_grows,
 }
 import ./problem { Problem }
@@ -54,8 +54,21 @@ spec fn Place.units(self) -> Int {
 // `rates` are the spin frequency at `epoch` in Hz, and then as many of its derivatives as are
 // known: a timing file's F0, F1, F2 and so on. `phase` is the count of turns at `epoch`.
 pub fn Model.new(epoch: Seconds, rates: [Str], phase: Str = "0") -> Model fails Problem {
+  claim if succeeds {
+    result.epoch == epoch
+      and result.coefficients.size == rates.size + 1
+      and result.has_term(0, phase)
+      and every i, rate in rates { result.has_term(i + 1, rate) }
+  }
+
   var numerals: List<Numeral> = [Numeral.parse(phase)]
-  for rate in rates { numerals.push(Numeral.parse(rate)) }
+  for count, rate in rates {
+    invariant numerals.size == count + 1 and written(phase.trim()) == numerals[0].value()
+    invariant every i in 0..count { written(rates[i].trim()) == numerals[i + 1].value() }
+
+    numerals.push(Numeral.parse(rate))
+  }
+
   if rates.is_empty() or not numerals[1].is_positive() { fail :no_spin }
 
   var coefficients = scaled_terms(numerals, 1) catch TooLarge { power } {
@@ -66,7 +79,7 @@ pub fn Model.new(epoch: Seconds, rates: [Str], phase: Str = "0") -> Model fails 
   var scale: Scale = 1, too_long = 63
   while too_long - scale > 1 {
     decreases too_long - scale
-    invariant is_light(coefficients)
+    invariant is_light(coefficients) and are_terms(coefficients, numerals, scale)
 
     middle = (scale + too_long) / 2
     coefficients = scaled_terms(numerals, middle) catch _ {
@@ -86,6 +99,30 @@ pub fn Model.new(epoch: Seconds, rates: [Str], phase: Str = "0") -> Model fails 
   }
 }
 
+spec fn Model.has_term(self, power: Int, text: [u8]) -> Bool {
+  written(text.trim()) is some(number)
+    and @coefficients.get(power) is some(coefficient)
+    and is_term(coefficient, number, power, @scale)
+}
+
+// Says that a coefficient is the nearest to `number * reach^power / power!`.
+spec fn is_term(coefficient: Fixed, number: Written, power: Int, scale: Int) -> Bool {
+  opaque
+
+  number.rounds_to(coefficient.units(), big.power(2, scale * power), factorial_of(power))
+}
+
+spec fn are_terms(coefficients: [Fixed], numerals: [Numeral], scale: Int) -> Bool {
+  coefficients.size == numerals.size
+    and every power, term in numerals { is_term(coefficients[power], term.value(), power, scale) }
+}
+
+spec fn factorial_of(count: Int) -> Int {
+  decreases count
+
+  if count <= 0 { 1 } else { count * factorial_of(count - 1) }
+}
+
 fn max_acceleration(coefficients: [Fixed], scale: Scale) -> Int? {
   claim if result is some(most) { accelerates_at_most(coefficients, scale, most) }
 
@@ -98,17 +135,21 @@ type TooLarge { power: Int }
 
 // Returns the Taylor coefficients, where the one of x^n is `numerals[n] * reach^n / n!`.
 fn scaled_terms(numerals: [Numeral], scale: Scale) -> List<Fixed> fails TooLarge {
-  claim if succeeds { is_light(result) }
+  claim if succeeds { is_light(result) and are_terms(result, numerals, scale) }
 
   var coefficients = List<Fixed>(), factorial = Nat.from_u64(1), turns = Fixed { whole: 0 }
   for power, term in numerals {
     invariant coefficients.size == power and is_light(coefficients)
     invariant turns.units() == weight_from(coefficients, 0)
+    invariant factorial.value() == factorial_of(power - 1)
+      and are_terms(coefficients, numerals[..power], scale)
 
     weight = max(power, 1)
     factorial = factorial.mul(Nat.from_u64(u64(weight)))
     coefficient = term.scaled(Nat.from_u64(1).shl(scale * power), factorial)
       else fail TooLarge { power }
+    prove factorial.value() == factorial_of(power)
+    prove is_term(coefficient, term.value(), power, scale)
     turns = with_term(turns, coefficient, weight) else fail TooLarge { power }
     proof weight_grows(coefficients, 0, coefficient)
     coefficients.push(coefficient)
@@ -144,6 +185,22 @@ pub fn Model.phase_at(self, time: Seconds) -> Fixed fails Problem {
   }
 
   @phase_after(@elapsed(time) else fail :out_of_reach)
+}
+
+// That accuracy holds for any polynomial whose terms are within a unit of the model's.
+internal proof fn Model.phase_is_close(self, exact: Exact, time: Seconds) {
+  require @covers(@since_epoch(time)),
+    exact.is_near(@coefficients),
+    exact.x == of_reach(@since_epoch(time), @scale)
+
+  spec unit = exact.divisor * polynomial.denominator(@coefficients.size)
+
+  claim magnitude(
+    @phase(@since_epoch(time)) * unit - polynomial.exact_value(exact.terms, 0, exact.x)
+  ) <= 2 * @coefficients.size * unit
+
+  @is_short_of_one(@since_epoch(time))
+  polynomial.horner_is_close(@coefficients, exact, 0)
 }
 
 // In claims, a time is in units of 2^-128 s from the epoch, and a phase in units of 2^-128 turns.

@@ -1,10 +1,11 @@
 // Reads decimal text exactly, so that a number is rounded only once, after it has been scaled.
 
-part short_numeral
+part short_numeral, proofs/numeral
 
 import big { Integer, Nat }
 import system
 import ./fixed { Fixed, multiply_add }
+import ./polynomial { magnitude, product_is_bounded }
 import ./problem { Problem }
 
 // Timing files that come from Fortran write the exponent with a D.
@@ -13,25 +14,113 @@ const exponent_marks = ascii_set("eEdD")
 // The number `digits * 10^exponent`.
 pub type Numeral { digits: Integer, exponent: Integer }
 
+// The same, for claims.
+pub spec data Written { digits: Int, exponent: Int }
+
+pub spec fn Numeral.value(self) -> Written {
+  Written { digits: @digits.value(), exponent: @exponent.value() }
+}
+
+// Says that `self * multiplier / divisor` is nearest to this many units of 2^-128.
+pub spec fn Written.rounds_to(self, units: Int, multiplier: Int, divisor: Int) -> Bool {
+  ratio_of(@digits * multiplier * (1 << 128), divisor, @exponent).rounds_to(units)
+}
+
+// What some text means, or none if it isn't a number.
+pub spec fn written(text: [u8]) -> Written? {
+  opaque
+
+  size = try written_bare(after_sign(text))
+  Written { ..size, digits: with_sign(text, size.digits) }
+}
+
+spec fn written_bare(text: [u8]) -> Written? {
+  mark = mark_in(text)
+  places = places_in(text[..mark])
+  digits = try number_in(whole_in(text[..mark]) + places)
+  exponent = if mark < text.size { try integer_in(text[mark + 1..]) } else { 0 }
+  Written { digits, exponent: exponent - places.size }
+}
+
+spec fn mark_in(text: [u8]) -> Int {
+  text.find_where(byte => byte is 'e' | 'E' | 'd' | 'D') else text.size
+}
+
+spec fn whole_in(text: [u8]) -> [u8] { text[..text.find_where(byte => byte == '.') else text.size] }
+
+spec fn places_in(text: [u8]) -> [u8] { text[min(whole_in(text).size + 1, text.size)..] }
+
+spec fn after_sign(text: [u8]) -> [u8] {
+  if text.size > 0 and text[0] is '-' | '+' { text[1..] } else { text }
+}
+
+spec fn with_sign(text: [u8], size: Int) -> Int {
+  if text.size > 0 and text[0] == '-' { -size } else { size }
+}
+
+spec fn integer_in(text: [u8]) -> Int? { with_sign(text, try number_in(after_sign(text))) }
+
+spec fn number_in(text: [u8]) -> Int? {
+  if text.size > 0 and are_digits(text) { value_of_digits(text, 10) } else { none }
+}
+
+spec fn are_digits(text: [u8]) -> Bool {
+  every byte in text { '0' <= byte <= '9' }
+}
+
 // Reads text such as "641.928", "-4.33e-14" or "1.5D-26", with any number of digits.
 pub fn Numeral.parse(text: Str) -> Numeral fails Problem {
+  claim if written(text.trim()) is some(number) {
+    succeeds and result.value() == number
+  } else {
+    fails :not_a_number(_)
+  }
+
   read_numeral(text.trim()) else fail :not_a_number(text)
 }
 
 fn read_numeral(text: Str) -> Numeral? {
-  is_negative = text.starts_with("-")
-  unsigned = if is_negative { text[1..] } else { text.trim_prefix("+") }
+  claim if written(text) is some(number) {
+    result is some(numeral) and numeral.value() == number
+  } else {
+    result is none
+  }
+
+  unsigned = without_sign(text)
   mark = unsigned.find_in(exponent_marks) else unsigned.size
-  exponent_text = if mark < unsigned.size { unsigned[mark + 1..] } else { "0" }
+  prove mark == mark_in(unsigned)
   (whole, after_point) = unsigned[..mark].cut('.')
   places = after_point else ""
+  prove whole == whole_in(unsigned[..mark]) and places == places_in(unsigned[..mark])
 
-  magnitude = try Nat.parse_decimal("{whole}{places}", system.no_limit)
-  exponent = try Integer.parse_decimal(exponent_text, system.no_limit)
+  size = try Nat.parse_decimal("{whole}{places}", system.no_limit)
+  exponent = if mark < unsigned.size {
+    try read_integer(unsigned[mark + 1..])
+  } else {
+    Integer.from_int(0)
+  }
+
   Numeral {
-    digits: Integer.from_sign_and_magnitude(is_negative, magnitude),
+    digits: Integer.from_sign_and_magnitude(text.starts_with("-"), size),
     exponent: exponent.sub_int(places.size),
   }
+}
+
+fn read_integer(text: Str) -> Integer? {
+  claim if integer_in(text) is some(number) {
+    result is some(integer) and integer.value() == number
+  } else {
+    result is none
+  }
+
+  size = try Nat.parse_decimal(without_sign(text), system.no_limit)
+  Integer.from_sign_and_magnitude(text.starts_with("-"), size)
+}
+
+fn without_sign(text: Str) -> Str {
+  claim result == after_sign(text)
+
+  text.strip_prefix("-") else text.trim_prefix("+")
 }
 
 pub fn Numeral.is_positive(self) -> Bool { @digits.sign() > 0 }
@@ -39,33 +128,62 @@ pub fn Numeral.is_positive(self) -> Bool { @digits.sign() > 0 }
 // Returns the Fixed that's nearest to `self * multiplier / divisor`, or none if that doesn't fit.
 pub fn Numeral.scaled(self, multiplier: Nat, divisor: Nat) -> Fixed? {
   require not multiplier.is_zero(), not divisor.is_zero()
+  claim if result is some(nearest) {
+    @value().rounds_to(nearest.units(), multiplier.value(), divisor.value())
+  }
 
-  var numerator = @digits.mul(multiplier.to_integer()).shl(128)
-  var denominator = divisor.to_integer()
-  if numerator.is_zero() { return Fixed { whole: 0 } }
+  claim every nearest: Fixed {
+    if @value().rounds_to(nearest.units(), multiplier.value(), divisor.value()) {
+      result == nearest
+    }
+  }
+
+  rounded(@digits.mul(multiplier.to_integer()).shl(128), divisor, @exponent)
+}
+
+// Returns `numerator * 10^exponent / divisor` units, or none if that doesn't fit.
+fn rounded(take numerator: Integer, divisor: Nat, exponent: Integer) -> Fixed? {
+  spec ratio = ratio_of((old numerator).value(), divisor.value(), exponent.value())
+
+  proved require divisor.value() > 0
+  claim if result is some(nearest) { ratio.rounds_to(nearest.units()) }
+  claim every nearest: Fixed {
+    if ratio.rounds_to(nearest.units()) { result == nearest }
+  }
 
   // 10^n is more than 2^n, so a count of bits settles an exponent such as 1e999999999, whose power
   // would fill the memory.
-  decisive = numerator.magnitude.bit_length() + divisor.bit_length() + 64
-  if @exponent.abs().to_int() is some(size) and size <= decisive {
+  decisive = numerator.magnitude.bit_length() + divisor.bit_length() + 192
+  if exponent.abs().to_int() is some(size) and size <= decisive {
     power = Integer.from_int(10).pow(size)
-    if @exponent.negative {
-      denominator = denominator.mul(power)
+    (above, below) = if exponent.negative {
+      (numerator, divisor.to_integer().mul(power))
     } else {
-      numerator = numerator.mul(power)
+      (numerator.mul(power), divisor.to_integer())
     }
 
-    units = numerator.div_rounded(denominator, :half_even) else panic("the divisor isn't 0")
+    prove ratio == Ratio { above: above.value(), below: below.value() }
+    units = above.div_rounded(below, :half_even) else panic("the divisor isn't 0")
+    proof ratio.rounds_one_way(units.value())
     return Fixed.from_units(units)
   }
 
-  if @exponent.negative { Fixed { whole: 0 } } else { none }
+  proof exponent_decides(numerator.value(), divisor.value(), exponent.value())
+  if not (exponent.negative or numerator.is_zero()) { return none }
+  proof ratio.rounds_one_way(0)
+  Fixed { whole: 0 }
 }
 
 // What a time in text is counted in.
 pub table Unit | seconds: u64 {
   second       | 1
   day          | 86_400
+}
+
+// Says that the text is a number of `unit`s, and that `nearest` is the nearest Fixed to that many
+// seconds.
+spec fn means(text: [u8], unit: Unit, nearest: Fixed) -> Bool {
+  written(text.trim()) is some(number) and number.rounds_to(nearest.units(), Int(unit.seconds), 1)
 }
 
 // Reads a number of `unit`s, and returns the nearest Fixed to that many seconds.
@@ -76,5 +194,10 @@ pub inline fn parse_fixed(text: Str, unit: Unit = :second) -> Fixed fails Proble
 }
 
 fn parse_any(text: Str, unit: Unit) -> Fixed fails Problem {
+  claim if succeeds { means(text, unit, result) }
+  claim every nearest: Fixed {
+    if means(text, unit, nearest) { succeeds and result == nearest }
+  }
+
   Numeral.parse(text).scaled(Nat.from_u64(unit.seconds), Nat.from_u64(1)) else fail :too_large(text)
 }

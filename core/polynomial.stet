@@ -109,23 +109,23 @@ pub proof fn weight_covers_step(
   )
 }
 
-// If each coefficient is within a unit of `terms[n] / divisor`, then Horner's rule is within two
-// units for each of them of the exact polynomial with those terms.
-pub proof fn horner_is_close(
-  coefficients: [Fixed],
-  terms: [Int],
-  divisor: Int,
-  power: Int,
-  x: Int,
-) {
-  require divisor > 0,
-    terms.size == coefficients.size,
-    0 <= power <= terms.size,
-    magnitude(x) <= 1 << 192
-  require every n, term in terms {
-    magnitude(coefficients[n].units() * divisor - term) <= divisor
-  }
+// The polynomial whose coefficients are `terms[n] / divisor` units, at one x.
+pub spec data Exact { terms: List<Int>, divisor: Int, x: Int }
 
+pub spec fn Exact.is_near(self, coefficients: [Fixed]) -> Bool {
+  @divisor > 0 and @terms.size == coefficients.size and every n, term in @terms {
+    magnitude(coefficients[n].units() * @divisor - term) <= @divisor
+  }
+}
+
+// If each coefficient is within a unit of the exact one, Horner's rule is within two units for
+// each.
+pub proof fn horner_is_close(coefficients: [Fixed], exact: Exact, power: Int) {
+  spec terms = exact.terms
+  spec divisor = exact.divisor
+  spec x = exact.x
+
+  require exact.is_near(coefficients), 0 <= power <= terms.size, magnitude(x) <= 1 << 192
   decreases terms.size - power
 
   spec unit = divisor * denominator(terms.size - power)
@@ -134,7 +134,7 @@ pub proof fn horner_is_close(
     <= 2 * (terms.size - power) * unit
 
   if power < terms.size {
-    horner_is_close(coefficients, terms, divisor, power + 1, x)
+    horner_is_close(coefficients, exact, power + 1)
     spec scale = denominator(terms.size - power - 1)
     spec rest = horner(coefficients, power + 1, x)
     product_is_bounded(
