@@ -1,11 +1,11 @@
 // Reads decimal text exactly, so that a number is rounded only once, after it has been scaled.
 
-part short_numeral, proofs/numeral
+part short_numeral, proofs/numeral, proofs/short_numeral
 
 import big { Integer, Nat }
 import system
 import ./fixed { Fixed, multiply_add }
-import ./polynomial { magnitude, product_is_bounded }
+import ./polynomial { factor_cancels, magnitude, product_is_bounded }
 import ./problem { Problem }
 
 // Timing files that come from Fortran write the exponent with a D.
@@ -188,8 +188,9 @@ spec fn means(text: [u8], unit: Unit, nearest: Fixed) -> Bool {
 
 // Reads a number of `unit`s, and returns the nearest Fixed to that many seconds.
 pub inline fn parse_fixed(text: Str, unit: Unit = :second) -> Fixed fails Problem {
-  tested claim same as parse_any
+  claim same as parse_any
 
+  proof bare_text_is_whole(text)
   read_bare(text, unit) else read_short(text, unit) else parse_any(text, unit)
 }
 

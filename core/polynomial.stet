@@ -157,3 +157,8 @@ pub proof fn product_is_bounded(a: Int, most_a: Int, b: Int, most_b: Int) {
   require -most_a <= a <= most_a, -most_b <= b <= most_b
   claim -(most_a * most_b) <= a * b <= most_a * most_b
 }
+
+pub proof fn factor_cancels(a: Int, b: Int, factor: Int) {
+  require factor > 0
+  claim (a * factor <= b * factor) == (a <= b)
+}

@@ -3,7 +3,7 @@
 
 import big
 import ./fixed { Fixed }
-import ./polynomial { product_is_bounded }
+import ./polynomial { factor_cancels, product_is_bounded }
 import ./problem { max_bins }
 
 pub type BinCount = Int where 1 <= it <= max_bins
@@ -129,9 +129,4 @@ proof fn place_rounds_down(position: u64, bins: BinCount) {
   spec unit = 1 << (bin_shift(bins) - 32)
 
   claim place_of(position, bins) * unit <= position < (place_of(position, bins) + 1) * unit
-}
-
-pub proof fn factor_cancels(a: Int, b: Int, factor: Int) {
-  require factor > 0
-  claim (a * factor <= b * factor) == (a <= b)
 }

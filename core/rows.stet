@@ -17,7 +17,7 @@ import big
 import ./columns { Columns, Placed, Width, has_column, max_column_bins, max_rows, max_width }
 import ./entries { Entry, Measure, total_of }
 import ./fixed { Fixed }
-import ./polynomial { magnitude, product_is_bounded }
+import ./polynomial { factor_cancels, magnitude, product_is_bounded }
 import ./positions {
   BinCount, bin_shift, place_is_near, position_for, turns_in, whole_turn, wrapped,
 }

@@ -37,17 +37,20 @@ fn place_values_of(unit: Unit) -> [PlaceValue; max_places + 1] {
 
 // Returns none for whatever `parse_any` has to settle: long numbers, large ones, and bad text.
 fn read_short(text: Str, unit: Unit) -> Fixed? {
-  trimmed = text.trim()
-  if trimmed.strip_prefix("-") is some(size) {
-    return Fixed { whole: 0 }.checked_sub(try read_bare(size, unit))
-  }
+  claim never panics
+  claim if result is some(nearest) { means(text, unit, nearest) }
 
-  read_bare(trimmed.trim_prefix("+"), unit)
+  trimmed = text.trim()
+  size = try read_bare(without_sign(trimmed), unit)
+  if trimmed.starts_with("-") { Fixed { whole: 0 }.checked_sub(size) } else { size }
 }
 
 // Reads a short number that has no sign and no space around it, as nearly all times are written.
 inline fn read_bare(text: [u8], unit: Unit) -> Fixed? {
-  whole = read_digits(text, 0, 0)
+  claim never panics
+  claim if result is some(nearest) { means_bare(text, unit, nearest) }
+
+  whole = read_digits(text, 0, 0, proof_only([]))
   has_point = text.get(whole.end) == '.'
   first_place = whole.end + Int(has_point)
   if has_point and read_places(text, first_place) is some(fraction) {
@@ -55,21 +58,52 @@ inline fn read_bare(text: [u8], unit: Unit) -> Fixed? {
     if whole.end > max_digits { return none }
     seconds = try Int.of(try whole.value.checked_mul(unit.seconds))
     part = try in_seconds(fraction, text.size - first_place, unit)
-    return Fixed { ..part, whole: try part.whole.checked_add(seconds) }
+    nearest = Fixed { ..part, whole: try part.whole.checked_add(seconds) }
+    proof {
+      few_digits_fit(text[..whole.end])
+      parts_add_up(text[..whole.end], text[first_place..], unit, part, nearest)
+      parts_spell(
+        text,
+        Parts { point: whole.end, first_place, end: text.size, exponent: 0 },
+        unit,
+        nearest,
+      )
+    }
+
+    return nearest
   }
 
-  digits = read_digits(text, first_place, whole.value)
+  digits = read_digits(text, first_place, whole.value, proof_only(text[..whole.end]))
   count = digits.end - Int(has_point)
   if count == 0 { return none }
   if count > max_digits and digits.end - text.skip(0, leading) > max_digits { return none }
   exponent = if digits.end == text.size { 0 } else { try read_exponent(text[digits.end..]) }
-  in_seconds(digits.value, digits.end - first_place - exponent, unit)
+  nearest = try in_seconds(digits.value, digits.end - first_place - exponent, unit)
+  spec parts = Parts { point: whole.end, first_place, end: digits.end, exponent }
+  proof {
+    leading_zeros_dont_count(text, parts, text.skip(0, leading))
+    parts_spell(text, parts, unit, nearest)
+  }
+
+  nearest
 }
 
 // Returns the nearest Fixed to the seconds in `digits * 10^-places` units.
 inline fn in_seconds(digits: u64, places: Int, unit: Unit) -> Fixed? {
+  claim never panics
+  claim if result is some(nearest) { is_nearest(nearest.units(), digits, places, unit) }
+
   if not (0 <= places <= max_places) { return none }
-  value = place_values[Int(unit)][places]
+  nearest = try rounded_product(digits, place_values[Int(unit)][places])
+  proof product_is_nearest(digits, places, unit)
+  nearest
+}
+
+inline fn rounded_product(digits: u64, value: PlaceValue) -> Fixed? {
+  claim never panics
+  claim if result is some(product) {
+    product.units() == (digits * units_in(value) + (1 << 127)) / (1 << 128)
+  }
 
   // The 1 << 63 is half of the last bit that's kept.
   (first_carry, _) = multiply_add(digits, value[3], digits.mul_high(value[4]), 1 << 63)
@@ -81,6 +115,9 @@ inline fn in_seconds(digits: u64, places: Int, unit: Unit) -> Fixed? {
 
 // Reads an exponent of one or two digits, with its mark.
 inline fn read_exponent(text: [u8]) -> Int? {
+  claim never panics
+  claim if result is some(exponent) { is_exponent(text, exponent) and -99 <= exponent <= 99 }
+
   (mark, size, is_negative) = match text {
     [mark, '-', ones] => (mark, try digit(ones), true)
     [mark, '+', ones] | [mark, ones] => (mark, try digit(ones), false)
@@ -102,10 +139,28 @@ inline fn digit(byte: u8) -> Int? {
 // `value` is modulo 2^64, so it's only the digits' value if up to `max_digits` of them count.
 data Digits { value: u64, end: Size }
 
-// Reads the digits from `start` on, as if they followed those of `before`.
-inline fn read_digits(text: [u8], start: Size, before: u64) -> Digits {
+// Reads the digits from `start` on, as if they followed the `earlier` ones, whose value is
+// `before`.
+inline fn read_digits(
+  text: [u8],
+  start: Size,
+  before: u64,
+  earlier: ProofOnly<List<u8>>,
+) -> Digits {
+  proved require start <= text.size, before == value_of(earlier) % (1 << 64)
+  claim never panics
+  claim start <= result.end <= text.size and are_digits(text[start..result.end])
+  claim result.value == value_of(earlier + text[start..result.end]) % (1 << 64)
+  claim result.end == text.size or text[result.end] is not '0'..='9'
+
   var value = before, end = start
   while end < text.size and digit(text[end]) is some(next) {
+    invariant start <= end <= text.size and are_digits(text[start..end])
+    invariant value == value_of(earlier + text[start..end]) % (1 << 64)
+
+    prove earlier + text[start..end + 1] == earlier + text[start..end] + [text[end]]
+    prove value_of(earlier + text[start..end + 1])
+      == 10 * value_of(earlier + text[start..end]) + next
     value = value *% 10 +% u64(next)
     end += 1
   }
@@ -115,17 +170,50 @@ inline fn read_digits(text: [u8], start: Size, before: u64) -> Digits {
 
 // Reads the rest of the text a word at a time, if it's from 8 to `max_digits` digits.
 inline fn read_places(text: [u8], start: Size) -> u64? {
+  claim never panics
+  claim if result is some(value) {
+    start < text.size and are_digits(text[start..]) and value == value_of(text[start..])
+  }
+
   count = text.size - start
   if not (8 <= count <= max_digits) { return none }
-  var value = try eight_digits(text.load_le64(start) ^ zeros), left = count - 8
+  var value = try last_digits(text, start + 8, 8), left = count - 8
   if left >= 8 {
-    value = value * 100_000_000 + (try eight_digits(text.load_le64(start + 8) ^ zeros))
+    value = value * 100_000_000 + (try last_digits(text, start + 16, 8))
+    proof values_join(text[start..start + 8], text[start + 8..start + 16])
+    prove text[start..start + 16] == text[start..start + 8] + text[start + 8..start + 16]
     left -= 8
   }
 
-  // The last word overlaps those that were read, so their digits are turned into leading zeros.
-  last = (text.load_le64(text.size - 8) ^ zeros) & ~(u64.max_value() >> (8 * left))
-  value * powers_of_ten[left] + (try eight_digits(last))
+  spec cut = text.size - left
+  proof powers_are_of_ten(left)
+  prove are_digits(text[start..cut]) and value == value_of(text[start..cut])
+  prove value * powers_of_ten[left] <= 10_000_000_000_000_000_000 by { cases left }
+  proof values_join(text[start..cut], text[cut..])
+  prove text[start..] == text[start..cut] + text[cut..]
+  value * powers_of_ten[left] + (try last_digits(text, text.size, left))
+}
+
+// Reads the `count` digits before `end`. The rest of that word is turned into leading zeros.
+inline fn last_digits(text: [u8], end: Size, count: Int) -> u64? {
+  proved require 8 <= end <= text.size, 0 <= count <= 8
+  claim never panics
+  claim if result is some(value) {
+    are_digits(text[end - count..end])
+      and value == value_of(text[end - count..end])
+      and value < 100_000_000
+  }
+
+  word = (text.load_le64(end - 8) ^ zeros) & wanted_bytes(count)
+  proof word_holds_bytes(text, end - 8)
+  proof mask_keeps_digits(text.load_le64(end - 8), count)
+  value = try eight_digits(word)
+  proof word_has_their_value(word, text[end - 8..end], 8 - count, 8)
+  value
+}
+
+inline fn wanted_bytes(count: Int) -> u64 {
+  if count >= 8 { u64.max_value() } else { ~(u64.max_value() >> (8 * count)) }
 }
 
 const powers_of_ten: [u64; 8] = [1, 10, 100, 1000, 10_000, 100_000, 1_000_000, 10_000_000]
@@ -133,8 +221,20 @@ const zeros: u64 = 0x3030_3030_3030_3030
 
 // Returns the number whose digits are the bytes of `word`, lowest first, or none if one is above 9.
 inline fn eight_digits(word: u64) -> u64? {
+  claim if result is some(value) {
+    has_digits(word) and value == value_in(word, 8) and value < 100_000_000
+  }
+
   if (word | (word +% 0x7676_7676_7676_7676)) & 0x8080_8080_8080_8080 != 0 { return none }
+  prove has_digits(word)
+  proof eight_are_written_out(word)
   pairs = ((word *% (1 + (10 << 8))) >> 8) & 0x00ff_00ff_00ff_00ff
+  prove pairs
+    == pair_in(word, 0)
+      + (pair_in(word, 2) << 16)
+      + (pair_in(word, 4) << 32)
+      + (pair_in(word, 6) << 48)
   fours = ((pairs *% (1 + (100 << 16))) >> 16) & 0x0000_ffff_0000_ffff
+  prove fours == four_in(word, 0) + (four_in(word, 4) << 32)
   (fours *% (1 + (10_000 << 32))) >> 32
 }

@@ -18,7 +18,7 @@ part proofs/stepper
 import ./differences { Order }
 import ./fixed { Fixed }
 import ./model { Model }
-import ./polynomial { magnitude, product_is_bounded }
+import ./polynomial { factor_cancels, magnitude, product_is_bounded }
 import ./positions {
   BinCount, add_positions, bin_shift, is_in_a_bin, place_is_near, position_for,
   position_ignores_turns, remainder_is_unique, sub_positions, turns_in, whole_turn, wrapped,

@@ -100,7 +100,7 @@ proof fn Rows.margin_covers(self, turns: Fixed, margin: Int) {
   require margin >= turns.high.mul_high(u64(@bins) << 32) + 4
   claim @is_margin(margin)
 
-  positions.factor_cancels(@strayed() + max_error.units(), (turns.high + 1) * (1 << 64), @bins)
+  factor_cancels(@strayed() + max_error.units(), (turns.high + 1) * (1 << 64), @bins)
 }
 
 // The phase that the rows take a column to have.

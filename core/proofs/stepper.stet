@@ -266,8 +266,8 @@ proof fn Stepper.ends_settle_the_bin(self, sample: Int, least: u64) {
     prove most == least + (1 << 32) + 1
     spec turns = @direct(sample).floor_div(1 << 128)
     spec fraction = @led(sample) - turns * (1 << 128)
-    positions.factor_cancels(least * (1 << 64), fraction - stepping_error(), @bins)
-    positions.factor_cancels(fraction + stepping_error(), most * (1 << 64), @bins)
+    factor_cancels(least * (1 << 64), fraction - stepping_error(), @bins)
+    factor_cancels(fraction + stepping_error(), most * (1 << 64), @bins)
     prove most * @bins < (bin + 1) * (1 << 64)
     prove (fraction + stepping_error()) * @bins < (bin + 1) * (1 << 128)
     @bin_is_settled(sample, turns, Int(bin))
