@@ -1,5 +1,7 @@
 // Folds a stream of evenly spaced samples into a pulse profile.
 
+part proofs/fold
+
 import ./entries { Entry, Measure, one_more, total_of }
 import ./model { Model }
 import ./problem { Problem }
@@ -58,6 +60,18 @@ internal spec fn Fold.total(self, bin: Int, measure: Measure) -> Int {
     + if @rows is some(rows) { total_of(rows.entries(), bin, measure) } else { 0 }
 }
 
+spec fn Fold.in_all_bins(self, measure: Measure) -> Int { @in_first_bins(@stepper.bins, measure) }
+
+spec fn Fold.in_first_bins(self, bins: Int, measure: Measure) -> Int {
+  decreases bins
+
+  if 0 < bins <= @stepper.bins {
+    @in_first_bins(bins - 1, measure) + @total(bins - 1, measure)
+  } else {
+    0
+  }
+}
+
 // Puts each sample, from number `first` on, in the one bin that stepping gives its number.
 spec fn stepped_entries<T: Sample>(stepper: Stepper, first: Int, samples: [T]) -> [Entry] {
   range_list(0, samples.size)
@@ -76,18 +90,6 @@ spec fn Fold.has_gained(self, before: Fold, entries: [Entry]) -> Bool {
 spec fn Fold.has_folded<T: Sample>(self, before: Fold, samples: [T]) -> Bool {
   @next_sample == before.next_sample + samples.size
     and @has_gained(before, stepped_entries(before.stepper, before.next_sample, samples))
-}
-
-// Folding one batch and then another is the same as folding both at once.
-proof fn batches_join<T: Sample>(start: Fold, middle: Fold, end: Fold, samples: [T], cut: Int) {
-  require 0 <= cut <= samples.size,
-    middle.has_folded(start, samples[..cut]),
-    end.has_folded(middle, samples[cut..])
-  claim end.has_folded(start, samples)
-
-  prove stepped_entries(start.stepper, start.next_sample, samples)
-    == stepped_entries(start.stepper, start.next_sample, samples[..cut])
-      + stepped_entries(middle.stepper, middle.next_sample, samples[cut..])
 }
 
 // Sample n is at the time `start + n * interval`. `bins` is from 1 to `max_bins`.
@@ -113,6 +115,13 @@ pub fn Fold.add<T: Sample>(edit self, samples: [T]) fails Problem {
   claim succeeds == (old @next_sample + samples.size <= @stepper.samples_in_reach)
   claim if succeeds { @has_folded(old self, samples) } else { identical(self, old self) }
 
+  // The harm: a sample is lost, or is counted twice.
+  claim if succeeds {
+    @in_all_bins(:count) == (old self).in_all_bins(:count) + samples.size
+      and @in_all_bins(:sum)
+        == (old self).in_all_bins(:sum) + samples.sum(sample => Int(sample.widened()))
+  }
+
   @stepper.check_range(@next_sample, samples.size)
   if not T.is_narrow and @rows is not none { @end_rows() }
 
@@ -133,6 +142,9 @@ pub fn Fold.add<T: Sample>(edit self, samples: [T]) fails Problem {
     proof batches_join(old self, middle, self, samples[..done + count], done)
     done += count
   }
+
+  proof @gains_each_once(old self, samples, :count)
+  proof @gains_each_once(old self, samples, :sum)
 }
 
 // Folds samples up to the end of a block, and returns how many.
@@ -206,33 +218,6 @@ inline fn move_doubtful<T: Sample>(
   }
 
   proof none_to_move(tally, old tally, stepper.bins, in_row, stepped, done)
-}
-
-// Says that a tally has lost the entries `from`, and gained the entries `to`.
-spec fn has_moved(tally: Tally, before: Tally, bins: Int, from: [Entry], to: [Entry]) -> Bool {
-  tally.has_bins(bins) and before.has_bins(bins) and every bin in 0..bins {
-    every measure: Measure {
-      tally.total(bin, measure) - before.total(bin, measure)
-        == total_of(to, bin, measure) - total_of(from, bin, measure)
-    }
-  }
-}
-
-proof fn none_to_move(
-  tally: Tally,
-  before: Tally,
-  bins: Int,
-  from: [Entry],
-  to: [Entry],
-  done: Int,
-) {
-  require 0 <= done <= from.size,
-    to.size == from.size,
-    has_moved(tally, before, bins, from[..done], to[..done])
-  require every i in done..from.size { from[i] == to[i] }
-  claim has_moved(tally, before, bins, from, to)
-
-  prove from == from[..done] + from[done..] and to == to[..done] + from[done..]
 }
 
 // Returns a sample's bin, and only steps its block if direct evaluation doesn't settle that.

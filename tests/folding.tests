@@ -1,6 +1,6 @@
 // Folding, as a user of the package sees it.
 
-import pulsar { Fold, Model, Profile, Seconds }
+import pulsar { Fold, Model, Profile, Seconds, step_bound }
 import random
 
 // The first star is stepped in whole blocks, and the second in short runs.
@@ -193,3 +193,5 @@ test "sample numbers never wrap" {
   fold.add(recording[..2])
   expect fold.profile().counts.sum() == 2
 }
+
+test "the stated bound is the one that's proved" { expect step_bound == 0.5.powi(32) }

@@ -1,0 +1,93 @@
+// Why a fold's batches and moves add up. None of this is built.
+
+part of fold
+
+// Folding one batch and then another is the same as folding both at once.
+proof fn batches_join<T: Sample>(start: Fold, middle: Fold, end: Fold, samples: [T], cut: Int) {
+  require 0 <= cut <= samples.size,
+    middle.has_folded(start, samples[..cut]),
+    end.has_folded(middle, samples[cut..])
+  claim end.has_folded(start, samples)
+
+  prove stepped_entries(start.stepper, start.next_sample, samples)
+    == stepped_entries(start.stepper, start.next_sample, samples[..cut])
+      + stepped_entries(middle.stepper, middle.next_sample, samples[cut..])
+}
+
+// Says that a tally has lost the entries `from`, and gained the entries `to`.
+spec fn has_moved(tally: Tally, before: Tally, bins: Int, from: [Entry], to: [Entry]) -> Bool {
+  tally.has_bins(bins) and before.has_bins(bins) and every bin in 0..bins {
+    every measure: Measure {
+      tally.total(bin, measure) - before.total(bin, measure)
+        == total_of(to, bin, measure) - total_of(from, bin, measure)
+    }
+  }
+}
+
+proof fn none_to_move(
+  tally: Tally,
+  before: Tally,
+  bins: Int,
+  from: [Entry],
+  to: [Entry],
+  done: Int,
+) {
+  require 0 <= done <= from.size,
+    to.size == from.size,
+    has_moved(tally, before, bins, from[..done], to[..done])
+  require every i in done..from.size { from[i] == to[i] }
+  claim has_moved(tally, before, bins, from, to)
+
+  prove from == from[..done] + from[done..] and to == to[..done] + from[done..]
+}
+
+proof fn Fold.gains_each_once<T: Sample>(self, before: Fold, samples: [T], measure: Measure) {
+  require @has_folded(before, samples)
+  claim @in_all_bins(measure)
+    == before.in_all_bins(measure) + samples.sum(sample => measure.of(sample.widened()))
+
+  spec entries = stepped_entries(before.stepper, before.next_sample, samples)
+  bins_share_out(entries, @stepper.bins, measure)
+  @first_bins_gain(before, entries, @stepper.bins, measure)
+  entries_have_the_samples(entries, samples, measure)
+}
+
+proof fn Fold.first_bins_gain(self, before: Fold, entries: [Entry], bins: Int, measure: Measure) {
+  require @has_gained(before, entries), 0 <= bins <= @stepper.bins
+  decreases bins
+  claim @in_first_bins(bins, measure)
+    == before.in_first_bins(bins, measure) + total_below(entries, bins, measure)
+
+  if bins > 0 { @first_bins_gain(before, entries, bins - 1, measure) }
+  one_more_bin(entries, bins - 1, measure)
+}
+
+spec fn total_below(entries: [Entry], bins: Int, measure: Measure) -> Int {
+  entries.sum(entry => if 0 <= entry.bin < bins { measure.of(entry.sample) } else { 0 })
+}
+
+proof fn one_more_bin(entries: [Entry], bin: Int, measure: Measure) {
+  claim total_below(entries, bin + 1, measure)
+    == if bin < 0 {
+      0
+    } else {
+      total_below(entries, bin, measure) + total_of(entries, bin, measure)
+    }
+}
+
+proof fn bins_share_out(entries: [Entry], bins: Int, measure: Measure) {
+  require every entry in entries { 0 <= entry.bin < bins }
+  claim total_below(entries, bins, measure) == entries.sum(entry => measure.of(entry.sample))
+}
+
+proof fn entries_have_the_samples<T: Sample>(entries: [Entry], samples: [T], measure: Measure) {
+  require entries.size == samples.size,
+    every i, entry in entries { entry.sample == samples[i].widened() }
+  decreases samples.size
+  claim entries.sum(entry => measure.of(entry.sample))
+    == samples.sum(sample => measure.of(sample.widened()))
+
+  if samples.size > 0 {
+    entries_have_the_samples(entries[..samples.size - 1], samples[..samples.size - 1], measure)
+  }
+}
