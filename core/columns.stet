@@ -102,7 +102,7 @@ pub fn Columns.new(bins: BinCount, width: Width, step: u64, start: u64) -> Colum
 
 inline fn bin_and_depth(position: u64, bins: BinCount) -> (Size, u32) {
   claim (result.0 << 32) + result.1 == place_of(position, bins)
-  claim if position < whole_turn(bins) { result.0 < bins } by { is_in_a_bin(position, bins) }
+  claim if position < whole_turn(bins) { result.0 < bins }
 
   top = position >> (bin_shift(bins) - 32)
   (Int(top >> 32), u32.wrap(top))
@@ -136,8 +136,6 @@ fn sorted_columns(bins: BinCount, width: Width, step: u64) -> List<Column> {
   both = add_positions(shallowest_at, back, turn)
   proof positions_add(deepest, -deepest, step, turn)
   proof positions_add(shallowest, -deepest, step, turn)
-  prove back == position_of(-deepest, step, turn)
-  prove both == position_of(shallowest - deepest, step, turn)
 
   var columns = List.filled(width, Column { depth: 0, index: 0, bin: 0 })
   var index = 0, position: u64 = 0, last_depth = -1
@@ -323,6 +321,7 @@ fn Columns.carry_deeper_than(edit self, limit: Int) {
   count = u64(@rows_done) << count_shift
   var at = @first_carried
   while at > 0 and by_depth[at - 1].depth > limit {
+    // Each column that has crossed so far has its cell noted at its edge.
     invariant at <= by_depth.size and before.has_noted(edges, at)
 
     at -= 1
@@ -332,11 +331,11 @@ fn Columns.carry_deeper_than(edit self, limit: Int) {
   }
 
   while at < by_depth.size and by_depth[at].depth <= limit {
+    // The same goes for those that cross back.
     invariant at <= by_depth.size and before.has_noted(edges, at)
 
     column = by_depth[at]
     edges[column.bin] = edges[column.bin] -% (count +% u64.wrap(sums[column.index]))
-    proof before.one_more_cell(at)
     at += 1
   }
 
@@ -379,13 +378,11 @@ inline fn Columns.find_just_past(self, margin: u32, edit found: List<Placed>) {
   var rank = @first_carried
   for count in 0..@width() {
     invariant rank <= @width() and (rank == @first_carried + count or rank == @rank_at(count))
-    invariant @has_found(found, count, 0)
     invariant every column in 0..@width() {
       @order_of(column) >= count or @depth_of(column) <= margin
     }
 
     if rank == @width() { rank = 0 }
-    proof @orders_follow_depths(rank)
     if @by_depth[rank].depth +% @start_depth > margin { break }
     found.push(Placed { column: @by_depth[rank].index, bin: @bin_at(rank) })
     rank += 1
@@ -415,7 +412,6 @@ inline fn Columns.find_just_short(self, margin: u32, edit found: List<Placed>) {
     invariant @has_found(found, shallow, count)
 
     rank = (if rank == 0 { @width() } else { rank }) - 1
-    proof @orders_follow_depths(rank)
     if ~(@by_depth[rank].depth +% @start_depth) > margin { break }
     found.push(Placed { column: @by_depth[rank].index, bin: @bin_at(rank) })
   }
@@ -435,7 +431,6 @@ pub fn Columns.add_to(self, edit profile: Profile) {
 
   totals = @packed_totals()
   for bin in 0..@bins {
-    invariant profile.counts.size == @bins
     invariant every other in 0..@bins {
       every measure: Measure {
         profile.total(other, measure) - (old profile).total(other, measure)
@@ -481,7 +476,6 @@ fn Columns.packed_totals(self) -> List<u64> {
     totals[bin] = 0 -% @crossings[bin]
   }
 
-  prove every slot, total in totals { is_same_word(total, @left(slot)) }
   @add_cells(0, @first_carried, edit totals[@start_bin..])
   prove every slot, total in totals {
     is_same_word(total, @left(slot) + @packed_up_to(@first_carried, slot - @start_bin))
@@ -500,15 +494,7 @@ fn Columns.add_cells(self, from: Size, to: Size, edit totals: [u64]) {
 
   sums = @sums[..]
   (rows_done, next_column) = (@rows_done, @next_column)
-  for i, column in @by_depth[from..to] {
-    invariant every bin, total in totals {
-      is_same_word(
-        total,
-        Int((old totals)[bin]) + @packed_up_to(from + i, bin) - @packed_up_to(from, bin),
-      )
-    }
-
-    proof @one_more_cell(from + i)
+  for column in @by_depth[from..to] {
     count = u64(rows_done + Int(column.index < next_column)) << count_shift
     totals[column.bin] = totals[column.bin] +% (count +% u64.wrap(sums[column.index]))
   }

@@ -16,15 +16,12 @@ pub fn slope_change(coefficients: [Fixed], far: Fraction, spread: Fraction) -> F
   zero = Fixed { whole: 0 }
   var value = zero, slope = zero, half = zero
   for power, coefficient in reverse coefficients {
-    invariant value.units() >= bounds(coefficients, power, far.units()).value
-    invariant slope.units() >= bounds(coefficients, power, far.units()).slope
     invariant half.units() * one()
       >= spread.units() * bounds(coefficients, power, far.units()).curve
 
     spec rest = bounds(coefficients, power + 1, far.units())
     proof product_up_rises(rest.value, value.units(), far.units())
     proof product_up_rises(rest.slope, slope.units(), far.units())
-    proof product_up_rises(rest.slope, slope.units(), spread.units())
     proof spread_comes_first(rest.curve, half.units(), spread.units(), far.units())
 
     size = max(coefficient, try zero.checked_sub(coefficient))
@@ -84,17 +81,12 @@ pub spec fn product_up(size: Int, far: Int) -> Int {
 proof fn product_up_rises(size: Int, larger: Int, far: Int) {
   require 0 <= size <= larger, far >= 0
   claim product_up(size, far) <= product_up(larger, far)
-
-  product_is_bounded(size, larger, far, far)
 }
 
 // The bound on the curve might not fit in a Fixed, so it's multiplied by the spread from the start.
 proof fn spread_comes_first(curve: Int, half: Int, spread: Int, far: Int) {
   require curve >= 0, 0 <= spread <= one(), far >= 0, half * one() >= spread * curve
   claim half >= 0 and (product_up(half, far) + 1) * one() >= spread * product_up(curve, far)
-
-  product_is_bounded(spread * curve, half * one(), far, far)
-  product_is_bounded(product_up(curve, far) * one(), curve * far + one(), spread, spread)
 }
 
 // Says that the slope changes by at most `change` over a distance of `spread`, with some to spare
@@ -184,8 +176,6 @@ proof fn shrinks(number: Int, size: Int, scale: Int, rounding: Int, x: Int, far:
   claim magnitude(number * x) <= (product_up(size, far) * scale + rounding) * one()
 
   product_is_bounded(number, size * scale + rounding, x, far)
-  product_is_bounded(rounding, rounding, far, one())
-  product_is_bounded(0, product_up(size, far) * one() - size * far, 0, scale)
 }
 
 proof fn stray_is_bounded(coefficients: [Fixed], power: Int, near: Near) {

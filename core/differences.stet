@@ -28,9 +28,7 @@ pub fn max_difference(
 
   zero = Fixed { whole: 0 }
   var most = [zero; max_order + 1]
-  prove every k in 0..max_order + 1 { is_bound(coefficients, coefficients.size, grid, k, 0) } by {
-    zero_is_bound(coefficients, grid, k)
-  }
+  prove every k in 0..max_order + 1 { is_bound(coefficients, coefficients.size, grid, k, 0) }
 
   for power, coefficient in reverse coefficients {
     invariant every k in 0..order + 1 {
@@ -91,7 +89,6 @@ inline fn next_bound(
   each = try multiply_add_up(lower, step, Fixed { whole: 0 })
   var sum = try multiply_add_up(same, far, Fixed { whole: 0, low: u64(1) << order })
   for i in 0..order {
-    invariant sum.units() >= 0
     invariant (sum.units() - (1 << order)) * one()
       >= same.units() * far.units() + i * lower.units() * step.units()
 
@@ -132,26 +129,6 @@ pub spec fn is_bound_at(
     or magnitude(difference(coefficients, power, order, point.x, grid.step)) <= most
 }
 
-proof fn zero_has_no_differences(coefficients: [Fixed], order: Int, x: Int, step: Int) {
-  decreases order
-  claim difference(coefficients, coefficients.size, order, x, step) == 0
-
-  if order > 0 {
-    zero_has_no_differences(coefficients, order - 1, x, step)
-    zero_has_no_differences(coefficients, order - 1, x + step, step)
-  }
-}
-
-proof fn zero_is_bound(coefficients: [Fixed], grid: Grid, order: Int) {
-  claim is_bound(coefficients, coefficients.size, grid, order, 0)
-
-  prove every point: Point {
-    is_bound_at(coefficients, coefficients.size, grid, order, 0, point)
-  } by {
-    zero_has_no_differences(coefficients, order, point.x, grid.step)
-  }
-}
-
 // What rounding adds to a difference in one step of Horner's rule, times 2^192.
 spec fn rounding(coefficients: [Fixed], power: Int, order: Int, x: Int, step: Int) -> Int {
   require 0 <= power < coefficients.size
@@ -171,10 +148,8 @@ proof fn rounding_doubles(coefficients: [Fixed], power: Int, order: Int, x: Int,
     rounding_doubles(coefficients, power, order - 1, x, step)
     rounding_doubles(coefficients, power, order - 1, x + step, step)
     prove rounding(coefficients, power, order, x, step)
-        == rounding(coefficients, power, order - 1, x + step, step)
-          - rounding(coefficients, power, order - 1, x, step) by {
-      cases order
-    }
+      == rounding(coefficients, power, order - 1, x + step, step)
+        - rounding(coefficients, power, order - 1, x, step)
   }
 }
 
@@ -197,8 +172,6 @@ proof fn bound_carries_on(coefficients: [Fixed], power: Int, grid: Grid, order: 
     is_bound_at(coefficients, power, grid, order, step.next, point)
   } by {
     spec next = Point { x: point.x + grid.step }
-    product_is_bounded(0, order, 0, grid.step)
-    prove is_bound_at(coefficients, power + 1, grid, order, step.same, point)
     product_is_bounded(
       difference(coefficients, power + 1, order, point.x, grid.step),
       step.same,
@@ -207,7 +180,6 @@ proof fn bound_carries_on(coefficients: [Fixed], power: Int, grid: Grid, order: 
     )
     rounding_doubles(coefficients, power, order, point.x, grid.step)
     if order > 0 {
-      prove is_bound_at(coefficients, power + 1, grid, order - 1, step.lower, next)
       product_is_bounded(
         difference(coefficients, power + 1, order - 1, next.x, grid.step),
         step.lower,

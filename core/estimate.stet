@@ -121,12 +121,7 @@ fn leave_room(terms: [Term]) -> Bool {
   claim if result { have_room(terms) }
 
   var phases: i128 = 0, slopes: i128 = 0
-  for i, term in terms {
-    invariant phases == phase_words(terms, i) and slopes == slope_words(terms, i)
-    invariant every count in 0..i + 1 {
-      phase_words(terms, count) <= phases and slope_words(terms, count) <= slopes
-    }
-
+  for term in terms {
     phases += words_in(term.phase)
     slopes += words_in(term.slope)
   }
@@ -157,7 +152,6 @@ pub inline fn Estimator.read(self, elapsed: Fixed) -> Reading? {
   size = try settled(residual ^ sign, rest ^ u64.wrap(sign), @phase_error)
   proof is_clear_of_ends(rest ^ u64.wrap(sign), max_error << (53 - @extra_bits))
   proof flips_or_keeps(rest, sign)
-  proof phase_is_settled(Int(phase), phase_in_full, turn * (1 << 64) + residual, rest, @extra_bits)
 
   if slope < 0 { return none }
   turns_per_reach = try settled(high_word(slope), u64.wrap(slope), min_doubt)
@@ -186,8 +180,8 @@ inline fn Estimator.evaluate(self, elapsed: Fixed) -> (i128, i128) {
   proof @stays_close(elapsed, 1, Int(@terms[0].phase), 0, Int(product), 0)
   var phase = product + @terms[1].phase, slope = @terms[1].slope
   for i, term in @terms[2..] {
+    // Both sums are close to the full evaluation's, after as many terms.
     invariant @has_followed(elapsed, i + 2, Int(phase), Int(slope))
-    invariant is_small(Int(phase)) and is_small(Int(slope))
 
     (phase_product, slope_product) = (place.times(phase), place.times(slope))
     proof @stays_close(
@@ -256,11 +250,8 @@ inline fn Words.times(self, number: i128) -> i128 {
   claim is_product(Int(result), @value(), Int(number))
 
   other = Words.of(high_word(number), u64.wrap(number))
-  prove other.value() == number
-  proof product_is_bounded(@low, 1 << 63, other.low, 1 << 63)
   crossed = high_word(i128(@high) * other.low) + high_word(i128(@low) * other.high)
   prove 0 <= @high * other.low + @low * other.high - crossed * (1 << 64) < 1 << 65
-  proof big.multiply_both_sides(@value(), other.value(), Int(number))
   prove @value() * number
     == @high * other.high * (1 << 128)
       + (@high * other.low + @low * other.high) * (1 << 64)

@@ -204,7 +204,8 @@ inline fn move_doubtful<T: Sample>(
   var done: Size = 0
   while rows.pop_doubtful(stepper, proof_only(first + done)) is some(doubtful) {
     decreases samples.size - done
-    invariant done <= samples.size and block.is_of(stepper)
+
+    // Each later sample is either in its stepped bin, or still listed as doubtful.
     invariant rows.has_same_samples(old rows) and rows.is_sure_from(stepper, first + done)
     invariant has_moved(tally, old tally, stepper.bins, in_row[..done], stepped[..done])
 

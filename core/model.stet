@@ -79,7 +79,6 @@ pub fn Model.new(epoch: Seconds, rates: [Str], phase: Str = "0") -> Model fails 
   var scale: Scale = 1, too_long = 63
   while too_long - scale > 1 {
     decreases too_long - scale
-    invariant is_light(coefficients) and are_terms(coefficients, numerals, scale)
 
     middle = (scale + too_long) / 2
     coefficients = scaled_terms(numerals, middle) catch _ {
@@ -141,15 +140,12 @@ fn scaled_terms(numerals: [Numeral], scale: Scale) -> List<Fixed> fails TooLarge
   for power, term in numerals {
     invariant coefficients.size == power and is_light(coefficients)
     invariant turns.units() == weight_from(coefficients, 0)
-    invariant factorial.value() == factorial_of(power - 1)
-      and are_terms(coefficients, numerals[..power], scale)
 
     weight = max(power, 1)
     factorial = factorial.mul(Nat.from_u64(u64(weight)))
     coefficient = term.scaled(Nat.from_u64(1).shl(scale * power), factorial)
       else fail TooLarge { power }
     prove factorial.value() == factorial_of(power)
-    prove is_term(coefficient, term.value(), power, scale)
     turns = with_term(turns, coefficient, weight) else fail TooLarge { power }
     proof weight_grows(coefficients, 0, coefficient)
     coefficients.push(coefficient)
@@ -269,7 +265,6 @@ inline fn Model.phase_and_slope(self, elapsed: Fixed) -> (Fixed, Fixed) {
   proof weight_falls(@coefficients, last - 1)
   prove weight_from(@coefficients, last) == last * magnitude(slope.units())
   var phase = place.multiply_add(slope, @coefficients[last - 1])
-  proof weight_covers_step(@coefficients, last - 1, 0, slope.units(), phase.units())
   for power in reverse 0..last - 1 {
     invariant phase.units() == horner(@coefficients, power, place.units())
     invariant magnitude(phase.units()) <= weight_from(@coefficients, power)
@@ -377,12 +372,6 @@ internal proof fn Model.difference_is_bounded(
     -far <= elapsed,
     elapsed + order * step <= far
   claim magnitude(@difference(order, elapsed, step)) <= most
-
-  keeps_order(-far, elapsed, @scale)
-  keeps_order(elapsed + order * step, far, @scale)
-  prove differences.is_bound_at(@coefficients, 0, @grid(far, step), order, most, Point {
-    x: of_reach(elapsed, @scale),
-  })
 }
 
 // The reach is a power of two, so this is a shift, and loses nothing.

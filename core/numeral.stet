@@ -162,7 +162,6 @@ fn rounded(take numerator: Integer, divisor: Nat, exponent: Integer) -> Fixed? {
       (numerator.mul(power), divisor.to_integer())
     }
 
-    prove ratio == Ratio { above: above.value(), below: below.value() }
     units = above.div_rounded(below, :half_even) else panic("the divisor isn't 0")
     proof ratio.rounds_one_way(units.value())
     return Fixed.from_units(units)
@@ -170,7 +169,6 @@ fn rounded(take numerator: Integer, divisor: Nat, exponent: Integer) -> Fixed? {
 
   proof exponent_decides(numerator.value(), divisor.value(), exponent.value())
   if not (exponent.negative or numerator.is_zero()) { return none }
-  proof ratio.rounds_one_way(0)
   Fixed { whole: 0 }
 }
 

@@ -100,13 +100,6 @@ pub proof fn weight_covers_step(
   require magnitude(next) <= magnitude(value) + magnitude(coefficients[power].units())
   claim magnitude(slope) + magnitude(value) + power * magnitude(next)
     <= weight_from(coefficients, power)
-
-  product_is_bounded(
-    magnitude(next),
-    magnitude(value) + magnitude(coefficients[power].units()),
-    power,
-    power,
-  )
 }
 
 // The polynomial whose coefficients are `terms[n] / divisor` units, at one x.

@@ -84,7 +84,6 @@ pub proof fn position_ignores_turns(phase: Int, fraction: Fixed, turn: u64) {
   spec turns = phase.floor_div(1 << 128)
   prove phase.floor_div(1 << 64) == turns * (1 << 64) + fraction.high
   product_is_bounded(fraction.high, (1 << 64) - 1, turn, turn)
-  prove position_for(phase, turn) == fraction.high.mul_high(turn) + turns * turn
   remainder_is_unique(fraction.high.mul_high(turn), turns, turn)
 }
 
@@ -119,10 +118,8 @@ pub proof fn place_is_near(unwrapped: Int, phase: Int, error: Int, bins: BinCoun
   place_rounds_down(wrapped(unwrapped, turn), bins)
   big.multiply_both_sides(turns_in(unwrapped, bins), Int(turn), bins * (1 << 32) * unit)
   prove place * unit <= unwrapped < (place + 1) * unit
-  big.multiply_both_sides(phase + error, Int(turn), bins * (1 << 32) * unit)
   big.multiply_both_sides(phase - error, Int(turn), bins * (1 << 32) * unit)
   factor_cancels(place * (1 << 96), (phase + error) * bins, unit)
-  factor_cancels((place + 1) * (1 << 96), (phase - error) * bins, unit)
 }
 
 proof fn place_rounds_down(position: u64, bins: BinCount) {

@@ -191,9 +191,7 @@ pub fn Rows.add<T: Sample>(edit self, samples: [T], stepper: Stepper) -> Size {
   claim @entries() == (old self).entries() + @entries_for(samples[..result], first)
 
   count = min(samples.size, @layout.width - @columns.next_column)
-  spec added = @columns.entries_for(samples[..count])
   @columns.add(samples[..count])
-  prove added == @entries_for(samples[..count], first)
   count
 }
 

@@ -80,10 +80,7 @@ inline fn read_bare(text: [u8], unit: Unit) -> Fixed? {
   exponent = if digits.end == text.size { 0 } else { try read_exponent(text[digits.end..]) }
   nearest = try in_seconds(digits.value, digits.end - first_place - exponent, unit)
   spec parts = Parts { point: whole.end, first_place, end: digits.end, exponent }
-  proof {
-    leading_zeros_dont_count(text, parts, text.skip(0, leading))
-    parts_spell(text, parts, unit, nearest)
-  }
+  proof leading_zeros_dont_count(text, parts, text.skip(0, leading))
 
   nearest
 }
@@ -155,12 +152,11 @@ inline fn read_digits(
 
   var value = before, end = start
   while end < text.size and digit(text[end]) is some(next) {
-    invariant start <= end <= text.size and are_digits(text[start..end])
-    invariant value == value_of(earlier + text[start..end]) % (1 << 64)
+    // With too many digits the value wraps, so callers have to count them.
+    invariant start <= end <= text.size
+      and are_digits(text[start..end])
+      and value == value_of(earlier + text[start..end]) % (1 << 64)
 
-    prove earlier + text[start..end + 1] == earlier + text[start..end] + [text[end]]
-    prove value_of(earlier + text[start..end + 1])
-      == 10 * value_of(earlier + text[start..end]) + next
     value = value *% 10 +% u64(next)
     end += 1
   }
@@ -181,16 +177,11 @@ inline fn read_places(text: [u8], start: Size) -> u64? {
   if left >= 8 {
     value = value * 100_000_000 + (try last_digits(text, start + 16, 8))
     proof values_join(text[start..start + 8], text[start + 8..start + 16])
-    prove text[start..start + 16] == text[start..start + 8] + text[start + 8..start + 16]
     left -= 8
   }
 
   spec cut = text.size - left
-  proof powers_are_of_ten(left)
-  prove are_digits(text[start..cut]) and value == value_of(text[start..cut])
-  prove value * powers_of_ten[left] <= 10_000_000_000_000_000_000 by { cases left }
   proof values_join(text[start..cut], text[cut..])
-  prove text[start..] == text[start..cut] + text[cut..]
   value * powers_of_ten[left] + (try last_digits(text, text.size, left))
 }
 
@@ -205,7 +196,6 @@ inline fn last_digits(text: [u8], end: Size, count: Int) -> u64? {
   }
 
   word = (text.load_le64(end - 8) ^ zeros) & wanted_bytes(count)
-  proof word_holds_bytes(text, end - 8)
   proof mask_keeps_digits(text.load_le64(end - 8), count)
   value = try eight_digits(word)
   proof word_has_their_value(word, text[end - 8..end], 8 - count, 8)
@@ -229,12 +219,6 @@ inline fn eight_digits(word: u64) -> u64? {
   prove has_digits(word)
   proof eight_are_written_out(word)
   pairs = ((word *% (1 + (10 << 8))) >> 8) & 0x00ff_00ff_00ff_00ff
-  prove pairs
-    == pair_in(word, 0)
-      + (pair_in(word, 2) << 16)
-      + (pair_in(word, 4) << 32)
-      + (pair_in(word, 6) << 48)
   fours = ((pairs *% (1 + (100 << 16))) >> 16) & 0x0000_ffff_0000_ffff
-  prove fours == four_in(word, 0) + (four_in(word, 4) << 32)
   (fours *% (1 + (10_000 << 32))) >> 32
 }

@@ -175,7 +175,6 @@ pub fn Stepper.phases(self, first: Int, count: Size) -> List<F64> fails Problem 
   var phases = List<F64>(), positions = List.filled(block_size, u64(0))
   while phases.size < count {
     decreases count - phases.size
-    invariant phases.size <= count and @are_phases_from(first, phases)
 
     sample = first + phases.size
     @step_block(sample / block_size, edit positions, position => position)
@@ -183,7 +182,6 @@ pub fn Stepper.phases(self, first: Int, count: Size) -> List<F64> fails Problem 
     for i, position in wanted {
       invariant first + phases.size == sample + i and @are_phases_from(first, phases)
 
-      prove position == @position(sample + i)
       phases.push(F64(position >> 10) / turn)
     }
   }
@@ -230,7 +228,6 @@ fn Stepper.step_block<T: Plain>(self, block: Int, edit out: [T], convert: fn(u64
     prove every i in at..min(at + size, end) {
       @stepped(first + i) == in_run(@table(first + at, 1), size, i - at, whole_turn(@bins))
     } by {
-      remainder_is_unique(i - at, at / size, size)
       prove (first + i) % block_size == i and i % size == i - at
     }
 
@@ -273,7 +270,6 @@ fn Stepper.run_size(self, first: Int) -> Size {
 
   fourth = @max_difference(4, first, block_size) else return table_size
   size = longest_run(fourth)
-  proof if size > table_size { @bound_allows_runs(first, size, fourth) }
   size
 }
 
@@ -285,11 +281,7 @@ fn longest_run(fourth: Fixed) -> Size {
   claim is_run_size(result) and (result == table_size or is_short_enough(result, fourth))
 
   var size: Size = block_size
-  while size > table_size and cubic_error(fourth, size) > max_cubic_error {
-    invariant is_run_size(size)
-
-    size /= 2
-  }
+  while size > table_size and cubic_error(fourth, size) > max_cubic_error { size /= 2 }
 
   size
 }
@@ -301,10 +293,8 @@ pub inline fn cubic_error(fourth: Fixed, steps: Size) -> Fixed {
   claim 24 * result.units() >= fourth.units() * fourth_power(steps) and 0 <= result.whole < 1 << 60
 
   square = steps * steps
-  proof product_is_bounded(square, 1 << 30, square, 1 << 30)
   count = (square * square).ceil_div(24)
   proof product_is_bounded(fourth.units(), 1 << 128, count, 1 << 59)
-  proof product_is_bounded(fourth.units(), fourth.units(), square * square, 24 * count)
   fourth.times_count(count)
 }
 
@@ -332,7 +322,6 @@ pub fn Stepper.max_difference(
   prove every sample in first..last + 1 - order * stride {
     magnitude(@difference(order, sample, stride)) <= most.units()
   } by {
-    @times_rise(first, sample)
     @times_rise(sample + order * stride, last)
     @model.difference_is_bounded(
       order,
@@ -476,18 +465,8 @@ simd fn step_lanes<T: Plain>(
   var table = lane_tables(seeds, cubic, turn)
   for row in 0..out.size / lanes {
     invariant lanes_hold(table, cubic, row, turn)
-    invariant every i in 0..row * lanes {
-      identical(out[i], convert(wrapped(in_lanes(cubic, i, turn), turn)))
-    }
 
-    for lane in 0..lanes {
-      invariant every i in 0..row * lanes + lane {
-        identical(out[i], convert(wrapped(in_lanes(cubic, i, turn), turn)))
-      }
-
-      prove table[0][lane] == wrapped(in_lanes(cubic, row * lanes + lane, turn), turn)
-      out[row * lanes + lane] = convert(table[0][lane])
-    }
+    for lane in 0..lanes { out[row * lanes + lane] = convert(table[0][lane]) }
 
     advance_lanes(edit table, cubic, proof_only(row), turn)
   }

@@ -65,7 +65,6 @@ pub proof fn Table.follows(self, smooth: Smooth, steps: Int) {
   spec at = steps - 3
   errors_grow(smooth, at)
   prove @after(steps) == @after(at).next().next().next()
-  powers_are_positive(smooth.fourth, at)
 }
 
 proof fn errors_grow(smooth: Smooth, at: Int) {
@@ -80,30 +79,14 @@ proof fn errors_grow(smooth: Smooth, at: Int) {
   claim 6 * magnitude(stepped.first - exact.first) <= smooth.fourth * at * at * at
   claim 24 * magnitude(stepped.value - exact.value) <= smooth.fourth * fourth_power(at)
 
-  if at > 0 {
-    errors_grow(smooth, at - 1)
-    prove magnitude(fourth_difference(smooth.values, at - 1)) <= smooth.fourth
-    powers_are_positive(smooth.fourth, at - 1)
-  }
-}
-
-proof fn powers_are_positive(factor: Int, base: Int) {
-  require factor >= 0, base >= 0
-  claim factor * base >= 0 and factor * base * base >= 0 and factor * base * base * base >= 0
-
-  product_is_bounded(0, factor, 0, base)
-  product_is_bounded(0, factor * base, 0, base)
-  product_is_bounded(0, factor * base * base, 0, base)
+  if at > 0 { errors_grow(smooth, at - 1) }
 }
 
 pub proof fn fourth_powers_rise(smaller: Int, larger: Int) {
   require 0 <= smaller <= larger
   claim 0 <= fourth_power(smaller) <= fourth_power(larger)
 
-  product_is_bounded(0, smaller, 0, smaller)
-  product_is_bounded(0, smaller * smaller, 0, smaller * smaller)
   product_is_bounded(smaller, larger, smaller, larger)
-  product_is_bounded(smaller * smaller, larger * larger, smaller * smaller, larger * larger)
 }
 
 // Six times the value after n steps.
@@ -144,7 +127,6 @@ pub proof fn Table.lane_is_the_same_cubic(self, lane: Int, row: Int) {
     Table.through(@formula(lane), @formula(lane + 16), @formula(lane + 32), @formula(lane + 48))
   spec of_lane = @of_lane(lane)
   of_lane.has_formula(row)
-  prove sixfold == of_lane.times(6)
   prove sixfold.formula(row) == 6 * @formula(16 * row + lane)
   prove of_lane.times(6).formula(row) == 6 * of_lane.formula(row)
 }
@@ -190,8 +172,6 @@ pub proof fn rounding_grows(phases: Table, positions: Table, turn: Int, steps: I
   spec rounding = rounding_of(phases, positions, turn)
   rounding_is_stepped(phases, positions, turn, steps)
   rounding.has_formula(steps)
-  product_is_bounded(steps, 256, steps - 1, 256)
-  product_is_bounded(steps * (steps - 1), 1 << 16, steps - 2, 256)
   product_is_bounded(steps, 256, rounding.first, 3 << 127)
   product_is_bounded(steps * (steps - 1), 1 << 16, rounding.second, 3 << 128)
   product_is_bounded(steps * (steps - 1) * (steps - 2), 1 << 24, rounding.third, 3 << 129)

@@ -50,15 +50,7 @@ proof fn Model.rise_is_bounded(self, center: Int, spread: Int, bend: Bend, from:
     change: bend.change,
   }
 
-  keeps_order(center - spread, from, @scale)
-  keeps_order(from, to, @scale)
-  keeps_order(to, center + spread, @scale)
   follows_tangent(@coefficients, near)
-}
-
-proof fn keeps_order(earlier: Int, later: Int, scale: Scale) {
-  require earlier <= later
-  claim of_reach(earlier, scale) <= of_reach(later, scale)
 }
 
 proof fn Model.never_falls(self, center: Int, spread: Int, from: Int, to: Int) {
@@ -116,7 +108,6 @@ proof fn Model.tangent_has_bend(self, center: Int, spread: Int, tangent: Tangent
   spec most = @max_acceleration else 0
   spec each_second = of_reach(2 * curve.bounds(@coefficients, 0, curve.one() - 1).curve, @scale)
   product_is_bounded(each_second, most * curve.one(), spread, in_units(tangent.ticks + 1))
-  product_is_bounded(@coefficients.size, 1 << 64, @coefficients.size, 1 << 64)
   @is_short_of_one(center - spread)
   @is_short_of_one(center + spread)
 }
@@ -124,14 +115,6 @@ proof fn Model.tangent_has_bend(self, center: Int, spread: Int, tangent: Tangent
 proof fn Model.is_short_of_one(self, elapsed: Int) {
   require @covers(elapsed)
   claim magnitude(of_reach(elapsed, @scale)) < curve.one()
-
-  shift_of_sum(@scale, 64 - @scale)
-  product_is_bounded(
-    elapsed,
-    (1 << @scale) * (1 << 128) - 1,
-    1 << (64 - @scale),
-    1 << (64 - @scale),
-  )
 }
 
 // Says how far the phase moves in one half of the uncertainty, which starts at `from`.
@@ -168,10 +151,6 @@ proof fn divides_by_reach(product: Int, turns: Int, scale: Scale) {
 
   claim if product <= limit { of_reach(product, scale) <= turns * curve.one() }
   claim if product >= limit { of_reach(product, scale) >= turns * curve.one() }
-
-  shift_of_sum(scale, 64 - scale)
-  big.multiply_both_sides(turns, (1 << scale) * (1 << (64 - scale)), 1 << 64)
-  keeps_order(min(product, limit), max(product, limit), scale)
 }
 
 spec fn Tangent.falls_short(self, reach: Int) -> Bool {

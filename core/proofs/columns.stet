@@ -112,18 +112,6 @@ spec fn Columns.has_found(self, found: [Placed], shallow: Int, deep: Int) -> Boo
   }
 }
 
-proof fn Columns.orders_follow_depths(self, rank: Int) {
-  require @is_laid_out(), @carries_past(~@start_depth), 0 <= rank < @by_depth.size
-
-  spec index = Int(@by_depth[rank].index)
-
-  claim @depth_of(index) == @by_depth[rank].depth +% @start_depth
-  claim every column in 0..@sums.size {
-    (@order_of(column) < @order_of(index) or @depth_of(column) >= @depth_of(index))
-      and (@order_of(column) > @order_of(index) or @depth_of(column) <= @depth_of(index))
-  }
-}
-
 proof fn Columns.found_each_once(self, found: [Placed], shallow: Int, deep: Int) {
   require @is_laid_out(), shallow >= 0, deep >= 0, @has_found(found, shallow, deep)
   claim @has_placed(found)

@@ -185,10 +185,6 @@ proof fn nothing_up_to(columns: [Column], count: Int, cells: [Int], bin: Int) {
 proof fn Columns.holds_nothing(self, cells: [Int], slot: Int) {
   require every cell in cells { cell == 0 }
   claim @in_slot(cells, slot) == 0
-
-  nothing_up_to(@by_depth, @first_carried, cells, slot - @start_bin)
-  nothing_up_to(@by_depth, @by_depth.size, cells, slot - @start_bin - 1)
-  nothing_up_to(@by_depth, @first_carried, cells, slot - @start_bin - 1)
 }
 
 proof fn Columns.starts_empty(self) {
@@ -196,12 +192,7 @@ proof fn Columns.starts_empty(self) {
   require (every sum in @sums { sum == 0 }), every crossing in @crossings { crossing == 0 }
   claim @has_totals()
 
-  prove every bin in 0..@bins { @has_total(bin) } by {
-    @holds_nothing(@this_row(), bin)
-    @holds_nothing(@this_row(), bin + @bins)
-    @holds_nothing(@cells(:sum), bin)
-    @holds_nothing(@cells(:sum), bin + @bins)
-  }
+  prove every bin in 0..@bins { @has_total(bin) } by { @holds_nothing(@this_row(), bin) }
 }
 
 proof fn one_cell_changes(
@@ -259,9 +250,7 @@ proof fn Columns.held_grows(
   decreases added.size
   claim @held(after, bin) == @held(before, bin) + total_of(added, bin, measure)
 
-  if added.is_empty() {
-    prove after == before
-  } else {
+  if not added.is_empty() {
     spec last = added.size - 1
     spec change = -measure.of(added[last].sample)
     spec rank = Int(@ranks[from + last])
@@ -269,7 +258,6 @@ proof fn Columns.held_grows(
     @held_grows(before, earlier, from, added[..last], bin, measure)
     @slot_changes(after, bin, rank, change)
     @slot_changes(after, bin + @bins, rank, change)
-    one_more(added, last)
   }
 }
 
@@ -371,7 +359,6 @@ proof fn Columns.ending_a_row_keeps_totals(self, after: Columns) {
     prove @has_total(bin)
     @few_in_a_row(bin)
     after.holds_nothing(after.this_row(), bin)
-    after.holds_nothing(after.this_row(), bin + @bins)
   }
 }
 
@@ -387,8 +374,6 @@ spec fn Columns.is_renamed_as(self, next: Columns) -> Bool {
 proof fn Columns.renaming_moves_nothing(self, next: Columns, cells: [Int], bin: Int) {
   require @is_laid_out(), @is_renamed_as(next), 0 <= bin < @bins
   claim next.held(cells, bin) == @held(cells, bin)
-
-  nothing_up_to(@by_depth, @by_depth.size, cells, bin + @bins)
 }
 
 proof fn Columns.renaming_keeps_totals(self, next: Columns) {
@@ -397,8 +382,6 @@ proof fn Columns.renaming_keeps_totals(self, next: Columns) {
 
   prove every bin in 0..@bins { next.has_total(bin) == @has_total(bin) } by {
     @renaming_moves_nothing(next, @cells(:count), bin)
-    @renaming_moves_nothing(next, @cells(:sum), bin)
-    @renaming_moves_nothing(next, @this_row(), bin)
   }
 }
 
@@ -422,28 +405,14 @@ proof fn Columns.crossing_keeps_totals(self, after: Columns) {
         + @packed_up_to(@first_carried, slot - @start_bin - 1)
         - @packed_up_to(after.first_carried, slot - @start_bin - 1),
     )
-  } by {
-    if slot == 2 * @bins {
-      @none_past_the_bins(@first_carried, slot - @start_bin - 1)
-      @none_past_the_bins(after.first_carried, slot - @start_bin - 1)
-    }
   }
 
   prove every bin in 0..@bins { after.has_total(bin) } by {
-    prove @has_total(bin)
     @holds_nothing(@this_row(), bin)
     @holds_nothing(@this_row(), bin + @bins)
     after.holds_nothing(@this_row(), bin)
     after.holds_nothing(@this_row(), bin + @bins)
   }
-}
-
-proof fn Columns.none_past_the_bins(self, count: Int, bin: Int) {
-  require @is_laid_out(), bin >= @bins
-  claim @packed_up_to(count, bin) == 0
-
-  nothing_up_to(@by_depth, count, @cells(:count), bin)
-  nothing_up_to(@by_depth, count, @cells(:sum), bin)
 }
 
 proof fn sum_is_bounded(entries: [Entry], bin: Int) {
@@ -459,8 +428,6 @@ proof fn Columns.total_fits(self, bin: Int) {
   require @is_valid(@bins), 0 <= bin < @bins
   claim @has_total(bin) and 0 <= total_of(@entries, bin, :count) <= max_count
   claim -(1 << (count_shift - 1)) <= total_of(@entries, bin, :sum) < 1 << (count_shift - 1)
-
-  prove @has_total(bin)
 
   @few_in_a_row(bin)
   sum_is_bounded(@entries, bin)

@@ -111,8 +111,6 @@ proof fn Estimator.starts_close(self, elapsed: Fixed) {
 
   spec last = @terms.size - 1
   prove @terms[0].is_for(@coefficients, last, @scale - window_bits, @extra_bits)
-  prove @phase_in_full(elapsed, last) == coefficient(@coefficients, last)
-  prove @slope_in_full(elapsed, last) == 0
   prove phase_words(@terms, 1) <= max_high_word
 }
 
@@ -143,7 +141,6 @@ proof fn Estimator.stays_close(
   spec time = Time { elapsed: elapsed.units(), x, widening: big.power(2, narrowing) }
   big.power_of_two_is_shift(narrowing)
   shift_of_sum(narrowing, 64 - @scale)
-  prove time.is_in_window()
   prove @terms[count].is_for(@coefficients, power, narrowing, @extra_bits)
   prove phase_words(@terms, count + 1) <= max_high_word
     and slope_words(@terms, count + 1) <= max_high_word
@@ -174,9 +171,6 @@ proof fn Estimator.ends_close(self, elapsed: Fixed, phase: Int, slope: Int) {
   require @has_followed(elapsed, @terms.size, phase, slope)
   claim is_close(phase, @phase_in_full(elapsed, 0), 1 << (64 - @extra_bits))
   claim is_close(slope, @slope_in_full(elapsed, 0), 1 << 64)
-
-  big.power_of_two_is_shift(64 - @extra_bits)
-  big.power_of_two_is_shift(64)
 }
 
 // One time, in seconds and as a fraction of a reach that's `widening` windows long.
@@ -212,7 +206,6 @@ proof fn product_stays_close(time: Time, unit: Int, estimate: Int, exact: Int, p
     magnitude(time.x),
   )
   product_is_bounded(magnitude(time.x) * time.widening, 1 << 191, unit, unit)
-  big.multiply_both_sides(estimate * unit, time.x * time.widening, time.elapsed * (1 << 31))
 }
 
 proof fn units_grow(power: Int, narrowing: Int, extra_bits: Int) {
@@ -254,15 +247,6 @@ spec fn is_clear(fraction: u64, doubt: F64) -> Bool {
 proof fn is_clear_of_ends(fraction: u64, units: Int) {
   require 8 <= units <= 1 << 52, is_clear(fraction, F64(units) / F64(1 << 53))
   claim 5 * Int(fraction >> 11) > 3 * units and 5 * ((1 << 53) - Int(fraction >> 11)) > 3 * units
-}
-
-proof fn phase_is_settled(estimate: Int, exact: Int, top: Int, rest: u64, extra_bits: ExtraBits) {
-  spec unit = 1 << (64 - extra_bits)
-
-  require is_close(estimate, exact, unit), top * (1 << 64) + rest == estimate * unit
-  require 8 * unit <= rest < (1 << 64) - 8 * unit
-
-  claim top == exact.floor_div(1 << 64)
 }
 
 proof fn flips_or_keeps(bits: u64, sign: Int) {

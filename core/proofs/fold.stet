@@ -37,8 +37,6 @@ proof fn none_to_move(
     has_moved(tally, before, bins, from[..done], to[..done])
   require every i in done..from.size { from[i] == to[i] }
   claim has_moved(tally, before, bins, from, to)
-
-  prove from == from[..done] + from[done..] and to == to[..done] + from[done..]
 }
 
 proof fn Fold.gains_each_once<T: Sample>(self, before: Fold, samples: [T], measure: Measure) {
@@ -49,7 +47,6 @@ proof fn Fold.gains_each_once<T: Sample>(self, before: Fold, samples: [T], measu
   spec entries = stepped_entries(before.stepper, before.next_sample, samples)
   bins_share_out(entries, @stepper.bins, measure)
   @first_bins_gain(before, entries, @stepper.bins, measure)
-  entries_have_the_samples(entries, samples, measure)
 }
 
 proof fn Fold.first_bins_gain(self, before: Fold, entries: [Entry], bins: Int, measure: Measure) {
@@ -78,16 +75,4 @@ proof fn one_more_bin(entries: [Entry], bin: Int, measure: Measure) {
 proof fn bins_share_out(entries: [Entry], bins: Int, measure: Measure) {
   require every entry in entries { 0 <= entry.bin < bins }
   claim total_below(entries, bins, measure) == entries.sum(entry => measure.of(entry.sample))
-}
-
-proof fn entries_have_the_samples<T: Sample>(entries: [Entry], samples: [T], measure: Measure) {
-  require entries.size == samples.size,
-    every i, entry in entries { entry.sample == samples[i].widened() }
-  decreases samples.size
-  claim entries.sum(entry => measure.of(entry.sample))
-    == samples.sum(sample => measure.of(sample.widened()))
-
-  if samples.size > 0 {
-    entries_have_the_samples(entries[..samples.size - 1], samples[..samples.size - 1], measure)
-  }
 }

@@ -17,10 +17,6 @@ proof fn Ratio.rounds_one_way(self, units: Int) {
   require @rounds_to(units)
   claim every other: Fixed {
     if @rounds_to(other.units()) { other.units() == units }
-  } by {
-    if other.units() > units + 1 { product_is_bounded(2, other.units() - units, @below, @below) }
-    if other.units() < units - 1 { product_is_bounded(2, units - other.units(), @below, @below) }
-    prove other.units() != units + 1 and other.units() != units - 1
   }
 }
 
@@ -39,7 +35,6 @@ proof fn power_is_far_larger(number: Int, places: Int) {
 
   big.bit_size_upper_bound(number)
   ten_outgrows_two(big.bit_size(number) + 192, places)
-  big.exponents_add(2, big.bit_size(number), 192)
 }
 
 proof fn exponent_decides(numerator: Int, divisor: Int, exponent: Int) {
@@ -54,13 +49,10 @@ proof fn exponent_decides(numerator: Int, divisor: Int, exponent: Int) {
     every nearest: Fixed { not ratio.rounds_to(nearest.units()) }
   }
 
-  spec power = big.power(10, magnitude(exponent))
   if exponent < 0 {
     power_is_far_larger(magnitude(numerator), -exponent)
-    product_is_bounded(1, divisor, power, power)
   } else if numerator != 0 {
     power_is_far_larger(divisor, exponent)
-    product_is_bounded(1, magnitude(numerator), power, power)
     prove every nearest: Fixed { not ratio.rounds_to(nearest.units()) } by {
       product_is_bounded(nearest.units(), 1 << 191, divisor, divisor)
     }

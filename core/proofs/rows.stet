@@ -116,26 +116,11 @@ proof fn Rows.column_is_close(self, stepper: Stepper, column: Int) {
 
   spec row = Int(@columns.rows_done)
   spec samples = (row + 1) * @layout.width
-  product_is_bounded(0, row, 0, @layout.width)
   stepper.cubic_follows(@first, max_samples, @layout.width, @layout.fourth, row)
-  fourth_powers_rise(row, row + 1)
-  product_is_bounded(
-    @layout.fourth.units(),
-    @layout.fourth.units(),
-    fourth_power(row),
-    fourth_power(row + 1),
-  )
   prove magnitude(stepper.led(@row_start) - @cubic.exact.value)
     <= (@layout.fourth.units() * fourth_power(row + 1)).floor_div(24)
 
   stepper.line_follows(@first, samples, @layout.second, @row_start, column)
-  product_is_bounded(0, @layout.second.units(), 0, samples)
-  product_is_bounded(
-    @layout.second.units() * samples,
-    @layout.second.units() * samples,
-    column,
-    @layout.width,
-  )
 }
 
 // The whole turns that a column's position leaves out.
@@ -183,7 +168,6 @@ proof fn Rows.clear_column_is_right(self, stepper: Stepper, column: Int, margin:
 
   spec sample = @row_start + column
   if sample < stepper.samples_in_reach {
-    product_is_bounded(0, @columns.rows_done, 0, @layout.width)
     @column_is_close(stepper, column)
     @column_rounds_little(stepper, column)
     @columns.column_is_placed(column, wrapped(@start(), whole_turn(@bins)), @bins)

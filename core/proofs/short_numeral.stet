@@ -17,8 +17,6 @@ spec fn is_bare(text: [u8]) -> Bool {
 
 proof fn bare_text_is_whole(text: [u8]) {
   claim if is_bare(text) { written(text.trim()) == written_bare(text) }
-
-  if is_bare(text) { prove text.trim() == text }
 }
 
 // Says that `digits * 10^-places` units are less than half of 2^-128 s from `units`.
@@ -67,12 +65,11 @@ proof fn product_is_nearest(digits: u64, places: Int, unit: Unit) {
 
   place_is_rounded_down(places, unit)
   tens_are_twos_and_fives(places)
-  prove big.power(5, places) < 1 << 63 by { cases places }
+  prove big.power(5, places) < 1 << 63
   big.exponents_add(2, places, 128 - places)
   spec scale = unit.seconds * big.power(2, 128 - places)
   prove unit.seconds * (1 << 128) == scale * big.power(2, places)
   is_far_from_a_tie(units, digits, value, scale, big.power(2, places), big.power(5, places))
-  big.multiply_both_sides(digits, unit.seconds * (1 << 128), scale * big.power(2, places))
 }
 
 // The exact number is `digits * scale / fives`, which is further from a tie than `value` can move
@@ -86,47 +83,29 @@ proof fn is_far_from_a_tie(units: Int, digits: u64, value: Int, scale: Int, twos
   claim 2 * magnitude(units * (twos * fives) - digits * (scale * twos)) < twos * fives
 
   spec short = scale * (1 << 128) - value * fives
-  factor_cancels(0, short, twos)
-  factor_cancels(fives, short, twos)
   product_is_bounded(units * (1 << 128) - digits * value, 1 << 127, fives, fives)
   product_is_bounded(digits, (1 << 64) - 1, short, 1 << 63)
   prove 2 * magnitude(units * fives - digits * scale) < fives
-  product_is_bounded(2 * (units * fives - digits * scale), fives - 1, twos, twos)
 }
 
 proof fn values_join(first: [u8], second: [u8]) {
   decreases second.size
   claim value_of(first + second) == value_of(first) * big.power(10, second.size) + value_of(second)
 
-  if second.size > 0 {
-    values_join(first, second[..second.size - 1])
-    prove (first + second)[..first.size + second.size - 1] == first + second[..second.size - 1]
-  }
+  if second.size > 0 { values_join(first, second[..second.size - 1]) }
 }
 
 proof fn parts_add_up(whole: [u8], places: [u8], unit: Unit, part: Fixed, sum: Fixed) {
   require is_nearest(part.units(), value_of(places), places.size, unit)
   require sum.units() == part.units() + value_of(whole) * unit.seconds * (1 << 128)
-  claim is_nearest(sum.units(), value_of(whole + places), places.size, unit) by { cases unit }
+  claim is_nearest(sum.units(), value_of(whole + places), places.size, unit)
 
   values_join(whole, places)
-}
-
-proof fn value_is_bounded(digits: [u8], count: Int) {
-  require are_digits(digits), count >= 0, every i in 0..digits.size - count { digits[i] == '0' }
-  decreases digits.size
-  claim value_of(digits) < big.power(10, count)
-
-  if digits.size > 0 {
-    value_is_bounded(digits[..digits.size - 1], max(count - 1, 0))
-  }
 }
 
 proof fn few_digits_fit(digits: [u8]) {
   require are_digits(digits), every i in 0..digits.size - max_digits { digits[i] == '0' }
   claim value_of(digits) < 1 << 64
-
-  value_is_bounded(digits, max_digits)
 }
 
 // Where a number's point is, where its places begin and end, and its exponent.
@@ -178,16 +157,9 @@ proof fn parts_spell(text: [u8], parts: Parts, unit: Unit, nearest: Fixed) {
     text[i] is '0'..='9' or (i == parts.point and text[i] == '.')
   }
 
-  prove mark_in(text) == parts.end
   prove whole_in(text[..parts.end]) == text[..parts.point]
   prove places_in(text[..parts.end]) == text[parts.first_place..parts.end]
   prove written_bare(text) == Written { digits: value_of(parts.digits(text)), exponent: -places }
-}
-
-proof fn powers_are_of_ten(count: Int) {
-  require 0 <= count < 8
-  claim powers_of_ten[count] == big.power(10, count) by { cases count }
-  claim big.power(10, 8) == 100_000_000
 }
 
 spec fn byte_in(word: u64, at: Int) -> Int {
@@ -210,14 +182,7 @@ spec fn value_in(word: u64, count: Int) -> Int {
 }
 
 proof fn eight_are_written_out(word: u64) {
-  claim value_in(word, 8) == 10_000 * four_in(word, 0) + four_in(word, 4) by {
-    unfold value_in(word, 8) 9
-  }
-}
-
-proof fn word_holds_bytes(text: [u8], start: Size) {
-  require start + 8 <= text.size
-  claim every at in 0..8 { byte_in(text.load_le64(start), at) == text[start + at] } by { cases at }
+  claim value_in(word, 8) == 10_000 * four_in(word, 0) + four_in(word, 4)
 }
 
 proof fn mask_keeps_digits(loaded: u64, count: Int) {

@@ -5,8 +5,6 @@ part of stepper
 proof fn Stepper.times_rise(self, earlier: Int, later: Int) {
   require earlier <= later
   claim @time_of(earlier) <= @time_of(later)
-
-  product_is_bounded(0, later - earlier, 0, @interval.units())
 }
 
 pub spec fn Stepper.difference(self, order: Int, sample: Int, stride: Int) -> Int {
@@ -137,16 +135,13 @@ pub proof fn Stepper.cubic_follows(
 
   if steps < table_size {
     @cubic_starts_exact(first, stride, steps)
-    fourth_powers_rise(steps, steps)
   } else {
     spec values = range_list(0, steps + 1).map(i => @led(first + i * stride))
     prove every at in 0..values.size - 4 {
       magnitude(fourth_difference(values, at)) <= fourth.units()
     } by {
       product_is_bounded(at + 4, steps, stride, stride)
-      product_is_bounded(0, at, 0, stride)
       @fourth_is_of_five(first + at * stride, stride)
-      prove fourth_difference(values, at) == @difference(4, first + at * stride, stride)
     }
 
     spec table = @table(first, stride)
@@ -156,18 +151,16 @@ pub proof fn Stepper.cubic_follows(
 
 proof fn Stepper.fourth_is_of_five(self, sample: Int, stride: Int) {
   claim @difference(4, sample, stride)
-      == @direct(sample + 4 * stride)
-        - 4 * @direct(sample + 3 * stride)
-        + 6 * @direct(sample + 2 * stride)
-        - 4 * @direct(sample + stride)
-        + @direct(sample) by {
-    unfold @model.difference(4, @time_of(sample), stride * @interval.units()) 5
-  }
+    == @direct(sample + 4 * stride)
+      - 4 * @direct(sample + 3 * stride)
+      + 6 * @direct(sample + 2 * stride)
+      - 4 * @direct(sample + stride)
+      + @direct(sample)
 }
 
 proof fn Stepper.cubic_starts_exact(self, first: Int, stride: Int, steps: Int) {
   require 0 <= steps < table_size
-  claim @table(first, stride).after(steps).value == @led(first + steps * stride) by { cases steps }
+  claim @table(first, stride).after(steps).value == @led(first + steps * stride)
 
   spec table = @table(first, stride)
   table.starts_with_its_values()
@@ -190,7 +183,6 @@ proof fn Stepper.run_is_close(self, block_start: Int, size: Int, first: Int, at:
     } by {
       @cubic_follows(first, at + 1, 1, fourth, at)
       fourth_powers_rise(at, size)
-      product_is_bounded(fourth.units(), fourth.units(), fourth_power(at), fourth_power(size))
     }
   }
 }
@@ -225,7 +217,6 @@ proof fn Stepper.is_near_its_lead(self, sample: Int) {
   spec size = @run_size(block_start)
   spec at = sample % block_size % size
   spec cubic = @table(sample - at, 1)
-  prove @stepped(sample) == in_run(cubic, size, at, turn)
   @run_is_close(block_start, size, sample - at, at)
   run_rounds_little(cubic, size, at, turn)
   product_is_bounded(cubic.after(at).value - @led(sample), max_cubic_error.units(), turn, turn)
@@ -241,7 +232,6 @@ pub proof fn Stepper.bin_is_settled(self, sample: Int, turns: Int, bin: Int) {
   @is_near_its_lead(sample)
   place_is_near(@stepped(sample), @led(sample), stepping_error(), @bins)
   is_in_a_bin(@position(sample), @bins)
-  prove @bin_of(sample) + turns_in(@stepped(sample), @bins) * @bins == bin + turns * @bins
   remainder_is_unique(bin, turns, @bins)
   remainder_is_unique(@bin_of(sample), turns_in(@stepped(sample), @bins), @bins)
 }
@@ -292,7 +282,6 @@ pub proof fn Stepper.line_follows(
   if steps > 0 {
     @line_follows(first, count, second, start, steps - 1)
     @step_drifts(first, count, second, start + steps - 1)
-    product_is_bounded(second.units(), second.units(), start + steps - 1 - first, count)
   }
 }
 
@@ -306,8 +295,6 @@ proof fn Stepper.step_drifts(self, first: Int, count: Int, second: Fixed, sample
   if sample > first {
     @step_drifts(first, count, second, sample - 1)
     prove @difference(2, sample - 1, 1)
-        == @direct(sample + 1) - 2 * @direct(sample) + @direct(sample - 1) by {
-      unfold @model.difference(2, @time_of(sample - 1), @interval.units()) 3
-    }
+      == @direct(sample + 1) - 2 * @direct(sample) + @direct(sample - 1)
   }
 }
