@@ -301,6 +301,9 @@ pub fn Fold.profile(self) -> Profile {
 // number `first` on.
 pub fn Fold.phases(self, first: Int, count: Size) -> List<F64> fails Problem {
   require first >= 0
+  claim if succeeds {
+    result.size == count and @stepper.are_phases_from(first, result)
+  }
 
   @stepper.phases(first, count)
 }

@@ -178,10 +178,9 @@ pub table Unit | seconds: u64 {
   day          | 86_400
 }
 
-// Says that the text is a number of `unit`s, and that `nearest` is the nearest Fixed to that many
-// seconds.
-spec fn means(text: [u8], unit: Unit, nearest: Fixed) -> Bool {
-  written(text.trim()) is some(number) and number.rounds_to(nearest.units(), Int(unit.seconds), 1)
+// Says that the text is a number, and that `nearest` is the nearest Fixed to that times `seconds`.
+pub spec fn means(text: [u8], seconds: u64, nearest: Fixed) -> Bool {
+  written(text.trim()) is some(number) and number.rounds_to(nearest.units(), Int(seconds), 1)
 }
 
 // Reads a number of `unit`s, and returns the nearest Fixed to that many seconds.
@@ -193,9 +192,9 @@ pub inline fn parse_fixed(text: Str, unit: Unit = :second) -> Fixed fails Proble
 }
 
 fn parse_any(text: Str, unit: Unit) -> Fixed fails Problem {
-  claim if succeeds { means(text, unit, result) }
+  claim if succeeds { means(text, unit.seconds, result) }
   claim every nearest: Fixed {
-    if means(text, unit, nearest) { succeeds and result == nearest }
+    if means(text, unit.seconds, nearest) { succeeds and result == nearest }
   }
 
   Numeral.parse(text).scaled(Nat.from_u64(unit.seconds), Nat.from_u64(1)) else fail :too_large(text)

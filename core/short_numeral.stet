@@ -38,7 +38,7 @@ fn place_values_of(unit: Unit) -> [PlaceValue; max_places + 1] {
 // Returns none for whatever `parse_any` has to settle: long numbers, large ones, and bad text.
 fn read_short(text: Str, unit: Unit) -> Fixed? {
   claim never panics
-  claim if result is some(nearest) { means(text, unit, nearest) }
+  claim if result is some(nearest) { means(text, unit.seconds, nearest) }
 
   trimmed = text.trim()
   size = try read_bare(without_sign(trimmed), unit)

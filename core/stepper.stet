@@ -189,7 +189,7 @@ pub fn Stepper.phases(self, first: Int, count: Size) -> List<F64> fails Problem 
   phases
 }
 
-spec fn Stepper.are_phases_from(self, first: Int, phases: [F64]) -> Bool {
+pub spec fn Stepper.are_phases_from(self, first: Int, phases: [F64]) -> Bool {
   every i, phase in phases {
     identical(phase, F64(@position(first + i) >> 10) / F64(whole_turn(@bins) >> 10))
   }
