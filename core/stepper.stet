@@ -105,6 +105,13 @@ pub proof fn Stepper.stays_within_bound(self, sample: Int) {
   @is_near_its_lead(sample)
 }
 
+// Of n bins, bin i has the stepped phases from i / n up to (i + 1) / n.
+pub proof fn Stepper.bin_holds_its_phase(self, sample: Int) {
+  spec turn = Int(whole_turn(@bins))
+
+  claim @bin_of(sample) * turn <= @position(sample) * @bins < (@bin_of(sample) + 1) * turn
+}
+
 pub spec fn Stepper.is_for(
   self,
   model: Model,

@@ -103,24 +103,44 @@ pub trait Sample {
 pub spec fn fits_16_bits(sample: Int) -> Bool { -32_768 <= sample <= 65_535 }
 
 pub u8 is Sample {
-  fn widened(self) -> i32 { self }
+  fn widened(self) -> i32 {
+    claim result == self
+
+    self
+  }
 }
 
 pub i8 is Sample {
-  fn widened(self) -> i32 { self }
+  fn widened(self) -> i32 {
+    claim result == self
+
+    self
+  }
 }
 
 pub u16 is Sample {
-  fn widened(self) -> i32 { self }
+  fn widened(self) -> i32 {
+    claim result == self
+
+    self
+  }
 }
 
 pub i16 is Sample {
-  fn widened(self) -> i32 { self }
+  fn widened(self) -> i32 {
+    claim result == self
+
+    self
+  }
 }
 
 pub i32 is Sample {
   is_narrow = false
-  fn widened(self) -> i32 { self }
+  fn widened(self) -> i32 {
+    claim result == self
+
+    self
+  }
 }
 
 // Adds `samples[i]` to the bin `bins[i]`, for each i.
