@@ -16,7 +16,7 @@
 ## Other rules
 - An uncertainty is the half-width of a hard interval, with both ends included. Pass a multiple of a standard deviation if that's what you have.
 - A phase that's exactly between two turns gets the later one. An uncertainty that comes within 2^-64 turns of such a phase is ambiguous, even if it's 0.
-- An arrival is also flagged if its uncertainty runs past the model's reach, or if the star might stop within it.
+- An arrival is also flagged if its uncertainty runs past the model's reach, or if the star might stop within it. A star is taken to be stopping if the sizes of its rates would let it lose half of its speed in that time.
 - An offset in seconds is the offset in turns divided by the spin frequency at the arrival, and not at the epoch.
 - F0 has to be above 0. An arrival is refused at a time when the model has stopped or is turning backward, but phases and folds carry on there.
 - A batch with any sample out of reach is refused whole.

@@ -73,15 +73,26 @@ These times are for one core of a shared Intel Xeon, and can be twice as long wh
 To time it yourself: `stet build bench/main.stet -o tmp/bench && tmp/bench`. bench/candidates.stet times a check of 300 trial stars on 10 million samples, and then 3 million arrivals. That takes about 0.5 s, and under 1 MB besides the samples.
 
 ## What's proved
-- 192-bit sums and differences are exact, and are refused just when they don't fit. Multiplying by a fraction loses less than 2^-128, and multiplying by a count loses nothing.
-- Rounding a `Fixed` to a turn number gives the nearest one. Most arrivals get theirs from a 128-bit estimate instead, which is only tested.
-- Two phases are said to share a turn only if every phase between them has the same turn number. That decides an arrival whose uncertainty ends very near half a turn. Most others are judged in floats, which is only tested. So is finding the two phases at the ends of an uncertainty, and that the phase stays between them.
-- Each addition that steps a phase is exact, modulo a turn. Adding a sample on its own to a counter that isn't full raises its count by one and its sum by the sample. The loops around those two are only tested, and so is folding in rows, which takes most samples of a long fold.
+These hold for every input, and on every path, with the shortcuts included. They rest on the proofs of Stet's `big` and `std` packages.
+
+- **Arithmetic.** 192-bit sums and differences are exact, and are refused just when they don't fit. Multiplying by a fraction loses less than 2^-128, and multiplying by a count loses nothing.
+- **Reading.** A time is read to the nearest 2^-128 s, and is refused only if it isn't a number or doesn't fit. Each of a model's terms is the nearest to what its text says.
+- **Phases.** `phase_at` never overflows, and refuses just the times that are out of reach. Its answer is within the stated error of any polynomial whose terms round to the model's.
+- **Turn numbers.** `arrival` never overflows. It's refused just if the uncertainty is negative, the time is out of reach, or the star isn't turning forward by more than rounding could explain. Its turn is the nearest to the directly evaluated phase.
+- **Ambiguity.** If an arrival isn't flagged, then every time within its uncertainty is in reach, and has the same turn number. If it's flagged, then an end of the uncertainty is out of reach, or is in another turn or within 2^-64 of one, or the star was judged as possibly stopping. That this judgment isn't too cautious is only tested.
+- **Stepping.** A stepped phase is ahead of the direct one by between 0 and 2^-32 turns. Within a fold, it depends on nothing but the sample's number.
+- **Folding.** A new fold is empty. `add` puts each sample in the one bin that holds its stepped phase, so batches can't change a profile. Each bin's count and sum are exact, so none wraps, even in rows. `add` always ends.
+- **Gaps and refusals.** `add` and `skip` are refused just if a sample is out of reach or can't be numbered, and then change nothing. `skip` changes no bin. `profile` returns the exact totals, and `merge` adds them exactly.
+
+Only the proofs of `phase_at` and `arrival` rule out a panic. Those of reading, stepping and folding are about calls that return. The claims are in the functions that they describe, and the longer arguments are in core/proofs/.
 
 ## What's only tested
-- Reading decimal text, and the accuracy of phases, turn numbers, offsets and ambiguity flags. They're compared with big integers, for generated stars of up to 8 rates, out to the end of their reach.
-- Stepped phases stay within the bound. core/stepper.stet gives the argument, and tests compare them with direct evaluation.
-- Every sample goes into exactly one bin, and no split into batches changes the profile. Tests compare a fold with a plain version, and a script checks the optimized build's totals on two billion samples.
-- The shortcuts change no answer. Tests compare short numbers with big integers, arrivals with full evaluation, and rows with stepping through each sample. core/short_numeral.stet, core/estimate.stet and core/rows.stet give the arguments. A script checks that the optimized build gives the same answers for bench/candidates.stet as the package did without them.
+- **Floats and printing:** an arrival's `offset` and `phase_offset`, `mean`, `to_float`, `to_decimal`, and that `fold.phases` is still within the bound once it's rounded to floats. Offsets are compared with big integers, for generated stars of up to 8 rates, and with the full evaluation, to the last bit.
+- **Setting up:** that `Model.new` and `Fold.new` accept valid input, that the reach is as long as it could be, and which `Problem` most refusals give.
+- **That the shortcuts are taken** for real stars. If they weren't, the answers would be right but slow.
+- **The optimized build.** test/every_sample.sh folds 100 million samples of each of the five types, in long batches and in ragged ones, and compares every phase and profile with direct evaluation. test/full_size.sh checks the totals of two billion samples. test/candidates.sh checks that bench/candidates.stet gets the answers that it did before there were shortcuts.
 
-Indexes, and sums that aren't meant to wrap, are checked at run time wherever they aren't proved. The sums of a row's columns aren't checked. A limit on the number of rows keeps them in range, and tests fill them to that limit.
+## What's checked at run time
+- A row's columns are sorted by the three-distance theorem, which isn't proved here. Their order is checked each time, and a wrong one would panic.
+- Floats choose how many bits an arrival's 128-bit estimate keeps. `Model.new` checks that they leave room, and does without the estimate if not.
+- Indexes, and sums that aren't meant to wrap, are checked wherever they aren't proved. That includes a profile's own counts and sums, which would panic sooner than wrap.

@@ -203,7 +203,7 @@ const lanes = 16
 const look_ahead = 2048
 
 // The first `head` sums are added separately, so that each vector after them fills one cache line.
-// The additions can't wrap within `max_rows`.
+// The additions can't wrap within `max_rows`, as `Columns.add` proves.
 simd fn add_each<T: Sample>(samples: [T], edit sums: [i32], head: Size) {
   require sums.size == samples.size, head < lanes
   claim has_added(samples, sums, old sums, samples.size)

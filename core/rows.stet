@@ -10,6 +10,8 @@
 // - The Stepper's own error, whose spare part covers all the rounding here.
 // - The cubic strays by at most r^4 / 24 times the fourth difference between rows, after r rows.
 // - The true step changes by at most n times the second difference, for each of a row's steps.
+//
+// Once rows have begun, their methods take the Stepper only so that their claims can name it.
 
 part proofs/rows
 
