@@ -79,7 +79,7 @@ pub spec fn Stepper.stepped(self, sample: Int) -> Int {
   opaque
 
   if not (0 <= sample < @samples_in_reach) { return 0 }
-  size = @run_size(sample - sample % block_size)
+  size = @size_of_runs(sample - sample % block_size)
   at = sample % block_size % size
   in_run(@table(sample - at, 1), size, at, whole_turn(@bins))
 }

@@ -45,6 +45,15 @@ proof fn Stepper.bound_allows_runs(self, first: Int, size: Int, fourth: Fixed) {
   claim @allows_runs(first, size)
 }
 
+// `run_size`, for claims. That always returns, but a user's project proves these claims without
+// relying on its `never panics`, so this has a value either way.
+spec fn Stepper.size_of_runs(self, first: Int) -> Int {
+  require 0 <= first < @samples_in_reach
+  claim is_run_size(result) and (result == table_size or @allows_runs(first, result))
+
+  if @run_size(first) returns _ { @run_size(first) } else { table_size }
+}
+
 // The exact table of `Stepper.cubic`.
 pub spec fn Stepper.table(self, first: Int, stride: Int) -> Table {
   opaque
@@ -214,7 +223,7 @@ proof fn Stepper.is_near_its_lead(self, sample: Int) {
   claim magnitude(@stepped(sample) * (1 << 128) - @led(sample) * turn) <= stepping_error() * turn
 
   spec block_start = sample - sample % block_size
-  spec size = @run_size(block_start)
+  spec size = @size_of_runs(block_start)
   spec at = sample % block_size % size
   spec cubic = @table(sample - at, 1)
   @run_is_close(block_start, size, sample - at, at)
