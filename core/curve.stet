@@ -3,7 +3,7 @@
 // The names and units are those of polynomial.stet. Each bound is for any x up to `far` from 0.
 
 import ./fixed { Fixed, Fraction, multiply_add }
-import ./polynomial { horner, horner_slope, magnitude, product_is_bounded }
+import ./polynomial { horner, horner_slope, magnitude, product_is_bounded, rounded_product }
 
 // Returns the most that the slope can change over a distance of `spread`, or none if that doesn't
 // fit.
@@ -141,6 +141,19 @@ proof fn bounds_hold(coefficients: [Fixed], power: Int, far: Int, x: Int) {
   }
 }
 
+// What rounding adds in one step of Horner's rule, times 2^192.
+spec fn rounded_off(coefficients: [Fixed], power: Int, x: Int) -> Int {
+  opaque
+
+  require 0 <= power < coefficients.size
+  claim -one() < result < one()
+  claim horner(coefficients, power, x) * one()
+    == coefficients[power].units() * one() + horner(coefficients, power + 1, x) * x + result
+
+  rest = horner(coefficients, power + 1, x)
+  rounded_product(rest, x) * one() - rest * x
+}
+
 proof fn change_is_bounded(coefficients: [Fixed], power: Int, near: Near) {
   require near.is_valid(), 0 <= power <= coefficients.size
   decreases coefficients.size - power
@@ -164,6 +177,16 @@ proof fn change_is_bounded(coefficients: [Fixed], power: Int, near: Near) {
       near.x,
       near.far,
     )
+
+    spec carried = (there - horner(coefficients, power + 1, near.x)) * near.x
+    prove magnitude(carried) <= product_up(rest.slope, near.far) * near.spread + rounding
+    prove (horner(coefficients, power, near.to) - horner(coefficients, power, near.x)) * one()
+      == carried
+        + there * (near.to - near.x)
+        + rounded_off(coefficients, power, near.to)
+        - rounded_off(coefficients, power, near.x)
+    prove bounds(coefficients, power, near.far).slope * near.spread
+      == rest.value * near.spread + product_up(rest.slope, near.far) * near.spread
   }
 }
 
@@ -222,7 +245,7 @@ proof fn stray_is_bounded(coefficients: [Fixed], power: Int, near: Near) {
     errors_add(
       near.stray(coefficients, power),
       near.stray(coefficients, power + 1) * near.from,
-      curve * 2 * near.spread * length + (terms * terms * length + 2 * terms * one()) * one(),
+      curve * (2 * near.spread * length) + (terms * terms * length + 2 * terms * one()) * one(),
       near.new_bend(coefficients, power) * length,
       (2 * rest.slope * near.spread + (2 * terms + 1) * one()) * length,
     )
@@ -242,10 +265,14 @@ proof fn stray_steps(coefficients: [Fixed], power: Int, near: Near) {
     + near.new_bend(coefficients, power) * (near.to - near.from)
 
   claim magnitude(near.stray(coefficients, power) * one() - unrounded) <= 2 * one() * one()
+
+  spec lost =
+    rounded_off(coefficients, power, near.to) - rounded_off(coefficients, power, near.from)
+  prove near.stray(coefficients, power) * one() - unrounded == lost * one()
 }
 
 proof fn errors_add(stray: Int, carried: Int, most_carried: Int, added: Int, most_added: Int) {
-  require magnitude(carried) <= most_carried, magnitude(added) <= most_added
+  require magnitude(carried * one()) <= most_carried * one(), magnitude(added) <= most_added
   require magnitude(stray * one() - (carried + added)) <= 2 * one() * one()
   claim magnitude(stray) * one() <= most_carried + most_added + 2 * one() * one()
 }

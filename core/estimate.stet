@@ -256,6 +256,12 @@ inline fn Words.times(self, number: i128) -> i128 {
     == @high * other.high * (1 << 128)
       + (@high * other.low + @low * other.high) * (1 << 64)
       + @low * other.low
+  proof Parts {
+    high: @high * other.high,
+    middle: @high * other.low + @low * other.high,
+    low: @low * other.low,
+  }.lose_little(Int(crossed))
+
   i128(@high) * other.high + crossed
 }
 

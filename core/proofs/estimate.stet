@@ -15,6 +15,16 @@ spec fn is_product(product: Int, a: Int, b: Int) -> Bool {
   magnitude(product * (1 << 128) - a * b) <= 9 << 126
 }
 
+// A product of two Words, in units of 2^128, 2^64 and 1.
+spec data Parts { high: Int, middle: Int, low: Int }
+
+proof fn Parts.lose_little(self, crossed: Int) {
+  require 0 <= @middle - crossed * (1 << 64) < 1 << 65, magnitude(@low) <= 1 << 126
+  claim magnitude(
+    (@high + crossed) * (1 << 128) - (@high * (1 << 128) + @middle * (1 << 64) + @low)
+  ) <= 9 << 126
+}
+
 spec fn is_small(number: Int) -> Bool { magnitude(number) <= max_high_word * (1 << 64) }
 
 // A term's unit, in the units of the full evaluation.
