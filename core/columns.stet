@@ -173,7 +173,7 @@ fn sorted_columns(bins: BinCount, width: Width, step: u64) -> List<Column> {
 pub fn Columns.width(self) -> Size { @sums.size }
 
 // Adds samples of up to 16 bits to the row, which has to have room for them.
-pub fn Columns.add<T: Sample>(edit self, samples: [T]) {
+internal fn Columns.add<T: Sample>(edit self, samples: [T]) {
   require samples.size <= @width() - @next_column
   proved require T.is_narrow, @is_valid(@bins)
   claim @is_valid(@bins) and @next_column == old @next_column + samples.size
@@ -263,7 +263,7 @@ inline fn add_lanes<T: Sample>(
 pub fn Columns.has_room(self) -> Bool { @rows_done + 2 <= @row_limit }
 
 // Ends a row that's full, and begins one at the position `start`.
-pub fn Columns.next_row(edit self, start: u64) {
+internal fn Columns.next_row(edit self, start: u64) {
   require @next_column == @width(), @has_room(), start < whole_turn(@bins)
   proved require @is_valid(@bins)
   claim @is_valid(old @bins) and @width() == (old self).width()
@@ -353,7 +353,7 @@ pub data Placed { column: Size, bin: Size }
 
 // Adds to `found` each column that's within `margin` of an edge of its bin, in units of 2^-32 of a
 // bin. A column's depth is less than 2 units short of its exact one.
-pub fn Columns.find_near_edges(self, margin: u32, edit found: List<Placed>) {
+internal fn Columns.find_near_edges(self, margin: u32, edit found: List<Placed>) {
   require margin < 1 << 31
   proved require @is_valid(@bins), @carries_past(~@start_depth), found.is_empty()
   claim @has_placed(found)
@@ -418,7 +418,7 @@ inline fn Columns.find_just_short(self, margin: u32, edit found: List<Placed>) {
 }
 
 // Adds all the samples so far to a profile.
-pub fn Columns.add_to(self, edit profile: Profile) {
+internal fn Columns.add_to(self, edit profile: Profile) {
   require profile.counts.size == @bins
   proved require @is_valid(@bins)
   claim profile.counts.size == @bins

@@ -114,7 +114,7 @@ pub type Rows {
   claim @columns.is_valid(@bins) and @columns.width() == @layout.width
 
 // Begins at sample `first`. Returns none if too many samples would be doubtful.
-pub fn Rows.new(stepper: Stepper, first: Int, layout: Layout) -> Rows? {
+internal fn Rows.new(stepper: Stepper, first: Int, layout: Layout) -> Rows? {
   proved require first >= 0, layout.is_for(stepper, first)
   claim if result is some(rows) {
     rows.entries().is_empty()
@@ -184,7 +184,7 @@ inline fn Rows.margin(self) -> u32? {
 }
 
 // Folds samples of up to 16 bits until the row is full, and returns how many.
-pub fn Rows.add<T: Sample>(edit self, samples: [T], stepper: Stepper) -> Size {
+internal fn Rows.add<T: Sample>(edit self, samples: [T], stepper: Stepper) -> Size {
   spec first = (old self).next_sample()
 
   proved require T.is_narrow, @is_sure_from(stepper, first), @has_room()
@@ -202,7 +202,11 @@ pub data Doubtful { sample: Int, bin: Size }
 
 // Returns the next doubtful sample of those that have been added. The caller has dealt with those
 // before number `from`.
-pub inline fn Rows.pop_doubtful(edit self, stepper: Stepper, from: ProofOnly<Int>) -> Doubtful? {
+internal inline fn Rows.pop_doubtful(
+  edit self,
+  stepper: Stepper,
+  from: ProofOnly<Int>,
+) -> Doubtful? {
   proved require @is_sure_from(stepper, from), from <= @next_sample()
   claim @has_same_samples(old self)
   claim if result is some(doubtful) {
@@ -221,7 +225,7 @@ pub inline fn Rows.pop_doubtful(edit self, stepper: Stepper, from: ProofOnly<Int
 }
 
 // Begins another row if this one is full. Returns false if it's time to restart instead.
-pub fn Rows.go_on(edit self, stepper: Stepper) -> Bool {
+internal fn Rows.go_on(edit self, stepper: Stepper) -> Bool {
   proved require @is_sure_from(stepper, @next_sample())
   claim @entries() == (old self).entries()
   claim @next_sample() == (old self).next_sample()

@@ -144,7 +144,7 @@ pub i32 is Sample {
 }
 
 // Adds `samples[i]` to the bin `bins[i]`, for each i.
-pub fn Tally.add<T: Sample>(edit self, samples: [T], bins: [u32]) {
+internal fn Tally.add<T: Sample>(edit self, samples: [T], bins: [u32]) {
   require samples.size == bins.size
   proved require @has_bins(@cells.size)
   claim @has_bins(old @cells.size)
@@ -262,7 +262,7 @@ fn Profile.add_cell(edit self, bin: Size, cell: u64) {
 }
 
 // Counts a sample in the bin `to`, in place of the bin `from`.
-pub fn Tally.move(edit self, sample: i32, from: Size, to: Size) {
+internal fn Tally.move(edit self, sample: i32, from: Size, to: Size) {
   proved require @has_bins(@cells.size)
   claim @has_bins(old @cells.size)
   claim every bin in 0..@cells.size {
@@ -282,7 +282,7 @@ pub fn Tally.move(edit self, sample: i32, from: Size, to: Size) {
 // Lends the totals, to add samples that were counted elsewhere.
 pub fn Tally.totals(self) -> edit Profile { @spilled }
 
-pub fn Tally.profile(self) -> Profile {
+internal fn Tally.profile(self) -> Profile {
   proved require @has_bins(@cells.size)
   claim result.counts.size == @cells.size
   claim every bin in 0..@cells.size {
