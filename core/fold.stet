@@ -95,6 +95,10 @@ spec fn Fold.has_folded<T: Sample>(self, before: Fold, samples: [T]) -> Bool {
 // Sample n is at the time `start + n * interval`. `bins` is from 1 to `max_bins`.
 pub fn Fold.new(take model: Model, start: Seconds, interval: Seconds, bins: Int) -> Fold
     fails Problem {
+  claim succeeds
+    == (1 <= bins <= 1 << 24
+      and interval.value.units() > 0
+      and model.covers(model.since_epoch(start)))
   claim if succeeds {
     result.next_sample == 0
       and result.stepper.is_for(model, start, interval, bins)
@@ -301,6 +305,7 @@ pub fn Fold.profile(self) -> Profile {
 // number `first` on.
 pub fn Fold.phases(self, first: Int, count: Size) -> List<F64> fails Problem {
   require first >= 0
+  claim succeeds == (first + count <= @stepper.samples_in_reach)
   claim if succeeds {
     result.size == count and @stepper.are_phases_from(first, result)
   }

@@ -128,6 +128,10 @@ pub spec fn Stepper.is_for(
 
 pub fn Stepper.new(take model: Model, start: Seconds, interval: Seconds, bins: Int) -> Stepper
     fails Problem {
+  claim succeeds
+    == (1 <= bins <= 1 << 24
+      and interval.value.units() > 0
+      and model.covers(model.since_epoch(start)))
   claim if succeeds { result.is_for(model, start, interval, bins) }
 
   bin_count = BinCount.of(bins) else fail :bad_bin_count(bins)
@@ -173,6 +177,7 @@ pub fn Stepper.check_range(self, first: Int, count: Int) fails Problem {
 // Returns the stepped phases of the `count` samples from number `first` on, each from 0 up to 1.
 pub fn Stepper.phases(self, first: Int, count: Size) -> List<F64> fails Problem {
   require first >= 0
+  claim succeeds == (first + count <= @samples_in_reach)
   claim if succeeds { result.size == count and @are_phases_from(first, result) }
 
   @check_range(first, count)
