@@ -1,5 +1,5 @@
 import random
-import ./exact { any_star, any_time, integer, seconds_of, units_of }
+import ./exact { Rate, Star, any_star, any_time, integer, seconds_of, units_of }
 
 // These answers were worked out with Python's exact fractions.
 test "a millisecond pulsar keeps 30 places after a trillion turns" {
@@ -40,6 +40,37 @@ test "the reach is as long as the count of turns allows" {
   expect Model.new(epoch, ["716"]).reach() == 1 << 52
   expect Model.new(epoch, ["716", "1e-3", "1e-6"]).reach() == 1 << 27
   expect Model.new(epoch, ["2e18"]).reach() == 2
+}
+
+// Says whether the sizes of the phase's terms, each times its power, come to under 2^62 turns.
+fn has_room(star: Star, seconds: Int) -> Bool {
+  weighted = List.filled_by(star.rates.size, i => Rate {
+    ..star.rates[i],
+    digits: star.rates[i].digits.abs() * (i + 1),
+  })
+
+  Star { rates: weighted }.phase(integer(seconds).shl(128)).shr(128 + 62).is_zero()
+}
+
+test "rates of any sizes get the longest reach that has room, and are only refused if none has" (
+  seed: u64,
+) {
+  var rng = random.new(seed)
+  most_places = (1 << rng.between(0, 7)) - 1
+  star = Star {
+    rates: List.filled_by(rng.between(1, 8), i => Rate {
+      digits: rng.between(if i == 0 { 1 } else { -(1 << 59) }, 1 << 59),
+      places: rng.between(most_places / 2, most_places),
+    }),
+  }
+
+  if not has_room(star, 2) {
+    expect star.model() fails :too_large(_)
+    return
+  }
+
+  reach = star.model().reach()
+  expect has_room(star, reach) and (reach == 1 << 62 or not has_room(star, 2 * reach))
 }
 
 test "the last time in reach is right, and the next is refused" (seed: u64) {
