@@ -62,14 +62,14 @@ test "an arrival that can't be numbered is refused" {
   expect arrival_for(["0.3", "-0.1"], each("3", "4"), "0") fails :stopped
 }
 
-test "turns and flags agree with exact arithmetic" (seed: u64) {
+test "turns, flags and offsets agree with exact arithmetic" (seed: u64) {
   var rng = random.new(seed)
   star = any_star(edit rng)
   model = star.model()
   time = any_time(edit rng, model.reach() / 2)
   spread = any_span(edit rng, rng.between(-12, 4))
-  moved = star.phase(time.add(integer(1).shl(100))).sub(star.phase(time))
-  if moved.negative {
+  frequency = star.frequency(time)
+  if frequency.negative {
     expect model.arrival(seconds_of(time), seconds_of(spread)) fails :stopped
     return
   }
@@ -81,10 +81,11 @@ test "turns and flags agree with exact arithmetic" (seed: u64) {
   )
   expect arrival.is_ambiguous == others.any(turn => turn != arrival.turn)
 
-  // `moved` is how far the phase goes in 2^-28 s.
   late_by = star.phase(time).sub(integer(arrival.turn).shl(128))
-  offset = late_by.divide_to_float(moved.shl(28)) else panic("the star is turning")
-  expect (arrival.offset - offset).abs() <= 1e-6 * offset.abs()
+  offset = late_by.divide_to_float(frequency) else panic("the star is turning")
+  expect (arrival.offset - offset).abs() <= 1e-15 * offset.abs()
+  turns = late_by.divide_to_float(integer(1).shl(128)) else panic("the divisor isn't 0")
+  expect (arrival.phase_offset - turns).abs() <= 1e-15 * turns.abs()
 }
 
 // The plain version evaluates the phase in full, at the arrival and at both ends of its

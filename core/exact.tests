@@ -46,6 +46,12 @@ pub fn Star.phase(self, time: Integer) -> Integer {
   sum.shr(64)
 }
 
+// Returns the spin frequency, in units of 2^-128 Hz.
+pub fn Star.frequency(self, time: Integer) -> Integer {
+  at_epoch = Star { rates: [@rates[0]] }.phase(integer(1).shl(128))
+  at_epoch.add(Star { rates: copy @rates[1..] }.phase(time))
+}
+
 // Returns a star of 1 to 8 rates, from 0.01 Hz to 1,000 Hz. Its rates fall off like those of a
 // lone star, of one in a tight orbit, or of anything between.
 pub fn any_star(edit rng: Rng) -> Star {

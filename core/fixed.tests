@@ -39,6 +39,12 @@ test "a half rounds up" {
   expect Fixed { ..half, whole: -3 }.nearest() == -2
 }
 
+test "a float is right to 15 digits" (x: Fixed) {
+  exact =
+    units_of(x).divide_to_float(Integer.from_int(1).shl(128)) else panic("the divisor isn't 0")
+  expect (x.to_float() - exact).abs() <= 1e-15 * exact.abs()
+}
+
 test "a float keeps a tiny number of either sign" {
   expect unit.to_float() == 0.5.powi(128)
   expect Fixed { whole: 0 }.sub(unit).to_float() == -(0.5.powi(128))
