@@ -59,7 +59,7 @@ test "rates of any sizes get the longest reach that has room, and are only refus
   most_places = (1 << rng.between(0, 7)) - 1
   star = Star {
     rates: List.filled_by(rng.between(1, 8), i => Rate {
-      digits: rng.between(if i == 0 { 1 } else { -(1 << 59) }, 1 << 59),
+      digits: rng.between(if i == 0 { 1 } else { 1 - (1 << 60) }, (1 << 60) - 1),
       places: rng.between(most_places / 2, most_places),
     }),
   }
