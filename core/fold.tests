@@ -77,6 +77,24 @@ test "a sample that stepping only just puts in a bin is put in the same one by r
   expect fold.samples_to_wait <= 0 and fold.profile() == plain.profile()
 }
 
+test "rows go right up to the last sample that's in reach, or that can be numbered" {
+  (rates, start, interval, problem) = each(
+    (["716.123"][..], "4503599627370000", "64e-6", Problem.out_of_reach),
+    (["1e-9", "-1e-14"][..], "18014398509481000", "64e-6", Problem.out_of_reach),  // Backward
+    (["716123.456"][..], "0", "64e-9", Problem.too_many_samples),
+  )
+  var fold = fold_for(rates, start, interval, each(1, 100))
+  fold.skip(fold.stepper.samples_in_reach - recording.size)
+  var plain = copy fold
+  fold.add(recording[..recording.size - 1])
+  expect fold.rows is not none
+
+  fold.add(recording.last_items(1))
+  plain.plain_add(recording)
+  expect fold.add(recording[..1]) fails refusal and refusal == problem
+  expect fold.profile() == plain.profile()
+}
+
 test "rows that keep being cut short are tried less and less often" {
   var fold = fold_for(["641.92822458211"], "0", "64e-6", 128), tries = 0
   for _ in 0..200 {
