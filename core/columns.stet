@@ -409,6 +409,8 @@ inline fn Columns.find_just_short(self, margin: u32, edit found: List<Placed>) {
   var rank = @first_carried
   for count in 0..@width() {
     invariant rank == @rank_at(@width() - count)
+
+    // `found` has the shallow columns, and then the `count` deepest.
     invariant @has_found(found, shallow, count)
 
     rank = (if rank == 0 { @width() } else { rank }) - 1

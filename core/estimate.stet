@@ -252,10 +252,6 @@ inline fn Words.times(self, number: i128) -> i128 {
   other = Words.of(high_word(number), u64.wrap(number))
   crossed = high_word(i128(@high) * other.low) + high_word(i128(@low) * other.high)
   prove 0 <= @high * other.low + @low * other.high - crossed * (1 << 64) < 1 << 65
-  prove @value() * number
-    == @high * other.high * (1 << 128)
-      + (@high * other.low + @low * other.high) * (1 << 64)
-      + @low * other.low
   proof Parts {
     high: @high * other.high,
     middle: @high * other.low + @low * other.high,

@@ -114,10 +114,8 @@ pub proof fn place_is_near(unwrapped: Int, phase: Int, error: Int, bins: BinCoun
     and (phase - error) * bins < (place + 1) * (1 << 96)
 
   spec unit = 1 << (bin_shift(bins) - 32)
-  prove turn == bins * (1 << 32) * unit
   place_rounds_down(wrapped(unwrapped, turn), bins)
   big.multiply_both_sides(turns_in(unwrapped, bins), Int(turn), bins * (1 << 32) * unit)
-  prove place * unit <= unwrapped < (place + 1) * unit
   big.multiply_both_sides(phase - error, Int(turn), bins * (1 << 32) * unit)
   factor_cancels(place * (1 << 96), (phase + error) * bins, unit)
 }

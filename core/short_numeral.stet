@@ -196,6 +196,8 @@ inline fn last_digits(text: [u8], end: Size, count: Int) -> u64? {
   }
 
   word = (text.load_le64(end - 8) ^ zeros) & wanted_bytes(count)
+
+  // Each wanted byte is now its digit's value, or above 9 if it wasn't a digit.
   proof mask_keeps_digits(text.load_le64(end - 8), count)
   value = try eight_digits(word)
   proof word_has_their_value(word, text[end - 8..end], 8 - count, 8)

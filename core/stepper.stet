@@ -334,7 +334,6 @@ pub fn Stepper.max_difference(
   prove every sample in first..last + 1 - order * stride {
     magnitude(@difference(order, sample, stride)) <= most.units()
   } by {
-    @times_rise(sample + order * stride, last)
     @model.difference_is_bounded(
       order,
       max(magnitude(from.units()), magnitude(to.units())),
@@ -476,6 +475,7 @@ simd fn step_lanes<T: Plain>(
 
   var table = lane_tables(seeds, cubic, turn)
   for row in 0..out.size / lanes {
+    // Each lane holds its exact table after `row` steps, modulo a turn.
     invariant lanes_hold(table, cubic, row, turn)
 
     for lane in 0..lanes { out[row * lanes + lane] = convert(table[0][lane]) }
