@@ -43,7 +43,7 @@ demo/main.stet finds a faint pulsar in noise, and draws its profile: `stet build
 | `model.phase_at(time)` | Returns the count of turns as a `Fixed`, which has `whole`, `fraction()`, `nearest()`, `residual()`, `to_float()` and `to_decimal(places)`. |
 | `model.reach()` | Says how many seconds from its epoch the model can be used before its count of turns might not fit. For the star above, that's 140 million years. |
 | `model.arrival(time, uncertainty)` | Returns the nearest `turn`, the `offset` from it in seconds (positive if late), the `phase_offset` in turns, and `is_ambiguous`. |
-| `Fold.new(model, start, interval, bins)` | Starts a profile of 1 to 2^24 bins. Sample n is at `start + n * interval`. |
+| `Fold.new(model, start, interval, bins)` | Starts a profile of 1 to 2^24 bins. Sample n is at `start + n * interval`. A fold takes about 56 bytes a bin, and each profile 24. |
 | `fold.add(samples)` | Folds the next samples, which are u8, i8, u16, i16 or i32. Scale and round floats first. |
 | `fold.skip(count)` | Passes over a gap. |
 | `fold.profile()` | Returns each bin's exact `sums` and `counts`, with `mean(bin)`. |
@@ -82,14 +82,17 @@ These hold for every input, and on every path, with the shortcuts included. They
 - **Ambiguity.** If an arrival isn't flagged, then every time within its uncertainty is in reach, and has the same turn number. If it's flagged, then an end of the uncertainty is out of reach, or is in another turn or within 2^-64 of one, or the star was judged as possibly stopping. That this judgment isn't too cautious is only tested.
 - **Stepping.** A stepped phase is ahead of the direct one by between 0 and 2^-32 turns. Within a fold, it depends on nothing but the sample's number.
 - **Folding.** A new fold is empty. `add` puts each sample in the one bin that holds its stepped phase, so batches can't change a profile. Each bin's count and sum are exact, so none wraps, even in rows. `add` always ends.
-- **Gaps and refusals.** `add` and `skip` are refused just if a sample is out of reach or can't be numbered, and then change nothing. `skip` changes no bin. `profile` returns the exact totals, and `merge` adds them exactly.
+- **Gaps and refusals.** `Fold.new` is refused just if the bins aren't from 1 to 2^24, the interval isn't above 0, or the start is out of reach. `add`, `skip` and `phases` are refused just if a sample is out of reach or can't be numbered, and then change nothing. `skip` changes no bin. `profile` returns the exact totals, and `merge` adds them exactly.
 
 Only the proofs of `phase_at` and `arrival` rule out a panic. Those of reading, stepping and folding are about calls that return. The claims are in the functions that they describe, and the longer arguments are in core/proofs/.
 
+If a function of yours has a claim and calls this package, your release proves that call's claims again, which takes about a minute the first time.
+
 ## What's only tested
-- **Floats and printing:** an arrival's `offset` and `phase_offset`, `mean`, `to_float`, `to_decimal`, and that `fold.phases` is still within the bound once it's rounded to floats. Offsets are compared with big integers, for generated stars of up to 8 rates, and with the full evaluation, to the last bit.
-- **Setting up:** that `Model.new` and `Fold.new` accept valid input, that the reach is as long as it could be, and which `Problem` most refusals give.
+- **Floats and printing:** an arrival's `offset` and `phase_offset`, `mean`, `to_float`, `to_decimal`, and that `fold.phases` is still within the bound once it's rounded to floats. Offsets are compared with big integers to 15 digits, for generated stars of up to 8 rates, and with the full evaluation, to the last bit.
+- **Setting up:** that `Model.new` accepts valid input and refuses an F0 that isn't above 0, that the reach is the longest power of two that has room, and which `Problem` most refusals give.
 - **That the shortcuts are taken** for real stars. If they weren't, the answers would be right but slow.
+- **That a user can release a program.** test/readme.sh adds the package to an empty project, and releases and runs the example above. slow/users_claims.sh does that for a program with claims of its own on the main calls. The gate doesn't run it, so run it after changing a claim or a proof.
 - **The optimized build.** test/every_sample.sh folds 100 million samples of each of the five types, in long batches and in ragged ones, and compares every phase and profile with direct evaluation. test/full_size.sh checks the totals of two billion samples. test/candidates.sh checks that bench/candidates.stet gets the answers that it did before there were shortcuts.
 
 ## What's checked at run time
