@@ -2,6 +2,7 @@
 
 ## Open questions
 - **Whose uncertainty makes an arrival ambiguous?** SPEC.md speaks only of the arrival's, so the spin rates are taken as exact. A searcher who doubts them has to add that doubt to each arrival's uncertainty.
+- **Should an arrival be flagged if the star might stop within its uncertainty?** It is now, even if the phase never leaves its turn, since the two ends can't settle that. The alternative is to search for the phase's extremes.
 - **What is the "stated bound"?** SPEC.md gives no number. It's 2^-32 of a turn here, which is under a picosecond for a millisecond pulsar.
 - **What is a sample?** Here it's an integer of up to 32 bits, since sums of floats would depend on their order. Floats have to be scaled and rounded first.
 - **How exact should an offset in seconds be?** It's the offset in turns divided by the spin frequency at the arrival, as is usual in pulsar timing. For a star that's nearly stopped, that can be far from the real time to the turn. The alternative is to solve for that time, and refuse an arrival whose turn is never reached.

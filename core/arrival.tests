@@ -1,6 +1,6 @@
 import big { Integer }
 import random
-import ./exact { Star, any_span, any_star, any_time, integer, seconds_of, units_of }
+import ./exact { Rate, Star, any_span, any_star, any_time, integer, seconds_of, units_of }
 import ./model { Arrival, Model }
 import ./problem { Problem }
 import ./seconds { Seconds }
@@ -56,10 +56,27 @@ test "a star that stops, and turns back within the uncertainty, is flagged" {
   expect arrival_for(["1.2", "-1.2"], "0.9", "0.6").is_ambiguous
 }
 
+test "a star that stops within the uncertainty is flagged, even if it never leaves its turn" {
+  // From one end to the other, the frequency falls from 0.75 Hz to -0.22 Hz, all in turn 0.
+  rates = [
+    "0.36287865395", "-0.436891049139", "875283177147e-14", "-889732997887e-15",
+    "-824807315052e-17", "446239112845e-16", "-525550553962e-19",
+  ]
+  expect arrival_for(rates, "0.240728003", "1.107635401").is_ambiguous
+}
+
 test "an arrival that can't be numbered is refused" {
   expect arrival_for(["10"], "1", "-1e-9") fails :negative_uncertainty
   expect arrival_for(["10"], "1e18", "0") fails :out_of_reach
   expect arrival_for(["0.3", "-0.1"], each("3", "4"), "0") fails :stopped
+}
+
+// Says whether the sizes of a star's rates would let it lose half of its speed within `spread`.
+fn might_stop(star: Star, time: Integer, spread: Integer) -> Bool {
+  if star.rates.size == 1 { return false }
+  sizes = Star { rates: star.rates[1..].map(rate => Rate { ..rate, digits: rate.digits.abs() }) }
+  most_lost = sizes.frequency(time.abs().add(spread)).mul(spread).shr(128)
+  most_lost.mul_int(2).compare(star.frequency(time)) >= 0
 }
 
 test "turns, flags and offsets agree with exact arithmetic" (seed: u64) {
@@ -79,7 +96,8 @@ test "turns, flags and offsets agree with exact arithmetic" (seed: u64) {
   others = [-4, -3, -2, -1, 1, 2, 3, 4].map(
     quarters => exact_turn(star, time.add(spread.mul_int(quarters).shr(2)))
   )
-  expect arrival.is_ambiguous == others.any(turn => turn != arrival.turn)
+  expect arrival.is_ambiguous
+    == (others.any(turn => turn != arrival.turn) or might_stop(star, time, spread))
 
   late_by = star.phase(time).sub(integer(arrival.turn).shl(128))
   offset = late_by.divide_to_float(frequency) else panic("the star is turning")
