@@ -14,19 +14,16 @@ import ./differences { Grid, Order, Point }
 import ./estimate { Estimator, Reading }
 import ./fixed { Fixed, Fraction, word_splits, words_join }
 import ./numeral { Numeral, Written, written }
+import ./place { Place, with_term }
 import ./polynomial {
-  Exact, horner, horner_slope, is_light, magnitude, of_reach, product_is_bounded, rounded_product,
-  weight_covers_step, weight_falls, weight_from, weight_grows,
+  Exact, factorial_of, horner, horner_slope, is_light, magnitude, of_reach, product_is_bounded,
+  weight_from, weight_grows,
 }
 import ./problem { Problem }
 import ./seconds { Seconds }
 
 // The reach is 2^scale seconds.
 type Scale = Int where 1 <= it <= 62
-
-// Within the reach, the phase and its slope stay below 2^62, which is half of what a Fixed holds.
-// The other half is room for rounding.
-const max_turns = 1 << 62
 
 // 2^-64 of a turn. That's more than rounding can move a phase, even counting what a few times lose
 // when they're read, since no frequency is above 2^61 Hz.
@@ -43,13 +40,6 @@ pub type Model {
   claim is_light(@coefficients)
   claim if @estimator is some(estimator) { estimator.is_for(@coefficients, @scale) }
   claim if @max_acceleration is some(most) { accelerates_at_most(@coefficients, @scale, most) }
-
-// A time's distance from the epoch, as a fraction of the reach.
-data Place { is_before: Bool, distance: Fraction }
-
-spec fn Place.units(self) -> Int {
-  if @is_before { -@distance.units() } else { @distance.units() }
-}
 
 // `rates` are the spin frequency at `epoch` in Hz, and then as many of its derivatives as are
 // known: a timing file's F0, F1, F2 and so on. `phase` is the count of turns at `epoch`.
@@ -116,12 +106,6 @@ spec fn are_terms(coefficients: [Fixed], numerals: [Numeral], scale: Int) -> Boo
     and every power, term in numerals { is_term(coefficients[power], term.value(), power, scale) }
 }
 
-spec fn factorial_of(count: Int) -> Int {
-  decreases count
-
-  if count <= 0 { 1 } else { count * factorial_of(count - 1) }
-}
-
 fn max_acceleration(coefficients: [Fixed], scale: Scale) -> Int? {
   claim if result is some(most) { accelerates_at_most(coefficients, scale, most) }
 
@@ -152,16 +136,6 @@ fn scaled_terms(numerals: [Numeral], scale: Scale) -> List<Fixed> fails TooLarge
   }
 
   coefficients
-}
-
-// Returns `turns + weight * |coefficient|`, if that's below `max_turns`.
-fn with_term(turns: Fixed, coefficient: Fixed, weight: Size) -> Fixed? {
-  spec total = turns.units() + weight * magnitude(coefficient.units())
-
-  claim if result is some(sum) { sum.units() == total and total < 1 << 190 }
-
-  sum = try Fixed.from_units(turns.to_units().add(coefficient.to_units().abs().mul_int(weight)))
-  if sum.whole < max_turns { sum } else { none }
 }
 
 // The model covers the times that are less than this many seconds from its epoch. Further out, its
@@ -238,18 +212,7 @@ internal fn Model.phase_after(self, elapsed: Fixed) -> Fixed {
   claim never panics
   claim result.units() == @phase(elapsed.units()) and magnitude(result.units()) < 1 << 190
 
-  place = @place(elapsed)
-  last = @coefficients.size - 1
-  var phase = @coefficients[last]
-  for power in reverse 0..last {
-    invariant phase.units() == horner(@coefficients, power, place.units())
-    invariant magnitude(phase.units()) <= weight_from(@coefficients, power)
-
-    proof weight_falls(@coefficients, power)
-    phase = place.multiply_add(phase, @coefficients[power])
-  }
-
-  phase
+  @place(elapsed).value_of(@coefficients)
 }
 
 // Evaluates the phase and its slope, which is in turns per reach.
@@ -259,28 +222,7 @@ inline fn Model.phase_and_slope(self, elapsed: Fixed) -> (Fixed, Fixed) {
   claim result.0.units() == @phase(elapsed.units()) and magnitude(result.0.units()) < 1 << 190
   claim result.1.units() == @slope(elapsed.units()) and magnitude(result.1.units()) < 1 << 190
 
-  place = @place(elapsed)
-  last = @coefficients.size - 1
-  var slope = @coefficients[last]
-  proof weight_falls(@coefficients, last - 1)
-  prove weight_from(@coefficients, last) == last * magnitude(slope.units())
-  var phase = place.multiply_add(slope, @coefficients[last - 1])
-  for power in reverse 0..last - 1 {
-    invariant phase.units() == horner(@coefficients, power, place.units())
-    invariant magnitude(phase.units()) <= weight_from(@coefficients, power)
-    invariant slope.units() == horner_slope(@coefficients, power, place.units())
-    invariant magnitude(slope.units()) + power * magnitude(phase.units())
-      <= weight_from(@coefficients, power)
-
-    proof weight_falls(@coefficients, power)
-    spec slope_before = slope.units()
-    spec phase_before = phase.units()
-    slope = place.multiply_add(slope, phase)
-    phase = place.multiply_add(phase, @coefficients[power])
-    proof weight_covers_step(@coefficients, power, slope_before, phase_before, phase.units())
-  }
-
-  (phase, slope)
+  @place(elapsed).value_and_slope_of(@coefficients)
 }
 
 // Returns none if the star isn't turning forward.
@@ -393,16 +335,4 @@ inline fn Model.place(self, elapsed: Fixed) -> Place {
 
   prove distance.units() == size.units() * (1 << up)
   Place { is_before: elapsed.is_negative(), distance }
-}
-
-// Returns `self * factor + term`.
-inline fn Place.multiply_add(self, factor: Fixed, term: Fixed) -> Fixed {
-  proved require magnitude(factor.units()) + magnitude(term.units()) < 1 << 191
-  claim never panics
-  claim result.units() == term.units() + rounded_product(factor.units(), @units())
-  claim magnitude(result.units()) <= magnitude(factor.units()) + magnitude(term.units())
-
-  product = factor.times(@distance)
-  prove product.units() == rounded_product(factor.units(), @distance.units())
-  if @is_before { term.sub(product) } else { term.add(product) }
 }

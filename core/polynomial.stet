@@ -7,6 +7,12 @@ import ./fixed { Fixed }
 
 pub spec fn magnitude(number: Int) -> Int { max(number, -number) }
 
+pub spec fn factorial_of(count: Int) -> Int {
+  decreases count
+
+  if count <= 0 { 1 } else { count * factorial_of(count - 1) }
+}
+
 // The `x` for a time from the epoch, in units of 2^-128 s, if the reach is 2^scale seconds.
 pub spec fn of_reach(elapsed: Int, scale: Int) -> Int {
   require 0 <= scale <= 64
