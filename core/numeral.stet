@@ -23,7 +23,12 @@ pub spec fn Numeral.value(self) -> Written {
 
 // Says that `self * multiplier / divisor` is nearest to this many units of 2^-128.
 pub spec fn Written.rounds_to(self, units: Int, multiplier: Int, divisor: Int) -> Bool {
-  ratio_of(@digits * multiplier * (1 << 128), divisor, @exponent).rounds_to(units)
+  ratio_of(@digits * multiplier * (1 << 128), divisor, @exponent).rounds_to(units, :half_even)
+}
+
+// Says that it's this many units when it's rounded up.
+pub spec fn Written.rounds_up_to(self, units: Int, multiplier: Int, divisor: Int) -> Bool {
+  ratio_of(@digits * multiplier * (1 << 128), divisor, @exponent).rounds_to(units, :ceiling)
 }
 
 // What some text means, or none if it isn't a number.
@@ -125,6 +130,8 @@ fn without_sign(text: Str) -> Str {
 
 pub fn Numeral.is_positive(self) -> Bool { @digits.sign() > 0 }
 
+pub fn Numeral.is_negative(self) -> Bool { @digits.sign() < 0 }
+
 // Returns the Fixed that's nearest to `self * multiplier / divisor`, or none if that doesn't fit.
 pub fn Numeral.scaled(self, multiplier: Nat, divisor: Nat) -> Fixed? {
   require not multiplier.is_zero(), not divisor.is_zero()
@@ -138,17 +145,27 @@ pub fn Numeral.scaled(self, multiplier: Nat, divisor: Nat) -> Fixed? {
     }
   }
 
-  rounded(@digits.mul(multiplier.to_integer()).shl(128), divisor, @exponent)
+  rounded(@digits.mul(multiplier.to_integer()).shl(128), divisor, @exponent, :half_even)
+}
+
+// The same, but rounded up, so that a number above 0 never becomes 0.
+pub fn Numeral.scaled_up(self, multiplier: Nat, divisor: Nat) -> Fixed? {
+  require not multiplier.is_zero(), not divisor.is_zero()
+  claim if result is some(above) {
+    @value().rounds_up_to(above.units(), multiplier.value(), divisor.value())
+  }
+
+  rounded(@digits.mul(multiplier.to_integer()).shl(128), divisor, @exponent, :ceiling)
 }
 
 // Returns `numerator * 10^exponent / divisor` units, or none if that doesn't fit.
-fn rounded(take numerator: Integer, divisor: Nat, exponent: Integer) -> Fixed? {
+fn rounded(take numerator: Integer, divisor: Nat, exponent: Integer, rounding: Round) -> Fixed? {
   spec ratio = ratio_of((old numerator).value(), divisor.value(), exponent.value())
 
-  proved require divisor.value() > 0
-  claim if result is some(nearest) { ratio.rounds_to(nearest.units()) }
+  proved require divisor.value() > 0, rounding is :half_even | :ceiling
+  claim if result is some(nearest) { ratio.rounds_to(nearest.units(), rounding) }
   claim every nearest: Fixed {
-    if ratio.rounds_to(nearest.units()) { result == nearest }
+    if ratio.rounds_to(nearest.units(), rounding) { result == nearest }
   }
 
   // 10^n is more than 2^n, so a count of bits settles an exponent such as 1e999999999, whose power
@@ -162,14 +179,14 @@ fn rounded(take numerator: Integer, divisor: Nat, exponent: Integer) -> Fixed? {
       (numerator.mul(power), divisor.to_integer())
     }
 
-    units = above.div_rounded(below, :half_even) else panic("the divisor isn't 0")
-    proof ratio.rounds_one_way(units.value())
+    units = above.div_rounded(below, rounding) else panic("the divisor isn't 0")
+    proof ratio.rounds_one_way(units.value(), rounding)
     return Fixed.from_units(units)
   }
 
-  proof exponent_decides(numerator.value(), divisor.value(), exponent.value())
+  proof exponent_decides(numerator.value(), divisor.value(), exponent.value(), rounding)
   if not (exponent.negative or numerator.is_zero()) { return none }
-  Fixed { whole: 0 }
+  Fixed { whole: 0, low: u64(rounding is :ceiling and numerator.sign() > 0) }
 }
 
 // What a time in text is counted in.

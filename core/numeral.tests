@@ -42,6 +42,13 @@ test "a number is rounded to the nearest unit" {
   expect parse_fixed("1.470e-39") == Fixed { whole: 0, low: 1 }
 }
 
+test "a number can be rounded up instead, however small it is" {
+  (text, low) = each(("0", 0), ("1e-999999999", 1), ("2.9e-39", 1), ("3e-39", 2), ("-1e-999999", 0))
+  one = Nat.from_u64(1)
+  expect Numeral.parse(text).scaled_up(one, one) == Fixed { whole: 0, low: u64(low) }
+  expect Numeral.parse("0.5").scaled_up(one, one) == Fixed { whole: 0, high: 1 << 63 }
+}
+
 test "what's written reads back" (x: Fixed) { expect parse_fixed(x.to_decimal(39)) == x }
 
 test "a number that doesn't fit is refused" {

@@ -9,14 +9,14 @@ spec fn ratio_of(numerator: Int, divisor: Int, exponent: Int) -> Ratio {
   Ratio { above: numerator * big.power(10, exponent), below: divisor * big.power(10, -exponent) }
 }
 
-spec fn Ratio.rounds_to(self, units: Int) -> Bool {
-  big.is_rounded_quotient(units, @above, @below, :half_even)
+spec fn Ratio.rounds_to(self, units: Int, rounding: Round) -> Bool {
+  big.is_rounded_quotient(units, @above, @below, rounding)
 }
 
-proof fn Ratio.rounds_one_way(self, units: Int) {
-  require @rounds_to(units)
+proof fn Ratio.rounds_one_way(self, units: Int, rounding: Round) {
+  require @rounds_to(units, rounding)
   claim every other: Fixed {
-    if @rounds_to(other.units()) { other.units() == units }
+    if @rounds_to(other.units(), rounding) { other.units() == units }
   }
 }
 
@@ -37,23 +37,24 @@ proof fn power_is_far_larger(number: Int, places: Int) {
   ten_outgrows_two(big.bit_size(number) + 192, places)
 }
 
-proof fn exponent_decides(numerator: Int, divisor: Int, exponent: Int) {
+proof fn exponent_decides(numerator: Int, divisor: Int, exponent: Int, rounding: Round) {
   require divisor > 0,
+    rounding is :half_even | :ceiling,
     magnitude(exponent) >= big.bit_size(magnitude(numerator)) + big.bit_size(divisor) + 192
 
   spec ratio = ratio_of(numerator, divisor, exponent)
 
   claim if exponent < 0 or numerator == 0 {
-    ratio.rounds_to(0)
+    ratio.rounds_to(Int(rounding is :ceiling and numerator > 0), rounding)
   } else {
-    every nearest: Fixed { not ratio.rounds_to(nearest.units()) }
+    every nearest: Fixed { not ratio.rounds_to(nearest.units(), rounding) }
   }
 
   if exponent < 0 {
     power_is_far_larger(magnitude(numerator), -exponent)
   } else if numerator != 0 {
     power_is_far_larger(divisor, exponent)
-    prove every nearest: Fixed { not ratio.rounds_to(nearest.units()) } by {
+    prove every nearest: Fixed { not ratio.rounds_to(nearest.units(), rounding) } by {
       product_is_bounded(nearest.units(), 1 << 191, divisor, divisor)
     }
   }
