@@ -32,6 +32,9 @@ pub type Profile = tally.Profile
 // Why a call was refused.
 pub type Problem = problem.Problem
 
+// Why a call about uncertain rates was refused, if that isn't a Problem.
+pub type DoubtProblem = problem.DoubtProblem
+
 // A stepped phase is ahead of the directly evaluated one by between 0 and this many turns: 2^-32.
 pub const step_bound = stepper.step_bound
 

@@ -24,11 +24,13 @@ pub fn seconds_of(units: Integer) -> Seconds {
 // The number `digits / 10^places`.
 pub data Rate { digits: Int, places: Size }
 
+fn Rate.text(self) -> Text { "{@digits}e-{@places}" }
+
 // A star whose phase is 0 at time 0.
 pub data Star { rates: List<Rate> }
 
 pub fn Star.model(self) -> Model {
-  texts = @rates.map(rate => "{rate.digits}e-{rate.places}")
+  texts = @rates.map(rate => rate.text())
   Model.new(Seconds { value: Fixed { whole: 0 } }, texts.map(text => text[..]))
 }
 
@@ -78,3 +80,61 @@ pub fn any_time(edit rng: Rng, reach: Int) -> Integer {
   span = any_span(edit rng, if rng.chance(0.3) { bits } else { rng.between(0, bits) })
   if rng.chance(0.5) { span.neg() } else { span }
 }
+
+// The uncertainties of a star's phase and of its first rates.
+pub data Widths { phase: Rate, rates: List<Rate> }
+
+// Returns uncertainties from far below the star's rates to above them. Some are 0, or are left out.
+pub fn any_widths(edit rng: Rng, star: Star) -> Widths {
+  finest = rng.between(0, 30)
+  var rates = List<Rate>()
+  for rate in star.rates[..rng.between(0, star.rates.size)] {
+    rates.push(any_width(edit rng, rate.places + rng.between(finest / 2, finest)))
+  }
+
+  Widths { phase: any_width(edit rng, 12 + rng.between(0, 4)), rates }
+}
+
+fn any_width(edit rng: Rng, places: Size) -> Rate {
+  Rate { digits: if rng.chance(0.2) { 0 } else { rng.below(3_000_000_000_000) }, places }
+}
+
+pub fn Widths.given_to(self, model: Model) -> Model {
+  texts = @rates.map(rate => rate.text())
+  model.with_uncertainties(texts.map(text => text[..]), phase: @phase.text())
+}
+
+// Exactly `above / below` turns.
+pub data Turns { above: Integer, below: Integer }
+
+pub fn Turns.is_under(self, whole: Int) -> Bool { @above.compare(@below.mul_int(whole)) < 0 }
+
+// Says that `answer` isn't below this, and is less than 2^-100 above it.
+pub fn Turns.is_just_below(self, answer: Fixed) -> Bool {
+  excess = units_of(answer).mul(@below).sub(@above.shl(128))
+  not excess.negative and excess.compare(@below.shl(28)) < 0
+}
+
+pub fn Widths.doubt(self, time: Integer) -> Turns {
+  var above = integer(0)
+  for power in 0..=@rates.size { above = above.add(@term(power, time).abs()) }
+  Turns { above, below: @denominator() }
+}
+
+// Returns `width * time^power / power!`, times `denominator()`.
+fn Widths.term(self, power: Size, time: Integer) -> Integer {
+  width = if power == 0 { @phase } else { @rates[power - 1] }
+  if width.digits == 0 { return integer(0) }
+  var term = time.pow(power).mul_int(width.digits).mul(integer(10).pow(@places() - width.places))
+  for factor in power + 1..=@rates.size { term = term.mul_int(factor).shl(128) }
+  term
+}
+
+// This makes every term a whole number.
+fn Widths.denominator(self) -> Integer {
+  var product = integer(10).pow(@places())
+  for factor in 1..=@rates.size { product = product.mul_int(factor).shl(128) }
+  product
+}
+
+fn Widths.places(self) -> Size { @phase.places + @rates.sum(rate => Int(rate.places)) }

@@ -111,7 +111,7 @@ inline fn signed_difference(a: Fraction, b: Fraction) -> Fixed {
 }
 
 // One row of a long multiplication: `word * factor + carried`, without its lowest word.
-inline fn shifted_product(word: u64, factor: Fraction, carried: Fraction) -> Fraction {
+internal inline fn shifted_product(word: u64, factor: Fraction, carried: Fraction) -> Fraction {
   claim result.units() == (Int(word) * factor.units() + carried.units()) / (1 << 64)
 
   (first_carry, _) = multiply_add(word, factor.low, carried.low, 0)

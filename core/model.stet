@@ -6,20 +6,21 @@
 // Multiplying by a fraction never magnifies an error, so every coefficient needs the same
 // precision.
 
-part arrival, proofs/arrival
+part arrival, uncertainties, proofs/arrival
 
 import big { Nat }
 import ./curve { Near, bends_at_most, follows_tangent, slope_change }
 import ./differences { Grid, Order, Point }
+import ./doubt { Doubt }
 import ./estimate { Estimator, Reading }
 import ./fixed { Fixed, Fraction, word_splits, words_join }
 import ./numeral { Numeral, Written, written }
-import ./place { Place, with_term }
+import ./place { Place, TooLarge, with_term }
 import ./polynomial {
   Exact, factorial_of, horner, horner_slope, is_light, magnitude, of_reach, product_is_bounded,
   weight_from, weight_grows,
 }
-import ./problem { Problem }
+import ./problem { DoubtProblem, Problem }
 import ./seconds { Seconds }
 
 // The reach is 2^scale seconds.
@@ -36,6 +37,7 @@ pub type Model {
   estimator: Estimator?,
   // The most that the slope changes in a second, within reach. That's in turns per reach.
   max_acceleration: Int?,
+  doubt: Doubt,
 } where coefficients.size >= 2
   claim is_light(@coefficients)
   claim if @estimator is some(estimator) { estimator.is_for(@coefficients, @scale) }
@@ -85,6 +87,7 @@ pub fn Model.new(epoch: Seconds, rates: [Str], phase: Str = "0") -> Model fails 
     estimator: Estimator.new(coefficients, scale),
     max_acceleration: max_acceleration(coefficients, scale),
     coefficients,
+    doubt: Doubt.zero(),
   }
 }
 
@@ -113,8 +116,6 @@ fn max_acceleration(coefficients: [Fixed], scale: Scale) -> Int? {
   second = Fraction { high: u64(1) << (64 - scale), middle: 0, low: 0 }
   (try slope_change(coefficients, end, second)).whole.checked_add(1)
 }
-
-type TooLarge { power: Int }
 
 // Returns the Taylor coefficients, where the one of x^n is `numerals[n] * reach^n / n!`.
 fn scaled_terms(numerals: [Numeral], scale: Scale) -> List<Fixed> fails TooLarge {

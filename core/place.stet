@@ -12,6 +12,9 @@ import ./polynomial {
 // other half is room for rounding.
 const max_turns = 1 << 62
 
+// The first term of a polynomial that there's no room for.
+pub data TooLarge { power: Int }
+
 // Returns `turns + weight * |coefficient|`, if that's below `max_turns`.
 pub fn with_term(turns: Fixed, coefficient: Fixed, weight: Size) -> Fixed? {
   spec total = turns.units() + weight * magnitude(coefficient.units())

@@ -1,4 +1,4 @@
-// The one type that the package's calls fail with.
+// The types that the package's calls fail with.
 
 // This keeps the narrowest bin 256 times as wide as the error of a stepped phase.
 pub const max_bins = 1 << 24
@@ -26,6 +26,19 @@ pub Problem is Shown {
       :bad_interval => "the interval between samples has to be above 0"
       :bad_bin_count(bins) => "a profile has from 1 to {max_bins} bins, and not {bins}"
       :too_many_samples => "the count of samples doesn't fit in 63 bits"
+    }
+  }
+}
+
+// The refusals that only calls about uncertain rates give. They aren't cases of Problem, since that
+// would break a user's `match` that lists all of those.
+pub type DoubtProblem = too_many_uncertainties | too_much_doubt
+
+pub DoubtProblem is Shown {
+  fn text(self) -> Text {
+    match self {
+      :too_many_uncertainties => "there are more uncertainties than rates"
+      :too_much_doubt => "the doubt at that time is 2^41 turns or more"
     }
   }
 }

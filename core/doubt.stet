@@ -1,0 +1,129 @@
+// How far the uncertainties of a star's phase and rates could move its phase.
+//
+// The doubt is a polynomial, like the phase, and a distance from the epoch is a fraction of the
+// model's reach. But the doubt can outgrow fixed point long before the reach ends. So it has its
+// own
+// *horizon*, and each coefficient is the number of turns that its term comes to there. A power of
+// two would be too coarse for that, since the nth term grows 2^n times from one to the next.
+
+import big { Nat }
+import ./fixed { Fixed, Fraction, multiply_add, shifted_product }
+import ./numeral { Numeral }
+import ./place { Place, TooLarge, with_term }
+import ./polynomial { is_light, weight_from, weight_grows }
+import ./problem { Problem }
+
+// A doubt of this many turns is refused. One of 2^40 has to be given, even after it's rounded up.
+const max_doubt = 1 << 41
+
+// How many horizons make up the reach, in units of 2^-64.
+type Stretch = i128 where 1 << 64 <= it <= 1 << 125
+
+const no_stretch: Stretch = 1 << 64
+
+pub type Doubt {
+  stretch: Stretch,
+  coefficients: List<Fixed>,  // From the phase's to that of the last rate that's uncertain
+} where coefficients.size >= 1
+  claim is_light(@coefficients)
+
+pub fn Doubt.zero() -> Doubt {
+  Doubt { stretch: no_stretch, coefficients: [Fixed { whole: 0 }] }
+}
+
+// Reads the uncertainties of the phase and then of the rates, for a reach of 2^scale seconds.
+pub fn Doubt.new(texts: [Str], scale: Int) -> Doubt fails Problem {
+  require texts.size >= 1, 1 <= scale <= 62
+
+  widths = read_widths(texts)
+  two_seconds: Stretch = i128(1) << (63 + scale)
+  var doubt = Doubt.stretched_by(two_seconds, widths, scale) catch TooLarge { power } {
+    fail :too_large(texts[power])
+  }
+
+  // A binary search for a horizon where the terms fit, and beyond which they aren't needed.
+  var next = no_stretch, too_far: i128 = no_stretch - 1
+  while not doubt.sees_far_enough() {
+    if next == too_far {
+      panic("the furthest horizon that fits is far enough, up to 2^19 rates")
+    }
+
+    doubt = Doubt.stretched_by(next, widths, scale) catch _ {
+      too_far = next
+      doubt
+    }
+
+    next = (too_far + doubt.stretch) / 2
+  }
+
+  doubt
+}
+
+// Leaves off the last rates' uncertainties if they're 0.
+fn read_widths(texts: [Str]) -> List<Numeral> fails Problem {
+  var widths = List<Numeral>(), needed: Size = 1
+  for text in texts {
+    width = Numeral.parse(text)
+    if width.is_negative() { fail :negative_uncertainty }
+    if width.is_positive() { needed = widths.size + 1 }
+    widths.push(width)
+  }
+
+  widths.truncate(needed)
+  widths
+}
+
+// The coefficient of x^n is `widths[n] * horizon^n / n!`, rounded up.
+fn Doubt.stretched_by(stretch: Stretch, widths: [Numeral], scale: Int) -> Doubt fails TooLarge {
+  require widths.size >= 1, 1 <= scale <= 62
+
+  factor = big.Integer.from_i128(stretch).magnitude
+  var coefficients = List<Fixed>(), divisor = Nat.from_u64(1), turns = Fixed { whole: 0 }
+  for power, width in widths {
+    invariant coefficients.size == power and is_light(coefficients)
+    invariant turns.units() == weight_from(coefficients, 0)
+
+    coefficient = width.scaled_up(Nat.from_u64(1).shl((scale + 64) * power), divisor)
+      else fail TooLarge { power }
+    turns = with_term(turns, coefficient, max(power, 1)) else fail TooLarge { power }
+    proof weight_grows(coefficients, 0, coefficient)
+    coefficients.push(coefficient)
+    divisor = divisor.mul(factor).mul(Nat.from_u64(u64(power + 1)))
+  }
+
+  Doubt { stretch, coefficients }
+}
+
+// Says that the horizon is the end of the reach, or is well past the last doubt that's given.
+fn Doubt.sees_far_enough(self) -> Bool {
+  end = Fraction { high: u64.max_value(), middle: u64.max_value(), low: u64.max_value() }
+  @stretch == no_stretch or @value_at(end).whole >= 2 * max_doubt
+}
+
+// Returns the doubt in turns, rounded up, or none if it's too large.
+pub fn Doubt.at(self, distance: Fraction) -> Fixed? {
+  value = @value_at(try @stretched(distance))
+  is_at_epoch = distance == Fraction { high: 0, middle: 0, low: 0 }
+  turns = if is_at_epoch { value } else { value.add(@units_per_rate(2)) }
+  if turns.whole < max_doubt { turns } else { none }
+}
+
+// Evaluates the polynomial at a fraction of the horizon. For each rate, that loses under a unit by
+// rounding a product, and under another because `x` was rounded.
+fn Doubt.value_at(self, x: Fraction) -> Fixed {
+  Place { is_before: false, distance: x }.value_of(@coefficients)
+}
+
+fn Doubt.units_per_rate(self, units: u8) -> Fixed {
+  Fixed { whole: 0, low: u64(Int(units) * (@coefficients.size - 1)) }
+}
+
+// Multiplies by the stretch, and rounds down. Returns none if that doesn't fit.
+fn Doubt.stretched(self, number: Fraction) -> Fraction? {
+  whole = u64(@stretch >> 64)
+  rest = shifted_product(u64.wrap(@stretch), number, Fraction { high: 0, middle: 0, low: 0 })
+  (first_carry, low) = multiply_add(whole, number.low, rest.low, 0)
+  (second_carry, middle) = multiply_add(whole, number.middle, rest.middle, first_carry)
+  (overflow, high) = multiply_add(whole, number.high, rest.high, second_carry)
+  if overflow == 0 { Fraction { high, middle, low } } else { none }
+}

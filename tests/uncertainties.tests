@@ -1,0 +1,70 @@
+// Uncertain rates, as a user of the package sees them.
+
+import pulsar { Fixed, Model, Seconds }
+
+fn star(rates: [Str], uncertainties: [Str], phase: Str = "0") -> Model {
+  Model.new(Seconds.parse("0"), rates).with_uncertainties(uncertainties, phase)
+}
+
+fn crab() -> Model {
+  Model.new(Seconds.parse_days("50000"), ["29.946923", "-3.77535e-10"])
+    .with_uncertainties(["1e-6", "2e-15"])
+}
+
+fn all_uncertain() -> Model { star(["10", "0"], ["0.001", "0.0002"], phase: "0.05") }
+
+// Its doubt outgrows fixed point long before its reach ends.
+fn uncertain_f4() -> Model {
+  star(["1", "0", "0", "0", "0"], ["0", "0", "0", "0", "1.2e-48"])
+}
+
+const zero = Fixed { whole: 0 }
+
+// 128 places show a Fixed exactly. 31 that match put it less than 2^-100 above the exact value.
+fn is_just_above(turns: Fixed, exact: Str) -> Bool {
+  point = exact.find('.') else panic("an exact value is written with a point")
+  turns.to_decimal(128).starts_with(exact.pad_end(point + 1 + 31, '0'))
+}
+
+test "the doubt grows alike before the epoch and after it" {
+  expect is_just_above(crab().doubt_at(Seconds.parse_days(each("50030", "49970"))), "2.598718464")
+  expect is_just_above(all_uncertain().doubt_at(Seconds.parse("0")), "0.05")
+  expect is_just_above(all_uncertain().doubt_at(Seconds.parse(each("10", "-10"))), "0.07")
+}
+
+test "without uncertainties the doubt is exactly 0" {
+  time = Seconds.parse("1000")
+  expect Model.new(Seconds.parse("0"), ["10"]).doubt_at(time) == zero
+  expect star(["10", "0"], ["0", "-0e5"]).doubt_at(time) == zero
+  expect all_uncertain().with_uncertainties([]).doubt_at(time) == zero
+}
+
+test "the smallest uncertainty leaves some doubt" {
+  expect star(["10"], ["1e-999999999"]).doubt_at(Seconds.parse("1e-30")) > zero
+  expect star(["10"], [], phase: "1e-999999999").doubt_at(Seconds.parse("0")) > zero
+}
+
+test "a doubt that outgrows fixed point is refused, and doesn't shorten the reach" {
+  expect uncertain_f4().reach() == 1 << 61
+  expect is_just_above(uncertain_f4().doubt_at(Seconds.parse("1e9")), "0.00001")
+  expect uncertain_f4().doubt_at(Seconds.parse("1e18")) fails :too_much_doubt
+}
+
+test "a doubt is given up to 2^41 turns" {
+  expect star(["1"], ["1024"]).doubt_at(Seconds.parse("2147483647.999999")) succeeds
+  expect star(["1"], ["1024"]).doubt_at(Seconds.parse("2147483648")) fails :too_much_doubt
+}
+
+test "a doubt out of reach is refused" {
+  expect star(["10"], [each("0", "1e-30")]).doubt_at(Seconds.parse("1e18")) fails :out_of_reach
+}
+
+test "a bad uncertainty is refused" {
+  expect star(["10"], ["-1e-60"]) fails :negative_uncertainty
+  expect star(["10"], ["abc"]) fails :not_a_number("abc")
+  expect star(["10"], ["1e30"]) fails :too_large("1e30")
+  expect star(["10"], [], phase: "-1e-60") fails :negative_uncertainty
+  expect star(["10"], [], phase: "abc") fails :not_a_number("abc")
+  expect star(["10"], [], phase: "1e30") fails :too_large("1e30")
+  expect star(["10"], ["0.001", each("0", "0.001")]) fails :too_many_uncertainties
+}
