@@ -1,6 +1,6 @@
 import big { Integer }
 import random
-import ./exact { Rate, Widths, any_star, any_time, any_widths, integer, seconds_of }
+import ./exact { Rate, Turns, Widths, any_star, any_time, any_widths, integer, seconds_of }
 import ./model { Model }
 
 // A doubt is either as accurate as it has to be, or is refused and is over 2^40 turns.
@@ -36,4 +36,25 @@ test "a doubt that grows 2^70 times as the time doubles is still given up to 2^4
   times = List.filled_by(20, i => integer(seconds).mul_int(56 + i).shl(128 - 6))
   expect widths.doubt(times[0]).is_under(1 << 40) and not widths.doubt(times[19]).is_under(1 << 41)
   for time in times { expect has_right_doubt(model, widths, time) }
+}
+
+test "the count is kept until the last second whose exact doubt is below the limit" (seed: u64) {
+  var rng = random.new(seed)
+  star = any_star(edit rng)
+  widths = any_widths(edit rng, star)
+  model = widths.given_to(star.model())
+  thousandths = rng.between(1, 500)
+  lost = if model.count_kept_for("{thousandths}e-3") is some(kept) {
+    expect 0 <= kept < model.reach() and is_below(widths, kept, thousandths)
+    kept + 1
+  } else {
+    0
+  }
+
+  expect lost == model.reach() or not is_below(widths, lost, thousandths)
+}
+
+fn is_below(widths: Widths, seconds: Int, thousandths: Int) -> Bool {
+  doubt = widths.doubt(integer(seconds).shl(128))
+  Turns { ..doubt, above: doubt.above.mul_int(1000) }.is_under(thousandths)
 }

@@ -32,13 +32,14 @@ pub Problem is Shown {
 
 // The refusals that only calls about uncertain rates give. They aren't cases of Problem, since that
 // would break a user's `match` that lists all of those.
-pub type DoubtProblem = too_many_uncertainties | too_much_doubt
+pub type DoubtProblem = too_many_uncertainties | too_much_doubt | bad_limit(Text)
 
 pub DoubtProblem is Shown {
   fn text(self) -> Text {
     match self {
       :too_many_uncertainties => "there are more uncertainties than rates"
       :too_much_doubt => "the doubt at that time is 2^41 turns or more"
+      :bad_limit(text) => "a limit has to be above 0 and at most 0.5 turns, and not {text}"
     }
   }
 }

@@ -25,3 +25,36 @@ fn Model.doubt_after(self, elapsed: Fixed) -> Fixed? {
 
   @doubt.at(@place(elapsed).distance)
 }
+
+// Returns the greatest whole number of seconds from the epoch, within reach, at which the doubt is
+// below `limit` turns. It's none if the doubt isn't below that even at the epoch.
+pub fn Model.count_kept_for(self, limit: Str = "0.5") -> Int? fails Problem | DoubtProblem {
+  turns = read_limit(limit)
+  if not @keeps_count(0, turns) { return none }
+
+  // A binary search, since the doubt never falls.
+  var kept = 0, lost = @reach()
+  while lost - kept > 1 {
+    decreases lost - kept
+
+    middle = kept + (lost - kept) / 2
+    if @keeps_count(middle, turns) { kept = middle } else { lost = middle }
+  }
+
+  kept
+}
+
+fn Model.keeps_count(self, seconds: Int, limit: Fixed) -> Bool {
+  @doubt_after(Fixed { whole: seconds }) is some(turns) and turns < limit
+}
+
+// It's rounded up, so a Fixed is below the result just if it's below the limit as that's written.
+fn read_limit(text: Str) -> Fixed fails Problem | DoubtProblem {
+  one = Nat.from_u64(1)
+  if Numeral.parse(text).scaled_up(one, one) is some(limit)
+      and (Fixed { whole: 0 }) < limit <= (Fixed { whole: 0, high: 1 << 63 }) {
+    return limit
+  }
+
+  fail DoubtProblem.bad_limit(text)
+}

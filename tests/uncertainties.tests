@@ -68,3 +68,30 @@ test "a bad uncertainty is refused" {
   expect star(["10"], [], phase: "1e30") fails :too_large("1e30")
   expect star(["10"], ["0.001", each("0", "0.001")]) fails :too_many_uncertainties
 }
+
+test "the count is kept until the doubt reaches the limit" {
+  expect crab().count_kept_for() == 499_750 and crab().count_kept_for(limit: "0.1") == 99_990
+  expect star(["10"], ["0.001"]).count_kept_for() == 499
+  expect star(["10"], ["0.001"]).count_kept_for(limit: "0.1") == 99
+  expect all_uncertain().count_kept_for() == 62
+  expect all_uncertain().count_kept_for(limit: "0.05") is none
+  expect uncertain_f4().count_kept_for() == 8_705_505_632
+}
+
+test "without uncertain rates the count is kept to the end of the reach" {
+  model = star([each("10", "0.001", "2e18")], [], phase: each("0", "0.49"))
+  expect model.count_kept_for() == model.reach() - 1
+}
+
+test "a limit can be too small for fixed point" {
+  limit = each("1e-60", "1e-999999999")
+  expect star(["10"], []).count_kept_for(limit) == (1 << 58) - 1
+  expect star(["10"], ["0.001"]).count_kept_for(limit) == 0
+}
+
+test "a limit that isn't above 0, or is above 0.5, is refused" {
+  limit =
+    each("0", "-0.1", "-1e-60", "0.6", "0.5000000000000000000000000000000000000000001", "1e30")
+  expect star(["10"], []).count_kept_for(limit) fails :bad_limit(_)
+  expect star(["10"], []).count_kept_for("abc") fails :not_a_number("abc")
+}
