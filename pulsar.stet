@@ -20,8 +20,11 @@ pub type Seconds = seconds.Seconds
 // A star's spin, which gives its phase at any time.
 pub type Model = model.Model
 
-// A pulse's turn number and timing offset.
+// A pulse's turn number, timing offset and possible turns.
 pub type Arrival = model.Arrival
+
+// The lowest and the highest turn that a pulse could belong to.
+pub type TurnRange = model.TurnRange
 
 // A profile that's being built from batches of samples.
 pub type Fold = fold.Fold

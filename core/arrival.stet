@@ -1,4 +1,4 @@
-// Gives a pulse's time of arrival its turn number and its timing offset.
+// Gives a pulse's time of arrival its turn number, its timing offset and its possible turns.
 
 part of model
 
@@ -9,9 +9,23 @@ pub data Arrival {
   offset: F64,
   // The same in turns, from -0.5 to 0.5.
   phase_offset: F64,
-  // True if a time within the uncertainty could have another turn number.
+  // True if there's more than one possible turn, or no range of them.
   is_ambiguous: Bool,
+  // The possible turns, if there are several. Read it by `possible_turns()`. It's none for an
+  // unflagged arrival, which therefore equals one that's built from the four fields above.
+  several_turns: TurnRange? = none,
 }
+
+// Both ends are included.
+pub data TurnRange { lowest: Int, highest: Int }
+
+// Returns the turn numbers that the star has within the uncertainty. It's none if that runs out of
+// reach, or if the star might stop.
+pub fn Arrival.possible_turns(self) -> TurnRange? {
+  if @is_ambiguous { @several_turns } else { TurnRange { lowest: @turn, highest: @turn } }
+}
+
+spec fn TurnRange.has_phase(self, phase: Int) -> Bool { @lowest <= turn_number(phase) <= @highest }
 
 // Numbers a pulse that arrived between `time - uncertainty` and `time + uncertainty`.
 pub fn Model.arrival(self, time: Seconds, uncertainty: Seconds) -> Arrival fails Problem {
@@ -22,18 +36,26 @@ pub fn Model.arrival(self, time: Seconds, uncertainty: Seconds) -> Arrival fails
   claim succeeds == (spread >= 0 and @covers(center) and @slope(center) > 1 << 64)
   claim if succeeds { result.turn == turn_number(@phase(center)) }
 
-  // It's flagged just if the two ends don't share a turn, or the star might stop between them.
-  claim if succeeds and not @ends_share_a_turn(center, spread) { result.is_ambiguous }
-  claim if succeeds and result.is_ambiguous and @ends_share_a_turn(center, spread) {
-    @elapsed(time) is some(since) and not @keeps_turning(since, uncertainty.value)
+  claim if succeeds {
+    result.is_ambiguous
+      != (result.possible_turns() is some(range) and range.lowest == range.highest)
+  }
+
+  // Its range is that of the two ends, unless the star might stop between them.
+  claim if succeeds {
+    if result.possible_turns() is some(range) {
+      @is_range(range, center, spread)
+    } else {
+      @elapsed(time) is some(since)
+        and not (@has_ends(center, spread) and @keeps_turning(since, uncertainty.value))
+    }
   }
 
   // The harm: the pulse may really have come in another turn, and nobody is told.
-  claim if succeeds and not result.is_ambiguous {
+  claim if succeeds and result.possible_turns() is some(range) {
     every real_time: Seconds {
       if magnitude(real_time.value.units() - time.value.units()) <= spread {
-        @covers(@since_epoch(real_time))
-          and turn_number(@phase(@since_epoch(real_time))) == result.turn
+        @is_within(range, @since_epoch(real_time))
       }
     }
   }
@@ -41,25 +63,35 @@ pub fn Model.arrival(self, time: Seconds, uncertainty: Seconds) -> Arrival fails
   if uncertainty.value.is_negative() { fail :negative_uncertainty }
   elapsed = @elapsed(time) else fail :out_of_reach
   reading = @read(elapsed) else fail :stopped
-  is_ambiguous = @judge_by_tangent(elapsed, uncertainty.value, reading)
-    else (not @stays_in_one_turn(elapsed, uncertainty.value))
-  Reading { turn, phase_offset, frequency, .. } = reading
-  prove every real_time: Seconds {
-    if not is_ambiguous and magnitude(real_time.value.units() - time.value.units()) <= spread {
-      @covers(@since_epoch(real_time)) and turn_number(@phase(@since_epoch(real_time))) == turn
-    }
-  } by {
-    @stays_between_ends(center, spread, @since_epoch(real_time))
-  }
+  turns = @range_by_tangent(elapsed, uncertainty.value, reading)
+    else @range_by_ends(elapsed, uncertainty.value)
+  proof if turns is some(range) { @range_holds_throughout(range, center, spread) }
 
-  Arrival { turn, offset: phase_offset / frequency, phase_offset, is_ambiguous }
+  Reading { turn, phase_offset, frequency, .. } = reading
+  is_ambiguous = if turns is some(range) { range.lowest != range.highest } else { true }
+  Arrival {
+    turn,
+    offset: phase_offset / frequency,
+    phase_offset,
+    is_ambiguous,
+    several_turns: if is_ambiguous { turns } else { none },
+  }
 }
 
-spec fn Model.ends_share_a_turn(self, center: Int, spread: Int) -> Bool {
-  @covers(center - spread)
-    and @covers(center + spread)
-    and turn_number(@phase(center - spread) - (1 << 64))
-      == turn_number(@phase(center + spread) + (1 << 64))
+spec fn Model.has_ends(self, center: Int, spread: Int) -> Bool {
+  @covers(center - spread) and @covers(center + spread)
+}
+
+// Says that the phase rises through the uncertainty, from the range's lowest turn to its highest.
+spec fn Model.is_range(self, range: TurnRange, center: Int, spread: Int) -> Bool {
+  @has_ends(center, spread)
+    and @rises(center, spread)
+    and range.lowest == turn_number(@phase(center - spread) - (1 << 64))
+    and range.highest == turn_number(@phase(center + spread) + (1 << 64))
+}
+
+spec fn Model.is_within(self, range: TurnRange, elapsed: Int) -> Bool {
+  @covers(elapsed) and range.has_phase(@phase(elapsed))
 }
 
 // Returns none if the star isn't turning forward.
@@ -78,16 +110,19 @@ inline fn Model.read(self, elapsed: Fixed) -> Reading? {
 // A *tick* is 2^-44 of a second or of a turn, so that an Int holds three days of them.
 const tick_bits = 44
 
-// Judges whether an arrival is ambiguous from the tangent to its phase, without evaluating the ends
-// of its uncertainty. It returns none if the curve or the rounding could change the answer.
-inline fn Model.judge_by_tangent(self, elapsed: Fixed, spread: Fixed, reading: Reading) -> Bool? {
+// Finds the range from the tangent to the phase, and only reads the ends of the uncertainty if the
+// curve or the rounding could change the answer. It returns none if the tangent is too poor a
+// guide.
+inline fn Model.range_by_tangent(
+  self,
+  elapsed: Fixed,
+  spread: Fixed,
+  reading: Reading,
+) -> TurnRange? {
   proved require spread.units() >= 0,
     reading.is_of(@phase(elapsed.units()), @slope(elapsed.units()))
   claim never panics
-  claim if result is some(is_ambiguous) {
-    is_ambiguous != @ends_share_a_turn(elapsed.units(), spread.units())
-      and @rises(elapsed.units(), spread.units())
-  }
+  claim if result is some(range) { @is_range(range, elapsed.units(), spread.units()) }
 
   if spread.whole >= 1 << (62 - tick_bits) { return none }
   limit = @reach() - 1 - spread.whole
@@ -99,36 +134,71 @@ inline fn Model.judge_by_tangent(self, elapsed: Fixed, spread: Fixed, reading: R
   change = try Int.of(((i128(acceleration) * (ticks + 1)) >> tick_bits) + 2)
   if not (0 <= change < reading.slope / 4) { return none }
 
-  // This many ticks, or one fewer, take the phase to the nearer half turn.
-  room = (1 << (tick_bits - 1)) - (max(reading.residual, ~reading.residual) >> (64 - tick_bits))
-  proof @tangent_decides(elapsed.units(), spread.units(), Tangent {
+  // Over half of the uncertainty, the phase and the margin come to between these many ticks.
+  least = (i128(reading.slope - change) * ticks) >> @scale
+  most = ((i128(u64(reading.slope) + u64(change + 1)) * (ticks + 1)) >> @scale) + 2
+  proof @tangent_bounds_ends(elapsed.units(), spread.units(), Tangent {
     slope: reading.slope,
     change,
     ticks,
-    room,
+    least: Int(least),
+    most: Int(most),
   })
 
-  if i128(u64(reading.slope) + u64(change + 1)) * (ticks + 1) <= i128(room - 2) * @reach() {
-    return false
+  // The phase is this many ticks past the half turn before it, rounded down.
+  past = i128((reading.residual >> (64 - tick_bits)) + (1 << (tick_bits - 1)))
+  if most <= past and past + most < 1 << tick_bits {
+    return TurnRange { lowest: reading.turn, highest: reading.turn }
   }
 
-  if i128(reading.slope - change) * ticks >= i128(room + 1) * @reach() { return true }
-  none
+  if shared_turn(reading.turn, past - most, past - least) is some(lowest)
+      and shared_turn(reading.turn, past + least, past + most) is some(highest) {
+    return TurnRange { lowest, highest }
+  }
+
+  @range_by_readings(elapsed, spread)
 }
 
-// Returns true only if every time within `spread` of `elapsed` surely has the same turn number.
-fn Model.stays_in_one_turn(self, elapsed: Fixed, spread: Fixed) -> Bool {
+// Returns the turn that two phases are both in, if any. They're in ticks from where `turn` starts.
+inline fn shared_turn(turn: Int, first: i128, last: i128) -> Int? {
+  if first >> tick_bits != last >> tick_bits { return none }
+  Int.of(i128(turn) + (first >> tick_bits))
+}
+
+fn Model.range_by_readings(self, elapsed: Fixed, spread: Fixed) -> TurnRange? {
+  proved require @rises(elapsed.units(), spread.units())
+  claim never panics
+  claim if result is some(range) { @is_range(range, elapsed.units(), spread.units()) }
+
+  (earliest, latest) = try @ends(elapsed, spread)
+  (first, last) = (try @read(earliest), try @read(latest))
+
+  // The margin is one unit of a residual.
+  TurnRange {
+    lowest: try first.turn.checked_sub(Int(first.residual == Int.min_value())),
+    highest: try last.turn.checked_add(Int(last.residual == Int.max_value())),
+  }
+}
+
+// Finds the range by evaluating both ends in full, or returns none if it has no range.
+fn Model.range_by_ends(self, elapsed: Fixed, spread: Fixed) -> TurnRange? {
   proved require spread.units() >= 0
   claim never panics
-  claim result
-    == (@ends_share_a_turn(elapsed.units(), spread.units()) and @keeps_turning(elapsed, spread))
-  claim if result { @rises(elapsed.units(), spread.units()) }
+  claim (result is not none)
+    == (@has_ends(elapsed.units(), spread.units()) and @keeps_turning(elapsed, spread))
+  claim if result is some(range) { @is_range(range, elapsed.units(), spread.units()) }
 
-  (earliest, latest) = @ends(elapsed, spread) else return false
+  (earliest, latest) = try @ends(elapsed, spread)
 
   // The two ends only settle it if the phase rises all the way from one to the other. A star that
   // slows to a stop could pass into another turn and come back.
-  share_a_turn(@phase_after(earliest), @phase_after(latest)) and @keeps_turning(elapsed, spread)
+  if not @keeps_turning(elapsed, spread) { return none }
+
+  // Both phases are moved outward by the margin, so that rounding never decides a tie.
+  TurnRange {
+    lowest: @phase_after(earliest).sub(rounding_margin).nearest(),
+    highest: @phase_after(latest).add(rounding_margin).nearest(),
+  }
 }
 
 // Returns the ends of an uncertainty, or none if either is out of reach.
@@ -165,23 +235,6 @@ fn Model.keeps_turning(self, elapsed: Fixed, spread: Fixed) -> Bool {
   })
 
   true
-}
-
-// Both phases are moved outward by the margin, so that rounding never decides a tie.
-fn share_a_turn(earliest: Fixed, latest: Fixed) -> Bool {
-  spec low = earliest.units() - (1 << 64)
-  spec high = latest.units() + (1 << 64)
-
-  claim result == (turn_number(low) == turn_number(high))
-
-  // The harm: a phase in between belongs to another turn, and nobody is told.
-  claim if result {
-    every phase: Fixed {
-      if low <= phase.units() <= high { turn_number(phase.units()) == turn_number(low) }
-    }
-  }
-
-  earliest.sub(rounding_margin).nearest() == latest.add(rounding_margin).nearest()
 }
 
 spec fn turn_number(units: Int) -> Int { (units + (1 << 127)).floor_div(1 << 128) }

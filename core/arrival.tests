@@ -1,7 +1,7 @@
 import big { Integer }
 import random
 import ./exact { Rate, Star, any_span, any_star, any_time, integer, seconds_of, units_of }
-import ./model { Arrival, Model }
+import ./model { Arrival, Model, TurnRange }
 import ./problem { Problem }
 import ./seconds { Seconds }
 
@@ -98,6 +98,10 @@ test "turns, flags and offsets agree with exact arithmetic" (seed: u64) {
   )
   expect arrival.is_ambiguous
     == (others.any(turn => turn != arrival.turn) or might_stop(star, time, spread))
+  expect (arrival.possible_turns() is none) == might_stop(star, time, spread)
+  if arrival.possible_turns() is some(range) {
+    expect range.lowest == others[0] and range.highest == others[7]
+  }
 
   late_by = star.phase(time).sub(integer(arrival.turn).shl(128))
   offset = late_by.divide_to_float(frequency) else panic("the star is turning")
@@ -114,11 +118,14 @@ fn Model.plain_arrival(self, time: Seconds, uncertainty: Seconds) -> Arrival {
   reading = @read_in_full(elapsed) else fail Problem.stopped
   frequency = reading.frequency
   phase = @phase_after(elapsed)
+  turns = @range_by_ends(elapsed, uncertainty.value)
+  is_ambiguous = turns != TurnRange { lowest: phase.nearest(), highest: phase.nearest() }
   Arrival {
     turn: phase.nearest(),
     offset: phase.residual().to_float() / frequency,
     phase_offset: phase.residual().to_float(),
-    is_ambiguous: not @stays_in_one_turn(elapsed, uncertainty.value),
+    is_ambiguous,
+    several_turns: if is_ambiguous { turns } else { none },
   }
 }
 
@@ -157,6 +164,28 @@ test "an uncertainty that ends near half a turn is judged as the plain version d
     expect model.agrees_with_plain(half_turn.add(spread), spread)
     expect model.agrees_with_plain(half_turn.sub(spread), spread)
   }
+}
+
+test "an uncertainty of many turns that ends near a half turn has the plain version's range" (
+  seed: u64,
+) {
+  var rng = random.new(seed)
+  model = any_star(edit rng).model()
+  half_turn = model.time_near_turn(any_time(edit rng, model.reach()), 0.5 - 1e-15)
+  for _ in 0..5 {
+    spread = any_span(edit rng, rng.between(0, 20))
+    end = half_turn.add(any_span(edit rng, rng.between(-70, 0)).mul_int(rng.between(-1, 1)))
+    expect model.agrees_with_plain(end.add(spread), spread)
+    expect model.agrees_with_plain(end.sub(spread), spread)
+  }
+}
+
+test "an end that's within 2^-64 of a half turn counts both turns" {
+  // 2^-64 is 5.42e-20.
+  (uncertainty, turns) =
+    each(("2.5", 3), ("2.499999999999999999946", 3), ("2.499999999999999999945", 2))
+  expect arrival_for(["1"], "0", uncertainty).possible_turns()
+    == TurnRange { lowest: -turns, highest: turns }
 }
 
 test "a short uncertainty that runs past the reach is flagged" {
@@ -230,6 +259,9 @@ test "a real star's arrivals are judged by the tangent" {
   model = Model.new(Seconds.parse("0"), ["29.946923", "-3.77535e-10", "1.1147e-20", "-2e-30"])
   elapsed = Seconds.parse(each("-1e9", "1234.5", "1e9")).value
   reading = model.read(elapsed) else panic("the star is turning")
-  expect model.judge_by_tangent(elapsed, Seconds.parse("1e-6").value, reading) == false
-  expect model.judge_by_tangent(elapsed, Seconds.parse("0.02").value, reading) == true
+  (uncertainty, is_ambiguous) = each(("1e-6", false), ("0.02", true), ("1", true))
+  spread = Seconds.parse(uncertainty).value
+  range = model.range_by_tangent(elapsed, spread, reading) else panic("the tangent settles it")
+  expect (range.lowest < range.highest) == is_ambiguous
+  expect model.range_by_ends(elapsed, spread) == range
 }

@@ -1,6 +1,6 @@
 // Uncertain rates, as a user of the package sees them.
 
-import pulsar { Fixed, Model, Seconds }
+import pulsar { Arrival, Fixed, Model, Seconds }
 
 fn star(rates: [Str], uncertainties: [Str], phase: Str = "0") -> Model {
   Model.new(Seconds.parse("0"), rates).with_uncertainties(uncertainties, phase)
@@ -94,4 +94,21 @@ test "a limit that isn't above 0, or is above 0.5, is refused" {
     each("0", "-0.1", "-1e-60", "0.6", "0.5000000000000000000000000000000000000000001", "1e30")
   expect star(["10"], []).count_kept_for(limit) fails :bad_limit(_)
   expect star(["10"], []).count_kept_for("abc") fails :not_a_number("abc")
+}
+
+fn describe(arrival: Arrival) -> Text {
+  turns = arrival.possible_turns().map(range => "{range.lowest} to {range.highest}") else "no range"
+  "{arrival.turn}: {turns}{if arrival.is_ambiguous { ", flagged" } else { "" }}"
+}
+
+fn turns_at(model: Model, time: Str, uncertainty: Str) -> Text {
+  describe(model.arrival(Seconds.parse(time), Seconds.parse(uncertainty)))
+}
+
+test "an exact star's arrival has a range of turns too" {
+  model = Model.new(Seconds.parse("0"), ["10"])
+  expect turns_at(model, "1", "0.01") == "10: 10 to 10"
+  expect turns_at(model, "1", "0.26") == "10: 7 to 13, flagged"
+  expect turns_at(model, "0.05", "0").ends_with(": 0 to 1, flagged")
+  expect turns_at(model, "1", "1e18") == "10: no range, flagged"
 }

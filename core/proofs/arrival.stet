@@ -72,20 +72,28 @@ proof fn Model.never_falls(self, center: Int, spread: Int, from: Int, to: Int) {
   }
 }
 
-proof fn Model.stays_between_ends(self, center: Int, spread: Int, time: Int) {
-  require @ends_share_a_turn(center, spread),
-    @rises(center, spread),
-    magnitude(time - center) <= spread
-  claim @covers(time) and turn_number(@phase(time)) == turn_number(@phase(center))
+proof fn Model.stays_between_ends(self, range: TurnRange, center: Int, spread: Int, time: Int) {
+  require @is_range(range, center, spread), magnitude(time - center) <= spread
+  claim @is_within(range, time)
 
   @never_falls(center, spread, center - spread, time)
   @never_falls(center, spread, time, center + spread)
-  @never_falls(center, spread, center - spread, center)
-  @never_falls(center, spread, center, center + spread)
 }
 
-// What `judge_by_tangent` works out.
-spec data Tangent { slope: Int, change: Int, ticks: Int, room: Int }
+proof fn Model.range_holds_throughout(self, range: TurnRange, center: Int, spread: Int) {
+  require @is_range(range, center, spread), spread >= 0
+  claim range.has_phase(@phase(center))
+  claim every time: Seconds {
+    if magnitude(@since_epoch(time) - center) <= spread { @is_within(range, @since_epoch(time)) }
+  } by {
+    @stays_between_ends(range, center, spread, @since_epoch(time))
+  }
+
+  @stays_between_ends(range, center, spread, center)
+}
+
+// What `range_by_tangent` works out.
+spec data Tangent { slope: Int, change: Int, ticks: Int, least: Int, most: Int }
 
 spec fn Model.has_tangent(self, center: Int, spread: Int, tangent: Tangent) -> Bool {
   @covers(center - spread)
@@ -95,6 +103,9 @@ spec fn Model.has_tangent(self, center: Int, spread: Int, tangent: Tangent) -> B
     and 0 <= in_units(tangent.ticks) <= spread <= in_units(tangent.ticks + 1)
     and @max_acceleration is some(most)
     and most * (tangent.ticks + 1) <= (tangent.change - 1) * (1 << tick_bits)
+    and (tangent.slope - tangent.change) * tangent.ticks >= tangent.least * (1 << @scale)
+    and (tangent.slope + tangent.change + 1) * (tangent.ticks + 1)
+      <= (tangent.most - 1) * (1 << @scale)
 }
 
 spec fn in_units(ticks: Int) -> Int { ticks * (1 << (128 - tick_bits)) }
@@ -123,8 +134,7 @@ proof fn Model.tangent_bounds_half(self, center: Int, spread: Int, tangent: Tang
 
   spec rise = @phase(from + spread) - @phase(from)
 
-  claim if tangent.falls_short(1 << @scale) { rise <= in_units(tangent.room - 2) + (1 << 60) }
-  claim if tangent.goes_past(1 << @scale) { rise >= in_units(tangent.room + 1) - (1 << 60) }
+  claim in_units(tangent.least) - (1 << 60) <= rise <= in_units(tangent.most - 1) + (1 << 60)
 
   @tangent_has_bend(center, spread, tangent)
   @rise_is_bounded(center, spread, tangent.bend(), from, from + spread)
@@ -142,8 +152,8 @@ proof fn Model.tangent_bounds_half(self, center: Int, spread: Int, tangent: Tang
     in_units(tangent.ticks),
     spread,
   )
-  divides_by_reach(most * spread, in_units(tangent.room - 2), @scale)
-  divides_by_reach(least * spread, in_units(tangent.room + 1), @scale)
+  divides_by_reach(most * spread, in_units(tangent.most - 1), @scale)
+  divides_by_reach(least * spread, in_units(tangent.least), @scale)
 }
 
 proof fn divides_by_reach(product: Int, turns: Int, scale: Scale) {
@@ -153,28 +163,18 @@ proof fn divides_by_reach(product: Int, turns: Int, scale: Scale) {
   claim if product >= limit { of_reach(product, scale) >= turns * curve.one() }
 }
 
-spec fn Tangent.falls_short(self, reach: Int) -> Bool {
-  (@slope + @change + 1) * (@ticks + 1) <= (@room - 2) * reach
-}
-
-spec fn Tangent.goes_past(self, reach: Int) -> Bool {
-  (@slope - @change) * @ticks >= (@room + 1) * reach
-}
-
-proof fn Model.tangent_decides(self, center: Int, spread: Int, tangent: Tangent) {
-  spec residual = @phase(center) - turn_number(@phase(center)) * (1 << 128)
-
+proof fn Model.tangent_bounds_ends(self, center: Int, spread: Int, tangent: Tangent) {
   require @has_tangent(center, spread, tangent)
-  require in_units(tangent.room - 1) <= (1 << 127) - magnitude(residual) <= in_units(tangent.room)
+
+  spec before = @phase(center) - @phase(center - spread) + (1 << 64)
+  spec after = @phase(center + spread) - @phase(center) + (1 << 64)
 
   claim @rises(center, spread)
-  claim if tangent.falls_short(1 << @scale) { @ends_share_a_turn(center, spread) }
-  claim if tangent.goes_past(1 << @scale) { not @ends_share_a_turn(center, spread) }
+  claim in_units(tangent.least) <= before <= in_units(tangent.most)
+  claim in_units(tangent.least) <= after <= in_units(tangent.most)
 
   @tangent_has_bend(center, spread, tangent)
   @rises_with_its_tangent(center, spread, tangent.bend())
-  @never_falls(center, spread, center - spread, center)
-  @never_falls(center, spread, center, center + spread)
   @tangent_bounds_half(center, spread, tangent, center - spread)
   @tangent_bounds_half(center, spread, tangent, center)
 }
