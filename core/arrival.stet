@@ -19,8 +19,9 @@ pub data Arrival {
 // Both ends are included.
 pub data TurnRange { lowest: Int, highest: Int }
 
-// Returns the turn numbers that the star has within the uncertainty. It's none if that runs out of
-// reach, or if the star might stop.
+// Returns the lowest and the highest turn that any allowed star has within the uncertainty. It's
+// none if that runs out of reach, if the doubt at either end is refused, or if such a star might
+// stop.
 pub fn Arrival.possible_turns(self) -> TurnRange? {
   if @is_ambiguous { @several_turns } else { TurnRange { lowest: @turn, highest: @turn } }
 }
@@ -112,7 +113,7 @@ const tick_bits = 44
 
 // Finds the range from the tangent to the phase, and only reads the ends of the uncertainty if the
 // curve or the rounding could change the answer. It returns none if the tangent is too poor a
-// guide.
+// guide, or if the model has uncertainties.
 inline fn Model.range_by_tangent(
   self,
   elapsed: Fixed,
@@ -124,7 +125,7 @@ inline fn Model.range_by_tangent(
   claim never panics
   claim if result is some(range) { @is_range(range, elapsed.units(), spread.units()) }
 
-  if spread.whole >= 1 << (62 - tick_bits) { return none }
+  if not @doubt.is_zero() or spread.whole >= 1 << (62 - tick_bits) { return none }
   limit = @reach() - 1 - spread.whole
   if not (-limit < elapsed.whole < limit) { return none }
 
@@ -194,10 +195,12 @@ fn Model.range_by_ends(self, elapsed: Fixed, spread: Fixed) -> TurnRange? {
   // slows to a stop could pass into another turn and come back.
   if not @keeps_turning(elapsed, spread) { return none }
 
-  // Both phases are moved outward by the margin, so that rounding never decides a tie.
+  // Both phases are moved outward by the margin too, so that rounding never decides a tie.
+  behind = (try @doubt_after(earliest)).add(rounding_margin)
+  ahead = (try @doubt_after(latest)).add(rounding_margin)
   TurnRange {
-    lowest: @phase_after(earliest).sub(rounding_margin).nearest(),
-    highest: @phase_after(latest).add(rounding_margin).nearest(),
+    lowest: @phase_after(earliest).sub(behind).nearest(),
+    highest: @phase_after(latest).add(ahead).nearest(),
   }
 }
 
@@ -215,7 +218,8 @@ fn Model.ends(self, elapsed: Fixed, spread: Fixed) -> (Fixed, Fixed)? {
   if @reaches(earliest) and @reaches(latest) { (earliest, latest) } else { none }
 }
 
-// Returns true only if the star surely keeps over half of its speed within `spread` of `elapsed`.
+// Returns true only if every allowed star surely keeps over half of its speed within `spread` of
+// `elapsed`.
 fn Model.keeps_turning(self, elapsed: Fixed, spread: Fixed) -> Bool {
   require not spread.is_negative()
   claim never panics
@@ -223,11 +227,14 @@ fn Model.keeps_turning(self, elapsed: Fixed, spread: Fixed) -> Bool {
 
   (earliest, latest) = @ends(elapsed, spread) else return false
   far = @place(if elapsed.is_negative() { earliest } else { latest }).distance
-  change = slope_change(@coefficients, far, @place(spread).distance) else return false
+  width = @place(spread).distance
+  change = slope_change(@coefficients, far, width) else return false
+  slowing = @doubt.slowing(@place(elapsed).distance, width, far) else return false
   (_, slope) = @phase_and_slope(elapsed)
-  if change.is_negative() or (change.checked_add(change) else return false) >= slope {
-    return false
-  }
+  slowest = slope.checked_sub(slowing.speed) else return false
+  lost = change.checked_add(slowing.change) else return false
+  if slowest <= rounding_margin or change.is_negative() { return false }
+  if (lost.checked_add(lost) else return false) >= slowest { return false }
 
   proof @rises_with_its_tangent(elapsed.units(), spread.units(), Bend {
     far: far.units(),

@@ -1,6 +1,8 @@
 import big { Integer }
 import random
-import ./exact { Rate, Star, any_span, any_star, any_time, integer, seconds_of, units_of }
+import ./exact {
+  Rate, Star, Widths, any_span, any_star, any_time, any_widths, integer, seconds_of, units_of,
+}
 import ./model { Arrival, Model, TurnRange }
 import ./problem { Problem }
 import ./seconds { Seconds }
@@ -73,10 +75,13 @@ test "an arrival that can't be numbered is refused" {
 
 // Says whether the sizes of a star's rates would let it lose half of its speed within `spread`.
 fn might_stop(star: Star, time: Integer, spread: Integer) -> Bool {
-  if star.rates.size == 1 { return false }
+  most_lost(star, time, spread).mul_int(2).compare(star.frequency(time)) >= 0
+}
+
+fn most_lost(star: Star, time: Integer, spread: Integer) -> Integer {
+  if star.rates.size == 1 { return integer(0) }
   sizes = Star { rates: star.rates[1..].map(rate => Rate { ..rate, digits: rate.digits.abs() }) }
-  most_lost = sizes.frequency(time.abs().add(spread)).mul(spread).shr(128)
-  most_lost.mul_int(2).compare(star.frequency(time)) >= 0
+  sizes.frequency(time.abs().add(spread)).mul(spread).shr(128)
 }
 
 test "turns, flags and offsets agree with exact arithmetic" (seed: u64) {
@@ -108,6 +113,61 @@ test "turns, flags and offsets agree with exact arithmetic" (seed: u64) {
   expect (arrival.offset - offset).abs() <= 1e-15 * offset.abs()
   turns = late_by.divide_to_float(integer(1).shl(128)) else panic("the divisor isn't 0")
   expect (arrival.phase_offset - turns).abs() <= 1e-15 * turns.abs()
+}
+
+fn allowed_star_might_stop(star: Star, widths: Widths, time: Integer, spread: Integer) -> Bool {
+  extra = Star { rates: widths.rates + [Rate { digits: 0, places: 0 }] }
+  slowest = star.frequency(time).sub(extra.frequency(time.abs()))
+  most_lost(star, time, spread).add(most_lost(extra, time, spread)).mul_int(2).compare(slowest) >= 0
+}
+
+fn allowed_turn(star: Star, widths: Widths, halves: [Int], time: Integer) -> Int {
+  widths.phase_of(star, halves, time).add(integer(1).shl(127)).shr(128).to_int()
+    else panic("a turn fits")
+}
+
+// Returns the turn of the allowed star that's furthest ahead at `time`, or behind if `side` is -1.
+fn furthest_turn(star: Star, widths: Widths, time: Integer, side: Int) -> Int {
+  halves = List.filled_by(widths.rates.size + 1, power => 2 * side * time.sign().pow(power))
+  allowed_turn(star, widths, halves, time)
+}
+
+test "the range holds every allowed star's turns, and no others" (seed: u64) {
+  var rng = random.new(seed)
+  star = any_star(edit rng)
+  widths = any_widths(edit rng, star)
+  stated = star.model()
+  model = widths.given_to(stated)
+  time = any_time(edit rng, model.reach() / 2)
+  spread = any_span(edit rng, rng.between(-20, 12))
+  expected = stated.arrival(seconds_of(time), seconds_of(spread)) catch refusal {
+    expect model.arrival(seconds_of(time), seconds_of(spread)) fails problem and problem == refusal
+    return
+  }
+
+  arrival = model.arrival(seconds_of(time), seconds_of(spread))
+  expect arrival.turn == expected.turn and arrival.offset == expected.offset
+  expect arrival.phase_offset == expected.phase_offset
+
+  far = time.abs().add(spread)
+  expect (arrival.possible_turns() is not none)
+    == (far.compare(integer(model.reach()).shl(128)) < 0
+      and widths.doubt(far).is_under(1 << 41)
+      and not allowed_star_might_stop(star, widths, time, spread))
+  range = arrival.possible_turns() else {
+    expect arrival.is_ambiguous
+    return
+  }
+
+  expect arrival.is_ambiguous == (range.lowest < range.highest)
+  expect range.lowest == furthest_turn(star, widths, time.sub(spread), -1)
+  expect range.highest == furthest_turn(star, widths, time.add(spread), 1)
+  for quarters in -4..=4 {
+    var halves = List<Int>()
+    for _ in 0..=widths.rates.size { halves.push(rng.between(-2, 2)) }
+    turn = allowed_turn(star, widths, halves, time.add(spread.mul_int(quarters).shr(2)))
+    expect range.lowest <= turn <= range.highest
+  }
 }
 
 // The plain version evaluates the phase in full, at the arrival and at both ends of its

@@ -7,6 +7,7 @@
 // two would be too coarse for that, since the nth term grows 2^n times from one to the next.
 
 import big { Nat }
+import ./curve { slope_change }
 import ./fixed { Fixed, Fraction, multiply_add, shifted_product }
 import ./numeral { Numeral }
 import ./place { Place, TooLarge, with_term }
@@ -100,12 +101,43 @@ fn Doubt.sees_far_enough(self) -> Bool {
   @stretch == no_stretch or @value_at(end).whole >= 2 * max_doubt
 }
 
+pub inline fn Doubt.is_zero(self) -> Bool {
+  @coefficients.size == 1 and @coefficients[0] == Fixed { whole: 0 }
+}
+
 // Returns the doubt in turns, rounded up, or none if it's too large.
 pub fn Doubt.at(self, distance: Fraction) -> Fixed? {
   value = @value_at(try @stretched(distance))
   is_at_epoch = distance == Fraction { high: 0, middle: 0, low: 0 }
   turns = if is_at_epoch { value } else { value.add(@units_per_rate(2)) }
   if turns.whole < max_doubt { turns } else { none }
+}
+
+// How much slower than the stated star an allowed one can be at some time, and how much more of its
+// speed it can lose nearby. Both are in turns per reach.
+pub data Slowing { speed: Fixed, change: Fixed }
+
+// Returns that for the times within `spread` of `center`, which go out to `far`. It's none if
+// that's past the horizon, or doesn't fit.
+pub fn Doubt.slowing(self, center: Fraction, spread: Fraction, far: Fraction) -> Slowing? {
+  if @coefficients.size == 1 {
+    return Slowing { speed: Fixed { whole: 0 }, change: Fixed { whole: 0 } }
+  }
+
+  x = Place { is_before: false, distance: try @stretched(center) }
+  (_, slope) = x.value_and_slope_of(@coefficients)
+  change =
+    try slope_change(@coefficients, try @stretched(far, plus: 1), try @stretched(spread, plus: 1))
+  Slowing { speed: try @per_reach(slope), change: try @per_reach(change) }
+}
+
+// Converts a speed from turns per horizon, and rounds up. Returns none if that doesn't fit.
+fn Doubt.per_reach(self, speed: Fixed) -> Fixed? {
+  proved require speed.units() >= 0
+
+  words =
+    try @stretched(Fraction { high: u64(speed.whole), middle: speed.high, low: speed.low }, plus: 1)
+  Fixed { whole: try Int.of(words.high), high: words.middle, low: words.low }
 }
 
 // Evaluates the polynomial at a fraction of the horizon. For each rate, that loses under a unit by
@@ -118,11 +150,11 @@ fn Doubt.units_per_rate(self, units: u8) -> Fixed {
   Fixed { whole: 0, low: u64(Int(units) * (@coefficients.size - 1)) }
 }
 
-// Multiplies by the stretch, and rounds down. Returns none if that doesn't fit.
-fn Doubt.stretched(self, number: Fraction) -> Fraction? {
+// Multiplies by the stretch, rounds down, and adds `plus` units. Returns none if that doesn't fit.
+fn Doubt.stretched(self, number: Fraction, plus: u64 = 0) -> Fraction? {
   whole = u64(@stretch >> 64)
   rest = shifted_product(u64.wrap(@stretch), number, Fraction { high: 0, middle: 0, low: 0 })
-  (first_carry, low) = multiply_add(whole, number.low, rest.low, 0)
+  (first_carry, low) = multiply_add(whole, number.low, rest.low, plus)
   (second_carry, middle) = multiply_add(whole, number.middle, rest.middle, first_carry)
   (overflow, high) = multiply_add(whole, number.high, rest.high, second_carry)
   if overflow == 0 { Fraction { high, middle, low } } else { none }

@@ -138,3 +138,12 @@ fn Widths.denominator(self) -> Integer {
 }
 
 fn Widths.places(self) -> Size { @phase.places + @rates.sum(rate => Int(rate.places)) }
+
+// Returns the phase of an allowed star, in units of 2^-128. Its phase at the epoch, and then each
+// rate, is off by its own count of `halves` of its uncertainty.
+pub fn Widths.phase_of(self, star: Star, halves: [Int], time: Integer) -> Integer {
+  var off = integer(0)
+  for power, count in halves { off = off.add(@term(power, time).mul_int(count)) }
+  units = off.shl(127).div_rounded(@denominator(), :floor) else panic("the divisor isn't 0")
+  star.phase(time).add(units)
+}

@@ -1,4 +1,5 @@
-// Gives a model's phase and rates uncertainties, and says how much doubt they leave.
+// Gives a model's phase and rates uncertainties, and says how much doubt they leave. A star
+// is *allowed* if its phase and each of its rates are within their uncertainties.
 
 part of model
 

@@ -112,3 +112,50 @@ test "an exact star's arrival has a range of turns too" {
   expect turns_at(model, "0.05", "0").ends_with(": 0 to 1, flagged")
   expect turns_at(model, "1", "1e18") == "10: no range, flagged"
 }
+
+test "the Crab's count is sure after a day, and lost after a month" {
+  uncertainty = Seconds.parse("1e-5")
+  expect describe(crab().arrival(Seconds.parse_days("50001"), uncertainty))
+    == "2587413: 2587413 to 2587413"
+  expect describe(crab().arrival(Seconds.parse_days("50030"), uncertainty))
+    == "77621156: 77621154 to 77621159, flagged"
+}
+
+test "the range takes in the doubt at each end of the uncertainty" {
+  model = star(["10"], ["0.001"])
+  expect turns_at(model, "100", "0.039996") == "1000: 1000 to 1000"
+  expect turns_at(model, "100", "0.039997") == "1000: 1000 to 1001, flagged"
+  expect turns_at(model, "499", "0") == "4990: 4990 to 4990"
+  expect turns_at(model, "500", "0") == "5000: 4999 to 5001, flagged"
+  expect turns_at(model, "-500", "0") == "-5000: -5001 to -4999, flagged"
+}
+
+test "the phase's uncertainty alone can make an arrival ambiguous" {
+  expect turns_at(star(["10"], [], phase: "0.3"), "1.03", "0") == "10: 10 to 11, flagged"
+}
+
+test "there's no range if the doubt at either end is refused" {
+  expect turns_at(uncertain_f4(), "1e18", "0") == "1000000000000000000: no range, flagged"
+
+  // No allowed star stops here, and the doubt is refused from 2147483648 s on.
+  model = star(["4096"], ["1024"])
+  time = each("2147483647", "-2147483647")
+  expect turns_at(model, time, "1").contains("no range")
+  expect not turns_at(model, time, "0.9").contains("no range")
+}
+
+test "there's no range if an allowed star might stop" {
+  model = star(["1", "0"], ["0", "0.01"])
+  expect turns_at(model, "20", "0.1") == "20: 18 to 22, flagged"
+  expect turns_at(model, "200", "0.1") == "200: no range, flagged"
+  expect turns_at(model, "-100", "0") == "-100: no range, flagged"
+
+  // The slowest speed at 20 s is 0.8 Hz, and half of that can be lost in 40 s.
+  expect turns_at(model, "20", "39.99") == "20: -22 to 78, flagged"
+  expect turns_at(model, "20", "40") == "20: no range, flagged"
+}
+
+test "there's no range if an allowed star doesn't turn, or too slowly to tell" {
+  model = star(["1"], [each("1", "0.99999999999999999999999999999999999999")])
+  expect turns_at(model, "0", "0") == "0: no range, flagged"
+}
