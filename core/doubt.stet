@@ -113,6 +113,28 @@ pub fn Doubt.at(self, distance: Fraction) -> Fixed? {
   if turns.whole < max_doubt { turns } else { none }
 }
 
+// Adds up each rate's term's greatest value minus its least, from one place to the other, and
+// rounds up. Returns none if the doubt at either is too large.
+pub fn Doubt.smear(self, first: Place, last: Place) -> Fixed? {
+  if @at(first.distance) is none or @at(last.distance) is none { return none }
+  (a, b) = (try @stretched(first.distance), try @stretched(last.distance))
+  (near, far) = (min(a, b), max(a, b))
+
+  // Across the epoch, an even term's least value is 0, and an odd term's is on the other side of 0.
+  least = if first.is_before == last.is_before {
+    @value_at(near)
+  } else {
+    @coefficients[0].sub(@odd_terms_at(near))
+  }
+
+  @value_at(far).sub(least).add(@units_per_rate(6))
+}
+
+fn Doubt.odd_terms_at(self, x: Fraction) -> Fixed {
+  mirrored = Place { is_before: true, distance: x }.value_of(@coefficients)
+  @value_at(x).sub(mirrored).times(Fraction { high: 1 << 63, middle: 0, low: 0 })
+}
+
 // How much slower than the stated star an allowed one can be at some time, and how much more of its
 // speed it can lose nearby. Both are in turns per reach.
 pub data Slowing { speed: Fixed, change: Fixed }

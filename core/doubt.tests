@@ -1,6 +1,7 @@
 import big { Integer }
 import random
 import ./exact { Rate, Turns, Widths, any_star, any_time, any_widths, integer, seconds_of }
+import ./fold { Fold }
 import ./model { Model }
 
 // A doubt is either as accurate as it has to be, or is refused and is over 2^40 turns.
@@ -57,4 +58,23 @@ test "the count is kept until the last second whose exact doubt is below the lim
 fn is_below(widths: Widths, seconds: Int, thousandths: Int) -> Bool {
   doubt = widths.doubt(integer(seconds).shl(128))
   Turns { ..doubt, above: doubt.above.mul_int(1000) }.is_under(thousandths)
+}
+
+test "the smear agrees with exact arithmetic, on either side of the epoch or across it" (
+  seed: u64,
+) {
+  var rng = random.new(seed)
+  star = any_star(edit rng)
+  widths = any_widths(edit rng, star)
+  model = widths.given_to(star.model())
+  (a, b) = (any_time(edit rng, model.reach()), any_time(edit rng, model.reach()))
+  (first, last) = if a.compare(b) < 0 { (a, b) } else { (b, a) }
+
+  var fold = Fold.new(model, seconds_of(first), seconds_of(last.sub(first)), 1)
+  fold.add([u8(1), u8(2)])
+  if [first, last].all(time => widths.doubt(time).is_under(1 << 41)) {
+    expect widths.smear(first, last).is_just_below(fold.smear())
+  } else {
+    expect fold.smear() fails :too_much_doubt
+  }
 }

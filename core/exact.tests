@@ -121,6 +121,19 @@ pub fn Widths.doubt(self, time: Integer) -> Turns {
   Turns { above, below: @denominator() }
 }
 
+pub fn Widths.smear(self, first: Integer, last: Integer) -> Turns {
+  // A term's extremes are at the ends, or at the epoch.
+  times = [first, last, if first.negative and not last.negative { integer(0) } else { first }]
+  var above = integer(0)
+  for power in 1..=@rates.size {
+    var values = times.map(time => @term(power, time))
+    values.sort_with((a, b) => a.compare(b) < 0)
+    above = above.add(values[2].sub(values[0]))
+  }
+
+  Turns { above, below: @denominator() }
+}
+
 // Returns `width * time^power / power!`, times `denominator()`.
 fn Widths.term(self, power: Size, time: Integer) -> Integer {
   width = if power == 0 { @phase } else { @rates[power - 1] }

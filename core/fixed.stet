@@ -11,6 +11,8 @@ Fixed is Ordered
 // A number from 0 up to 1, with 192 bits after the point.
 pub data Fraction { high: u64, middle: u64, low: u64 }
 
+pub Fraction is Ordered
+
 // The exact value, in units of 2^-128.
 pub spec fn Fixed.units(self) -> Int { @whole * (1 << 128) + Int(@high) * (1 << 64) + Int(@low) }
 

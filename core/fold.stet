@@ -3,8 +3,9 @@
 part proofs/fold
 
 import ./entries { Entry, Measure, one_more, total_of }
+import ./fixed { Fixed }
 import ./model { Model }
-import ./problem { Problem }
+import ./problem { DoubtProblem, Problem }
 import ./rows { Layout, Rows }
 import ./seconds { Seconds }
 import ./stepper { Stepper, block_size }
@@ -19,6 +20,7 @@ pub type Fold {
   tally: Tally,
   // The number of the next sample, counting from 0.
   pub readonly next_sample: Int,
+  folded: Span? = none,
   block: Block,
   // While samples are being folded in rows, the tally doesn't have them yet.
   rows: Rows? = none,
@@ -33,6 +35,9 @@ pub type Fold {
       and rows.is_sure_from(@stepper, @next_sample)
       and rows.has_room()
   }
+
+// The numbers of the first and the last sample that were folded.
+data Span { first: Int, last: Int }
 
 // The bins of the last block that was stepped, kept for a batch that ends partway through it.
 type Block { number: Int? = none, bins: List<u32> } where bins.size == block_size
@@ -145,6 +150,13 @@ pub fn Fold.add<T: Sample>(edit self, samples: [T]) fails Problem {
 
     proof batches_join(old self, middle, self, samples[..done + count], done)
     done += count
+  }
+
+  if not samples.is_empty() {
+    @folded = Span {
+      first: @folded?.first else (@next_sample - samples.size),
+      last: @next_sample - 1,
+    }
   }
 
   proof @gains_each_once(old self, samples, :count)
@@ -299,6 +311,16 @@ pub fn Fold.profile(self) -> Profile {
   var profile = @tally.profile()
   if @rows is some(rows) { rows.add_to(edit profile) }
   profile
+}
+
+// Returns how many turns the rates' uncertainties could have moved the pulse, from the first sample
+// that was folded to the last. It's as accurate as the doubt.
+pub fn Fold.smear(self) -> Fixed fails DoubtProblem {
+  if @folded is some(span) and span.first < span.last {
+    @stepper.smear(span.first, span.last) else fail :too_much_doubt
+  } else {
+    Fixed { whole: 0 }
+  }
 }
 
 // Returns the stepped phases, from 0 up to 1, that decide the bins of the `count` samples from

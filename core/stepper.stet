@@ -346,6 +346,11 @@ pub fn Stepper.max_difference(
   if most.whole == 0 { most } else { none }
 }
 
+// Returns the smear between two samples, unless either's doubt is refused.
+pub fn Stepper.smear(self, first: Int, last: Int) -> Fixed? {
+  @model.smear(@elapsed_at(first), @elapsed_at(last))
+}
+
 fn Stepper.elapsed_at(self, sample: Int) -> Fixed {
   require 0 <= sample < @samples_in_reach
   claim never panics

@@ -27,6 +27,13 @@ fn Model.doubt_after(self, elapsed: Fixed) -> Fixed? {
   @doubt.at(@place(elapsed).distance)
 }
 
+// Returns the smear between two times, in seconds from the epoch, unless either's doubt is refused.
+internal fn Model.smear(self, first: Fixed, last: Fixed) -> Fixed? {
+  require @reaches(first), @reaches(last)
+
+  @doubt.smear(@place(first), @place(last))
+}
+
 // Returns the greatest whole number of seconds from the epoch, within reach, at which the doubt is
 // below `limit` turns. It's none if the doubt isn't below that even at the epoch.
 pub fn Model.count_kept_for(self, limit: Str = "0.5") -> Int? fails Problem | DoubtProblem {

@@ -1,6 +1,6 @@
 // Uncertain rates, as a user of the package sees them.
 
-import pulsar { Arrival, Fixed, Model, Seconds }
+import pulsar { Arrival, Fixed, Fold, Model, Seconds }
 
 fn star(rates: [Str], uncertainties: [Str], phase: Str = "0") -> Model {
   Model.new(Seconds.parse("0"), rates).with_uncertainties(uncertainties, phase)
@@ -158,4 +158,73 @@ test "there's no range if an allowed star might stop" {
 test "there's no range if an allowed star doesn't turn, or too slowly to tell" {
   model = star(["1"], [each("1", "0.99999999999999999999999999999999999999")])
   expect turns_at(model, "0", "0") == "0: no range, flagged"
+}
+
+fn fold_from(model: Model, start: Str, interval: Str = "1") -> Fold {
+  Fold.new(model, Seconds.parse(start), Seconds.parse(interval), bins: 4)
+}
+
+fn samples(count: Size) -> List<i16> { List.filled_by(count, i => i16.wrap(i * i)) }
+
+test "the smear runs from the first sample to the last" {
+  var fold = fold_from(all_uncertain(), "-10")
+  expect fold.smear() == zero
+  fold.add(samples(1))
+  expect fold.smear() == zero
+  fold.add(samples(10))
+  expect is_just_above(fold.smear(), "0.02")
+  fold.add(samples(20))
+  expect is_just_above(fold.smear(), "0.07")
+}
+
+test "batches don't change the smear, and uncertainties don't change the profile" {
+  // The second is long enough to be folded in rows.
+  (interval, count) = each(("1", 31), ("0.0009765625", 30 * 1024 + 1))
+  var whole = fold_from(all_uncertain(), "-10", interval), batched = copy whole
+  var certain = fold_from(Model.new(Seconds.parse("0"), ["10", "0"]), "-10", interval)
+  recording = samples(count)
+  whole.add(recording)
+  certain.add(recording)
+  for batch in recording.chunks(each(1, 2, 11, 30, 5000)) { batched.add(batch) }
+
+  expect is_just_above(whole.smear(), "0.07") and batched.smear() == whole.smear()
+  expect certain.smear() == zero and batched.profile() == certain.profile()
+}
+
+test "a gap only counts toward the smear if it's between samples" {
+  var fold = fold_from(all_uncertain(), "-10"), late = copy fold
+  fold.add(samples(1))
+  fold.skip(29)
+  fold.add(samples(1))
+  expect is_just_above(fold.smear(), "0.07") and fold.profile().counts == [2, 0, 0, 0]
+
+  late.add(samples(0))
+  late.skip(20)
+  late.add(samples(11))
+  late.skip(5)
+  late.add(samples(0))
+  expect is_just_above(late.smear(), "0.04") and late.profile().counts == [11, 0, 0, 0]
+}
+
+test "the phase's uncertainty leaves no smear" {
+  var fold = fold_from(star(["10"], [], phase: "0.3"), each("-10", "10"))
+  fold.add(samples(31))
+  expect fold.smear() == zero
+}
+
+test "a refused batch leaves the smear as it was" {
+  model = star(["10"], ["1e-9"])
+  var fold = fold_from(model, "{model.reach() - 5}")
+  fold.add(samples(3))
+  expect fold.add(samples(3)) fails :out_of_reach
+  expect is_just_above(fold.smear(), "0.000000002")
+}
+
+test "where the doubt is refused, samples are still folded, and one alone has no smear" {
+  var fold = fold_from(uncertain_f4(), each("-1e18", "0", "1e18"), interval: "1e18")
+  fold.add(samples(1))
+  expect fold.smear() == zero
+  fold.add(samples(1))
+  expect fold.smear() fails :too_much_doubt
+  expect fold.profile().counts.sum() == 2
 }
