@@ -42,7 +42,7 @@ pub fn Model.arrival(self, time: Seconds, uncertainty: Seconds) -> Arrival fails
       != (result.possible_turns() is some(range) and range.lowest == range.highest)
   }
 
-  // Its range is that of the two ends, unless the star might stop between them.
+  // Its range is that of the two ends, unless an allowed star might stop between them.
   claim if succeeds {
     if result.possible_turns() is some(range) {
       @is_range(range, center, spread)
@@ -80,19 +80,27 @@ pub fn Model.arrival(self, time: Seconds, uncertainty: Seconds) -> Arrival fails
 }
 
 spec fn Model.has_ends(self, center: Int, spread: Int) -> Bool {
-  @covers(center - spread) and @covers(center + spread)
+  @gives_doubt(center - spread) and @gives_doubt(center + spread)
 }
 
-// Says that the phase rises through the uncertainty, from the range's lowest turn to its highest.
+// Says that no allowed star turns back within the uncertainty, and that its ends give this range.
 spec fn Model.is_range(self, range: TurnRange, center: Int, spread: Int) -> Bool {
   @has_ends(center, spread)
     and @rises(center, spread)
-    and range.lowest == turn_number(@phase(center - spread) - (1 << 64))
-    and range.highest == turn_number(@phase(center + spread) + (1 << 64))
+    and range.lowest
+      == turn_number(@phase(center - spread) - @doubt_units(center - spread) - (1 << 64))
+    and range.highest
+      == turn_number(@phase(center + spread) + @doubt_units(center + spread) + (1 << 64))
 }
 
+// Says that the range has every phase within the doubt, with 2^-65 turns to spare for rounding.
 spec fn Model.is_within(self, range: TurnRange, elapsed: Int) -> Bool {
-  @covers(elapsed) and range.has_phase(@phase(elapsed))
+  room = @doubt_units(elapsed) + (1 << 63)
+  @covers(elapsed)
+    and @doubt.sees(@distance(elapsed))
+    and range.lowest <= turn_number(@phase(elapsed) - room)
+    and turn_number(@phase(elapsed) + room) <= range.highest
+    and range.has_phase(@phase(elapsed))
 }
 
 // Returns none if the star isn't turning forward.
@@ -167,7 +175,8 @@ inline fn shared_turn(turn: Int, first: i128, last: i128) -> Int? {
 }
 
 fn Model.range_by_readings(self, elapsed: Fixed, spread: Fixed) -> TurnRange? {
-  proved require @rises(elapsed.units(), spread.units())
+  proved require @rises(elapsed.units(), spread.units()),
+    @has_sure_ends(elapsed.units(), spread.units())
   claim never panics
   claim if result is some(range) { @is_range(range, elapsed.units(), spread.units()) }
 
@@ -239,6 +248,7 @@ fn Model.keeps_turning(self, elapsed: Fixed, spread: Fixed) -> Bool {
   proof @rises_with_its_tangent(elapsed.units(), spread.units(), Bend {
     far: far.units(),
     change: change.units(),
+    pace: slowing.speed.units() + slowing.change.units(),
   })
 
   true

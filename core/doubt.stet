@@ -2,16 +2,20 @@
 //
 // The doubt is a polynomial, like the phase, and a distance from the epoch is a fraction of the
 // model's reach. But the doubt can outgrow fixed point long before the reach ends. So it has its
-// own
-// *horizon*, and each coefficient is the number of turns that its term comes to there. A power of
-// two would be too coarse for that, since the nth term grows 2^n times from one to the next.
+// own *horizon*, and each coefficient is the number of turns that its term comes to there. A power
+// of two would be too coarse for that, since the nth term grows 2^n times from one to the next.
+
+part proofs/doubt
 
 import big { Nat }
-import ./curve { slope_change }
+import ./curve { Near, bends_at_most, follows_tangent, one, slope_change }
 import ./fixed { Fixed, Fraction, multiply_add, shifted_product }
 import ./numeral { Numeral }
 import ./place { Place, TooLarge, with_term }
-import ./polynomial { is_light, weight_from, weight_grows }
+import ./polynomial {
+  factor_cancels, horner, horner_slope, is_light, magnitude, product_is_bounded, weight_from,
+  weight_grows,
+}
 import ./problem { Problem }
 
 // A doubt of this many turns is refused. One of 2^40 has to be given, even after it's rounded up.
@@ -26,7 +30,30 @@ pub type Doubt {
   stretch: Stretch,
   coefficients: List<Fixed>,  // From the phase's to that of the last rate that's uncertain
 } where coefficients.size >= 1
-  claim is_light(@coefficients)
+  claim is_light(@coefficients) and are_sizes(@coefficients)
+
+spec fn are_sizes(coefficients: [Fixed]) -> Bool {
+  every coefficient in coefficients { coefficient.units() >= 0 }
+}
+
+// In claims, a distance is in units of 2^-192 of the reach, and this is in units of 2^-128 turns.
+pub spec fn Doubt.turns(self, distance: Int) -> Int {
+  opaque
+
+  claim if @coefficients.size == 1 { result == @coefficients[0].units() }
+
+  horner(@coefficients, 0, @x_of(distance))
+    + if distance == 0 { 0 } else { 2 * (@coefficients.size - 1) }
+}
+
+pub spec fn Doubt.is_given(self, distance: Int) -> Bool {
+  @sees(distance) and @turns(distance) < max_doubt * (1 << 128)
+}
+
+// Says that a distance is short of the horizon.
+pub spec fn Doubt.sees(self, distance: Int) -> Bool { @x_of(distance) < one() }
+
+spec fn Doubt.x_of(self, distance: Int) -> Int { (distance * Int(@stretch)).floor_div(1 << 64) }
 
 pub fn Doubt.zero() -> Doubt {
   Doubt { stretch: no_stretch, coefficients: [Fixed { whole: 0 }] }
@@ -62,6 +89,10 @@ pub fn Doubt.new(texts: [Str], scale: Int) -> Doubt fails Problem {
 
 // Leaves off the last rates' uncertainties if they're 0.
 fn read_widths(texts: [Str]) -> List<Numeral> fails Problem {
+  claim if succeeds {
+    every width in result { width.value().digits >= 0 }
+  }
+
   var widths = List<Numeral>(), needed: Size = 1
   for text in texts {
     width = Numeral.parse(text)
@@ -77,11 +108,12 @@ fn read_widths(texts: [Str]) -> List<Numeral> fails Problem {
 // The coefficient of x^n is `widths[n] * horizon^n / n!`, rounded up.
 fn Doubt.stretched_by(stretch: Stretch, widths: [Numeral], scale: Int) -> Doubt fails TooLarge {
   require widths.size >= 1, 1 <= scale <= 62
+  proved require every width in widths { width.value().digits >= 0 }
 
   factor = big.Integer.from_i128(stretch).magnitude
   var coefficients = List<Fixed>(), divisor = Nat.from_u64(1), turns = Fixed { whole: 0 }
   for power, width in widths {
-    invariant coefficients.size == power and is_light(coefficients)
+    invariant coefficients.size == power and is_light(coefficients) and are_sizes(coefficients)
     invariant turns.units() == weight_from(coefficients, 0)
 
     coefficient = width.scaled_up(Nat.from_u64(1).shl((scale + 64) * power), divisor)
@@ -102,11 +134,18 @@ fn Doubt.sees_far_enough(self) -> Bool {
 }
 
 pub inline fn Doubt.is_zero(self) -> Bool {
-  @coefficients.size == 1 and @coefficients[0] == Fixed { whole: 0 }
+  @stretch == no_stretch and @coefficients.size == 1 and @coefficients[0] == Fixed { whole: 0 }
 }
 
 // Returns the doubt in turns, rounded up, or none if it's too large.
 pub fn Doubt.at(self, distance: Fraction) -> Fixed? {
+  claim never panics
+  claim (result is not none) == @is_given(distance.units())
+  claim if result is some(given) {
+    given.units() == @turns(distance.units()) and 0 <= given.whole < max_doubt
+  }
+
+  proof is_never_negative(@coefficients, 0, @x_of(distance.units()))
   value = @value_at(try @stretched(distance))
   is_at_epoch = distance == Fraction { high: 0, middle: 0, low: 0 }
   turns = if is_at_epoch { value } else { value.add(@units_per_rate(2)) }
@@ -142,20 +181,40 @@ pub data Slowing { speed: Fixed, change: Fixed }
 // Returns that for the times within `spread` of `center`, which go out to `far`. It's none if
 // that's past the horizon, or doesn't fit.
 pub fn Doubt.slowing(self, center: Fraction, spread: Fraction, far: Fraction) -> Slowing? {
+  proved require far.units() == center.units() + spread.units()
+  claim never panics
+  claim if result is some(most) {
+    most.change.units() >= 0
+      and @grows_at_most(center.units(), spread.units(), most.speed.units() + most.change.units())
+  }
+
   if @coefficients.size == 1 {
     return Slowing { speed: Fixed { whole: 0 }, change: Fixed { whole: 0 } }
   }
 
   x = Place { is_before: false, distance: try @stretched(center) }
   (_, slope) = x.value_and_slope_of(@coefficients)
-  change =
-    try slope_change(@coefficients, try @stretched(far, plus: 1), try @stretched(spread, plus: 1))
-  Slowing { speed: try @per_reach(slope), change: try @per_reach(change) }
+  (end, width) = (try @stretched(far, plus: 1), try @stretched(spread, plus: 1))
+  change = try slope_change(@coefficients, end, width)
+  proof is_never_negative(@coefficients, 0, x.units())
+  most = Slowing { speed: try @per_reach(slope), change: try @per_reach(change) }
+  proof @bend_limits_growth(
+    center.units(),
+    spread.units(),
+    most.speed.units() + most.change.units(),
+    Bend { far: end.units(), change: change.units() },
+  )
+
+  most
 }
 
 // Converts a speed from turns per horizon, and rounds up. Returns none if that doesn't fit.
 fn Doubt.per_reach(self, speed: Fixed) -> Fixed? {
-  proved require speed.units() >= 0
+  require not speed.is_negative()
+  claim never panics
+  claim if result is some(converted) {
+    converted.units() >= 0 and speed.units() * Int(@stretch) <= converted.units() * (1 << 64)
+  }
 
   words =
     try @stretched(Fraction { high: u64(speed.whole), middle: speed.high, low: speed.low }, plus: 1)
@@ -174,8 +233,15 @@ fn Doubt.units_per_rate(self, units: u8) -> Fixed {
 
 // Multiplies by the stretch, rounds down, and adds `plus` units. Returns none if that doesn't fit.
 fn Doubt.stretched(self, number: Fraction, plus: u64 = 0) -> Fraction? {
+  spec product = @x_of(number.units()) + Int(plus)
+
+  claim never panics
+  claim if result is some(words) { words.units() == product } else { product >= one() }
+
   whole = u64(@stretch >> 64)
   rest = shifted_product(u64.wrap(@stretch), number, Fraction { high: 0, middle: 0, low: 0 })
+  prove Int(@stretch) == Int(whole) * (1 << 64) + Int(u64.wrap(@stretch))
+  prove @x_of(number.units()) == Int(whole) * number.units() + rest.units()
   (first_carry, low) = multiply_add(whole, number.low, rest.low, plus)
   (second_carry, middle) = multiply_add(whole, number.middle, rest.middle, first_carry)
   (overflow, high) = multiply_add(whole, number.high, rest.high, second_carry)

@@ -155,6 +155,8 @@ pub fn Numeral.scaled_up(self, multiplier: Nat, divisor: Nat) -> Fixed? {
     @value().rounds_up_to(above.units(), multiplier.value(), divisor.value())
   }
 
+  claim if result is some(above) and @value().digits >= 0 { above.units() >= 0 }
+
   rounded(@digits.mul(multiplier.to_integer()).shl(128), divisor, @exponent, :ceiling)
 }
 

@@ -17,12 +17,31 @@ pub fn Model.with_uncertainties(self, rates: [Str], phase: Str = "0") -> Model
 // Returns how many turns the uncertainties could move the phase at `time`. It's never below the
 // exact value, and is less than 2^-100 above it.
 pub fn Model.doubt_at(self, time: Seconds) -> Fixed fails Problem | DoubtProblem {
+  spec since = @since_epoch(time)
+
+  claim never panics
+  claim succeeds == @gives_doubt(since)
+  claim if succeeds { result.units() == @doubt_units(since) }
+
   elapsed = @elapsed(time) else fail Problem.out_of_reach
   @doubt_after(elapsed) else fail DoubtProblem.too_much_doubt
 }
 
+internal spec fn Model.doubt_units(self, elapsed: Int) -> Int { @doubt.turns(@distance(elapsed)) }
+
+internal spec fn Model.gives_doubt(self, elapsed: Int) -> Bool {
+  @covers(elapsed) and @doubt.is_given(@distance(elapsed))
+}
+
+spec fn Model.distance(self, elapsed: Int) -> Int { magnitude(of_reach(elapsed, @scale)) }
+
 fn Model.doubt_after(self, elapsed: Fixed) -> Fixed? {
   require @reaches(elapsed)
+  claim never panics
+  claim (result is not none) == @gives_doubt(elapsed.units())
+  claim if result is some(turns) {
+    turns.units() == @doubt_units(elapsed.units()) and 0 <= turns.whole < 1 << 41
+  }
 
   @doubt.at(@place(elapsed).distance)
 }

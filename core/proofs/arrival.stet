@@ -7,26 +7,28 @@ spec fn accelerates_at_most(coefficients: [Fixed], scale: Scale, most: Int) -> B
   bends_at_most(coefficients, curve.one() - 1, of_reach(1 << 128, scale), most * (1 << 128))
 }
 
-// The most that the slope changes within an uncertainty that goes no further out than `far`.
-spec data Bend { far: Int, change: Int }
+// The most that the slope changes within an uncertainty that goes no further out than `far`, and
+// the fastest that the doubt changes there.
+spec data Bend { far: Int, change: Int, pace: Int }
 
 spec fn Model.has_bend(self, center: Int, spread: Int, bend: Bend) -> Bool {
   spread >= 0
     and magnitude(of_reach(center, @scale)) + of_reach(spread, @scale) <= bend.far <= curve.one()
     and bends_at_most(@coefficients, bend.far, of_reach(spread, @scale), bend.change)
+    and @doubt.grows_at_most(@distance(center), of_reach(spread, @scale), bend.pace)
 }
 
-// Says that the slope never falls below 0 within `spread` of `center`.
+// Says that the slope never falls below the doubt's within `spread` of `center`.
 spec fn Model.rises(self, center: Int, spread: Int) -> Bool {
   opaque
 
   any bend: Bend {
-    @has_bend(center, spread, bend) and bend.change <= @slope(center)
+    @has_bend(center, spread, bend) and bend.change + bend.pace <= @slope(center)
   }
 }
 
 proof fn Model.rises_with_its_tangent(self, center: Int, spread: Int, bend: Bend) {
-  require @has_bend(center, spread, bend), bend.change <= @slope(center)
+  require @has_bend(center, spread, bend), bend.change + bend.pace <= @slope(center)
   claim @rises(center, spread)
 }
 
@@ -53,23 +55,55 @@ proof fn Model.rise_is_bounded(self, center: Int, spread: Int, bend: Bend, from:
   follows_tangent(@coefficients, near)
 }
 
+// Says that the phase gains at least as much as the doubt changes, but for rounding.
+spec fn Model.outruns_doubt(self, from: Int, to: Int) -> Bool {
+  @phase(to) - @phase(from) >= magnitude(@doubt_units(to) - @doubt_units(from)) - (1 << 61)
+}
+
 proof fn Model.never_falls(self, center: Int, spread: Int, from: Int, to: Int) {
   require @rises(center, spread), center - spread <= from <= to <= center + spread
-  claim @phase(to) >= @phase(from) - (1 << 60)
+  claim @outruns_doubt(from, to)
 
   prove every bend: Bend {
-    if @has_bend(center, spread, bend) and bend.change <= @slope(center) {
-      @phase(to) >= @phase(from) - (1 << 60)
+    if @has_bend(center, spread, bend) and bend.change + bend.pace <= @slope(center) {
+      @outruns_doubt(from, to)
     }
   } by {
     @rise_is_bounded(center, spread, bend, from, to)
-    product_is_bounded(
-      0,
-      @slope(center) - bend.change,
-      0,
-      of_reach(to, @scale) - of_reach(from, @scale),
-    )
+    @doubt_keeps_pace(center, spread, bend.pace, from, to)
+    spec length = of_reach(to, @scale) - of_reach(from, @scale)
+    product_is_bounded(bend.pace, @slope(center) - bend.change, length, length)
   }
+}
+
+proof fn Model.doubt_keeps_pace(self, center: Int, spread: Int, pace: Int, from: Int, to: Int) {
+  require @doubt.grows_at_most(@distance(center), of_reach(spread, @scale), pace)
+  require center - spread <= from <= to <= center + spread
+
+  spec length = of_reach(to, @scale) - of_reach(from, @scale)
+
+  claim pace >= 0
+  claim (magnitude(@doubt_units(to) - @doubt_units(from)) - (1 << 60)) * curve.one()
+    <= pace * length
+
+  places_keep_order(center - spread, from, @scale)
+  places_keep_order(from, to, @scale)
+  places_keep_order(to, center + spread, @scale)
+  places_add(center, spread, @scale)
+  spec near = min(@distance(from), @distance(to))
+  spec far = max(@distance(from), @distance(to))
+  @doubt.growth_is_bounded(@distance(center), of_reach(spread, @scale), pace, near, far)
+  product_is_bounded(pace, pace, far - near, length)
+}
+
+proof fn places_keep_order(earlier: Int, later: Int, scale: Scale) {
+  require earlier <= later
+  claim of_reach(earlier, scale) <= of_reach(later, scale)
+}
+
+proof fn places_add(center: Int, spread: Int, scale: Scale) {
+  claim of_reach(center - spread, scale) == of_reach(center, scale) - of_reach(spread, scale)
+  claim of_reach(center + spread, scale) == of_reach(center, scale) + of_reach(spread, scale)
 }
 
 proof fn Model.stays_between_ends(self, range: TurnRange, center: Int, spread: Int, time: Int) {
@@ -78,6 +112,9 @@ proof fn Model.stays_between_ends(self, range: TurnRange, center: Int, spread: I
 
   @never_falls(center, spread, center - spread, time)
   @never_falls(center, spread, time, center + spread)
+  places_keep_order(center - spread, time, @scale)
+  places_keep_order(time, center + spread, @scale)
+  @doubt.sees_nearer(@distance(time), max(@distance(center - spread), @distance(center + spread)))
 }
 
 proof fn Model.range_holds_throughout(self, range: TurnRange, center: Int, spread: Int) {
@@ -96,7 +133,8 @@ proof fn Model.range_holds_throughout(self, range: TurnRange, center: Int, sprea
 spec data Tangent { slope: Int, change: Int, ticks: Int, least: Int, most: Int }
 
 spec fn Model.has_tangent(self, center: Int, spread: Int, tangent: Tangent) -> Bool {
-  @covers(center - spread)
+  @doubt.is_zero()
+    and @covers(center - spread)
     and @covers(center + spread)
     and tangent.slope == @slope(center).floor_div(1 << 128)
     and 0 <= tangent.change <= tangent.slope
@@ -110,7 +148,9 @@ spec fn Model.has_tangent(self, center: Int, spread: Int, tangent: Tangent) -> B
 
 spec fn in_units(ticks: Int) -> Int { ticks * (1 << (128 - tick_bits)) }
 
-spec fn Tangent.bend(self) -> Bend { Bend { far: curve.one() - 1, change: @change * (1 << 128) } }
+spec fn Tangent.bend(self) -> Bend {
+  Bend { far: curve.one() - 1, change: @change * (1 << 128), pace: 0 }
+}
 
 proof fn Model.tangent_has_bend(self, center: Int, spread: Int, tangent: Tangent) {
   require @has_tangent(center, spread, tangent)
@@ -121,6 +161,7 @@ proof fn Model.tangent_has_bend(self, center: Int, spread: Int, tangent: Tangent
   product_is_bounded(each_second, most * curve.one(), spread, in_units(tangent.ticks + 1))
   @is_short_of_one(center - spread)
   @is_short_of_one(center + spread)
+  @doubt.zero_never_grows(@distance(center), of_reach(spread, @scale))
 }
 
 proof fn Model.is_short_of_one(self, elapsed: Int) {
@@ -163,18 +204,26 @@ proof fn divides_by_reach(product: Int, turns: Int, scale: Scale) {
   claim if product >= limit { of_reach(product, scale) >= turns * curve.one() }
 }
 
+spec fn Model.has_sure_ends(self, center: Int, spread: Int) -> Bool {
+  @has_ends(center, spread)
+    and @doubt_units(center - spread) == 0
+    and @doubt_units(center + spread) == 0
+}
+
 proof fn Model.tangent_bounds_ends(self, center: Int, spread: Int, tangent: Tangent) {
   require @has_tangent(center, spread, tangent)
 
   spec before = @phase(center) - @phase(center - spread) + (1 << 64)
   spec after = @phase(center + spread) - @phase(center) + (1 << 64)
 
-  claim @rises(center, spread)
+  claim @rises(center, spread) and @has_sure_ends(center, spread)
   claim in_units(tangent.least) <= before <= in_units(tangent.most)
   claim in_units(tangent.least) <= after <= in_units(tangent.most)
 
   @tangent_has_bend(center, spread, tangent)
   @rises_with_its_tangent(center, spread, tangent.bend())
+  @is_short_of_one(center - spread)
+  @is_short_of_one(center + spread)
   @tangent_bounds_half(center, spread, tangent, center - spread)
   @tangent_bounds_half(center, spread, tangent, center)
 }
