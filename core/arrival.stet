@@ -103,6 +103,34 @@ spec fn Model.is_within(self, range: TurnRange, elapsed: Int) -> Bool {
     and range.has_phase(@phase(elapsed))
 }
 
+// So it has the turn of every allowed star's exact phase, which is the `stated` star's plus a
+// `gap`.
+internal proof fn Model.range_has_every_star(
+  self,
+  range: TurnRange,
+  texts: [Str],
+  stated: Exact,
+  gap: Exact,
+  time: Seconds,
+) {
+  require @is_within(range, @since_epoch(time)), @has_uncertainties(texts)
+  require stated.is_near(@coefficients), stated.x == of_reach(@since_epoch(time), @scale)
+  require is_allowed(gap, texts, @scale), gap.x == stated.x, gap.unit() == stated.unit()
+
+  spec half_turn = (1 << 127) * stated.unit()
+
+  claim (2 * range.lowest - 1) * half_turn
+    <= stated.value() + gap.value()
+    < (2 * range.highest + 1) * half_turn
+
+  @phase_is_close(stated, time)
+  @doubt.covers_allowed(gap, texts, @scale)
+  spec phase = @phase(@since_epoch(time))
+  spec room = @doubt_units(@since_epoch(time)) + 2 * @coefficients.size
+  factor_cancels((2 * range.lowest - 1) * (1 << 127), phase - room, stated.unit())
+  factor_cancels((2 * range.highest + 1) * (1 << 127), phase + room, stated.unit())
+}
+
 // Returns none if the star isn't turning forward.
 inline fn Model.read(self, elapsed: Fixed) -> Reading? {
   proved require @covers(elapsed.units())

@@ -5,16 +5,16 @@
 // own *horizon*, and each coefficient is the number of turns that its term comes to there. A power
 // of two would be too coarse for that, since the nth term grows 2^n times from one to the next.
 
-part proofs/doubt
+part proofs/allowed, proofs/doubt
 
-import big { Nat }
+import big { Integer, Nat }
 import ./curve { Near, bends_at_most, follows_tangent, one, slope_change }
 import ./fixed { Fixed, Fraction, multiply_add, shifted_product }
-import ./numeral { Numeral }
+import ./numeral { Numeral, Ratio, Written, written }
 import ./place { Place, TooLarge, with_term }
 import ./polynomial {
-  factor_cancels, horner, horner_slope, is_light, magnitude, product_is_bounded, weight_from,
-  weight_grows,
+  Exact, denominator, exact_value, factor_cancels, factorial_of, horner, horner_slope, is_light,
+  magnitude, product_is_bounded, rounded_product, weight_falls, weight_from, weight_grows,
 }
 import ./problem { Problem }
 
@@ -31,6 +31,7 @@ pub type Doubt {
   coefficients: List<Fixed>,  // From the phase's to that of the last rate that's uncertain
 } where coefficients.size >= 1
   claim is_light(@coefficients) and are_sizes(@coefficients)
+  claim @stretch == no_stretch or horner(@coefficients, 0, one() - 1) >= max_doubt * (1 << 128)
 
 spec fn are_sizes(coefficients: [Fixed]) -> Bool {
   every coefficient in coefficients { coefficient.units() >= 0 }
@@ -62,42 +63,105 @@ pub fn Doubt.zero() -> Doubt {
 // Reads the uncertainties of the phase and then of the rates, for a reach of 2^scale seconds.
 pub fn Doubt.new(texts: [Str], scale: Int) -> Doubt fails Problem {
   require texts.size >= 1, 1 <= scale <= 62
+  claim if succeeds { result.is_for(texts, scale) }
 
   widths = read_widths(texts)
-  two_seconds: Stretch = i128(1) << (63 + scale)
-  var doubt = Doubt.stretched_by(two_seconds, widths, scale) catch TooLarge { power } {
+  var stretch: Stretch = i128(1) << (63 + scale)  // For a horizon of 2 s
+  var coefficients = scaled_widths(widths, scale, stretch) catch TooLarge { power } {
     fail :too_large(texts[power])
   }
 
   // A binary search for a horizon where the terms fit, and beyond which they aren't needed.
   var next = no_stretch, too_far: i128 = no_stretch - 1
-  while not doubt.sees_far_enough() {
+  while stretch != no_stretch and not ends_past_max(coefficients) {
+    invariant is_light(coefficients) and are_sizes(coefficients)
+    invariant are_terms(coefficients, widths, Horizon { scale, stretch: Int(stretch) })
+
     if next == too_far {
       panic("the furthest horizon that fits is far enough, up to 2^19 rates")
     }
 
-    doubt = Doubt.stretched_by(next, widths, scale) catch _ {
+    {
+      coefficients = scaled_widths(widths, scale, next)
+      stretch = next
+    } catch _ {
       too_far = next
-      doubt
     }
 
-    next = (too_far + doubt.stretch) / 2
+    next = (too_far + stretch) / 2
   }
 
-  doubt
+  Doubt { stretch, coefficients }
+}
+
+// Says that each coefficient is what its text comes to at the horizon.
+pub spec fn Doubt.is_for(self, texts: [Str], scale: Int) -> Bool {
+  @coefficients.size <= texts.size and every power in 0..texts.size {
+    width_in(texts, power).digits >= 0
+      and is_term(units_of(@coefficients, power), width_in(texts, power), power, Horizon {
+        scale,
+        stretch: Int(@stretch),
+      })
+  }
+}
+
+// An uncertainty that's left out is 0, and so is its coefficient.
+spec fn width_in(texts: [Str], power: Int) -> Written {
+  if 0 <= power < texts.size and written(texts[power].trim()) is some(width) {
+    width
+  } else {
+    Written { digits: 0, exponent: 0 }
+  }
+}
+
+spec fn units_of(coefficients: [Fixed], power: Int) -> Int {
+  if 0 <= power < coefficients.size { coefficients[power].units() } else { 0 }
+}
+
+// It's 2^(scale + 64) / stretch seconds.
+spec data Horizon { scale: Int, stretch: Int }
+
+// Says that `width * horizon^power / power!` rounds up to this many units.
+spec fn is_term(units: Int, width: Written, power: Int, horizon: Horizon) -> Bool {
+  opaque
+
+  claim if units == 0 and width.digits == 0 and horizon.stretch > 0 { result }
+
+  width.rounds_up_to(
+    units,
+    big.power(2, horizon.scale * power) * big.power(1 << 64, power),
+    factorial_of(power) * big.power(horizon.stretch, power),
+  )
+}
+
+spec fn are_terms(coefficients: [Fixed], widths: [Numeral], horizon: Horizon) -> Bool {
+  coefficients.size == widths.size and every power, width in widths {
+    is_term(coefficients[power].units(), width.value(), power, horizon)
+  }
 }
 
 // Leaves off the last rates' uncertainties if they're 0.
 fn read_widths(texts: [Str]) -> List<Numeral> fails Problem {
+  claim succeeds
+    == every text in texts { written(text.trim()) is some(width) and width.digits >= 0 }
   claim if succeeds {
-    every width in result { width.value().digits >= 0 }
+    min(1, texts.size) <= result.size <= texts.size
+      and every i, width in result {
+        width.value() == width_in(texts, i) and width.value().digits >= 0
+      }
+      and every i in result.size..texts.size { width_in(texts, i).digits == 0 }
   }
 
   var widths = List<Numeral>(), needed: Size = 1
-  for text in texts {
+  for count, text in texts {
+    invariant widths.size == count and every i in needed..count { width_in(texts, i).digits == 0 }
+    invariant every i, width in widths {
+      written(texts[i].trim()) == width.value() and width.value().digits >= 0
+    }
+
     width = Numeral.parse(text)
     if width.is_negative() { fail :negative_uncertainty }
-    if width.is_positive() { needed = widths.size + 1 }
+    if width.is_positive() { needed = count + 1 }
     widths.push(width)
   }
 
@@ -105,32 +169,44 @@ fn read_widths(texts: [Str]) -> List<Numeral> fails Problem {
   widths
 }
 
-// The coefficient of x^n is `widths[n] * horizon^n / n!`, rounded up.
-fn Doubt.stretched_by(stretch: Stretch, widths: [Numeral], scale: Int) -> Doubt fails TooLarge {
-  require widths.size >= 1, 1 <= scale <= 62
+fn scaled_widths(widths: [Numeral], scale: Int, stretch: Stretch) -> List<Fixed> fails TooLarge {
   proved require every width in widths { width.value().digits >= 0 }
 
-  factor = big.Integer.from_i128(stretch).magnitude
-  var coefficients = List<Fixed>(), divisor = Nat.from_u64(1), turns = Fixed { whole: 0 }
-  for power, width in widths {
-    invariant coefficients.size == power and is_light(coefficients) and are_sizes(coefficients)
-    invariant turns.units() == weight_from(coefficients, 0)
+  spec horizon = Horizon { scale, stretch: Int(stretch) }
 
-    coefficient = width.scaled_up(Nat.from_u64(1).shl((scale + 64) * power), divisor)
-      else fail TooLarge { power }
-    turns = with_term(turns, coefficient, max(power, 1)) else fail TooLarge { power }
-    proof weight_grows(coefficients, 0, coefficient)
-    coefficients.push(coefficient)
-    divisor = divisor.mul(factor).mul(Nat.from_u64(u64(power + 1)))
+  claim if succeeds {
+    is_light(result) and are_sizes(result) and are_terms(result, widths, horizon)
   }
 
-  Doubt { stretch, coefficients }
+  var coefficients = List<Fixed>(), factorial = Nat.from_u64(1), turns = Fixed { whole: 0 }
+  for power, width in widths {
+    invariant is_light(coefficients)
+      and are_sizes(coefficients)
+      and are_terms(coefficients, widths[..power], horizon)
+    invariant turns.units() == weight_from(coefficients, 0)
+      and factorial.value() == factorial_of(power - 1)
+
+    weight = max(power, 1)
+    factorial = factorial.mul(Nat.from_u64(u64(weight)))
+    prove factorial.value() == factorial_of(power)
+    multiplier = Integer.from_i128(no_stretch).magnitude.pow(power).shl(scale * power)
+    divisor = Integer.from_i128(stretch).magnitude.pow(power).mul(factorial)
+    coefficient = width.scaled_up(multiplier, divisor) else fail TooLarge { power }
+    prove is_term(coefficient.units(), width.value(), power, horizon)
+    turns = with_term(turns, coefficient, weight) else fail TooLarge { power }
+    proof weight_grows(coefficients, 0, coefficient)
+    coefficients.push(coefficient)
+  }
+
+  coefficients
 }
 
-// Says that the horizon is the end of the reach, or is well past the last doubt that's given.
-fn Doubt.sees_far_enough(self) -> Bool {
+// Says that the horizon is well past the last doubt that's given.
+fn ends_past_max(coefficients: [Fixed]) -> Bool {
+  proved require coefficients.size >= 1, is_light(coefficients)
+
   end = Fraction { high: u64.max_value(), middle: u64.max_value(), low: u64.max_value() }
-  @stretch == no_stretch or @value_at(end).whole >= 2 * max_doubt
+  Place { is_before: false, distance: end }.value_of(coefficients).whole >= 2 * max_doubt
 }
 
 pub inline fn Doubt.is_zero(self) -> Bool {

@@ -11,14 +11,14 @@ part arrival, uncertainties, proofs/arrival
 import big { Nat }
 import ./curve { Near, bends_at_most, follows_tangent, slope_change }
 import ./differences { Grid, Order, Point }
-import ./doubt { Doubt }
+import ./doubt { Doubt, is_allowed, is_furthest }
 import ./estimate { Estimator, Reading }
 import ./fixed { Fixed, Fraction, word_splits, words_join }
 import ./numeral { Numeral, Written, written }
 import ./place { Place, TooLarge, with_term }
 import ./polynomial {
-  Exact, factorial_of, horner, horner_slope, is_light, magnitude, of_reach, product_is_bounded,
-  weight_from, weight_grows,
+  Exact, factor_cancels, factorial_of, horner, horner_slope, is_light, magnitude, of_reach,
+  product_is_bounded, weight_from, weight_grows,
 }
 import ./problem { DoubtProblem, Problem }
 import ./seconds { Seconds }

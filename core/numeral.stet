@@ -21,14 +21,19 @@ pub spec fn Numeral.value(self) -> Written {
   Written { digits: @digits.value(), exponent: @exponent.value() }
 }
 
+// `self * multiplier / divisor`, exactly, in units of 2^-128.
+pub spec fn Written.in_units(self, multiplier: Int, divisor: Int) -> Ratio {
+  ratio_of(@digits * multiplier * (1 << 128), divisor, @exponent)
+}
+
 // Says that `self * multiplier / divisor` is nearest to this many units of 2^-128.
 pub spec fn Written.rounds_to(self, units: Int, multiplier: Int, divisor: Int) -> Bool {
-  ratio_of(@digits * multiplier * (1 << 128), divisor, @exponent).rounds_to(units, :half_even)
+  @in_units(multiplier, divisor).rounds_to(units, :half_even)
 }
 
 // Says that it's this many units when it's rounded up.
 pub spec fn Written.rounds_up_to(self, units: Int, multiplier: Int, divisor: Int) -> Bool {
-  ratio_of(@digits * multiplier * (1 << 128), divisor, @exponent).rounds_to(units, :ceiling)
+  @in_units(multiplier, divisor).rounds_to(units, :ceiling)
 }
 
 // What some text means, or none if it isn't a number.

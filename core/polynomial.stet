@@ -9,6 +9,7 @@ pub spec fn magnitude(number: Int) -> Int { max(number, -number) }
 
 pub spec fn factorial_of(count: Int) -> Int {
   decreases count
+  claim result > 0
 
   if count <= 0 { 1 } else { count * factorial_of(count - 1) }
 }
@@ -110,6 +111,11 @@ pub proof fn weight_covers_step(
 
 // The polynomial whose coefficients are `terms[n] / divisor` units, at one x.
 pub spec data Exact { terms: List<Int>, divisor: Int, x: Int }
+
+// It comes to `value() / unit()` units of 2^-128.
+pub spec fn Exact.value(self) -> Int { exact_value(@terms, 0, @x) }
+
+pub spec fn Exact.unit(self) -> Int { @divisor * denominator(@terms.size) }
 
 pub spec fn Exact.is_near(self, coefficients: [Fixed]) -> Bool {
   @divisor > 0 and @terms.size == coefficients.size and every n, term in @terms {

@@ -7,11 +7,22 @@ part of model
 // half-width of a hard interval, and `rates` has those of F0, F1 and so on. Any left out are 0.
 pub fn Model.with_uncertainties(self, rates: [Str], phase: Str = "0") -> Model
     fails Problem | DoubtProblem {
+  claim if succeeds {
+    result.has_uncertainties([phase] + rates) and rates.size < @coefficients.size
+  }
+
+  claim if succeeds { identical(Model { ..result, doubt: @doubt }, self) }
+
   if rates.size >= @coefficients.size { fail DoubtProblem.too_many_uncertainties }
 
   var texts: List<Str> = [phase]
   texts.extend(rates)
   Model { ..self, doubt: Doubt.new(texts, @scale) }
+}
+
+// `texts` has the phase's uncertainty, and then the rates'.
+internal spec fn Model.has_uncertainties(self, texts: [Str]) -> Bool {
+  @doubt.is_for(texts, @scale)
 }
 
 // Returns how many turns the uncertainties could move the phase at `time`. It's never below the
@@ -25,6 +36,31 @@ pub fn Model.doubt_at(self, time: Seconds) -> Fixed fails Problem | DoubtProblem
 
   elapsed = @elapsed(time) else fail Problem.out_of_reach
   @doubt_after(elapsed) else fail DoubtProblem.too_much_doubt
+}
+
+// No allowed star's exact phase is further from the stated star's than the doubt. `gap` is the
+// difference of their polynomials.
+internal proof fn Model.doubt_covers_every_star(self, texts: [Str], gap: Exact, elapsed: Int) {
+  require @has_uncertainties(texts), is_allowed(gap, texts, @scale)
+  require @gives_doubt(elapsed), gap.x == of_reach(elapsed, @scale)
+  claim magnitude(gap.value()) <= @doubt_units(elapsed) * gap.unit()
+
+  @doubt.covers_allowed(gap, texts, @scale)
+}
+
+// The doubt is less than 2^-100 above its `exact` value, and is given if that's under 2^40 turns.
+internal proof fn Model.doubt_is_close(self, texts: [Str], exact: Exact, elapsed: Int) {
+  require @has_uncertainties(texts), is_furthest(exact, texts, @scale), exact.terms.size <= 1 << 26
+  require @covers(elapsed), exact.x == @distance(elapsed)
+  claim if @gives_doubt(elapsed) {
+    (@doubt_units(elapsed) - (1 << (128 - 100))) * exact.unit() < exact.value()
+  } else {
+    (1 << (128 + 40)) * exact.unit() < exact.value()
+  }
+
+  @is_short_of_one(elapsed)
+  @doubt.is_near_furthest(exact, texts, @scale)
+  factor_cancels(exact.terms.size, 1 << 26, exact.unit())
 }
 
 internal spec fn Model.doubt_units(self, elapsed: Int) -> Int { @doubt.turns(@distance(elapsed)) }

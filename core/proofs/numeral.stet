@@ -2,7 +2,7 @@
 
 part of numeral
 
-spec data Ratio { above: Int, below: Int }
+pub spec data Ratio { above: Int, below: Int }
 
 // `big.power` is 1 for an exponent below 0, so only one side is scaled.
 spec fn ratio_of(numerator: Int, divisor: Int, exponent: Int) -> Ratio {
