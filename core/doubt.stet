@@ -231,9 +231,18 @@ pub fn Doubt.at(self, distance: Fraction) -> Fixed? {
 // Adds up each rate's term's greatest value minus its least, from one place to the other, and
 // rounds up. Returns none if the doubt at either is too large.
 pub fn Doubt.smear(self, first: Place, last: Place) -> Fixed? {
+  claim never panics
+  claim (result is not none)
+    == (@is_given(first.distance.units()) and @is_given(last.distance.units()))
+
   if @at(first.distance) is none or @at(last.distance) is none { return none }
   (a, b) = (try @stretched(first.distance), try @stretched(last.distance))
   (near, far) = (min(a, b), max(a, b))
+  proof is_never_negative(@coefficients, 0, far.units())
+  prove 0 <= @coefficients[0].units() < 1 << 190
+  prove horner(@coefficients, 0, far.units()) < max_doubt * (1 << 128)
+  proof is_never_negative(@coefficients, 0, near.units())
+  prove horner(@coefficients, 0, near.units()) < max_doubt * (1 << 128)
 
   // Across the epoch, an even term's least value is 0, and an odd term's is on the other side of 0.
   least = if first.is_before == last.is_before {
@@ -246,6 +255,9 @@ pub fn Doubt.smear(self, first: Place, last: Place) -> Fixed? {
 }
 
 fn Doubt.odd_terms_at(self, x: Fraction) -> Fixed {
+  claim never panics
+  claim magnitude(result.units()) <= 1 << 190
+
   mirrored = Place { is_before: true, distance: x }.value_of(@coefficients)
   @value_at(x).sub(mirrored).times(Fraction { high: 1 << 63, middle: 0, low: 0 })
 }

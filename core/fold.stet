@@ -30,6 +30,7 @@ pub type Fold {
 } where next_sample >= 0
   claim @tally.has_bins(@stepper.bins)
   claim @block.is_of(@stepper)
+  claim if @folded is some(span) { span.first >= 0 and span.last < @stepper.samples_in_reach }
   claim if @rows is some(rows) {
     rows.next_sample() == @next_sample
       and rows.is_sure_from(@stepper, @next_sample)
@@ -97,6 +98,19 @@ spec fn Fold.has_folded<T: Sample>(self, before: Fold, samples: [T]) -> Bool {
     and @has_gained(before, stepped_entries(before.stepper, before.next_sample, samples))
 }
 
+// Says that the span has grown to take in the next `count` samples.
+spec fn Fold.has_spanned(self, before: Fold, count: Int) -> Bool {
+  identical(@stepper, before.stepper)
+    and @next_sample == before.next_sample + count
+    and if count == 0 {
+      @folded == before.folded
+    } else {
+      @folded is some(span)
+        and span.first == (before.folded?.first else before.next_sample)
+        and span.last == @next_sample - 1
+    }
+}
+
 // Sample n is at the time `start + n * interval`. `bins` is from 1 to `max_bins`.
 pub fn Fold.new(take model: Model, start: Seconds, interval: Seconds, bins: Int) -> Fold
     fails Problem {
@@ -106,6 +120,7 @@ pub fn Fold.new(take model: Model, start: Seconds, interval: Seconds, bins: Int)
       and model.covers(model.since_epoch(start)))
   claim if succeeds {
     result.next_sample == 0
+      and result.folded is none
       and result.stepper.is_for(model, start, interval, bins)
       and every bin in 0..bins {
         every measure: Measure { result.total(bin, measure) == 0 }
@@ -123,6 +138,7 @@ pub fn Fold.add<T: Sample>(edit self, samples: [T]) fails Problem {
   claim terminates
   claim succeeds == (old @next_sample + samples.size <= @stepper.samples_in_reach)
   claim if succeeds { @has_folded(old self, samples) } else { identical(self, old self) }
+  claim if succeeds { @has_spanned(old self, samples.size) }
 
   // The harm: a sample is lost, or is counted twice.
   claim if succeeds {
@@ -290,7 +306,9 @@ pub fn Fold.skip(edit self, count: Int) fails Problem {
   require count >= 0
   claim succeeds == (old @next_sample + count <= @stepper.samples_in_reach)
   claim if succeeds {
-    @next_sample == old @next_sample + count and @has_gained(old self, [])
+    @folded == old @folded
+      and @next_sample == old @next_sample + count
+      and @has_gained(old self, [])
   } else {
     identical(self, old self)
   }
@@ -316,11 +334,27 @@ pub fn Fold.profile(self) -> Profile {
 // Returns how many turns the rates' uncertainties could have moved the pulse, from the first sample
 // that was folded to the last. It's as accurate as the doubt.
 pub fn Fold.smear(self) -> Fixed fails DoubtProblem {
+  claim never panics
+
   if @folded is some(span) and span.first < span.last {
     @stepper.smear(span.first, span.last) else fail :too_much_doubt
   } else {
     Fixed { whole: 0 }
   }
+}
+
+// Two batches leave the same span, and so the same smear, as one that has all of their samples.
+internal proof fn Fold.batches_keep_smear(
+  self,
+  whole: Fold,
+  middle: Fold,
+  split: Fold,
+  sizes: (Size, Size),
+) {
+  require whole.has_spanned(self, sizes.0 + sizes.1)
+  require middle.has_spanned(self, sizes.0), split.has_spanned(middle, sizes.1)
+  claim split.has_spanned(self, sizes.0 + sizes.1) and split.folded == whole.folded
+  claim (split.smear() catch _ { none }) == (whole.smear() catch _ { none })
 }
 
 // Returns the stepped phases, from 0 up to 1, that decide the bins of the `count` samples from

@@ -49,6 +49,8 @@ pub fn Model.new(epoch: Seconds, rates: [Str], phase: Str = "0") -> Model fails 
   claim if succeeds {
     result.epoch == epoch
       and result.coefficients.size == rates.size + 1
+      and result.doubt.is_zero()
+      and result.has_uncertainties(["0"])
       and result.has_term(0, phase)
       and every i, rate in rates { result.has_term(i + 1, rate) }
   }

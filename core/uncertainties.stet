@@ -33,6 +33,7 @@ pub fn Model.doubt_at(self, time: Seconds) -> Fixed fails Problem | DoubtProblem
   claim never panics
   claim succeeds == @gives_doubt(since)
   claim if succeeds { result.units() == @doubt_units(since) }
+  claim if @doubt.is_zero() and @covers(since) { succeeds and result.units() == 0 }
 
   elapsed = @elapsed(time) else fail Problem.out_of_reach
   @doubt_after(elapsed) else fail DoubtProblem.too_much_doubt
@@ -92,27 +93,64 @@ internal fn Model.smear(self, first: Fixed, last: Fixed) -> Fixed? {
 // Returns the greatest whole number of seconds from the epoch, within reach, at which the doubt is
 // below `limit` turns. It's none if the doubt isn't below that even at the epoch.
 pub fn Model.count_kept_for(self, limit: Str = "0.5") -> Int? fails Problem | DoubtProblem {
-  turns = read_limit(limit)
-  if not @keeps_count(0, turns) { return none }
-
-  // A binary search, since the doubt never falls.
-  var kept = 0, lost = @reach()
-  while lost - kept > 1 {
-    decreases lost - kept
-
-    middle = kept + (lost - kept) / 2
-    if @keeps_count(middle, turns) { kept = middle } else { lost = middle }
+  claim if succeeds {
+    read_limit(limit) returns turns
+      and 0 <= (result else 0) < @reach()
+      and every seconds in 0..@reach() {
+        @is_below(seconds, turns) == (result is some(last) and seconds <= last)
+      }
   }
 
-  kept
+  turns = read_limit(limit)
+
+  // A binary search, since the doubt never falls.
+  var kept = -1, lost = @reach()
+  while lost - kept > 1 {
+    decreases lost - kept
+    invariant -1 <= kept < lost <= @reach()
+    invariant (kept < 0 or @is_below(kept, turns))
+      and (lost == @reach() or not @is_below(lost, turns))
+
+    middle = kept + (lost - kept) / 2
+    if @doubt_after(Fixed { whole: middle }) is some(given) and given < turns {
+      kept = middle
+    } else {
+      lost = middle
+    }
+  }
+
+  prove every seconds in 0..@reach() { @is_below(seconds, turns) == (seconds <= kept) } by {
+    if seconds <= kept {
+      @was_below(seconds, kept, turns)
+    } else {
+      @was_below(lost, seconds, turns)
+    }
+  }
+
+  if kept < 0 { none } else { kept }
 }
 
-fn Model.keeps_count(self, seconds: Int, limit: Fixed) -> Bool {
-  @doubt_after(Fixed { whole: seconds }) is some(turns) and turns < limit
+spec fn Model.is_below(self, seconds: Int, limit: Fixed) -> Bool {
+  @gives_doubt(seconds * (1 << 128)) and @doubt_units(seconds * (1 << 128)) < limit.units()
+}
+
+proof fn Model.was_below(self, earlier: Int, later: Int, limit: Fixed) {
+  require 0 <= earlier <= later
+  claim if @is_below(later, limit) { @is_below(earlier, limit) }
+
+  places_keep_order(0, earlier * (1 << 128), @scale)
+  places_keep_order(earlier * (1 << 128), later * (1 << 128), @scale)
+  @doubt.never_falls(@distance(earlier * (1 << 128)), @distance(later * (1 << 128)))
 }
 
 // It's rounded up, so a Fixed is below the result just if it's below the limit as that's written.
 fn read_limit(text: Str) -> Fixed fails Problem | DoubtProblem {
+  claim if succeeds {
+    written(text.trim()) is some(number)
+      and number.rounds_up_to(result.units(), 1, 1)
+      and 0 < result.units() <= 1 << 127
+  }
+
   one = Nat.from_u64(1)
   if Numeral.parse(text).scaled_up(one, one) is some(limit)
       and (Fixed { whole: 0 }) < limit <= (Fixed { whole: 0, high: 1 << 63 }) {

@@ -114,7 +114,7 @@ proof fn Model.stays_between_ends(self, range: TurnRange, center: Int, spread: I
   @never_falls(center, spread, time, center + spread)
   places_keep_order(center - spread, time, @scale)
   places_keep_order(time, center + spread, @scale)
-  @doubt.sees_nearer(@distance(time), max(@distance(center - spread), @distance(center + spread)))
+  @doubt.never_falls(@distance(time), max(@distance(center - spread), @distance(center + spread)))
 }
 
 proof fn Model.range_holds_throughout(self, range: TurnRange, center: Int, spread: Int) {

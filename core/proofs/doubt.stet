@@ -1,4 +1,4 @@
-// Why the doubt grows no faster than `slowing` says. None of this is built.
+// Why the doubt never falls, and grows no faster than `slowing` says. None of this is built.
 
 part of doubt
 
@@ -14,12 +14,40 @@ proof fn is_never_negative(coefficients: [Fixed], power: Int, x: Int) {
   }
 }
 
-pub proof fn Doubt.sees_nearer(self, near: Int, far: Int) {
-  require 0 <= near <= far, @sees(far)
-  claim @sees(near) and @turns(near) >= 0
+proof fn rises_with_x(coefficients: [Fixed], power: Int, x: Int, larger: Int) {
+  require are_sizes(coefficients), 0 <= x <= larger
+  decreases coefficients.size - power
+  claim 0 <= horner(coefficients, power, x) <= horner(coefficients, power, larger)
+
+  is_never_negative(coefficients, power, x)
+  if 0 <= power < coefficients.size {
+    rises_with_x(coefficients, power + 1, x, larger)
+    product_is_bounded(
+      horner(coefficients, power + 1, x),
+      horner(coefficients, power + 1, larger),
+      x,
+      larger,
+    )
+    products_keep_order(
+      horner(coefficients, power + 1, x),
+      x,
+      horner(coefficients, power + 1, larger),
+      larger,
+    )
+  }
+}
+
+proof fn products_keep_order(value: Int, x: Int, other_value: Int, other_x: Int) {
+  require x >= 0, other_x >= 0, value * x <= other_value * other_x
+  claim rounded_product(value, x) <= rounded_product(other_value, other_x)
+}
+
+pub proof fn Doubt.never_falls(self, near: Int, far: Int) {
+  require 0 <= near <= far
+  claim 0 <= @turns(near) <= @turns(far) and if @sees(far) { @sees(near) }
 
   product_is_bounded(near, far, Int(@stretch), Int(@stretch))
-  is_never_negative(@coefficients, 0, @x_of(near))
+  rises_with_x(@coefficients, 0, @x_of(near), @x_of(far))
 }
 
 // Says that the doubt changes by at most `pace` turns per reach, within `spread` of `center`.
