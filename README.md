@@ -10,17 +10,26 @@ import sky/pulsar { Fold, Model, Seconds }
 fn main() {
   // F0 in Hz, F1 in Hz a second, and as many more as you have, at the epoch MJD 50000.
   star = Model.new(Seconds.parse_days("50000"), ["641.92822458211", "-4.330987e-14"])
+    .with_uncertainties(["1e-11", "1e-19"])
 
   // 30 years later.
   start = Seconds.parse_days("61000")
   Console.print(star.phase_at(start).to_decimal(10))  // 610088565082.7972911104
+  Console.print("give or take {star.doubt_at(start).to_decimal(3)}")  // give or take 0.055
 
   // A pulse that was timed to within 2 microseconds.
   pulse = star.arrival(Seconds.parse_days("61000.25"), uncertainty: Seconds.parse("2e-6"))
   if pulse.is_ambiguous {
-    Console.print("it could belong to either of two turns")
+    Console.print("it could belong to another turn")
   } else {
     Console.print("turn {pulse.turn}, {pulse.offset.to_fixed(9)} s")  // turn 610102430732, -0.000686741 s
+  }
+
+  // The doubt grows to half a turn in 97 years, and then the count is lost.
+  Console.print("kept for {star.count_kept_for() else 0} s")  // kept for 3063858403 s
+  late = star.arrival(Seconds.parse_days("100000"), uncertainty: Seconds.parse("2e-6"))
+  if late.possible_turns() is some(turns) {
+    Console.print("{turns.lowest} to {turns.highest}")  // 2773129526061 to 2773129526063
   }
 
   // Samples come in batches of any size.
@@ -30,6 +39,7 @@ fn main() {
   fold.add(samples[3..])
   profile = fold.profile()
   Console.print("{profile.sums} {profile.counts}")  // [78, 3, 1, 10] [2, 3, 1, 4]
+  Console.print("smear {fold.smear().to_decimal(15)}")  // smear 0.000000000000242
 }
 ```
 
@@ -40,20 +50,26 @@ demo/main.stet finds a faint pulsar in noise, and draws its profile: `stet build
 |-|-|
 | `Seconds.parse(text)`, `Seconds.parse_days(text)` | Read a time or a length of time, such as `64e-6`, `1.5D-3` or `55000.25`. |
 | `Model.new(epoch, rates, phase: "0")` | Makes the polynomial `phase + F0 t + F1 t²/2 + F2 t³/6 + …`, where t is the seconds since the epoch. |
+| `model.with_uncertainties(rates, phase: "0")` | Returns the model with these uncertainties, in place of any that it had. Each is the half-width of a hard interval, and any left out are 0. A star with every value in its interval is *allowed*. They change no reach, phase or profile. |
 | `model.phase_at(time)` | Returns the count of turns as a `Fixed`, which has `whole`, `fraction()`, `nearest()`, `residual()`, `to_float()` and `to_decimal(places)`. |
 | `model.reach()` | Says how many seconds from its epoch the model can be used before its count of turns might not fit. For the star above, that's 140 million years. |
-| `model.arrival(time, uncertainty)` | Returns the nearest `turn`, the `offset` from it in seconds (positive if late), the `phase_offset` in turns, and `is_ambiguous`. |
+| `model.arrival(time, uncertainty)` | Returns the nearest `turn`, the `offset` from it in seconds (positive if late), the `phase_offset` in turns, and `is_ambiguous`, which is true unless there's just one possible turn. The turn and the offsets follow the stated rates alone. |
+| `arrival.possible_turns()` | Returns the `lowest` and `highest` turn that any allowed star has within the arrival's uncertainty. It's none if that runs out of reach, if the doubt at either end is refused, or if an allowed star might stop. |
+| `model.doubt_at(time)` | Returns how many turns an allowed star can be from the stated one: `dPhase + dF0 t + dF1 t²/2 + …`, at t seconds before or after the epoch. A doubt of 2^41 turns or more is refused. |
+| `model.count_kept_for(limit: "0.5")` | Returns the greatest whole number of seconds from the epoch, within reach, at which the doubt is below `limit` turns, or none if there's none. The limit is above 0, and at most 0.5. |
 | `Fold.new(model, start, interval, bins)` | Starts a profile of 1 to 2^24 bins. Sample n is at `start + n * interval`. A fold takes about 56 bytes a bin, and each profile 24. |
 | `fold.add(samples)` | Folds the next samples, which are u8, i8, u16, i16 or i32. Scale and round floats first. |
 | `fold.skip(count)` | Passes over a gap. |
 | `fold.profile()` | Returns each bin's exact `sums` and `counts`, with `mean(bin)`. |
+| `fold.smear()` | Returns how many turns the pulse could have drifted, from the first sample folded to the last. That adds up how much each rate's term of the doubt varies, with t signed. |
 | `profile.merge(other)` | Adds another profile. To share out an observation, give every Fold the same `start`, and `skip` each to its own part. |
 | `fold.phases(first, count)` | Returns the stepped phases that decide those samples' bins. |
 
-A call that's refused fails with a `Problem`, and changes nothing. Times have to be at the barycenter already, since the package knows nothing of clocks, orbits or dispersion.
+A call that's refused fails with a `Problem`, and changes nothing. Too many uncertainties, too much doubt or a bad limit is a `DoubtProblem` instead. Times have to be at the barycenter already, since the package knows nothing of clocks, orbits or dispersion.
 
 ## Accuracy and speed
 - **Direct evaluation** of a model with n rates is within 2(n + 1) × 2^-128 turns of the exact polynomial. Times are rounded to 2^-128 s as they're read.
+- **A doubt or a smear** is never below its exact value, and is less than 2^-100 turns above it. Without uncertainties it's exactly 0.
 - **A stepped phase** is ahead of the direct one by between 0 and `step_bound`, which is 2^-32 turns, modulo a whole turn. It's never behind, so a sample that's exactly on a bin's edge goes into the bin that starts there.
 - **Stepping** takes only additions, and restarts from direct evaluation every 4,096 samples. It restarts sooner if F3 or a later rate would take it past the bound.
 - **A long fold** lays its samples out in rows that span nearly a whole number of turns, so that each column stays in one bin for many rows, and adds the rows with vector instructions. The few samples that come near a bin's edge are checked on their own, so each sample is still in the bin that its stepped phase names.
@@ -68,7 +84,8 @@ These times are for one core of a shared Intel Xeon, and can be twice as long wh
 | Folding for a model that has to restart every four samples | About 50 ns a sample |
 | `fold.profile()` | 5 to 50 µs, so don't call it after every small batch |
 | Reading a date or an uncertainty | 10 to 15 ns, or about 200 ns if it has far more digits than a word holds |
-| An arrival within 136 years of the epoch | 20 to 30 ns for two to five rates |
+| An arrival within 136 years of the epoch | 20 to 30 ns for two to five rates, or two to three times that if its uncertainty spans thousands of turns |
+| An arrival for a model with uncertainties | About 400 ns for two rates |
 
 To time it yourself: `stet build bench/main.stet -o tmp/bench && tmp/bench`. bench/candidates.stet times a check of 300 trial stars on 10 million samples, and then 3 million arrivals. That takes about 0.5 s, and under 1 MB besides the samples.
 
@@ -79,18 +96,23 @@ These hold for every input, and on every path, with the shortcuts included. They
 - **Reading.** A time is read to the nearest 2^-128 s, and is refused only if it isn't a number or doesn't fit. Each of a model's terms is the nearest to what its text says.
 - **Phases.** `phase_at` never overflows, and refuses just the times that are out of reach. Its answer is within the stated error of any polynomial whose terms round to the model's.
 - **Turn numbers.** `arrival` never overflows. It's refused just if the uncertainty is negative, the time is out of reach, or the star isn't turning forward by more than rounding could explain. Its turn is the nearest to the directly evaluated phase.
-- **Ambiguity.** If an arrival isn't flagged, then every time within its uncertainty is in reach, and has the same turn number. If it's flagged, then an end of the uncertainty is out of reach, or is in another turn or within 2^-64 of one, or the star was judged as possibly stopping. That this judgment isn't too cautious is only tested.
+- **The doubt.** No allowed star's exact phase is further from the stated star's than the doubt, going by the uncertainties as they're written. For up to 67 million rates, the doubt is less than 2^-100 above its exact value, and is given at any time in reach where that's under 2^40 turns. A new model's is exactly 0, and giving it uncertainties changes nothing else in it.
+- **Possible turns.** If an arrival has a range, then every time within its uncertainty is in reach, and every allowed star's exact turn is in the range at all of those times. The range's ends are the turns of the first phase less its doubt, and of the last plus its doubt, each moved outward by 2^-64. If there's no range, then an end is out of reach, or its doubt is refused, or an allowed star was judged as possibly stopping. That this judgment isn't too cautious is only tested.
+- **Ambiguity.** An arrival is flagged just if it has no range, or more than one turn in it.
+- **Keeping the count.** If `count_kept_for` accepts its limit, then the doubt that `doubt_at` gives is below the limit at every whole second up to the answer, and at no later one.
 - **Stepping.** A stepped phase is ahead of the direct one by between 0 and 2^-32 turns. Within a fold, it depends on nothing but the sample's number.
 - **Folding.** A new fold is empty. `add` puts each sample in the one bin that holds its stepped phase, so batches can't change a profile. Each bin's count and sum are exact, so none wraps, even in rows. `add` always ends.
+- **Smear.** Batches can't change a smear, and a `skip` or a refused batch leaves it as it was. Its value is only tested.
 - **Gaps and refusals.** `Fold.new` is refused just if the bins aren't from 1 to 2^24, the interval isn't above 0, or the start is out of reach. `add`, `skip` and `phases` are refused just if a sample is out of reach or can't be numbered, and then change nothing. `skip` changes no bin. `profile` returns the exact totals, and `merge` adds them exactly.
 
-Only the proofs of `phase_at` and `arrival` rule out a panic. Those of reading, stepping and folding are about calls that return. The claims are in the functions that they describe, and the longer arguments are in core/proofs/.
+Only the proofs of `phase_at`, `doubt_at`, `arrival` and `smear` rule out a panic. Those of reading, stepping and folding are about calls that return. The claims are in the functions that they describe, and the longer arguments are in core/proofs/.
 
 If a function of yours has a claim and calls this package, your release proves that call's claims again, which takes about a minute the first time.
 
 ## What's only tested
 - **Floats and printing:** an arrival's `offset` and `phase_offset`, `mean`, `to_float`, `to_decimal`, and that `fold.phases` is still within the bound once it's rounded to floats. Offsets are compared with big integers to 15 digits, for generated stars of up to 8 rates, and with the full evaluation, to the last bit.
-- **Setting up:** that `Model.new` accepts valid input and refuses an F0 that isn't above 0, that the reach is the longest power of two that has room, and which `Problem` most refusals give.
+- **The smear's accuracy,** against exact fractions, for generated stars on either side of the epoch and across it.
+- **Setting up:** which uncertainties and limits are accepted, that `Model.new` accepts valid input and refuses an F0 that isn't above 0, that the reach is the longest power of two that has room, and which `Problem` most refusals give.
 - **That the shortcuts are taken** for real stars. If they weren't, the answers would be right but slow.
 - **That a user can release a program.** test/readme.sh adds the package to an empty project, and releases and runs the example above. slow/users_claims.sh does that for a program with claims of its own on the main calls. The gate doesn't run it, so run it after changing a claim or a proof.
 - **The optimized build.** test/every_sample.sh folds 100 million samples of each of the five types, in long batches and in ragged ones, and compares every phase and profile with direct evaluation. test/full_size.sh checks the totals of two billion samples. test/candidates.sh checks that bench/candidates.stet gets the answers that it did before there were shortcuts.

@@ -64,8 +64,7 @@ fn check_bins(star: Star, batch: [i16]) {
   if fold.profile().sums != sums { fail WrongAnswer { what: "the bins of {star.name}" } }
 }
 
-fn time_arrivals(star: Star) {
-  model = star.model()
+fn time_arrivals(name: Str, model: Model) {
   uncertainty = Seconds.parse("1e-6")
   gap = Seconds.parse("1577.880123")  // A millionth of 50 years
   var time = model.epoch, ambiguous = 0
@@ -76,7 +75,7 @@ fn time_arrivals(star: Star) {
   }
 
   Console.print(
-    "{star.name}: {nanoseconds_each(started, arrival_count)} ns an arrival, {ambiguous} ambiguous"
+    "{name}: {nanoseconds_each(started, arrival_count)} ns an arrival, {ambiguous} ambiguous"
   )
 }
 
@@ -101,6 +100,7 @@ fn main() -> u8 {
     check_bins(star, batch[..20_000])
   }
 
-  time_arrivals(stars[0])
+  time_arrivals(stars[0].name, stars[0].model())
+  time_arrivals("with uncertainties", stars[0].model().with_uncertainties(["2e-11", "1e-19"]))
   0
 }

@@ -202,6 +202,7 @@ inline fn shared_turn(turn: Int, first: i128, last: i128) -> Int? {
   Int.of(i128(turn) + (first >> tick_bits))
 }
 
+// Finds the range from estimates of both ends, for an exact star that's known not to stop.
 fn Model.range_by_readings(self, elapsed: Fixed, spread: Fixed) -> TurnRange? {
   proved require @rises(elapsed.units(), spread.units()),
     @has_sure_ends(elapsed.units(), spread.units())

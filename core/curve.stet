@@ -185,9 +185,22 @@ proof fn change_is_bounded(coefficients: [Fixed], power: Int, near: Near) {
         + there * (near.to - near.x)
         + rounded_off(coefficients, power, near.to)
         - rounded_off(coefficients, power, near.x)
+    changes_add(
+      horner(coefficients, power, near.to) - horner(coefficients, power, near.x),
+      carried,
+      product_up(rest.slope, near.far) * near.spread + rounding,
+      there * (near.to - near.x),
+      rest.value * near.spread,
+    )
     prove bounds(coefficients, power, near.far).slope * near.spread
       == rest.value * near.spread + product_up(rest.slope, near.far) * near.spread
   }
+}
+
+proof fn changes_add(change: Int, carried: Int, most_carried: Int, added: Int, most_added: Int) {
+  require magnitude(carried) <= most_carried, magnitude(added) <= most_added
+  require magnitude(change * one() - (carried + added)) <= 2 * one()
+  claim magnitude(change) * one() <= most_carried + most_added + 2 * one()
 }
 
 // Multiplying by x shrinks a bound's main part, and doesn't add to its rounding.

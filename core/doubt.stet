@@ -251,6 +251,7 @@ pub fn Doubt.smear(self, first: Place, last: Place) -> Fixed? {
     @coefficients[0].sub(@odd_terms_at(near))
   }
 
+  // Each of the two is within 3 units a rate of its exact value.
   @value_at(far).sub(least).add(@units_per_rate(6))
 }
 
@@ -268,7 +269,7 @@ pub data Slowing { speed: Fixed, change: Fixed }
 
 // Returns that for the times within `spread` of `center`, which go out to `far`. It's none if
 // that's past the horizon, or doesn't fit.
-pub fn Doubt.slowing(self, center: Fraction, spread: Fraction, far: Fraction) -> Slowing? {
+internal fn Doubt.slowing(self, center: Fraction, spread: Fraction, far: Fraction) -> Slowing? {
   proved require far.units() == center.units() + spread.units()
   claim never panics
   claim if result is some(most) {

@@ -67,13 +67,38 @@ fn first_phases(fold: Fold) -> List<F64> {
   fold.phases(0, 3)
 }
 
+fn with_doubt(star: Model) -> Model {
+  claim if succeeds { result.epoch == star.epoch }
+
+  star.with_uncertainties(["1e-6"])
+}
+
+fn doubt_at_epoch(star: Model) -> Fixed {
+  claim never panics
+
+  star.doubt_at(star.epoch)
+}
+
+fn seconds_kept(star: Model) -> Int {
+  claim if succeeds { 0 <= result < star.reach() }
+
+  star.count_kept_for() else 0
+}
+
+fn smear_of(fold: Fold) -> Fixed {
+  claim never panics
+
+  fold.smear()
+}
+
 fn main() {
-  star = star_at(Seconds.parse_days("50000"), ["1"])
+  star = with_doubt(star_at(Seconds.parse_days("50000"), ["1"]))
   var fold = begin(star, "50001", "0.25")
   add_each_type(edit fold)
   pulse = number_pulse(star, Seconds.parse_days("50001"), Seconds.parse("0"))
   Console.print("{turns_at_epoch(star).whole} {pulse.turn}")
   Console.print("{doubled_profile(fold).sums} {first_phases(fold).size}")
+  Console.print("{doubt_at_epoch(star).whole} {seconds_kept(star)} {smear_of(fold).to_decimal(6)}")
 }
 END
 stet release
@@ -81,4 +106,5 @@ stet release
 printed=$(out/main)
 echo "$printed"
 test "$printed" = "0 86400
-[12, 4, 6, 8] 3"
+[12, 4, 6, 8] 3
+0 499999 0.000001"

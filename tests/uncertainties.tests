@@ -1,6 +1,6 @@
 // Uncertain rates, as a user of the package sees them.
 
-import pulsar { Arrival, Fixed, Fold, Model, Seconds }
+import pulsar { Arrival, Fixed, Fold, Model, Problem, Seconds }
 
 fn star(rates: [Str], uncertainties: [Str], phase: Str = "0") -> Model {
   Model.new(Seconds.parse("0"), rates).with_uncertainties(uncertainties, phase)
@@ -227,4 +227,20 @@ test "where the doubt is refused, samples are still folded, and one alone has no
   fold.add(samples(1))
   expect fold.smear() fails :too_much_doubt
   expect fold.profile().counts.sum() == 2
+}
+
+// This stops compiling if Problem gains a case.
+fn is_about_text(problem: Problem) -> Bool {
+  match problem {
+    :not_a_number(_) | :too_large(_) => true
+    :no_spin | :out_of_reach | :stopped | :negative_uncertainty => false
+    :bad_interval | :bad_bin_count(_) | :too_many_samples => false
+  }
+}
+
+test "a program from before there were uncertainties can match its failures and build its arrivals" {
+  epoch = Seconds.parse("0")
+  expect Model.new(epoch, ["abc"]) fails problem and is_about_text(problem)
+  expect Model.new(epoch, ["10"]).arrival(Seconds.parse("1"), Seconds.parse("0.01"))
+    == Arrival { turn: 10, offset: 0.0, phase_offset: 0.0, is_ambiguous: false }
 }
