@@ -74,9 +74,6 @@ pub fn Doubt.new(texts: [Str], scale: Int) -> Doubt fails Problem {
   // A binary search for a horizon where the terms fit, and beyond which they aren't needed.
   var next = no_stretch, too_far: i128 = no_stretch - 1
   while stretch != no_stretch and not ends_past_max(coefficients) {
-    invariant is_light(coefficients) and are_sizes(coefficients)
-    invariant are_terms(coefficients, widths, Horizon { scale, stretch: Int(stretch) })
-
     if next == too_far {
       panic("the furthest horizon that fits is far enough, up to 2^19 rates")
     }
@@ -180,9 +177,6 @@ fn scaled_widths(widths: [Numeral], scale: Int, stretch: Stretch) -> List<Fixed>
 
   var coefficients = List<Fixed>(), factorial = Nat.from_u64(1), turns = Fixed { whole: 0 }
   for power, width in widths {
-    invariant is_light(coefficients)
-      and are_sizes(coefficients)
-      and are_terms(coefficients, widths[..power], horizon)
     invariant turns.units() == weight_from(coefficients, 0)
       and factorial.value() == factorial_of(power - 1)
 
@@ -242,7 +236,6 @@ pub fn Doubt.smear(self, first: Place, last: Place) -> Fixed? {
   prove 0 <= @coefficients[0].units() < 1 << 190
   prove horner(@coefficients, 0, far.units()) < max_doubt * (1 << 128)
   proof is_never_negative(@coefficients, 0, near.units())
-  prove horner(@coefficients, 0, near.units()) < max_doubt * (1 << 128)
 
   // Across the epoch, an even term's least value is 0, and an odd term's is on the other side of 0.
   least = if first.is_before == last.is_before {
@@ -329,7 +322,6 @@ fn Doubt.stretched(self, number: Fraction, plus: u64 = 0) -> Fraction? {
 
   whole = u64(@stretch >> 64)
   rest = shifted_product(u64.wrap(@stretch), number, Fraction { high: 0, middle: 0, low: 0 })
-  prove Int(@stretch) == Int(whole) * (1 << 64) + Int(u64.wrap(@stretch))
   prove @x_of(number.units()) == Int(whole) * number.units() + rest.units()
   (first_carry, low) = multiply_add(whole, number.low, rest.low, plus)
   (second_carry, middle) = multiply_add(whole, number.middle, rest.middle, first_carry)

@@ -120,6 +120,7 @@ pub fn Model.count_kept_for(self, limit: Str = "0.5") -> Int? fails Problem | Do
   }
 
   prove every seconds in 0..@reach() { @is_below(seconds, turns) == (seconds <= kept) } by {
+    // The last second that's kept settles those before it, and the first that's lost those after.
     if seconds <= kept {
       @was_below(seconds, kept, turns)
     } else {
@@ -138,8 +139,6 @@ proof fn Model.was_below(self, earlier: Int, later: Int, limit: Fixed) {
   require 0 <= earlier <= later
   claim if @is_below(later, limit) { @is_below(earlier, limit) }
 
-  places_keep_order(0, earlier * (1 << 128), @scale)
-  places_keep_order(earlier * (1 << 128), later * (1 << 128), @scale)
   @doubt.never_falls(@distance(earlier * (1 << 128)), @distance(later * (1 << 128)))
 }
 

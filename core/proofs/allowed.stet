@@ -67,12 +67,6 @@ pub proof fn Doubt.is_near_furthest(self, gap: Exact, texts: [Str], scale: Int) 
   spec x = min(@x_of(gap.x), one() - 1)
   @is_near_from(gap, 0, x)
   prove @unit_from(gap, 0) == gap.unit() and at_reach(0) == 1
-  prove turns - 2 * gap.terms.size <= horner(@coefficients, 0, x)
-  factor_cancels(
-    turns - 3 * gap.terms.size,
-    horner(@coefficients, 0, x) - gap.terms.size,
-    gap.unit(),
-  )
 }
 
 // A term at the reach times `at_reach` compares with one at the horizon times `at_horizon`.
@@ -128,15 +122,6 @@ proof fn rounds_up_across(term: Ratio, limit: Ratio, factor: Ratio, units: Int) 
   }
 
   factor_cancels(magnitude(term.above) * limit.below, limit.above * term.below, factor.above)
-  factor_cancels(limit.above * factor.above, units * limit.below * factor.below, term.below)
-  factor_cancels(
-    magnitude(term.above) * factor.above,
-    units * factor.below * term.below,
-    limit.below,
-  )
-  factor_cancels(limit.above * term.below, term.above * limit.below, factor.above)
-  factor_cancels((units - 1) * limit.below * factor.below, limit.above * factor.above, term.below)
-  factor_cancels((units - 1) * factor.below * term.below, term.above * factor.above, limit.below)
 }
 
 proof fn Doubt.covers_from(self, gap: Exact, power: Int) {
@@ -176,7 +161,6 @@ proof fn Doubt.covers_from(self, gap: Exact, power: Int) {
     }
 
     factor_cancels((x + 1) * (rest + spare), next * one(), unit)
-    prove @covers_term(gap, power)
     factor_cancels(
       magnitude(gap.terms[power]) * at_reach(power),
       units_of(@coefficients, power) * (@at_horizon(power) * gap.divisor),
@@ -227,7 +211,6 @@ proof fn Doubt.is_near_from(self, gap: Exact, power: Int, x: Int) {
     }
 
     factor_cancels((rounded_product(rest, x) - spare) * one(), x * (rest - spare), unit)
-    prove @is_near_term(gap, power)
     factor_cancels(
       (units_of(@coefficients, power) - 1) * (@at_horizon(power) * gap.divisor),
       gap.terms[power] * at_reach(power),

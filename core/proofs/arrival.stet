@@ -86,24 +86,9 @@ proof fn Model.doubt_keeps_pace(self, center: Int, spread: Int, pace: Int, from:
   claim (magnitude(@doubt_units(to) - @doubt_units(from)) - (1 << 60)) * curve.one()
     <= pace * length
 
-  places_keep_order(center - spread, from, @scale)
-  places_keep_order(from, to, @scale)
-  places_keep_order(to, center + spread, @scale)
-  places_add(center, spread, @scale)
   spec near = min(@distance(from), @distance(to))
   spec far = max(@distance(from), @distance(to))
   @doubt.growth_is_bounded(@distance(center), of_reach(spread, @scale), pace, near, far)
-  product_is_bounded(pace, pace, far - near, length)
-}
-
-proof fn places_keep_order(earlier: Int, later: Int, scale: Scale) {
-  require earlier <= later
-  claim of_reach(earlier, scale) <= of_reach(later, scale)
-}
-
-proof fn places_add(center: Int, spread: Int, scale: Scale) {
-  claim of_reach(center - spread, scale) == of_reach(center, scale) - of_reach(spread, scale)
-  claim of_reach(center + spread, scale) == of_reach(center, scale) + of_reach(spread, scale)
 }
 
 proof fn Model.stays_between_ends(self, range: TurnRange, center: Int, spread: Int, time: Int) {
@@ -112,8 +97,6 @@ proof fn Model.stays_between_ends(self, range: TurnRange, center: Int, spread: I
 
   @never_falls(center, spread, center - spread, time)
   @never_falls(center, spread, time, center + spread)
-  places_keep_order(center - spread, time, @scale)
-  places_keep_order(time, center + spread, @scale)
   @doubt.never_falls(@distance(time), max(@distance(center - spread), @distance(center + spread)))
 }
 
@@ -122,8 +105,6 @@ proof fn Model.range_holds_throughout(self, range: TurnRange, center: Int, sprea
   claim range.has_phase(@phase(center))
   claim every time: Seconds {
     if magnitude(@since_epoch(time) - center) <= spread { @is_within(range, @since_epoch(time)) }
-  } by {
-    @stays_between_ends(range, center, spread, @since_epoch(time))
   }
 
   @stays_between_ends(range, center, spread, center)
@@ -161,6 +142,8 @@ proof fn Model.tangent_has_bend(self, center: Int, spread: Int, tangent: Tangent
   product_is_bounded(each_second, most * curve.one(), spread, in_units(tangent.ticks + 1))
   @is_short_of_one(center - spread)
   @is_short_of_one(center + spread)
+
+  // The tangent is only used for a model with no uncertainties.
   @doubt.zero_never_grows(@distance(center), of_reach(spread, @scale))
 }
 
@@ -221,9 +204,6 @@ proof fn Model.tangent_bounds_ends(self, center: Int, spread: Int, tangent: Tang
   claim in_units(tangent.least) <= after <= in_units(tangent.most)
 
   @tangent_has_bend(center, spread, tangent)
-  @rises_with_its_tangent(center, spread, tangent.bend())
-  @is_short_of_one(center - spread)
-  @is_short_of_one(center + spread)
-  @tangent_bounds_half(center, spread, tangent, center - spread)
-  @tangent_bounds_half(center, spread, tangent, center)
+  @tangent_bounds_half(center, spread, tangent, center - spread)  // The half before
+  @tangent_bounds_half(center, spread, tangent, center)           // The half after
 }

@@ -7,11 +7,7 @@ proof fn is_never_negative(coefficients: [Fixed], power: Int, x: Int) {
   decreases coefficients.size - power
   claim horner(coefficients, power, x) >= 0 and horner_slope(coefficients, power, x) >= 0
 
-  if 0 <= power < coefficients.size {
-    is_never_negative(coefficients, power + 1, x)
-    product_is_bounded(0, horner(coefficients, power + 1, x), 0, x)
-    product_is_bounded(0, horner_slope(coefficients, power + 1, x), 0, x)
-  }
+  if 0 <= power < coefficients.size { is_never_negative(coefficients, power + 1, x) }
 }
 
 proof fn rises_with_x(coefficients: [Fixed], power: Int, x: Int, larger: Int) {
@@ -19,15 +15,8 @@ proof fn rises_with_x(coefficients: [Fixed], power: Int, x: Int, larger: Int) {
   decreases coefficients.size - power
   claim 0 <= horner(coefficients, power, x) <= horner(coefficients, power, larger)
 
-  is_never_negative(coefficients, power, x)
   if 0 <= power < coefficients.size {
     rises_with_x(coefficients, power + 1, x, larger)
-    product_is_bounded(
-      horner(coefficients, power + 1, x),
-      horner(coefficients, power + 1, larger),
-      x,
-      larger,
-    )
     products_keep_order(
       horner(coefficients, power + 1, x),
       x,
@@ -46,7 +35,6 @@ pub proof fn Doubt.never_falls(self, near: Int, far: Int) {
   require 0 <= near <= far
   claim 0 <= @turns(near) <= @turns(far) and if @sees(far) { @sees(near) }
 
-  product_is_bounded(near, far, Int(@stretch), Int(@stretch))
   rises_with_x(@coefficients, 0, @x_of(near), @x_of(far))
 }
 
@@ -95,8 +83,6 @@ pub proof fn Doubt.growth_is_bounded(
 
   claim pace >= 0 and (growth - (1 << 60)) * one() <= pace * (to - from)
 
-  product_is_bounded(0, pace, 0, to - from)
-  prove if @coefficients.size == 1 { growth == 0 }
   prove every bend: Bend {
     if @has_pace(center, spread, pace, bend) { (growth - (1 << 60)) * one() <= pace * (to - from) }
   } by {
@@ -121,10 +107,6 @@ proof fn Doubt.bend_bounds_growth(self, near: Near, pace: Int) {
     to: @x_of(near.to),
   }
 
-  factor_cancels(0, near.x, Int(@stretch))
-  factor_cancels(near.x - near.spread, near.from, Int(@stretch))
-  factor_cancels(near.from, near.to, Int(@stretch))
-  factor_cancels(near.to, near.x + near.spread, Int(@stretch))
   follows_tangent(@coefficients, stretched)
 
   spec slope = horner_slope(@coefficients, 0, stretched.x)
@@ -140,5 +122,4 @@ proof fn stretch_cancels(a: Int, stretched_a: Int, stretched_b: Int, b: Int, str
   claim a * stretched_b <= stretched_a * b
 
   prove a * stretched_b * (1 << 64) <= a * b * stretch
-  prove a * b * stretch <= stretched_a * b * (1 << 64)
 }
