@@ -43,3 +43,15 @@ pub DoubtProblem is Shown {
     }
   }
 }
+
+// Why a batch's time names no sample. These aren't cases of Problem, for the same reason.
+pub type TimeProblem = before_start | between_samples
+
+pub TimeProblem is Shown {
+  fn text(self) -> Text {
+    match self {
+      :before_start => "the time is more than a quarter of an interval before the fold's start"
+      :between_samples => "the time isn't within a quarter of an interval of any sample's"
+    }
+  }
+}

@@ -24,7 +24,7 @@ import ./positions {
   position_ignores_turns, remainder_is_unique, sub_positions, turns_in, whole_turn, wrapped,
   wrapped_sum,
 }
-import ./problem { Problem }
+import ./problem { Problem, TimeProblem }
 import ./seconds { Seconds }
 import ./tables {
   Smooth, Table, fourth_difference, fourth_power, fourth_powers_rise, rounding_grows,
@@ -172,6 +172,23 @@ pub fn Stepper.check_range(self, first: Int, count: Int) fails Problem {
 
   end = first.checked_add(count) else fail :too_many_samples
   if end > @samples_in_reach { fail :out_of_reach }
+}
+
+// Returns the number of the sample that's within a quarter of an interval of `time`, and fails
+// unless that sample can be stepped. The time itself may be anywhere, so this uses big integers.
+pub fn Stepper.sample_at(self, time: Seconds) -> Int fails Problem | TimeProblem {
+  since_start = time.value.to_units().sub(@model.epoch.value.to_units()).sub(@start.to_units())
+  interval = @interval.to_units()
+
+  // In quarters of a unit, sample n is named from 4n - 1 intervals after the start, to 4n + 1.
+  named = since_start.mul_int(4).add(interval).div_rem_floor(interval.mul_int(4))
+    else panic("the interval is above 0")
+  if named.quotient.sign() < 0 { fail TimeProblem.before_start }
+  if named.remainder.compare(interval.mul_int(2)) > 0 { fail TimeProblem.between_samples }
+  if named.quotient.to_int() is some(sample) and sample < @samples_in_reach { return sample }
+
+  // The refusal names whichever ran out first, the reach or the numbers.
+  fail if @samples_in_reach < Int.max_value() { Problem.out_of_reach } else { :too_many_samples }
 }
 
 // Returns the stepped phases of the `count` samples from number `first` on, each from 0 up to 1.
