@@ -38,6 +38,9 @@ pub type Problem = problem.Problem
 // Why a call about uncertain rates was refused, if that isn't a Problem.
 pub type DoubtProblem = problem.DoubtProblem
 
+// Why a batch's time names no sample.
+pub type TimeProblem = problem.TimeProblem
+
 // A stepped phase is ahead of the directly evaluated one by between 0 and this many turns: 2^-32.
 pub const step_bound = stepper.step_bound
 

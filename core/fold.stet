@@ -5,7 +5,7 @@ part proofs/fold
 import ./entries { Entry, Measure, one_more, total_of }
 import ./fixed { Fixed }
 import ./model { Model }
-import ./problem { DoubtProblem, Problem }
+import ./problem { DoubtProblem, Problem, TimeProblem }
 import ./rows { Layout, Rows }
 import ./seconds { Seconds }
 import ./stepper { Stepper, block_size }
@@ -37,7 +37,7 @@ pub type Fold {
       and rows.has_room()
   }
 
-// The numbers of the first and the last sample that were folded.
+// The numbers of the earliest and the latest sample that were folded, in whatever order they came.
 data Span { first: Int, last: Int }
 
 // The bins of the last block that was stepped, kept for a batch that ends partway through it.
@@ -106,8 +106,8 @@ spec fn Fold.has_spanned(self, before: Fold, count: Int) -> Bool {
       @folded == before.folded
     } else {
       @folded is some(span)
-        and span.first == (before.folded?.first else before.next_sample)
-        and span.last == @next_sample - 1
+        and span.first == min(before.next_sample, before.folded?.first else before.next_sample)
+        and span.last == max(@next_sample - 1, before.folded?.last else (@next_sample - 1))
     }
 }
 
@@ -169,14 +169,23 @@ pub fn Fold.add<T: Sample>(edit self, samples: [T]) fails Problem {
   }
 
   if not samples.is_empty() {
-    @folded = Span {
-      first: @folded?.first else (@next_sample - samples.size),
-      last: @next_sample - 1,
-    }
+    batch = Span { first: @next_sample - samples.size, last: @next_sample - 1 }
+    earlier = @folded else batch
+    @folded = Span { first: min(earlier.first, batch.first), last: max(earlier.last, batch.last) }
   }
 
   proof @gains_each_once(old self, samples, :count)
   proof @gains_each_once(old self, samples, :sum)
+}
+
+// Folds a batch from the sample that `time` names, which is the one within a quarter of an interval
+// of it. That may be before the next sample, and samples that are given twice are counted twice.
+// The fold carries on from the end of the batch, or if this fails, stays as it was.
+pub fn Fold.add_at<T: Sample>(edit self, time: Seconds, samples: [T]) fails Problem | TimeProblem {
+  first = @stepper.sample_at(time)
+  @stepper.check_range(first, samples.size)
+  @move_to(first)
+  @add(samples)
 }
 
 // Folds samples up to the end of a block, and returns how many.
@@ -314,8 +323,13 @@ pub fn Fold.skip(edit self, count: Int) fails Problem {
   }
 
   @stepper.check_range(@next_sample, count)
-  if count > 0 { @end_rows() }
-  @next_sample += count
+  @move_to(@next_sample + count)
+}
+
+// Makes this sample the next one. Rows can only carry on from where they are.
+fn Fold.move_to(edit self, sample: Int) {
+  if sample != @next_sample { @end_rows() }
+  @next_sample = sample
 }
 
 // Returns the profile of the samples so far. More can be added afterward. It may have to add up a
@@ -331,8 +345,8 @@ pub fn Fold.profile(self) -> Profile {
   profile
 }
 
-// Returns how many turns the rates' uncertainties could have moved the pulse, from the first sample
-// that was folded to the last. It's as accurate as the doubt.
+// Returns how many turns the rates' uncertainties could have moved the pulse, from the earliest
+// sample that was folded to the latest. It's as accurate as the doubt.
 pub fn Fold.smear(self) -> Fixed fails DoubtProblem {
   claim never panics
 

@@ -142,3 +142,37 @@ test "no sample is lost or wrapped when rows restart at a limit" {
   expect fold.profile()
     == Profile { sums: List.filled(bins, i128(65_535) * count), counts: List.filled(bins, count) }
 }
+
+// Says that two folds have the same answers, and will go on in the same way.
+fn Fold.is_like(self, other: Fold) -> Bool {
+  @profile() == other.profile()
+    and (@next_sample, @folded) == (other.next_sample, other.folded)
+    and (@rows is none, @samples_to_wait) == (other.rows is none, other.samples_to_wait)
+}
+
+test "a batch's time leaves the fold as a skip would, and so keeps rows if there's no gap" {
+  var timed = fold_for(["641.92822458211"], "0", "64e-6", 128)
+  timed.skip(1_000_000)
+  timed.add(recording)
+  expect timed.rows is not none
+
+  var skipped = copy timed
+  (gap, batch) = (each(0, 1, 4096, 1 << 50), recording[..each(0, 1, 20_000)])
+  timed.add_at(Seconds.parse("{64 * (timed.next_sample + gap)}e-6"), batch)
+  skipped.skip(gap)
+  skipped.add(batch)
+  expect timed.is_like(skipped)
+}
+
+test "a refused batch leaves the fold as it was, with its rows" {
+  var fold = fold_for(["716.123"], "4503599627370000", "64e-6", 100)
+  fold.skip(1_000_000)
+  fold.add(recording)
+  expect fold.rows is not none
+
+  // The reach ends 496 s after the start.
+  before = copy fold
+  time = each("0", "4503599627370000.000032", "4503599627370495", "4503599627370497")
+  expect fold.add_at(Seconds.parse(time), recording) fails
+  expect fold.is_like(before)
+}

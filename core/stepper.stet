@@ -187,8 +187,9 @@ pub fn Stepper.sample_at(self, time: Seconds) -> Int fails Problem | TimeProblem
   if named.remainder.compare(interval.mul_int(2)) > 0 { fail TimeProblem.between_samples }
   if named.quotient.to_int() is some(sample) and sample < @samples_in_reach { return sample }
 
-  // The refusal names whichever ran out first, the reach or the numbers.
-  fail if @samples_in_reach < Int.max_value() { Problem.out_of_reach } else { :too_many_samples }
+  elapsed = Fixed.from_units(@start.to_units().add(interval.mul(named.quotient)))
+  if elapsed is some(seconds) and @model.reaches(seconds) { fail Problem.too_many_samples }
+  fail Problem.out_of_reach
 }
 
 // Returns the stepped phases of the `count` samples from number `first` on, each from 0 up to 1.

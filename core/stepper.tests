@@ -219,6 +219,7 @@ test "a time names no sample past the last that can be numbered" {
   expect stepper.sample_at(Seconds.parse("1152921504606846975.75")) == Int.max_value() - 1
   time = each("1152921504606846975.875", "1152921504606846976", "2305843009213693951")
   expect stepper.sample_at(Seconds.parse(time)) fails :too_many_samples
+  expect stepper.sample_at(Seconds.parse("2305843009213693952")) fails :out_of_reach
 }
 
 test "a time that's further from the epoch than fixed point holds is refused" {

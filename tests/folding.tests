@@ -40,6 +40,16 @@ fn add_as(edit fold: Fold, samples: [i32], kind: SampleType) {
   }
 }
 
+fn add_as_at(edit fold: Fold, time: Seconds, samples: [i32], kind: SampleType) {
+  match kind {
+    :as_u8 => fold.add_at(time, samples.map(sample => u8(sample)))
+    :as_i8 => fold.add_at(time, samples.map(sample => i8(sample)))
+    :as_u16 => fold.add_at(time, samples.map(sample => u16(sample)))
+    :as_i16 => fold.add_at(time, samples.map(sample => i16(sample)))
+    :as_i32 => fold.add_at(time, samples)
+  }
+}
+
 fn empty_profile(bins: Size) -> Profile {
   Profile { sums: List.filled(bins, i128(0)), counts: List.filled(bins, 0) }
 }
@@ -54,7 +64,8 @@ fn plain_add(edit profile: Profile, sample_number: Int, sample: i32) {
 }
 
 type BatchSize = Int where 0 <= it <= 5000
-type Step = add(BatchSize, SampleType) | skip(u16)
+type Slip = Int where -249 <= it <= 249  // How many microseconds a batch's time is off by
+type Step = add(BatchSize, SampleType) | skip(u16) | add_at(u16, Slip, BatchSize, SampleType)
 type Steps = List<Step> where it.size <= 6
 
 test "a fold agrees with the plain version" (steps: Steps, extra_bins: u8) {
@@ -73,6 +84,12 @@ test "a fold agrees with the plain version" (steps: Steps, extra_bins: u8) {
       :skip(count) => {
         fold.skip(count)
         next += count
+      }
+      :add_at(first, slip, count, kind) => {
+        samples = noise(count, kind)
+        add_as_at(edit fold, Seconds.parse("{1000 * Int(first) + slip}e-6"), samples, kind)
+        for i, sample in samples { plain_add(edit expected, first + i, sample) }
+        next = first + count
       }
     }
 
