@@ -100,14 +100,19 @@ spec fn Fold.has_folded<T: Sample>(self, before: Fold, samples: [T]) -> Bool {
 
 // Says that the span has grown to take in the next `count` samples.
 spec fn Fold.has_spanned(self, before: Fold, count: Int) -> Bool {
+  @has_spanned_from(before, before.next_sample, count)
+}
+
+spec fn Fold.has_spanned_from(self, before: Fold, first: Int, count: Int) -> Bool {
+  last = first + count - 1
   identical(@stepper, before.stepper)
-    and @next_sample == before.next_sample + count
+    and @next_sample == first + count
     and if count == 0 {
       @folded == before.folded
     } else {
       @folded is some(span)
-        and span.first == min(before.next_sample, before.folded?.first else before.next_sample)
-        and span.last == max(@next_sample - 1, before.folded?.last else (@next_sample - 1))
+        and span.first == min(first, before.folded?.first else first)
+        and span.last == max(last, before.folded?.last else last)
     }
 }
 
@@ -182,9 +187,36 @@ pub fn Fold.add<T: Sample>(edit self, samples: [T]) fails Problem {
 // of it. That may be before the next sample, and samples that are given twice are counted twice.
 // The fold carries on from the end of the batch, or if this fails, stays as it was.
 pub fn Fold.add_at<T: Sample>(edit self, time: Seconds, samples: [T]) fails Problem | TimeProblem {
+  claim terminates
+  claim if succeeds {
+    named = @next_sample - samples.size
+    @stepper.names(time, named)
+      and 0 <= named < @stepper.samples_in_reach
+      and @next_sample <= @stepper.samples_in_reach
+      and @has_gained(old self, stepped_entries(@stepper, named, samples))
+      and @has_spanned_from(old self, named, samples.size)
+  } else {
+    identical(self, old self)
+  }
+
+  claim every sample in 0..@stepper.samples_in_reach {
+    if @stepper.names(time, sample) and sample + samples.size <= @stepper.samples_in_reach {
+      succeeds and @next_sample == sample + samples.size
+    }
+  }
+
+  // The harm: a sample is lost, or is counted twice.
+  claim if succeeds {
+    @in_all_bins(:count) == (old self).in_all_bins(:count) + samples.size
+      and @in_all_bins(:sum)
+        == (old self).in_all_bins(:sum) + samples.sum(sample => Int(sample.widened()))
+  }
+
   first = @stepper.sample_at(time)
   @stepper.check_range(first, samples.size)
   @move_to(first)
+  proof @first_bins_gain(old self, [], @stepper.bins, :count)
+  proof @first_bins_gain(old self, [], @stepper.bins, :sum)
   @add(samples)
 }
 
@@ -328,6 +360,8 @@ pub fn Fold.skip(edit self, count: Int) fails Problem {
 
 // Makes this sample the next one. Rows can only carry on from where they are.
 fn Fold.move_to(edit self, sample: Int) {
+  claim @next_sample == sample and @folded == old @folded and @has_gained(old self, [])
+
   if sample != @next_sample { @end_rows() }
   @next_sample = sample
 }
@@ -369,6 +403,23 @@ internal proof fn Fold.batches_keep_smear(
   require middle.has_spanned(self, sizes.0), split.has_spanned(middle, sizes.1)
   claim split.has_spanned(self, sizes.0 + sizes.1) and split.folded == whole.folded
   claim (split.smear() catch _ { none }) == (whole.smear() catch _ { none })
+}
+
+// Two batches with times leave the same span, and so the same smear, in either order. Each is given
+// as the number of its first sample, and its size.
+internal proof fn Fold.order_keeps_smear(
+  self,
+  a: (Int, Size),
+  b: (Int, Size),
+  after_a: Fold,
+  after_ab: Fold,
+  after_b: Fold,
+  after_ba: Fold,
+) {
+  require after_a.has_spanned_from(self, a.0, a.1), after_ab.has_spanned_from(after_a, b.0, b.1)
+  require after_b.has_spanned_from(self, b.0, b.1), after_ba.has_spanned_from(after_b, a.0, a.1)
+  claim after_ab.folded == after_ba.folded
+  claim (after_ab.smear() catch _ { none }) == (after_ba.smear() catch _ { none })
 }
 
 // Returns the stepped phases, from 0 up to 1, that decide the bins of the `count` samples from

@@ -15,6 +15,7 @@
 
 part proofs/stepper
 
+import big { Integer }
 import ./differences { Order }
 import ./fixed { Fixed }
 import ./model { Model }
@@ -174,16 +175,34 @@ pub fn Stepper.check_range(self, first: Int, count: Int) fails Problem {
   if end > @samples_in_reach { fail :out_of_reach }
 }
 
+// Says that a time is within a quarter of an interval of a sample's, ends included.
+pub spec fn Stepper.names(self, time: Seconds, sample: Int) -> Bool {
+  4 * magnitude(@model.since_epoch(time) - @time_of(sample)) <= @interval.units()
+}
+
 // Returns the number of the sample that's within a quarter of an interval of `time`, and fails
 // unless that sample can be stepped. The time itself may be anywhere, so this uses big integers.
 pub fn Stepper.sample_at(self, time: Seconds) -> Int fails Problem | TimeProblem {
+  claim terminates
+  claim if succeeds { 0 <= result < @samples_in_reach and @names(time, result) }
+  claim every sample in 0..@samples_in_reach {
+    if @names(time, sample) { succeeds and result == sample }
+  }
+
   since_start = time.value.to_units().sub(@model.epoch.value.to_units()).sub(@start.to_units())
   interval = @interval.to_units()
 
   // In quarters of a unit, sample n is named from 4n - 1 intervals after the start, to 4n + 1.
   named = since_start.mul_int(4).add(interval).div_rem_floor(interval.mul_int(4))
     else panic("the interval is above 0")
-  if named.quotient.sign() < 0 { fail TimeProblem.before_start }
+  prove every sample in 0..@samples_in_reach {
+    @names(time, sample)
+      == (sample == named.quotient.value() and named.remainder.value() <= 2 * interval.value())
+  } by {
+    @names_the_quotient(time, named.quotient.value(), named.remainder.value(), sample)
+  }
+
+  if named.quotient.compare(Integer.from_int(0)) < 0 { fail TimeProblem.before_start }
   if named.remainder.compare(interval.mul_int(2)) > 0 { fail TimeProblem.between_samples }
   if named.quotient.to_int() is some(sample) and sample < @samples_in_reach { return sample }
 

@@ -76,3 +76,22 @@ proof fn bins_share_out(entries: [Entry], bins: Int, measure: Measure) {
   require every entry in entries { 0 <= entry.bin < bins }
   claim total_below(entries, bins, measure) == entries.sum(entry => measure.of(entry.sample))
 }
+
+// After a gap, giving a batch's time leaves a fold just as skipping the gap and adding it would.
+internal fn Fold.time_is_a_skip<T: Sample>(
+  self,
+  time: Seconds,
+  gap: Int,
+  samples: [T],
+) -> ProofOnly<Bool> {
+  require gap >= 0
+  proved require @stepper.names(time, @next_sample + gap)
+  proved require @next_sample + gap + max(samples.size, 1) <= @stepper.samples_in_reach
+  claim succeeds and result
+
+  var timed = copy self, skipped = copy self
+  timed.add_at(time, samples)
+  skipped.skip(gap)
+  skipped.add(samples)
+  proof_only(identical(timed, skipped))
+}
