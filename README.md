@@ -40,6 +40,10 @@ fn main() {
   profile = fold.profile()
   Console.print("{profile.sums} {profile.counts}")  // [78, 3, 1, 10] [2, 3, 1, 4]
   Console.print("smear {fold.smear().to_decimal(15)}")  // smear 0.000000000000242
+
+  // The next file starts an hour later, and its header has rounded that date.
+  fold.add_at(Seconds.parse_days("61000.041666666667"), samples)
+  Console.print("next is sample {fold.next_sample}")  // next is sample 14062510
 }
 ```
 
@@ -59,13 +63,14 @@ demo/main.stet finds a faint pulsar in noise, and draws its profile: `stet build
 | `model.count_kept_for(limit: "0.5")` | Returns the greatest whole number of seconds from the epoch, within reach, at which the doubt is below `limit` turns, or none if there's none. The limit is above 0, and at most 0.5. |
 | `Fold.new(model, start, interval, bins)` | Starts a profile of 1 to 2^24 bins. Sample n is at `start + n * interval`. A fold takes about 56 bytes a bin, and each profile 24. |
 | `fold.add(samples)` | Folds the next samples, which are u8, i8, u16, i16 or i32. Scale and round floats first. |
+| `fold.add_at(time, samples)` | Folds a batch from the sample that `time` names, and carries on from its end. A time names the sample that's within a quarter of an interval of it, and the phases are still the samples' own. Batches can come in any order, but **samples that are given twice are counted twice**. An empty batch just makes the named sample the next one. |
 | `fold.skip(count)` | Passes over a gap. |
 | `fold.profile()` | Returns each bin's exact `sums` and `counts`, with `mean(bin)`. |
-| `fold.smear()` | Returns how many turns the pulse could have drifted, from the first sample folded to the last. That adds up how much each rate's term of the doubt varies, with t signed. |
+| `fold.smear()` | Returns how many turns the pulse could have drifted, from the earliest sample folded to the latest. That adds up how much each rate's term of the doubt varies, with t signed. |
 | `profile.merge(other)` | Adds another profile. To share out an observation, give every Fold the same `start`, and `skip` each to its own part. |
 | `fold.phases(first, count)` | Returns the stepped phases that decide those samples' bins. |
 
-A call that's refused fails with a `Problem`, and changes nothing. Too many uncertainties, too much doubt or a bad limit is a `DoubtProblem` instead. Times have to be at the barycenter already, since the package knows nothing of clocks, orbits or dispersion.
+A call that's refused fails with a `Problem`, and changes nothing. Too many uncertainties, too much doubt or a bad limit is a `DoubtProblem` instead, and a time that names no sample is a `TimeProblem`. Times have to be at the barycenter already, since the package knows nothing of clocks, orbits or dispersion.
 
 ## Accuracy and speed
 - **Direct evaluation** of a model with n rates is within 2(n + 1) × 2^-128 turns of the exact polynomial. Times are rounded to 2^-128 s as they're read.
@@ -82,6 +87,7 @@ These times are for one core of a shared Intel Xeon, and can be twice as long wh
 | Folding a long observation of 8-bit or 16-bit samples into up to 1,024 bins | About 0.1 ns a sample, which is near the speed of reading them from memory |
 | Folding i32 samples, fewer than about 30,000 between gaps, or a star in a tight orbit | About 1 ns a sample |
 | Folding for a model that has to restart every four samples | About 50 ns a sample |
+| Finding the sample that a batch's time names | About 500 ns, however long the gap |
 | `fold.profile()` | 5 to 50 µs, so don't call it after every small batch |
 | Reading a date or an uncertainty | 10 to 15 ns, or about 200 ns if it has far more digits than a word holds |
 | An arrival within 136 years of the epoch | 20 to 30 ns for two to five rates, or two to three times that if its uncertainty spans thousands of turns |
@@ -102,7 +108,8 @@ These hold for every input, and on every path, with the shortcuts included. They
 - **Keeping the count.** If `count_kept_for` accepts its limit, then the doubt that `doubt_at` gives is below the limit at every whole second up to the answer, and at no later one.
 - **Stepping.** A stepped phase is ahead of the direct one by between 0 and 2^-32 turns. Within a fold, it depends on nothing but the sample's number.
 - **Folding.** A new fold is empty. `add` puts each sample in the one bin that holds its stepped phase, so batches can't change a profile. Each bin's count and sum are exact, so none wraps, even in rows. `add` always ends.
-- **Smear.** Batches can't change a smear, and a `skip` or a refused batch leaves it as it was. Its value is only tested.
+- **A batch's time.** `add_at` is accepted just if its time is within a quarter of an interval of a sample's, and that sample and the whole batch are in reach and can be numbered. It then folds each sample once, as `add` does, from that one on. After a gap, it leaves the fold exactly as `skip` and `add` would. A refused batch changes nothing.
+- **Smear.** Batches can't change a smear, and nor can swapping two that have times. A `skip`, an empty batch or a refused one leaves it as it was. Its value is only tested.
 - **Gaps and refusals.** `Fold.new` is refused just if the bins aren't from 1 to 2^24, the interval isn't above 0, or the start is out of reach. `add`, `skip` and `phases` are refused just if a sample is out of reach or can't be numbered, and then change nothing. `skip` changes no bin. `profile` returns the exact totals, and `merge` adds them exactly.
 
 Only the proofs of `phase_at`, `doubt_at`, `arrival` and `smear` rule out a panic. Those of reading, stepping and folding are about calls that return. The claims are in the functions that they describe, and the longer arguments are in core/proofs/.
@@ -112,7 +119,7 @@ If a function of yours has a claim and calls this package, your release proves t
 ## What's only tested
 - **Floats and printing:** an arrival's `offset` and `phase_offset`, `mean`, `to_float`, `to_decimal`, and that `fold.phases` is still within the bound once it's rounded to floats. Offsets are compared with big integers to 15 digits, for generated stars of up to 8 rates, and with the full evaluation, to the last bit.
 - **The smear's accuracy,** against exact fractions, for generated stars on either side of the epoch and across it.
-- **Setting up:** which uncertainties and limits are accepted, that `Model.new` accepts valid input and refuses an F0 that isn't above 0, that the reach is the longest power of two that has room, and which `Problem` most refusals give.
+- **Setting up:** which uncertainties and limits are accepted, that `Model.new` accepts valid input and refuses an F0 that isn't above 0, that the reach is the longest power of two that has room, and which `Problem` or `TimeProblem` most refusals give.
 - **That the shortcuts are taken** for real stars. If they weren't, the answers would be right but slow.
 - **That a user can release a program.** test/readme.sh adds the package to an empty project, and releases and runs the example above. slow/users_claims.sh does that for a program with claims of its own on the main calls. The gate doesn't run it, so run it after changing a claim or a proof.
 - **The optimized build.** test/every_sample.sh folds 100 million samples of each of the five types, in long batches and in ragged ones, and compares every phase and profile with direct evaluation. test/full_size.sh checks the totals of two billion samples. test/candidates.sh checks that bench/candidates.stet gets the answers that it did before there were shortcuts.

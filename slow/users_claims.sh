@@ -53,6 +53,13 @@ fn add_each_type(edit fold: Fold) {
   fold.skip(1)
 }
 
+fn add_file(edit fold: Fold, time: Seconds, samples: [i16]) {
+  claim if succeeds { fold.next_sample >= samples.size }
+  claim if fails { fold.next_sample == old fold.next_sample }
+
+  fold.add_at(time, samples)
+}
+
 fn doubled_profile(fold: Fold) -> Profile {
   claim result.counts.size > 0
 
@@ -99,6 +106,8 @@ fn main() {
   Console.print("{turns_at_epoch(star).whole} {pulse.turn}")
   Console.print("{doubled_profile(fold).sums} {first_phases(fold).size}")
   Console.print("{doubt_at_epoch(star).whole} {seconds_kept(star)} {smear_of(fold).to_decimal(6)}")
+  add_file(edit fold, Seconds.parse_days("50002"), [6, 7])
+  Console.print("{fold.next_sample}")
 }
 END
 stet release
@@ -107,4 +116,5 @@ printed=$(out/main)
 echo "$printed"
 test "$printed" = "0 86400
 [12, 4, 6, 8] 3
-0 499999 0.000001"
+0 499999 0.000001
+345602"
