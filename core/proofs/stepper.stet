@@ -22,9 +22,6 @@ proof fn Stepper.names_the_quotient(
   require quotient * (4 * interval) + remainder == 4 * since_start + interval
 
   claim @names(time, sample) == (sample == quotient and remainder <= 2 * interval)
-
-  prove if sample < quotient { sample * interval + interval <= quotient * interval }
-  prove if sample > quotient { sample * interval >= quotient * interval + interval }
 }
 
 pub spec fn Stepper.difference(self, order: Int, sample: Int, stride: Int) -> Int {
