@@ -96,23 +96,29 @@ These times are for one core of a shared Intel Xeon, and can be twice as long wh
 To time it yourself: `stet build bench/main.stet -o tmp/bench && tmp/bench`. bench/candidates.stet times a check of 300 trial stars on 10 million samples, and then 3 million arrivals. That takes about 0.5 s, and under 1 MB besides the samples.
 
 ## What's proved
-These hold for every input, and on every path, with the shortcuts included. They rest on the proofs of Stet's `big` and `std` packages.
+These hold for every input, and on every path, with the shortcuts included. They rest on the proofs of Stet's `big` and `std` packages. Three things apply to all of them:
 
-- **Arithmetic.** 192-bit sums and differences are exact, and are refused just when they don't fit. Multiplying by a fraction loses less than 2^-128, and multiplying by a count loses nothing.
-- **Reading.** A time is read to the nearest 2^-128 s, and is refused only if it isn't a number or doesn't fit. Each of a model's terms is the nearest to what its text says.
-- **Phases.** `phase_at` never overflows, and refuses just the times that are out of reach. Its answer is within the stated error of any polynomial whose terms round to the model's.
-- **Turn numbers.** `arrival` never overflows. It's refused just if the uncertainty is negative, the time is out of reach, or the star isn't turning forward by more than rounding could explain. Its turn is the nearest to the directly evaluated phase.
-- **The doubt.** No allowed star's exact phase is further from the stated star's than the doubt, going by the uncertainties as they're written. For up to 67 million rates, the doubt is less than 2^-100 above its exact value, and is given at any time in reach where that's under 2^40 turns. A new model's is exactly 0, and giving it uncertainties changes nothing else in it.
-- **Possible turns.** If an arrival has a range, then every time within its uncertainty is in reach, and every allowed star's exact turn is in the range at all of those times. The range's ends are the turns of the first phase less its doubt, and of the last plus its doubt, each moved outward by 2^-64. If there's no range, then an end is out of reach, or its doubt is refused, or an allowed star was judged as possibly stopping. That this judgment isn't too cautious is only tested.
+- A time or an interval is the value that was read, which is rounded to 2^-128 s. So a time that's written exactly on a limit, such as a quarter of an interval from a sample, can fall on either side of it.
+- A time is *in reach* if it's less than `model.reach()` from the epoch. That the reach is as long as it could be is only tested. A sample is *usable* if its time is in reach, and its number is from 0 to 2^63 - 2.
+- `phase_at`, `doubt_at`, `arrival` and `smear` are proved never to overflow or panic. For the other calls, the proofs say what happens if they don't panic.
+
+The rules:
+
+- **Arithmetic.** 192-bit sums and differences are exact. If one doesn't fit, and only then, `checked_add` and `checked_sub` return none. Multiplying by a fraction loses less than 2^-128, and multiplying by a count loses nothing.
+- **Reading.** A time is read to the nearest 2^-128 s, and is refused only if it isn't a number or doesn't fit. A model's phase and rates are each rounded once, to the nearest value that it can hold.
+- **Phases.** `phase_at` refuses just the times that are out of reach. Its answer is as close to the exact polynomial as "Accuracy and speed" says.
+- **Turn numbers.** An arrival's turn is the nearest to the phase that `phase_at` gives. It's refused just if the uncertainty is negative, the time is out of reach, or the star isn't turning forward by more than rounding could explain.
+- **The doubt.** No allowed star's exact phase is further from the stated star's than the doubt, going by the uncertainties as they're written. For up to 67 million rates, the doubt is less than 2^-100 above its exact value, and is given at any time in reach where that's under 2^40 turns. A new model's doubt is exactly 0, and giving a model uncertainties changes nothing else in it.
+- **Possible turns.** If an arrival has a range, then every allowed star's exact turn is in it, at every time within the arrival's uncertainty. The range is no wider than the doubt at the two ends of that uncertainty calls for, with 2^-64 turns more for rounding. There's no range only if an end is out of reach, or its doubt is refused, or the package judges that an allowed star might stop. That it doesn't judge so needlessly, and flag good arrivals, is only tested.
 - **Ambiguity.** An arrival is flagged just if it has no range, or more than one turn in it.
 - **Keeping the count.** If `count_kept_for` accepts its limit, then the doubt that `doubt_at` gives is below the limit at every whole second up to the answer, and at no later one.
-- **Stepping.** A stepped phase is ahead of the direct one by between 0 and 2^-32 turns. Within a fold, it depends on nothing but the sample's number.
-- **Folding.** A new fold is empty. `add` puts each sample in the one bin that holds its stepped phase, so batches can't change a profile. Each bin's count and sum are exact, so none wraps, even in rows. `add` always ends.
-- **A batch's time.** `add_at` is accepted just if its time is within a quarter of an interval of a sample's, and that sample and the whole batch are in reach and can be numbered. It then folds each sample once, as `add` does, from that one on. After a gap, it leaves the fold exactly as `skip` and `add` would. A refused batch changes nothing.
-- **Smear.** Batches can't change a smear, and nor can swapping two that have times. A `skip`, an empty batch or a refused one leaves it as it was. Its value is only tested.
-- **Gaps and refusals.** `Fold.new` is refused just if the bins aren't from 1 to 2^24, the interval isn't above 0, or the start is out of reach. `add`, `skip` and `phases` are refused just if a sample is out of reach or can't be numbered, and then change nothing. `skip` changes no bin. `profile` returns the exact totals, and `merge` adds them exactly.
+- **Stepping.** A stepped phase is ahead of the direct one by between 0 and 2^-32 turns, modulo a whole turn. Within a fold, it depends on nothing but the sample's number.
+- **Folding.** A new fold is empty. `add` puts each sample in the one bin that holds its stepped phase, so splitting samples into batches can't change a profile. Each bin's count and sum are exact, and never wrap. `profile` returns those totals, and `merge` adds them exactly. `add` always ends.
+- **A batch's time.** `add_at` is accepted just if its time is within a quarter of an interval of a usable sample's, and the rest of the batch is usable too. It folds the batch as `add` does, from that sample on, even if those samples were folded before. If it's accepted after a gap, it leaves the fold exactly as `skip` and `add` would. It can't tell whether the time is right: a header that's out by three quarters of an interval or more can name the wrong sample.
+- **Smear.** Splitting samples into batches can't change a smear, and nor can swapping two batches that have times. A `skip` or an empty batch leaves it as it was. Its value, and when it's refused, are only tested.
+- **Gaps and refusals.** `Fold.new` is refused just if the bins aren't from 1 to 2^24, the interval isn't above 0, or the start is out of reach. `add`, `skip` and `phases` are refused just if they'd go past the last usable sample. A refused batch or `skip` changes nothing, and an accepted `skip` changes no bin.
 
-Only the proofs of `phase_at`, `doubt_at`, `arrival` and `smear` rule out a panic. Those of reading, stepping and folding are about calls that return. The claims are in the functions that they describe, and the longer arguments are in core/proofs/.
+The claims are in the functions that they describe, and the longer arguments are in core/proofs/.
 
 If a function of yours has a claim and calls this package, your release proves that call's claims again, which takes about a minute the first time.
 
