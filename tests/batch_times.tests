@@ -129,13 +129,6 @@ test "a batch can go back, and one with no time follows it there" {
   expect fold.profile() == Profile { sums: [6, 2, 3, 4], counts: [2, 1, 1, 1] }
 }
 
-test "samples that are given twice are counted twice" {
-  var fold = new_fold()
-  add(edit fold, [1, 2, 3])
-  add_at(edit fold, "0.5", [30, 40])
-  expect fold.profile() == Profile { sums: [1, 2, 33, 40], counts: [1, 1, 2, 1] }
-}
-
 test "files in any order give the profile and the smear of one long batch" (seed: u64) {
   var rng = random.new(seed)
   recording = List.filled_by(30_000, _ => i16.wrap(rng.next()))

@@ -1,0 +1,82 @@
+// Samples that are given twice, as a user of the package sees them.
+
+import pulsar { Fold, Model, Profile, Seconds }
+
+// Sample n is at n / 4 seconds, and goes into bin n % 4.
+fn new_fold() -> Fold {
+  model = Model.new(Seconds.parse("0"), ["1"]).with_uncertainties(["0.001"])
+  Fold.new(model, Seconds.parse("0"), Seconds.parse("0.25"), bins: 4)
+}
+
+fn add(edit fold: Fold, samples: [i16]) { fold.add(samples) }
+
+fn add_at(edit fold: Fold, time: Str, samples: [i16]) { fold.add_at(Seconds.parse(time), samples) }
+
+test "a batch that repeats or overlaps an earlier one is refused, whatever its values" {
+  var fold = new_fold()
+  add_at(edit fold, "0", [1, 2, 3, 4])
+  expect add_at(edit fold, "0", [1, 2, 3, 4]) fails
+  expect add_at(edit fold, "0.5", [30, 40, 50, 60]) fails
+  expect add_at(edit fold, "0.8", [9]) fails
+  expect fold.next_sample == 4
+
+  add_at(edit fold, "1", [50, 60])
+  expect fold.profile() == Profile { sums: [51, 62, 3, 4], counts: [2, 2, 1, 1] }
+}
+
+test "a batch with no time can't run on into one that's already folded" {
+  var fold = new_fold()
+  add_at(edit fold, "1", [10, 20, 30, 40])
+  add_at(edit fold, "0", [1, 2, 3])
+  expect add(edit fold, [4, 5]) fails
+  expect fold.next_sample == 3
+
+  add(edit fold, [4])
+  expect add(edit fold, [5]) fails
+  fold.skip(4)
+  add(edit fold, [100])
+  expect fold.profile() == Profile { sums: [111, 22, 33, 44], counts: [3, 2, 2, 2] }
+  expect fold.next_sample == 9
+}
+
+test "samples that were skipped or refused can still be folded" {
+  var fold = new_fold()
+  add(edit fold, [1, 2])
+  fold.skip(3)
+  add(edit fold, [6])
+  expect add_at(edit fold, "0.5", [3, 4, 5, 6]) fails
+
+  add_at(edit fold, "0.5", [3, 4, 5])
+  expect fold.profile() == Profile { sums: [6, 8, 3, 4], counts: [2, 2, 1, 1] }
+  expect fold.next_sample == 5
+}
+
+test "an empty batch and a skip can trim an overlap" {
+  var fold = new_fold()
+  add_at(edit fold, "0", [1, 2, 3, 4, 5, 6])
+  add_at(edit fold, "1", [])
+  expect fold.next_sample == 4
+
+  add(edit fold, [])
+  expect add(edit fold, [5, 6, 7, 8]) fails
+  fold.skip(2)
+  add(edit fold, [7, 8])
+  expect fold.profile() == Profile { sums: [6, 8, 10, 12], counts: [2, 2, 2, 2] }
+  expect fold.next_sample == 8
+}
+
+// 31 places that match put a smear less than 2^-100 above its exact value.
+fn has_smear(fold: Fold, exact: Str) -> Bool {
+  fold.smear().to_decimal(128).starts_with(exact.pad_end("0.".size + 31, '0'))
+}
+
+test "a batch around an earlier one is refused, and leaves the smear as it was" {
+  var fold = new_fold()
+  add_at(edit fold, "1", [1, 1, 1, 1])
+  expect add_at(edit fold, "0", List.filled(12, i16(1))) fails
+  expect fold.next_sample == 8 and fold.profile().counts == [1, 1, 1, 1]
+  expect has_smear(fold, "0.00075")
+
+  add_at(edit fold, "0", [1, 1, 1, 1])
+  expect has_smear(fold, "0.00175")
+}
