@@ -68,18 +68,28 @@ type Slip = Int where -249 <= it <= 249  // How many microseconds a batch's time
 type Step = add(BatchSize, SampleType) | skip(u16) | add_at(u16, Slip, BatchSize, SampleType)
 type Steps = List<Step> where it.size <= 6
 
+// Each earlier batch is given as the number of its first sample, and the one after its last.
+fn is_repeat(batches: [(Int, Int)], start: Int, count: Int) -> Bool {
+  batches.any(((first, end)) => max(first, start) < min(end, start + count))
+}
+
 test "a fold agrees with the plain version" (steps: Steps, extra_bins: u8) {
   bins = Int(extra_bins) + 1
   model = Model.new(Seconds.parse("0"), ["7", "2"])
   var fold = Fold.new(model, Seconds.parse("0"), Seconds.parse("0.001"), bins)
-  var expected = empty_profile(bins), next = 0
+  var expected = empty_profile(bins), next = 0, batches = List<(Int, Int)>()
   for step in steps {
     match step {
       :add(count, kind) => {
         samples = noise(count, kind)
-        add_as(edit fold, samples, kind)
-        for i, sample in samples { plain_add(edit expected, next + i, sample) }
-        next += count
+        if is_repeat(batches, next, count) {
+          expect add_as(edit fold, samples, kind) fails
+        } else {
+          add_as(edit fold, samples, kind)
+          for i, sample in samples { plain_add(edit expected, next + i, sample) }
+          batches.push((next, next + count))
+          next += count
+        }
       }
       :skip(count) => {
         fold.skip(count)
@@ -87,9 +97,15 @@ test "a fold agrees with the plain version" (steps: Steps, extra_bins: u8) {
       }
       :add_at(first, slip, count, kind) => {
         samples = noise(count, kind)
-        add_as_at(edit fold, Seconds.parse("{1000 * Int(first) + slip}e-6"), samples, kind)
-        for i, sample in samples { plain_add(edit expected, first + i, sample) }
-        next = first + count
+        time = Seconds.parse("{1000 * Int(first) + slip}e-6")
+        if is_repeat(batches, first, count) {
+          expect add_as_at(edit fold, time, samples, kind) fails
+        } else {
+          add_as_at(edit fold, time, samples, kind)
+          for i, sample in samples { plain_add(edit expected, first + i, sample) }
+          next = first + count
+          batches.push((first, next))
+        }
       }
     }
 

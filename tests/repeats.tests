@@ -80,3 +80,58 @@ test "a batch around an earlier one is refused, and leaves the smear as it was" 
   add_at(edit fold, "0", [1, 1, 1, 1])
   expect has_smear(fold, "0.00175")
 }
+
+// These are small, so that batches often touch, overlap, or land in each other's gaps.
+type Count = Int where 0 <= it <= 6
+type Number = Int where 0 <= it <= 30
+type Step = add(Count) | skip(Count) | add_at(Number, Count)
+
+// Each sample's value is a bit of its own, so a profile's sums show just which samples it has.
+fn marked(first: Int, count: Int) -> List<i32> {
+  List.filled_by(count, i => i32(1) << ((first + i) / 4 % 31))
+}
+
+// Folds these samples in order, without ever going back.
+fn fold_of(numbers: Set<Int>) -> Fold {
+  var fold = new_fold()
+  for number in numbers.keys().sorted() {
+    fold.skip(number - fold.next_sample)
+    fold.add(marked(number, 1))
+  }
+
+  fold
+}
+
+fn Step.apply(self, edit fold: Fold) {
+  match self {
+    :add(count) => fold.add(marked(fold.next_sample, count))
+    :skip(count) => fold.skip(count)
+    :add_at(first, count) => fold.add_at(Seconds.parse("{25 * first}e-2"), marked(first, count))
+  }
+}
+
+test "whatever the calls, each sample is counted once, and only a repeat is refused" (
+  steps: List<Step>,
+) {
+  var fold = new_fold(), folded = Set<Int>(), next = 0
+  for step in steps {
+    (first, count) = match step {
+      :add(count) => (next, Int(count))
+      :skip(count) => (next + count, 0)
+      :add_at(first, count) => (Int(first), Int(count))
+    }
+
+    numbers = List.filled_by(count, i => first + i)
+    if numbers.any(number => folded.has(number)) {
+      expect step.apply(edit fold) fails
+    } else {
+      step.apply(edit fold)
+      folded.extend(numbers)
+      next = first + count
+    }
+
+    expected = fold_of(folded)
+    expect fold.next_sample == next and fold.profile().counts.sum() == folded.size
+    expect fold.profile() == expected.profile() and fold.smear() == expected.smear()
+  }
+}
