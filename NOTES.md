@@ -1,7 +1,7 @@
 # Notes
 
 ## Open questions
-- **Should a batch that overlaps earlier ones be refused?** A batch's time may name a sample before the next one, so that files can come in any order. The ticket lists no refusal for that, so it's folded, and if a file is given twice, or two files overlap, both copies are counted, as in `merge`. To refuse only overlaps, a fold would have to remember every gap, and a batch with no time could be refused too. Refusing every time that goes back would be simple, but files would have to come in order.
+None.
 
 ## Rules that must always hold
 1. I never lose a turn or a fine fraction of one, however many decades lie between my observations. A number that doesn't fit is refused, and never wrapped.
@@ -11,8 +11,9 @@
 5. If my arrival's uncertainty spans two turn numbers, it's flagged as ambiguous.
 6. If my arrival has a range of turns, every allowed star's turn is in it, at every time within my uncertainty. So an unflagged arrival has one turn for them all. A star is *allowed* if its phase and each of its rates are within their uncertainties.
 7. No allowed star's exact phase is further from the stated star's than the doubt.
-8. After a gap, giving my batch's time leaves the fold just as skipping the gap and adding the batch would.
+8. After a gap, giving my batch's time leaves the fold just as skipping the gap and adding the batch would, unless it's refused.
 9. A refused batch leaves my fold as it was.
+10. No fold ever counts a sample twice, and my batch is refused as a repeat only if it has one.
 
 ## Other rules
 - An uncertainty is the half-width of a hard interval, with both ends included. Pass a multiple of a standard deviation if that's what you have.
@@ -24,11 +25,11 @@
 - An offset in seconds is the offset in turns divided by the spin frequency at the arrival, even for a star that has nearly stopped.
 - A phase that should be a whole number can be a few units of 2^-128 short of it, or more by the rounding of its time. Its `whole` is then the turn before, and its fraction is 1 as a float. `nearest()` gives the turn.
 - F0 has to be above 0 as it's written, however small that is. An arrival is refused at a time when the model has stopped or is turning backward, but phases and folds carry on there. A speed of up to 2^-64 turns in the model's reach counts as stopped.
-- A batch with any sample out of reach is refused whole.
+- A batch with any sample out of reach is refused whole. A repeat is only refused as `already_folded` if there's no other reason to refuse it.
+- A copy of a fold remembers the samples that were folded before it was made, and from then on only its own.
 - A batch's time is judged exactly, against the start and the interval as they were read. It may itself be just out of reach, if the sample that it names isn't.
 - An empty batch is refused if its time names a sample that couldn't be folded, though `skip` can stop at the first of those. The last sample that can be numbered is 2^63 - 2.
 - White space around a number is ignored. A time that's too small for fixed point is 0, so an interval of 1e-50 s is refused.
-- `merge` doesn't look at which samples two profiles hold, so any that are in both are counted twice.
 - Times are on a scale with no leap seconds, and glitches aren't modeled.
 - A bin with no samples has no mean.
 - A negative count or sample number, or merging profiles with different numbers of bins, is the caller's bug, and panics.

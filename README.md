@@ -61,13 +61,13 @@ demo/main.stet finds a faint pulsar in noise, and draws its profile: `stet build
 | `arrival.possible_turns()` | Returns the `lowest` and `highest` turn that any allowed star has within the arrival's uncertainty. It's none if that runs out of reach, if the doubt at either end is refused, or if an allowed star might stop. |
 | `model.doubt_at(time)` | Returns how many turns an allowed star can be from the stated one: `dPhase + dF0 t + dF1 t²/2 + …`, at t seconds before or after the epoch. A doubt of 2^41 turns or more is refused. |
 | `model.count_kept_for(limit: "0.5")` | Returns the greatest whole number of seconds from the epoch, within reach, at which the doubt is below `limit` turns, or none if there's none. The limit is above 0, and at most 0.5. |
-| `Fold.new(model, start, interval, bins)` | Starts a profile of 1 to 2^24 bins. Sample n is at `start + n * interval`. A fold takes about 56 bytes a bin, and each profile 24. |
-| `fold.add(samples)` | Folds the next samples, which are u8, i8, u16, i16 or i32. Scale and round floats first. |
-| `fold.add_at(time, samples)` | Folds a batch from the sample that `time` names, and carries on from its end. A time names the sample that's within a quarter of an interval of it, and the phases are still the samples' own. Batches can come in any order, but **samples that are given twice are counted twice**. An empty batch just makes the named sample the next one. |
-| `fold.skip(count)` | Passes over a gap. |
+| `Fold.new(model, start, interval, bins)` | Starts a profile of 1 to 2^24 bins. Sample n is at `start + n * interval`. A fold takes about 56 bytes a bin and up to about 32 a gap, and each profile 24 a bin. |
+| `fold.add(samples)` | Folds the next samples, which are u8, i8, u16, i16 or i32. Scale and round floats first. A batch with any sample that this fold has already folded is refused whole, as `already_folded`. |
+| `fold.add_at(time, samples)` | Folds a batch from the sample that `time` names, and carries on from its end. A time names the sample that's within a quarter of an interval of it, and the phases are still the samples' own. Batches can touch and can come in any order, but one that overlaps another is refused, as in `add`. An empty batch just makes the named sample the next one, even if that's been folded. |
+| `fold.skip(count)` | Passes over samples, whether or not they've been folded. Those that haven't can still be folded later. To trim an overlap, give an empty batch at the file's time, skip the repeats, and add the rest. |
 | `fold.profile()` | Returns each bin's exact `sums` and `counts`, with `mean(bin)`. |
 | `fold.smear()` | Returns how many turns the pulse could have drifted, from the earliest sample folded to the latest. That adds up how much each rate's term of the doubt varies, with t signed. |
-| `profile.merge(other)` | Adds another profile. To share out an observation, give every Fold the same `start`, and `skip` each to its own part. |
+| `profile.merge(other)` | Adds another profile, so a sample that's in both is counted twice. To share out an observation, give every Fold the same `start`, and `skip` each to its own part. |
 | `fold.phases(first, count)` | Returns the stepped phases that decide those samples' bins. |
 
 A call that's refused fails with a `Problem`, and changes nothing. Too many uncertainties, too much doubt or a bad limit is a `DoubtProblem` instead, and a time that names no sample is a `TimeProblem`. Times have to be at the barycenter already, since the package knows nothing of clocks, orbits or dispersion.

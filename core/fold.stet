@@ -2,6 +2,7 @@
 
 part proofs/fold
 
+import ./coverage { Coverage }
 import ./entries { Entry, Measure, one_more, total_of }
 import ./fixed { Fixed }
 import ./model { Model }
@@ -20,7 +21,7 @@ pub type Fold {
   tally: Tally,
   // The number of the next sample, counting from 0.
   pub readonly next_sample: Int,
-  folded: Span? = none,
+  folded: Coverage = Coverage.new(),
   block: Block,
   // While samples are being folded in rows, the tally doesn't have them yet.
   rows: Rows? = none,
@@ -30,15 +31,12 @@ pub type Fold {
 } where next_sample >= 0
   claim @tally.has_bins(@stepper.bins)
   claim @block.is_of(@stepper)
-  claim if @folded is some(span) { span.first >= 0 and span.last < @stepper.samples_in_reach }
+  claim if @folded.span is some(span) { span.first >= 0 and span.last < @stepper.samples_in_reach }
   claim if @rows is some(rows) {
     rows.next_sample() == @next_sample
       and rows.is_sure_from(@stepper, @next_sample)
       and rows.has_room()
   }
-
-// The numbers of the earliest and the latest sample that were folded, in whatever order they came.
-data Span { first: Int, last: Int }
 
 // The bins of the last block that was stepped, kept for a batch that ends partway through it.
 type Block { number: Int? = none, bins: List<u32> } where bins.size == block_size
@@ -108,11 +106,11 @@ spec fn Fold.has_spanned_from(self, before: Fold, first: Int, count: Int) -> Boo
   identical(@stepper, before.stepper)
     and @next_sample == first + count
     and if count == 0 {
-      @folded == before.folded
+      @folded.span == before.folded.span
     } else {
-      @folded is some(span)
-        and span.first == min(first, before.folded?.first else first)
-        and span.last == max(last, before.folded?.last else last)
+      @folded.span is some(span)
+        and span.first == min(first, before.folded.span?.first else first)
+        and span.last == max(last, before.folded.span?.last else last)
     }
 }
 
@@ -125,7 +123,7 @@ pub fn Fold.new(take model: Model, start: Seconds, interval: Seconds, bins: Int)
       and model.covers(model.since_epoch(start)))
   claim if succeeds {
     result.next_sample == 0
-      and result.folded is none
+      and result.folded.span is none
       and result.stepper.is_for(model, start, interval, bins)
       and every bin in 0..bins {
         every measure: Measure { result.total(bin, measure) == 0 }
@@ -138,7 +136,7 @@ pub fn Fold.new(take model: Model, start: Seconds, interval: Seconds, bins: Int)
 }
 
 // Folds the next samples, which are u8, i8, u16, i16 or i32. If any is out of the model's reach,
-// this fails and folds none of them.
+// or has already been folded, this fails and folds none of them.
 pub fn Fold.add<T: Sample>(edit self, samples: [T]) fails Problem {
   claim terminates
   claim succeeds == (old @next_sample + samples.size <= @stepper.samples_in_reach)
@@ -152,7 +150,7 @@ pub fn Fold.add<T: Sample>(edit self, samples: [T]) fails Problem {
         == (old self).in_all_bins(:sum) + samples.sum(sample => Int(sample.widened()))
   }
 
-  @stepper.check_range(@next_sample, samples.size)
+  @check_batch(@next_sample, samples.size)
   if not T.is_narrow and @rows is not none { @end_rows() }
 
   var done: Size = 0
@@ -173,18 +171,13 @@ pub fn Fold.add<T: Sample>(edit self, samples: [T]) fails Problem {
     done += count
   }
 
-  if not samples.is_empty() {
-    batch = Span { first: @next_sample - samples.size, last: @next_sample - 1 }
-    earlier = @folded else batch
-    @folded = Span { first: min(earlier.first, batch.first), last: max(earlier.last, batch.last) }
-  }
-
+  @folded.add(@next_sample - samples.size, samples.size)
   proof @gains_each_once(old self, samples, :count)
   proof @gains_each_once(old self, samples, :sum)
 }
 
 // Folds a batch from the sample that `time` names, which is the one within a quarter of an interval
-// of it. That may be before the next sample, and samples that are given twice are counted twice.
+// of it. That may be before the next sample, so long as none of the batch has been folded.
 // The fold carries on from the end of the batch, or if this fails, stays as it was.
 pub fn Fold.add_at<T: Sample>(edit self, time: Seconds, samples: [T]) fails Problem | TimeProblem {
   claim terminates
@@ -213,11 +206,17 @@ pub fn Fold.add_at<T: Sample>(edit self, time: Seconds, samples: [T]) fails Prob
   }
 
   first = @stepper.sample_at(time)
-  @stepper.check_range(first, samples.size)
+  @check_batch(first, samples.size)
   @move_to(first)
   proof @first_bins_gain(old self, [], @stepper.bins, :count)
   proof @first_bins_gain(old self, [], @stepper.bins, :sum)
   @add(samples)
+}
+
+// Fails unless the `count` samples from number `first` on can all be stepped, and are all new.
+inline fn Fold.check_batch(self, first: Int, count: Size) fails Problem {
+  @stepper.check_range(first, count)
+  if @folded.has_any(first, count) { fail :already_folded }
 }
 
 // Folds samples up to the end of a block, and returns how many.
@@ -347,7 +346,7 @@ pub fn Fold.skip(edit self, count: Int) fails Problem {
   require count >= 0
   claim succeeds == (old @next_sample + count <= @stepper.samples_in_reach)
   claim if succeeds {
-    @folded == old @folded
+    identical(@folded, old @folded)
       and @next_sample == old @next_sample + count
       and @has_gained(old self, [])
   } else {
@@ -360,7 +359,7 @@ pub fn Fold.skip(edit self, count: Int) fails Problem {
 
 // Makes this sample the next one. Rows can only carry on from where they are.
 fn Fold.move_to(edit self, sample: Int) {
-  claim @next_sample == sample and @folded == old @folded and @has_gained(old self, [])
+  claim @next_sample == sample and identical(@folded, old @folded) and @has_gained(old self, [])
 
   if sample != @next_sample { @end_rows() }
   @next_sample = sample
@@ -384,7 +383,7 @@ pub fn Fold.profile(self) -> Profile {
 pub fn Fold.smear(self) -> Fixed fails DoubtProblem {
   claim never panics
 
-  if @folded is some(span) and span.first < span.last {
+  if @folded.span is some(span) and span.first < span.last {
     @stepper.smear(span.first, span.last) else fail :too_much_doubt
   } else {
     Fixed { whole: 0 }
@@ -401,7 +400,7 @@ internal proof fn Fold.batches_keep_smear(
 ) {
   require whole.has_spanned(self, sizes.0 + sizes.1)
   require middle.has_spanned(self, sizes.0), split.has_spanned(middle, sizes.1)
-  claim split.has_spanned(self, sizes.0 + sizes.1) and split.folded == whole.folded
+  claim split.has_spanned(self, sizes.0 + sizes.1) and split.folded.span == whole.folded.span
   claim (split.smear() catch _ { none }) == (whole.smear() catch _ { none })
 }
 
@@ -418,7 +417,7 @@ internal proof fn Fold.order_keeps_smear(
 ) {
   require after_a.has_spanned_from(self, a.0, a.1), after_ab.has_spanned_from(after_a, b.0, b.1)
   require after_b.has_spanned_from(self, b.0, b.1), after_ba.has_spanned_from(after_b, a.0, a.1)
-  claim after_ab.folded == after_ba.folded
+  claim after_ab.folded.span == after_ba.folded.span
   claim (after_ab.smear() catch _ { none }) == (after_ba.smear() catch _ { none })
 }
 

@@ -176,3 +176,16 @@ test "a refused batch leaves the fold as it was, with its rows" {
   expect fold.add_at(Seconds.parse(time), recording) fails
   expect fold.is_like(before)
 }
+
+test "so does a repeat, with a time or without" {
+  var fold = fold_for(["641.92822458211"], "0", "64e-6", 128)
+  fold.add_at(Seconds.parse("65.28"), recording[..1].map(sample => i32(sample)))
+  fold.add_at(Seconds.parse("64"), recording[1..])  // This leaves a gap of one sample.
+  expect fold.rows is not none
+
+  before = copy fold
+  expect fold.add(recording[..2]) fails :already_folded
+  expect fold.add([i32(1), i32(2)]) fails :already_folded
+  expect fold.add_at(Seconds.parse(each("63", "64", "65.28")), recording) fails :already_folded
+  expect fold.is_like(before)
+}

@@ -13,6 +13,7 @@ pub type Problem =
   | bad_interval
   | bad_bin_count(Int)
   | too_many_samples
+  | already_folded
 
 pub Problem is Shown {
   fn text(self) -> Text {
@@ -26,6 +27,7 @@ pub Problem is Shown {
       :bad_interval => "the interval between samples has to be above 0"
       :bad_bin_count(bins) => "a profile has from 1 to {max_bins} bins, and not {bins}"
       :too_many_samples => "the count of samples doesn't fit in 63 bits"
+      :already_folded => "the batch has a sample that's already been folded"
     }
   }
 }

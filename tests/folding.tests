@@ -83,7 +83,7 @@ test "a fold agrees with the plain version" (steps: Steps, extra_bins: u8) {
       :add(count, kind) => {
         samples = noise(count, kind)
         if is_repeat(batches, next, count) {
-          expect add_as(edit fold, samples, kind) fails
+          expect add_as(edit fold, samples, kind) fails :already_folded
         } else {
           add_as(edit fold, samples, kind)
           for i, sample in samples { plain_add(edit expected, next + i, sample) }
@@ -99,7 +99,7 @@ test "a fold agrees with the plain version" (steps: Steps, extra_bins: u8) {
         samples = noise(count, kind)
         time = Seconds.parse("{1000 * Int(first) + slip}e-6")
         if is_repeat(batches, first, count) {
-          expect add_as_at(edit fold, time, samples, kind) fails
+          expect add_as_at(edit fold, time, samples, kind) fails :already_folded
         } else {
           add_as_at(edit fold, time, samples, kind)
           for i, sample in samples { plain_add(edit expected, first + i, sample) }

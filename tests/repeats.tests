@@ -15,9 +15,9 @@ fn add_at(edit fold: Fold, time: Str, samples: [i16]) { fold.add_at(Seconds.pars
 test "a batch that repeats or overlaps an earlier one is refused, whatever its values" {
   var fold = new_fold()
   add_at(edit fold, "0", [1, 2, 3, 4])
-  expect add_at(edit fold, "0", [1, 2, 3, 4]) fails
-  expect add_at(edit fold, "0.5", [30, 40, 50, 60]) fails
-  expect add_at(edit fold, "0.8", [9]) fails
+  expect add_at(edit fold, "0", [1, 2, 3, 4]) fails :already_folded
+  expect add_at(edit fold, "0.5", [30, 40, 50, 60]) fails :already_folded
+  expect add_at(edit fold, "0.8", [9]) fails :already_folded
   expect fold.next_sample == 4
 
   add_at(edit fold, "1", [50, 60])
@@ -28,11 +28,11 @@ test "a batch with no time can't run on into one that's already folded" {
   var fold = new_fold()
   add_at(edit fold, "1", [10, 20, 30, 40])
   add_at(edit fold, "0", [1, 2, 3])
-  expect add(edit fold, [4, 5]) fails
+  expect add(edit fold, [4, 5]) fails :already_folded
   expect fold.next_sample == 3
 
   add(edit fold, [4])
-  expect add(edit fold, [5]) fails
+  expect add(edit fold, [5]) fails :already_folded
   fold.skip(4)
   add(edit fold, [100])
   expect fold.profile() == Profile { sums: [111, 22, 33, 44], counts: [3, 2, 2, 2] }
@@ -44,7 +44,7 @@ test "samples that were skipped or refused can still be folded" {
   add(edit fold, [1, 2])
   fold.skip(3)
   add(edit fold, [6])
-  expect add_at(edit fold, "0.5", [3, 4, 5, 6]) fails
+  expect add_at(edit fold, "0.5", [3, 4, 5, 6]) fails :already_folded
 
   add_at(edit fold, "0.5", [3, 4, 5])
   expect fold.profile() == Profile { sums: [6, 8, 3, 4], counts: [2, 2, 1, 1] }
@@ -58,7 +58,7 @@ test "an empty batch and a skip can trim an overlap" {
   expect fold.next_sample == 4
 
   add(edit fold, [])
-  expect add(edit fold, [5, 6, 7, 8]) fails
+  expect add(edit fold, [5, 6, 7, 8]) fails :already_folded
   fold.skip(2)
   add(edit fold, [7, 8])
   expect fold.profile() == Profile { sums: [6, 8, 10, 12], counts: [2, 2, 2, 2] }
@@ -73,12 +73,44 @@ fn has_smear(fold: Fold, exact: Str) -> Bool {
 test "a batch around an earlier one is refused, and leaves the smear as it was" {
   var fold = new_fold()
   add_at(edit fold, "1", [1, 1, 1, 1])
-  expect add_at(edit fold, "0", List.filled(12, i16(1))) fails
+  expect add_at(edit fold, "0", List.filled(12, i16(1))) fails :already_folded
   expect fold.next_sample == 8 and fold.profile().counts == [1, 1, 1, 1]
   expect has_smear(fold, "0.00075")
 
   add_at(edit fold, "0", [1, 1, 1, 1])
   expect has_smear(fold, "0.00175")
+}
+
+test "a repeat that's refused for another reason too keeps that reason" {
+  var fold = new_fold()
+  add_at(edit fold, "0", [1, 2, 3, 4])
+  expect add_at(edit fold, "0.125", [1, 2]) fails :between_samples
+  expect add_at(edit fold, "-0.25", [1, 2]) fails :before_start
+
+  // This is the last sample that can be numbered.
+  add_at(edit fold, "2305843009213693951.5", [1])
+  expect add_at(edit fold, "2305843009213693951.5", [1]) fails :already_folded
+  expect add_at(edit fold, "2305843009213693951.5", [1, 2]) fails :too_many_samples
+
+  // This fold has only one sample in reach.
+  model = Model.new(Seconds.parse("0"), ["716"])
+  var late = Fold.new(model, Seconds.parse("{model.reach() - 1}"), Seconds.parse("1"), bins: 4)
+  add(edit late, [1])
+  add_at(edit late, "{model.reach() - 1}", [])
+  expect add(edit late, [1, 2]) fails :out_of_reach
+  expect add(edit late, [1]) fails :already_folded
+}
+
+test "a copy of a fold goes by its own samples, and merging counts those of both" {
+  var fold = new_fold()
+  add(edit fold, [1, 2])
+  var other = copy fold
+  add(edit fold, [3])
+  add(edit other, [30])
+
+  var profile = fold.profile()
+  profile.merge(other.profile())
+  expect profile == Profile { sums: [2, 4, 33, 0], counts: [2, 2, 2, 0] }
 }
 
 // These are small, so that batches often touch, overlap, or land in each other's gaps.
@@ -123,7 +155,7 @@ test "whatever the calls, each sample is counted once, and only a repeat is refu
 
     numbers = List.filled_by(count, i => first + i)
     if numbers.any(number => folded.has(number)) {
-      expect step.apply(edit fold) fails
+      expect step.apply(edit fold) fails :already_folded
     } else {
       step.apply(edit fold)
       folded.extend(numbers)

@@ -234,7 +234,7 @@ fn is_about_text(problem: Problem) -> Bool {
   match problem {
     :not_a_number(_) | :too_large(_) => true
     :no_spin | :out_of_reach | :stopped | :negative_uncertainty => false
-    :bad_interval | :bad_bin_count(_) | :too_many_samples => false
+    :bad_interval | :bad_bin_count(_) | :too_many_samples | :already_folded => false
   }
 }
 
