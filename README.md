@@ -88,6 +88,7 @@ These times are for one core of a shared Intel Xeon, and can be twice as long wh
 | Folding i32 samples, fewer than about 30,000 between gaps, or a star in a tight orbit | About 1 ns a sample |
 | Folding for a model that has to restart every four samples | About 50 ns a sample |
 | Finding the sample that a batch's time names | About 500 ns, however long the gap |
+| A million batches of one sample, each with its time and a gap after it | About 0.4 s forward or backward, and 3 s shuffled |
 | `fold.profile()` | 5 to 50 µs, so don't call it after every small batch |
 | Reading a date or an uncertainty | 10 to 15 ns, or about 200 ns if it has far more digits than a word holds |
 | An arrival within 136 years of the epoch | 20 to 30 ns for two to five rates, or two to three times that if its uncertainty spans thousands of turns |
@@ -128,7 +129,7 @@ If a function of yours has a claim and calls this package, your release proves t
 - **Setting up:** which uncertainties and limits are accepted, that `Model.new` accepts valid input and refuses an F0 that isn't above 0, that the reach is the longest power of two that has room, and which `Problem` or `TimeProblem` most refusals give.
 - **That the shortcuts are taken** for real stars. If they weren't, the answers would be right but slow.
 - **That a user can release a program.** test/readme.sh adds the package to an empty project, and releases and runs the example above. slow/users_claims.sh does that for a program with claims of its own on the main calls. The gate doesn't run it, so run it after changing a claim or a proof.
-- **The optimized build.** test/every_sample.sh folds 100 million samples of each of the five types, in long batches and in ragged ones, and compares every phase and profile with direct evaluation. test/full_size.sh checks the totals of two billion samples. test/candidates.sh checks that bench/candidates.stet gets the answers that it did before there were shortcuts.
+- **The optimized build.** test/every_sample.sh folds 100 million samples of each of the five types, in long batches and in ragged ones, and compares every phase and profile with direct evaluation. test/full_size.sh checks the totals of two billion samples. test/candidates.sh checks that bench/candidates.stet gets the answers that it did before there were shortcuts. test/any_order.sh gives a million batches in each of three orders, repeats them all, and then fills their gaps.
 
 ## What's checked at run time
 - A row's columns are sorted by the three-distance theorem, which isn't proved here. Their order is checked each time, and a wrong one would panic.
