@@ -97,7 +97,7 @@ These times are for one core of a shared Intel Xeon, and can be twice as long wh
 To time it yourself: `stet build bench/main.stet -o tmp/bench && tmp/bench`. bench/candidates.stet times a check of 300 trial stars on 10 million samples, and then 3 million arrivals. That takes about 0.5 s, and under 1 MB besides the samples.
 
 ## What's proved
-These hold for every input, and on every path, with the shortcuts included. They rest on the proofs of Stet's `big` and `std` packages. Three things apply to all of them:
+These hold for every input, and on every path, with the shortcuts included. They rest on the proofs of Stet's `big`, `sorted` and `std` packages. Three things apply to all of them:
 
 - A time or an interval is the value that was read, which is rounded to 2^-128 s. So a time that's written exactly on a limit, such as a quarter of an interval from a sample, can fall on either side of it.
 - A time is *in reach* if it's less than `model.reach()` from the epoch. That the reach is as long as it could be is only tested. A sample is *usable* if its time is in reach, and its number is from 0 to 2^63 - 2.
@@ -115,9 +115,10 @@ The rules:
 - **Keeping the count.** If `count_kept_for` accepts its limit, then the doubt that `doubt_at` gives is below the limit at every whole second up to the answer, and at no later one.
 - **Stepping.** A stepped phase is ahead of the direct one by between 0 and 2^-32 turns, modulo a whole turn. Within a fold, it depends on nothing but the sample's number.
 - **Folding.** A new fold is empty. `add` puts each sample in the one bin that holds its stepped phase, so splitting samples into batches can't change a profile. Each bin's count and sum are exact, and never wrap. `profile` returns those totals, and `merge` adds them exactly. `add` always ends.
-- **A batch's time.** `add_at` is accepted just if its time is within a quarter of an interval of a usable sample's, and the rest of the batch is usable too. It folds the batch as `add` does, from that sample on, even if those samples were folded before. If it's accepted after a gap, it leaves the fold exactly as `skip` and `add` would. It can't tell whether the time is right: a header that's out by three quarters of an interval or more can name the wrong sample.
+- **Repeats.** A fold knows just which samples it has folded, and a batch with any of them is refused. No other batch is refused as `already_folded`. So whatever calls are made, a fold's counts add up to the number of different samples that it has folded.
+- **A batch's time.** `add_at` is accepted just if its time is within a quarter of an interval of a usable sample's, the rest of the batch is usable too, and none of it is a repeat. It folds the batch as `add` does, from that sample on. If it's accepted after a gap, it leaves the fold exactly as `skip` and `add` would. It can't tell whether the time is right: a header that's out by three quarters of an interval or more can name the wrong sample.
 - **Smear.** Splitting samples into batches can't change a smear, and nor can swapping two batches that have times. A `skip` or an empty batch leaves it as it was. Its value, and when it's refused, are only tested.
-- **Gaps and refusals.** `Fold.new` is refused just if the bins aren't from 1 to 2^24, the interval isn't above 0, or the start is out of reach. `add`, `skip` and `phases` are refused just if they'd go past the last usable sample. A refused batch or `skip` changes nothing, and an accepted `skip` changes no bin.
+- **Gaps and refusals.** `Fold.new` is refused just if the bins aren't from 1 to 2^24, the interval isn't above 0, or the start is out of reach. `skip` and `phases` are refused just if they'd go past the last usable sample, and `add` just if it would, or has a repeat. A refused batch or `skip` changes nothing, and an accepted `skip` changes no bin.
 
 The claims are in the functions that they describe, and the longer arguments are in core/proofs/.
 

@@ -38,6 +38,11 @@ pub type Fold {
       and rows.has_room()
   }
 
+  // The harm: a sample is counted twice, by any calls in any order.
+  claim every pub method {
+    if (old self).counts_each_once() { @counts_each_once() }
+  }
+
 // The bins of the last block that was stepped, kept for a batch that ends partway through it.
 type Block { number: Int? = none, bins: List<u32> } where bins.size == block_size
 
@@ -65,6 +70,11 @@ internal spec fn Fold.total(self, bin: Int, measure: Measure) -> Int {
 }
 
 spec fn Fold.in_all_bins(self, measure: Measure) -> Int { @in_first_bins(@stepper.bins, measure) }
+
+// Says that the bins' counts add up to the number of different samples that have been folded.
+spec fn Fold.counts_each_once(self) -> Bool {
+  @in_all_bins(:count) == @folded.count_below(@stepper.samples_in_reach)
+}
 
 spec fn Fold.in_first_bins(self, bins: Int, measure: Measure) -> Int {
   decreases bins
@@ -124,6 +134,7 @@ pub fn Fold.new(take model: Model, start: Seconds, interval: Seconds, bins: Int)
   claim if succeeds {
     result.next_sample == 0
       and result.folded.span is none
+      and result.counts_each_once()
       and result.stepper.is_for(model, start, interval, bins)
       and every bin in 0..bins {
         every measure: Measure { result.total(bin, measure) == 0 }
@@ -132,16 +143,26 @@ pub fn Fold.new(take model: Model, start: Seconds, interval: Seconds, bins: Int)
 
   stepper = Stepper.new(model, start, interval, bins)
   tally = Tally.new(stepper.bins)
-  Fold { stepper, tally, next_sample: 0, block: Block { bins: List.filled(block_size, u32(0)) } }
+  block = Block { bins: List.filled(block_size, u32(0)) }
+  fold = Fold { stepper, tally, next_sample: 0, block }
+  proof fold.first_bins_are_empty(bins)
+  fold
 }
 
 // Folds the next samples, which are u8, i8, u16, i16 or i32. If any is out of the model's reach,
 // or has already been folded, this fails and folds none of them.
 pub fn Fold.add<T: Sample>(edit self, samples: [T]) fails Problem {
+  spec is_in_reach = old @next_sample + samples.size <= (old @stepper).samples_in_reach
+  spec is_new = (old @folded).are_new(old @next_sample, samples.size)
+
   claim terminates
-  claim succeeds == (old @next_sample + samples.size <= @stepper.samples_in_reach)
+  claim succeeds == (is_in_reach and is_new)
+  claim (fails :already_folded) == (is_in_reach and not is_new)
   claim if succeeds { @has_folded(old self, samples) } else { identical(self, old self) }
   claim if succeeds { @has_spanned(old self, samples.size) }
+  claim if succeeds {
+    @folded.has_gained(old @folded, old @next_sample, samples.size)
+  }
 
   // The harm: a sample is lost, or is counted twice.
   claim if succeeds {
@@ -172,6 +193,7 @@ pub fn Fold.add<T: Sample>(edit self, samples: [T]) fails Problem {
   }
 
   @folded.add(@next_sample - samples.size, samples.size)
+  proof @folded.count_grows(old @folded, old @next_sample, samples.size, @stepper.samples_in_reach)
   proof @gains_each_once(old self, samples, :count)
   proof @gains_each_once(old self, samples, :sum)
 }
@@ -188,13 +210,25 @@ pub fn Fold.add_at<T: Sample>(edit self, time: Seconds, samples: [T]) fails Prob
       and @next_sample <= @stepper.samples_in_reach
       and @has_gained(old self, stepped_entries(@stepper, named, samples))
       and @has_spanned_from(old self, named, samples.size)
+      and (old @folded).are_new(named, samples.size)
+      and @folded.has_gained(old @folded, named, samples.size)
   } else {
     identical(self, old self)
   }
 
   claim every sample in 0..@stepper.samples_in_reach {
     if @stepper.names(time, sample) and sample + samples.size <= @stepper.samples_in_reach {
-      succeeds and @next_sample == sample + samples.size
+      if (old @folded).are_new(sample, samples.size) {
+        succeeds and @next_sample == sample + samples.size
+      } else {
+        fails :already_folded
+      }
+    }
+  }
+
+  claim if fails :already_folded {
+    any sample in 0..@stepper.samples_in_reach {
+      @stepper.names(time, sample) and not (old @folded).are_new(sample, samples.size)
     }
   }
 
@@ -355,6 +389,7 @@ pub fn Fold.skip(edit self, count: Int) fails Problem {
 
   @stepper.check_range(@next_sample, count)
   @move_to(@next_sample + count)
+  proof @first_bins_gain(old self, [], @stepper.bins, :count)
 }
 
 // Makes this sample the next one. Rows can only carry on from where they are.

@@ -59,6 +59,14 @@ proof fn Fold.first_bins_gain(self, before: Fold, entries: [Entry], bins: Int, m
   one_more_bin(entries, bins - 1, measure)
 }
 
+proof fn Fold.first_bins_are_empty(self, bins: Int) {
+  require every bin in 0..@stepper.bins { @total(bin, :count) == 0 }
+  decreases bins
+  claim @in_first_bins(bins, :count) == 0
+
+  if bins > 0 { @first_bins_are_empty(bins - 1) }
+}
+
 spec fn total_below(entries: [Entry], bins: Int, measure: Measure) -> Int {
   entries.sum(entry => if 0 <= entry.bin < bins { measure.of(entry.sample) } else { 0 })
 }
@@ -77,7 +85,8 @@ proof fn bins_share_out(entries: [Entry], bins: Int, measure: Measure) {
   claim total_below(entries, bins, measure) == entries.sum(entry => measure.of(entry.sample))
 }
 
-// After a gap, giving a batch's time leaves a fold just as skipping the gap and adding it would.
+// After a gap, giving a new batch's time leaves a fold just as skipping the gap and adding it
+// would.
 internal fn Fold.time_is_a_skip<T: Sample>(
   self,
   time: Seconds,
@@ -87,6 +96,7 @@ internal fn Fold.time_is_a_skip<T: Sample>(
   require gap >= 0
   proved require @stepper.names(time, @next_sample + gap)
   proved require @next_sample + gap + max(samples.size, 1) <= @stepper.samples_in_reach
+  proved require @folded.are_new(@next_sample + gap, samples.size)
   claim succeeds and result
 
   var timed = copy self, skipped = copy self
