@@ -36,7 +36,7 @@ test "without uncertainties the doubt is exactly 0" {
   time = Seconds.parse("1000")
   expect Model.new(Seconds.parse("0"), ["10"]).doubt_at(time) == zero
   expect star(["10", "0"], ["0", "-0e5"]).doubt_at(time) == zero
-  expect all_uncertain().with_uncertainties([]).doubt_at(time) == zero
+  expect all_uncertain().with_uncertainties(["0", "0"], phase: "0").doubt_at(time) == zero
 }
 
 test "the smallest uncertainty leaves some doubt" {
@@ -243,4 +243,19 @@ test "a program from before there were uncertainties can match its failures and 
   expect Model.new(epoch, ["abc"]) fails problem and is_about_text(problem)
   expect Model.new(epoch, ["10"]).arrival(Seconds.parse("1"), Seconds.parse("0.01"))
     == Arrival { turn: 10, offset: 0.0, phase_offset: 0.0, is_ambiguous: false }
+}
+
+test "an uncertainty that's left out keeps its value, and its flags" {
+  (day, uncertainty) = (Seconds.parse_days("50030"), Seconds.parse("1e-5"))
+  model = crab().with_uncertainties([], phase: "0.01")
+  for same in [model, model.with_uncertainties([])] {
+    expect is_just_above(same.doubt_at(day), "2.608718464")
+    expect describe(same.arrival(day, uncertainty)) == "77621156: 77621154 to 77621159, flagged"
+  }
+
+  exact_f0 = model.with_uncertainties(["0"])
+  expect is_just_above(exact_f0.doubt_at(day), "0.016718464")
+  expect describe(exact_f0.arrival(day, uncertainty)) == "77621156: 77621156 to 77621156"
+  expect exact_f0.with_uncertainties(["0", "0"], phase: "0").doubt_at(day) == zero
+  expect is_just_above(model.doubt_at(day), "2.608718464")
 }
