@@ -259,3 +259,64 @@ test "an uncertainty that's left out keeps its value, and its flags" {
   expect exact_f0.with_uncertainties(["0", "0"], phase: "0").doubt_at(day) == zero
   expect is_just_above(model.doubt_at(day), "2.608718464")
 }
+
+// Two are bad. The huge one fits anywhere alone, but some mixes of it don't.
+table Width  | text: Str {
+  zero       | "0"
+  tiny       | "1e-60"
+  small      | "2e-15"
+  fair       | " 0.001"
+  large      | "0.3"
+  huge       | "1e18"
+  negative   | "-1e-9"
+  unreadable | "abc"
+}
+
+type Widths = List<Width> where it.size <= 4
+data Call { phase: Width?, rates: Widths }
+
+fn Call.apply(self, model: Model) -> Model {
+  rates = @rates.map(width => width.text)
+  if @phase is some(phase) {
+    model.with_uncertainties(rates, phase: phase.text)
+  } else {
+    model.with_uncertainties(rates)
+  }
+}
+
+// Returns every kind of answer that uncertainties can change.
+fn answers_of(model: Model) -> Text {
+  var answers = "kept for {model.count_kept_for() else -1}"
+  for time in ["0", "1e-15", "-7", "1e6"] {
+    doubt = model.doubt_at(Seconds.parse(time)).to_decimal(128) catch problem { "{problem}" }
+    answers.add("; {doubt}, {turns_at(model, time, "1e-5")}")
+  }
+
+  answers
+}
+
+test "uncertainties that are given bit by bit do just what they would all at once" (
+  calls: List<Call>,
+) {
+  fresh = Model.new(Seconds.parse("0"), ["10", "0", "0"])
+  var model = copy fresh, phase = Width.zero, rates = List.filled(3, Width.zero)
+  for call in calls {
+    all = Call {
+      phase: call.phase else phase,
+      rates: call.rates + rates[min(call.rates.size, rates.size)..],
+    }
+
+    expected = all.apply(fresh) catch refusal {
+      expect call.apply(model) fails problem and "{problem}" == "{refusal}"
+      continue
+    }
+
+    before = answers_of(model)
+    changed = call.apply(model)
+    expect answers_of(changed) == answers_of(expected) and answers_of(model) == before
+
+    model = changed
+    phase = call.phase else phase
+    rates = all.rates
+  }
+}
