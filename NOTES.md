@@ -14,9 +14,11 @@ None.
 8. After a gap, giving my batch's time leaves the fold just as skipping the gap and adding the batch would, unless it's refused.
 9. A refused batch leaves my fold as it was.
 10. No fold ever counts a sample twice, and my batch is refused as a repeat only if it has one.
+11. An uncertainty that I gave stays until I give another for the same value.
 
 ## Other rules
 - An uncertainty is the half-width of a hard interval, with both ends included. Pass a multiple of a standard deviation if that's what you have.
+- The rates' uncertainties go by position, so only the last ones can be left out. To change F1's, give F0's again too.
 - An uncertainty is negative if it's written so, however small it is. The uncertainties are too large to hold if, like the rates, their terms don't fit at 2 s from the epoch.
 - A doubt of 2^41 turns or more is refused. So is a smear of samples at two or more times, if the doubt at the earliest or the latest is.
 - How long the count is kept goes by the doubt as the model gives it, which is rounded up, and by the limit exactly as it's written.

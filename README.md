@@ -54,7 +54,7 @@ demo/main.stet finds a faint pulsar in noise, and draws its profile: `stet build
 |-|-|
 | `Seconds.parse(text)`, `Seconds.parse_days(text)` | Read a time or a length of time, such as `64e-6`, `1.5D-3` or `55000.25`. |
 | `Model.new(epoch, rates, phase: "0")` | Makes the polynomial `phase + F0 t + F1 t²/2 + F2 t³/6 + …`, where t is the seconds since the epoch. |
-| `model.with_uncertainties(rates, phase: "0")` | Returns the model with these uncertainties, in place of any that it had. Each is the half-width of a hard interval, and any left out are 0. A star with every value in its interval is *allowed*. They change no reach, phase or profile. |
+| `model.with_uncertainties(rates, phase: none)` | Returns the model with these uncertainties, each the half-width of a hard interval. One that's left out keeps its value, which is 0 on a new model. One that's given replaces it, so `"0"` removes it. The result, or the refusal, is as if they'd all been given at once. A star with every value in its interval is *allowed*. They change no reach, phase or profile. |
 | `model.phase_at(time)` | Returns the count of turns as a `Fixed`, which has `whole`, `fraction()`, `nearest()`, `residual()`, `to_float()` and `to_decimal(places)`. |
 | `model.reach()` | Says how many seconds from its epoch the model can be used before its count of turns might not fit. For the star above, that's 140 million years. |
 | `model.arrival(time, uncertainty)` | Returns the nearest `turn`, the `offset` from it in seconds (positive if late), the `phase_offset` in turns, and `is_ambiguous`, which is true unless there's just one possible turn. The turn and the offsets follow the stated rates alone. |
@@ -109,7 +109,8 @@ The rules:
 - **Reading.** A time is read to the nearest 2^-128 s, and is refused only if it isn't a number or doesn't fit. A model's phase and rates are each rounded once, to the nearest value that it can hold.
 - **Phases.** `phase_at` refuses just the times that are out of reach. Its answer is as close to the exact polynomial as "Accuracy and speed" says.
 - **Turn numbers.** An arrival's turn is the nearest to the phase that `phase_at` gives. It's refused just if the uncertainty is negative, the time is out of reach, or the star isn't turning forward by more than rounding could explain.
-- **The doubt.** No allowed star's exact phase is further from the stated star's than the doubt, going by the uncertainties as they're written. For up to 67 million rates, the doubt is less than 2^-100 above its exact value, and is given at any time in reach where that's under 2^40 turns. A new model's doubt is exactly 0, and giving a model uncertainties changes nothing else in it.
+- **The doubt.** No allowed star's exact phase is further from the stated star's than the doubt, going by the uncertainties as they're written. For up to 67 million rates, the doubt is less than 2^-100 above its exact value, and is given at any time in reach where that's under 2^40 turns. A new model's doubt is exactly 0.
+- **Adding uncertainties.** Those that are given replace their old values, the rest are kept as they were written, and the doubt goes by them all. Nothing else in the model changes.
 - **Possible turns.** If an arrival has a range, then every allowed star's exact turn is in it, at every time within the arrival's uncertainty. The range is no wider than the doubt at the two ends of that uncertainty calls for, with 2^-64 turns more for rounding. There's no range only if an end is out of reach, or its doubt is refused, or the package judges that an allowed star might stop. That it doesn't judge so needlessly, and flag good arrivals, is only tested.
 - **Ambiguity.** An arrival is flagged just if it has no range, or more than one turn in it.
 - **Keeping the count.** If `count_kept_for` accepts its limit, then the doubt that `doubt_at` gives is below the limit at every whole second up to the answer, and at no later one.
@@ -127,7 +128,7 @@ If a function of yours has a claim and calls this package, your release proves t
 ## What's only tested
 - **Floats and printing:** an arrival's `offset` and `phase_offset`, `mean`, `to_float`, `to_decimal`, and that `fold.phases` is still within the bound once it's rounded to floats. Offsets are compared with big integers to 15 digits, for generated stars of up to 8 rates, and with the full evaluation, to the last bit.
 - **The smear's accuracy,** against exact fractions, for generated stars on either side of the epoch and across it.
-- **Setting up:** which uncertainties and limits are accepted, that `Model.new` accepts valid input and refuses an F0 that isn't above 0, that the reach is the longest power of two that has room, and which `Problem` or `TimeProblem` most refusals give.
+- **Setting up:** which uncertainties and limits are accepted, that uncertainties which are given bit by bit get the same refusal, or the same answers to the last bit, as they would all at once, that `Model.new` accepts valid input and refuses an F0 that isn't above 0, that the reach is the longest power of two that has room, and which `Problem` or `TimeProblem` most refusals give.
 - **That the shortcuts are taken** for real stars. If they weren't, the answers would be right but slow.
 - **That a user can release a program.** test/readme.sh adds the package to an empty project, and releases and runs the example above. slow/users_claims.sh does that for a program with claims of its own on the main calls. The gate doesn't run it, so run it after changing a claim or a proof.
 - **The optimized build.** test/every_sample.sh folds 100 million samples of each of the five types, in long batches and in ragged ones, and compares every phase and profile with direct evaluation. test/full_size.sh checks the totals of two billion samples. test/candidates.sh checks that bench/candidates.stet gets the answers that it did before there were shortcuts. test/any_order.sh gives a million batches in each of three orders, repeats them all, and then fills their gaps.

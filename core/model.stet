@@ -37,9 +37,12 @@ pub type Model {
   estimator: Estimator?,
   // The most that the slope changes in a second, within reach. That's in turns per reach.
   max_acceleration: Int?,
+  // The phase's and then the first rates', as they were written, since the doubt has rounded them.
+  uncertainties: List<Text>,
   doubt: Doubt,
-} where coefficients.size >= 2
+} where coefficients.size >= 2 and uncertainties.size >= 1
   claim is_light(@coefficients)
+  claim @has_uncertainties(@uncertainties.map(text => text[..]))
   claim if @estimator is some(estimator) { estimator.is_for(@coefficients, @scale) }
   claim if @max_acceleration is some(most) { accelerates_at_most(@coefficients, @scale, most) }
 
@@ -50,7 +53,7 @@ pub fn Model.new(epoch: Seconds, rates: [Str], phase: Str = "0") -> Model fails 
     result.epoch == epoch
       and result.coefficients.size == rates.size + 1
       and result.doubt.is_zero()
-      and result.has_uncertainties(["0"])
+      and result.uncertainties == ["0"]
       and result.has_term(0, phase)
       and every i, rate in rates { result.has_term(i + 1, rate) }
   }
@@ -89,6 +92,7 @@ pub fn Model.new(epoch: Seconds, rates: [Str], phase: Str = "0") -> Model fails 
     estimator: Estimator.new(coefficients, scale),
     max_acceleration: max_acceleration(coefficients, scale),
     coefficients,
+    uncertainties: ["0"],
     doubt: Doubt.zero(),
   }
 }

@@ -3,21 +3,33 @@
 
 part of model
 
-// Returns the same model with these uncertainties, in place of any that it had. Each is the
-// half-width of a hard interval, and `rates` has those of F0, F1 and so on. Any left out are 0.
-pub fn Model.with_uncertainties(self, rates: [Str], phase: Str = "0") -> Model
+// Returns the same model with these uncertainties. Each is the half-width of a hard interval, and
+// `rates` has those of F0, F1 and so on. One that's given replaces its old value, and one that's
+// left out keeps it. They're all 0 on a new model.
+pub fn Model.with_uncertainties(self, rates: [Str], phase: Str? = none) -> Model
     fails Problem | DoubtProblem {
+  claim if succeeds { rates.size < @coefficients.size }
+
+  // The harm: an uncertainty is dropped, or is changed without being given.
   claim if succeeds {
-    result.has_uncertainties([phase] + rates) and rates.size < @coefficients.size
+    result.uncertainties.size == max(@uncertainties.size, rates.size + 1)
+      and result.uncertainties[0] == (phase else @uncertainties[0])
+      and every power in 1..result.uncertainties.size {
+        result.uncertainties[power]
+          == if power <= rates.size { rates[power - 1] } else { @uncertainties[power] }
+      }
   }
 
-  claim if succeeds { identical(Model { ..result, doubt: @doubt }, self) }
+  claim if succeeds {
+    identical(Model { ..result, uncertainties: @uncertainties, doubt: @doubt }, self)
+  }
 
   if rates.size >= @coefficients.size { fail DoubtProblem.too_many_uncertainties }
 
-  var texts: List<Str> = [phase]
+  var texts: List<Str> = [phase else @uncertainties[0]]
   texts.extend(rates)
-  Model { ..self, doubt: Doubt.new(texts, @scale) }
+  for power in texts.size..@uncertainties.size { texts.push(@uncertainties[power]) }
+  Model { ..self, uncertainties: texts.map(text => copy text), doubt: Doubt.new(texts, @scale) }
 }
 
 // `texts` has the phase's uncertainty, and then the rates'.

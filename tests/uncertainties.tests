@@ -260,6 +260,13 @@ test "an uncertainty that's left out keeps its value, and its flags" {
   expect is_just_above(model.doubt_at(day), "2.608718464")
 }
 
+test "a kept uncertainty counts toward what fits, and a refusal can name it" {
+  model = star(["10", "0"], ["0", "1.0e18"])
+  expect model.with_uncertainties([], phase: "1e18") fails :too_large("1.0e18")
+  expect star(["10", "0"], ["0", "1.0e18"], phase: "1e18") fails :too_large("1.0e18")
+  expect model.with_uncertainties(["0", "0"], phase: "1e18") succeeds
+}
+
 // Two are bad. The huge one fits anywhere alone, but some mixes of it don't.
 table Width  | text: Str {
   zero       | "0"
