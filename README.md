@@ -41,7 +41,7 @@ fn main() {
   Console.print("{profile.sums} {profile.counts}")  // [78, 3, 1, 10] [2, 3, 1, 4]
   Console.print("smear {fold.smear().to_decimal(15)}")  // smear 0.000000000000242
 
-  // The next file starts an hour later, and its header has rounded that date.
+  // The next file starts an hour later, and its header has rounded that date to 12 places.
   fold.add_at(Seconds.parse_days("61000.041666666667"), samples)
   Console.print("next is sample {fold.next_sample}")  // next is sample 14062510
 }
@@ -61,9 +61,9 @@ demo/main.stet finds a faint pulsar in noise, and draws its profile: `stet build
 | `arrival.possible_turns()` | Returns the `lowest` and `highest` turn that any allowed star has within the arrival's uncertainty. It's none if that runs out of reach, if the doubt at either end is refused, or if an allowed star might stop. |
 | `model.doubt_at(time)` | Returns how many turns an allowed star can be from the stated one: `dPhase + dF0 t + dF1 t²/2 + …`, at t seconds before or after the epoch. A doubt of 2^41 turns or more is refused. |
 | `model.count_kept_for(limit: "0.5")` | Returns the greatest whole number of seconds from the epoch, within reach, at which the doubt is below `limit` turns, or none if there's none. The limit is above 0, and at most 0.5. |
-| `Fold.new(model, start, interval, bins)` | Starts a profile of 1 to 2^24 bins. Sample n is at `start + n * interval`. A fold takes about 56 bytes a bin and up to about 32 a gap, and each profile 24 a bin. |
+| `Fold.new(model, start, interval, bins)` | Starts a profile of 1 to 2^24 bins. Sample n is at `start + n * interval`. A fold takes about 56 bytes a bin and 32 a gap, and each profile 24 a bin. |
 | `fold.add(samples)` | Folds the next samples, which are u8, i8, u16, i16 or i32. Scale and round floats first. A batch with any sample that this fold has already folded is refused whole, as `already_folded`. |
-| `fold.add_at(time, samples)` | Folds a batch from the sample that `time` names, and carries on from its end. A time names the sample that's within a quarter of an interval of it, and the phases are still the samples' own. Batches can touch and can come in any order, but one that overlaps another is refused, as in `add`. An empty batch just makes the named sample the next one, even if that's been folded. |
+| `fold.add_at(time, samples)` | Folds a batch from the sample that `time` names, and carries on from its end. A time names the sample that's within a quarter of an interval of it, and the phases are still the samples' own. **A time with too few places can name the wrong sample:** see "How exact a batch's time has to be". Batches can touch and can come in any order, but one that overlaps another is refused, as in `add`. An empty batch just makes the named sample the next one, even if that's been folded. |
 | `fold.skip(count)` | Passes over samples, whether or not they've been folded. Those that haven't can still be folded later. To trim an overlap, give an empty batch at the file's time, skip the repeats, and add the rest. |
 | `fold.profile()` | Returns each bin's exact `sums` and `counts`, with `mean(bin)`. |
 | `fold.smear()` | Returns how many turns the pulse could have drifted, from the earliest sample folded to the latest. That adds up how much each rate's term of the doubt varies, with t signed. |
@@ -71,6 +71,23 @@ demo/main.stet finds a faint pulsar in noise, and draws its profile: `stet build
 | `fold.phases(first, count)` | Returns the stepped phases that decide those samples' bins. |
 
 A call that's refused fails with a `Problem`, and changes nothing. Too many uncertainties, too much doubt or a bad limit is a `DoubtProblem` instead, and a time that names no sample is a `TimeProblem`. Times have to be at the barycenter already, since the package knows nothing of clocks, orbits or dispersion.
+
+## How exact a batch's time has to be
+Text can't show whether it was rounded, so `add_at` takes a time as it's written. Three errors add up: that of the fold's start, that of the batch's time, and that of the interval times the sample's number.
+
+| Their total | What `add_at` does |
+|-|-|
+| Under a quarter of an interval | It names the right sample. |
+| Under three quarters | It names the right sample or refuses the time, and never names a wrong one. |
+| Three quarters or more | It can name a wrong sample, with no warning. |
+
+If the start and the batch's time are both rounded dates in days, together they can be out by a whole unit of their last place, which is 86,400 s / 10^places. That has to be under a quarter of the interval. So **a date needs ten places at 64 µs, and twelve at 2 µs.**
+
+| An interval of at least | 350 µs | 35 µs | 3.5 µs | 0.35 µs |
+|-|-|-|-|-|
+| Places that each date needs | 9 | 10 | 11 | 12 |
+
+That's for an exact interval. A rounded one needs enough digits for the last file too: an error of 1e-13 s comes to 10 µs by sample 100 million.
 
 ## Accuracy and speed
 - **Direct evaluation** of a model with n rates is within 2(n + 1) × 2^-128 turns of the exact polynomial. Times are rounded to 2^-128 s as they're read.
@@ -117,7 +134,7 @@ The rules:
 - **Stepping.** A stepped phase is ahead of the direct one by between 0 and 2^-32 turns, modulo a whole turn. Within a fold, it depends on nothing but the sample's number.
 - **Folding.** A new fold is empty. `add` puts each sample in the one bin that holds its stepped phase, so splitting samples into batches can't change a profile. Each bin's count and sum are exact, and never wrap. `profile` returns those totals, and `merge` adds them exactly. `add` always ends.
 - **Repeats.** A fold knows just which samples it has folded, and a batch with any of them is refused. No other batch is refused as `already_folded`. So whatever calls are made, a fold's counts add up to the number of different samples that it has folded.
-- **A batch's time.** `add_at` is accepted just if its time is within a quarter of an interval of a usable sample's, the rest of the batch is usable too, and none of it is a repeat. It folds the batch as `add` does, from that sample on. If it's accepted after a gap, it leaves the fold exactly as `skip` and `add` would. It can't tell whether the time is right: a header that's out by three quarters of an interval or more can name the wrong sample.
+- **A batch's time.** `add_at` is accepted just if its time is within a quarter of an interval of a usable sample's, the rest of the batch is usable too, and none of it is a repeat. It folds the batch as `add` does, from that sample on. If it's accepted after a gap, it leaves the fold exactly as `skip` and `add` would. If the errors of the start, the time and the interval add up to under a quarter of an interval, the time names the right sample, and if to under three quarters, it names no other. How many places that takes is only tested.
 - **Smear.** Splitting samples into batches can't change a smear, and nor can swapping two batches that have times. A `skip` or an empty batch leaves it as it was. Its value, and when it's refused, are only tested.
 - **Gaps and refusals.** `Fold.new` is refused just if the bins aren't from 1 to 2^24, the interval isn't above 0, or the start is out of reach. `skip` and `phases` are refused just if they'd go past the last usable sample, and `add` just if it would, or has a repeat. A refused batch or `skip` changes nothing, and an accepted `skip` changes no bin.
 

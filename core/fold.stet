@@ -201,6 +201,9 @@ pub fn Fold.add<T: Sample>(edit self, samples: [T]) fails Problem {
 // Folds a batch from the sample that `time` names, which is the one within a quarter of an interval
 // of it. That may be before the next sample, so long as none of the batch has been folded.
 // The fold carries on from the end of the batch, or if this fails, stays as it was.
+//
+// The errors of `time`, of the fold's start, and of its interval times the sample's number add up.
+// A total of three quarters of an interval or more can name the wrong sample.
 pub fn Fold.add_at<T: Sample>(edit self, time: Seconds, samples: [T]) fails Problem | TimeProblem {
   claim terminates
   claim if succeeds {

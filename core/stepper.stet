@@ -180,6 +180,27 @@ pub spec fn Stepper.names(self, time: Seconds, sample: Int) -> Bool {
   4 * magnitude(@model.since_epoch(time) - @time_of(sample)) <= @interval.units()
 }
 
+// The errors of the start, of a sample's time, and of the interval times its number add up. A total
+// under a quarter of an interval names that sample, and one under three quarters names no other.
+pub proof fn Stepper.errors_add_up(
+  self,
+  true_start: Int,
+  true_interval: Int,
+  sample: Int,
+  time: Seconds,
+) {
+  require sample >= 0
+
+  spec total = magnitude(@start.units() - true_start)
+    + magnitude(@model.since_epoch(time) - (true_start + sample * true_interval))
+    + sample * magnitude(@interval.units() - true_interval)
+
+  claim if 4 * total < @interval.units() { @names(time, sample) }
+  claim if 4 * total < 3 * @interval.units() {
+    every other: Int { other == sample or not @names(time, other) }
+  }
+}
+
 // Returns the number of the sample that's within a quarter of an interval of `time`, and fails
 // unless that sample can be stepped. The time itself may be anywhere, so this uses big integers.
 pub fn Stepper.sample_at(self, time: Seconds) -> Int fails Problem | TimeProblem {

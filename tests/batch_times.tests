@@ -70,6 +70,36 @@ test "a header's date names its sample, even after ten years" {
   expect fold.next_sample == 4_927_500_000_001 + 3 and bins_of(fold, samples[3..]) == [8, 11, 14]
 }
 
+// Returns the sample that a header's date names, in a fold that starts at another header's.
+fn sample_named(start: Str, interval: Str, day: Str) -> Int {
+  model = Model.new(Seconds.parse_days("50000"), ["29.946923", "-3.77535e-10"])
+  var fold = Fold.new(model, Seconds.parse_days(start), Seconds.parse(interval), bins: 4)
+  fold.add_at(Seconds.parse_days(day), [u8(1)])
+  fold.next_sample - 1
+}
+
+test "two headers' roundings add up, so nine places can name the wrong sample" {
+  expect sample_named("61000.1408596388", "64e-6", "61000.1582846744") == 23_523_798
+  expect sample_named("61000.140859639", "64e-6", "61000.158284674") == 23_523_797
+}
+
+// Rounds a time, in nanoseconds from day 61000, to a date with this many places.
+fn header(nanoseconds: Int, places: Int) -> Text {
+  units = nanoseconds.mul_div(10.pow(places), 86_400_000_000_000, :half_even) else panic("it fits")
+  "{61_000 * 10.pow(places) + units}e-{places}"
+}
+
+test "the places that README.md asks for always name the right sample" (seed: u64) {
+  var rng = random.new(seed)
+  (interval, places) =
+    each((64_000, 10), (2000, 12), (350_000, 9), (35_000, 10), (3500, 11), (350, 12))
+  for _ in 0..10 {
+    (start, sample) = (rng.below(86_400_000_000_000), rng.below(1_000_000_000))
+    day = header(start + sample * interval, places)
+    expect sample_named(header(start, places), "{interval}e-9", day) == sample
+  }
+}
+
 test "a gap can be as long as the reach and the samples' numbers allow" {
   var fold = new_fold()
   expect add_at(edit fold, "3e18", [7]) fails :out_of_reach
