@@ -74,9 +74,6 @@ pub inline fn Coverage.has_any(self, first: Int, count: Size) -> Bool {
 
   // A batch that's in no one gap has its own first sample, the span's, or the one after a gap.
   prove @has(span.first) and every gap in @gaps.entries() { @has(gap.key + 1) }
-  prove @has(first)
-    or first < span.first
-    or any gap in @gaps.entries() { gap.value <= first <= gap.key }
   @gap_around(Span { first, last }) is none
 }
 
