@@ -6,7 +6,7 @@ None.
 ## Rules that must always hold
 1. I never lose a turn or a fine fraction of one, however many decades lie between my observations. A number that doesn't fit is refused, and never wrapped.
 2. Every sample that I fold goes into exactly one bin.
-3. How I batch my samples changes neither my profile nor my smear, and nor does the order of batches that have times.
+3. How I batch my samples changes neither my profile nor my smear, and nor does the order of batches that have times and don't overlap.
 4. A stepped phase is always within the stated bound of the directly evaluated one.
 5. If my arrival's uncertainty spans two turn numbers, it's flagged as ambiguous.
 6. If my arrival has a range of turns, every allowed star's turn is in it, at every time within my uncertainty. So an unflagged arrival has one turn for them all. A star is *allowed* if its phase and each of its rates are within their uncertainties.

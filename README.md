@@ -135,7 +135,7 @@ The rules:
 - **Folding.** A new fold is empty. `add` puts each sample in the one bin that holds its stepped phase, so splitting samples into batches can't change a profile. Each bin's count and sum are exact, and never wrap. `profile` returns those totals, and `merge` adds them exactly. `add` always ends.
 - **Repeats.** A fold knows just which samples it has folded, and a batch with any of them is refused. No other batch is refused as `already_folded`. So whatever calls are made, a fold's counts add up to the number of different samples that it has folded.
 - **A batch's time.** `add_at` is accepted just if its time is within a quarter of an interval of a usable sample's, the rest of the batch is usable too, and none of it is a repeat. It folds the batch as `add` does, from that sample on. If it's accepted after a gap, it leaves the fold exactly as `skip` and `add` would. If the errors of the start, the time and the interval add up to under a quarter of an interval, the time names the right sample, and if to under three quarters, it names no other. How many places that takes is only tested.
-- **Smear.** Splitting samples into batches can't change a smear, and nor can swapping two batches that have times. A `skip` or an empty batch leaves it as it was. Its value, and when it's refused, are only tested.
+- **Smear.** Splitting samples into batches can't change a smear, and nor can swapping two batches that have times and don't overlap. A `skip` or an empty batch leaves it as it was. Its value, and when it's refused, are only tested.
 - **Gaps and refusals.** `Fold.new` is refused just if the bins aren't from 1 to 2^24, the interval isn't above 0, or the start is out of reach. `skip` and `phases` are refused just if they'd go past the last usable sample, and `add` just if it would, or has a repeat. A refused batch or `skip` changes nothing, and an accepted `skip` changes no bin.
 
 The claims are in the functions that they describe, and the longer arguments are in core/proofs/.
