@@ -54,7 +54,7 @@ demo/main.stet finds a faint pulsar in noise, and draws its profile: `stet build
 |-|-|
 | `Seconds.parse(text)`, `Seconds.parse_days(text)` | Read a time or a length of time, such as `64e-6`, `1.5D-3` or `55000.25`. |
 | `Model.new(epoch, rates, phase: "0")` | Makes the polynomial `phase + F0 t + F1 t²/2 + F2 t³/6 + …`, where t is the seconds since the epoch. |
-| `model.with_uncertainties(rates, phase: none)` | Returns the model with these uncertainties, each the half-width of a hard interval. One that's left out keeps its value, which is 0 on a new model. One that's given replaces it, so `"0"` removes it. The result, or the refusal, is as if they'd all been given at once. A star with every value in its interval is *allowed*. They change no reach, phase or profile. |
+| `model.with_uncertainties(rates, phase: none)` | Returns the model with these uncertainties, each the half-width of a hard interval, with both ends included. Pass a multiple of a standard deviation if that's what you have. One that's left out keeps its value, which is 0 on a new model. One that's given replaces it, so `"0"` removes it. The result, or the refusal, is as if they'd all been given at once. A star with every value in its interval is *allowed*. They change no reach, phase or profile. |
 | `model.phase_at(time)` | Returns the count of turns as a `Fixed`, which has `whole`, `fraction()`, `nearest()`, `residual()`, `to_float()` and `to_decimal(places)`. |
 | `model.reach()` | Says how many seconds from its epoch the model can be used before its count of turns might not fit. For the star above, that's 140 million years. |
 | `model.arrival(time, uncertainty)` | Returns the nearest `turn`, the `offset` from it in seconds (positive if late), the `phase_offset` in turns, and `is_ambiguous`, which is true unless there's just one possible turn. The turn and the offsets follow the stated rates alone. |
