@@ -1,8 +1,5 @@
 import random { Rng }
-
-fn empty_profile(bins: Size) -> Profile {
-  Profile { sums: List.filled(bins, i128(0)), counts: List.filled(bins, 0) }
-}
+import /tests/helpers { empty_profile }
 
 fn Columns.profile(self) -> Profile {
   var profile = empty_profile(@bins)

@@ -1,13 +1,8 @@
 import random
+import /tests/helpers { empty_profile }
 import ./exact { any_span, any_star, any_time, seconds_of }
-import ./model { Model }
-import ./seconds { Seconds }
+import ./setup { stepper_for }
 import ./stepper { block_size }
-
-fn stepper_for(rates: [Str], start: Str, interval: Str, bins: Int) -> Stepper {
-  model = Model.new(Seconds.parse("0"), rates)
-  Stepper.new(model, Seconds.parse(start), Seconds.parse(interval), bins)
-}
 
 // Folds rows of any width until `count` samples are done or the margin is half a bin, and expects
 // the profile that stepping gives. Returns how many samples were in doubt.
@@ -28,11 +23,7 @@ fn check_rows(stepper: Stepper, width: Width, count: Size) -> Int {
   }
 
   // What's expected is stepping's bin for each sample, unless the rows say that they're in doubt.
-  var expected = Profile {
-    sums: List.filled(stepper.bins, i128(0)),
-    counts: List.filled(stepper.bins, 0),
-  }
-
+  var expected = empty_profile(stepper.bins)
   var profile = copy expected, rng = random.new(1), done: Size = 0, doubts = 0
   samples = List.filled_by(count, _ => i16.wrap(rng.next()))
   while done < count {

@@ -1,11 +1,7 @@
 import random
 import ./exact { any_span, any_star, any_time, integer, seconds_of, units_of }
 import ./problem { max_bins }
-
-fn stepper_for(rates: [Str], start: Str, interval: Str, bins: Int) -> Stepper {
-  model = Model.new(Seconds.parse("0"), rates)
-  Stepper.new(model, Seconds.parse(start), Seconds.parse(interval), bins)
-}
+import ./setup { stepper_for }
 
 // Compares every `stride`th stepped phase, counting back from the last, with direct evaluation.
 fn Stepper.is_within_bound(self, first: Int, count: Size, stride: Int = 1) -> Bool {

@@ -1,23 +1,15 @@
 // Batches that say when they start, as a user of the package sees them.
 
-import pulsar { Fixed, Fold, Model, Profile, Seconds }
+import pulsar { Fold, Model, Profile, Seconds }
 import random
-
-fn new_fold(interval: Str = "0.25") -> Fold {
-  model = Model.new(Seconds.parse("0"), ["1"])
-  Fold.new(model, Seconds.parse("0"), Seconds.parse(interval), bins: 4)
+import ./helpers {
+  add, add_at, all_uncertain, empty_profile, fold_from, is_just_above, one_hertz_fold,
 }
 
-fn add(edit fold: Fold, samples: [i16]) { fold.add(samples) }
-
-fn add_at(edit fold: Fold, time: Str, samples: [i16]) { fold.add_at(Seconds.parse(time), samples) }
-
-fn is_new(fold: Fold) -> Bool {
-  fold.next_sample == 0 and fold.profile() == Profile { sums: [0, 0, 0, 0], counts: [0, 0, 0, 0] }
-}
+fn is_new(fold: Fold) -> Bool { fold.next_sample == 0 and fold.profile() == empty_profile(4) }
 
 test "a batch's time passes over a gap, and a batch with no time follows it" {
-  var fold = new_fold()
+  var fold = one_hertz_fold()
   add(edit fold, [1, 2, 3])
   add_at(edit fold, "1.25", [10, 20])
   expect fold.next_sample == 7
@@ -28,7 +20,7 @@ test "a batch's time passes over a gap, and a batch with no time follows it" {
 }
 
 test "batches with times and no gaps are folded as one" {
-  var fold = new_fold(), whole = new_fold()
+  var fold = one_hertz_fold(), whole = one_hertz_fold()
   add_at(edit fold, "0", [1, 2])
   add_at(edit fold, "0.5", [3, 4])
   add_at(edit fold, "1", [5])
@@ -39,14 +31,14 @@ test "batches with times and no gaps are folded as one" {
 
 test "a time may be a quarter of an interval off, and the phase is still the sample's" {
   (time, sample) = each(("0.4375", 2), ("0.5", 2), ("0.5625", 2), ("-0.05", 0), ("-0.0625", 0))
-  var fold = new_fold()
+  var fold = one_hertz_fold()
   add_at(edit fold, time, [7])
   expect fold.profile().sums[sample] == 7 and fold.profile().counts.sum() == 1
   expect fold.next_sample == sample + 1
 }
 
 test "a time that names no sample is refused" {
-  var fold = new_fold()
+  var fold = one_hertz_fold()
   expect add_at(edit fold, each("0.437", "0.563", "0.625"), [7]) fails :between_samples
   expect add_at(edit fold, "0.625", []) fails :between_samples
   expect add_at(edit fold, "-0.25", [7]) fails :before_start
@@ -101,7 +93,7 @@ test "the places that README.md asks for always name the right sample" (seed: u6
 }
 
 test "a gap can be as long as the reach and the samples' numbers allow" {
-  var fold = new_fold()
+  var fold = one_hertz_fold()
   expect add_at(edit fold, "3e18", [7]) fails :out_of_reach
   expect add_at(edit fold, "3e18", []) fails :out_of_reach
   expect is_new(fold)
@@ -109,14 +101,14 @@ test "a gap can be as long as the reach and the samples' numbers allow" {
   add_at(edit fold, "1e18", [7])
   expect fold.profile().sums == [7, 0, 0, 0] and fold.next_sample == 4_000_000_000_000_000_001
 
-  var fine = new_fold(interval: "1e-6")
+  var fine = one_hertz_fold(interval: "1e-6")
   expect add_at(edit fine, "1e13", [7]) fails :too_many_samples
   expect add_at(edit fine, "9223372036854.775806", [7, 8]) fails :too_many_samples
   expect is_new(fine)
 }
 
 test "a batch that starts in reach and runs out of it is refused whole" {
-  var fold = new_fold(interval: "1")
+  var fold = one_hertz_fold(interval: "1")
   expect add_at(edit fold, "2305843009213693951", [7, 8]) fails :out_of_reach
   expect add_at(edit fold, "2305843009213693952", []) fails :out_of_reach
   expect is_new(fold)
@@ -125,19 +117,8 @@ test "a batch that starts in reach and runs out of it is refused whole" {
   expect fold.profile() == Profile { sums: [7, 0, 0, 0], counts: [1, 0, 0, 0] }
 }
 
-fn uncertain_fold(interval: Str = "1") -> Fold {
-  model = Model.new(Seconds.parse("0"), ["10", "0"])
-    .with_uncertainties(["0.001", "0.0002"], phase: "0.05")
-  Fold.new(model, Seconds.parse("-10"), Seconds.parse(interval), bins: 4)
-}
-
-// 31 places that match put a smear less than 2^-100 above its exact value.
-fn is_just_above(turns: Fixed, exact: Str) -> Bool {
-  turns.to_decimal(128).starts_with(exact.pad_end("0.".size + 31, '0'))
-}
-
 test "the smear runs from the earliest sample to the latest, and an empty batch leaves it" {
-  var fold = uncertain_fold()
+  var fold = fold_from(all_uncertain(), "-10")
   for time in each(["-10", "20"][..], ["20", "-10"][..], ["20", "-10", "5"][..]) {
     add_at(edit fold, time, [1])
   }
@@ -150,7 +131,7 @@ test "the smear runs from the earliest sample to the latest, and an empty batch 
 }
 
 test "a batch can go back, and one with no time follows it there" {
-  var fold = new_fold()
+  var fold = one_hertz_fold()
   add_at(edit fold, "0.75", [4, 5])
   add_at(edit fold, "0", [1, 2])
   expect fold.next_sample == 2
@@ -165,7 +146,7 @@ test "files in any order give the profile and the smear of one long batch" (seed
 
   // This far into an observation, samples are folded in rows.
   late = 1_000_000
-  var whole = uncertain_fold(interval: "0.00093")
+  var whole = fold_from(all_uncertain(), "-10", interval: "0.00093")
   var shuffled = copy whole
   whole.skip(late)
   whole.add(recording)

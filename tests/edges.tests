@@ -1,26 +1,21 @@
 // Ties, stars that stop, and calls with several things wrong, as a user of the package sees them.
 
-import pulsar { Arrival, Fixed, Fold, Model, Problem, Profile, Seconds, TimeProblem, TurnRange }
-
-fn star(rates: [Str]) -> Model { Model.new(Seconds.parse("0"), rates) }
+import pulsar { Arrival, Fixed, Model, Problem, Profile, Seconds, TimeProblem, TurnRange }
+import ./helpers { exact_star, fold_from }
 
 fn exact_arrival(model: Model, time: Str) -> Arrival {
   model.arrival(Seconds.parse(time), Seconds.parse("0"))
 }
 
-fn fold_from(model: Model, start: Str, interval: Str, bins: Int) -> Fold {
-  Fold.new(model, Seconds.parse(start), Seconds.parse(interval), bins)
-}
-
 test "an arrival that's exactly between two turns gets the later one, and is flagged" {
   (time, turn) = each(("0.5", 1), ("-0.5", 0))
-  arrival = exact_arrival(star(["1"]), time)
+  arrival = exact_arrival(exact_star(["1"]), time)
   expect arrival.turn == turn and arrival.offset == -0.5 and arrival.is_ambiguous
   expect arrival.possible_turns() == TurnRange { lowest: turn - 1, highest: turn }
 }
 
 test "it's the given phase that breaks a tie, and not the exact one" {
-  model = star(["0.1"])
+  model = exact_star(["0.1"])
   just_under_half = Fixed { whole: 0, high: u64.max_value() >> 1, low: u64.max_value() }
   expect model.phase_at(Seconds.parse("5")) == just_under_half
 
@@ -30,7 +25,7 @@ test "it's the given phase that breaks a tie, and not the exact one" {
 }
 
 test "a phase can be just short of its turn, and the arrival still gets that turn" {
-  model = star(["10"])
+  model = exact_star(["10"])
   phase = model.phase_at(Seconds.parse("0.7"))
   expect phase.whole == 6 and phase.nearest() == 7
 
@@ -39,7 +34,7 @@ test "a phase can be just short of its turn, and the arrival still gets that tur
 }
 
 test "a star that turns back has phases and a profile, but no arrivals" {
-  model = star(["1", "-1"])
+  model = exact_star(["1", "-1"])
   var fold = fold_from(model, "0", "0.25", bins: 8)
   fold.add(List.filled_by(9, i => i32(i + 1)))
   expect fold.profile()
@@ -49,7 +44,7 @@ test "a star that turns back has phases and a profile, but no arrivals" {
 }
 
 test "so does a star that's too slow for fixed point" {
-  model = star(["1e-60"])
+  model = exact_star(["1e-60"])
   expect model.reach() == 1 << 62 and model.phase_at(Seconds.parse("1")) == Fixed { whole: 0 }
   expect exact_arrival(model, "1") fails :stopped
 
@@ -59,13 +54,13 @@ test "so does a star that's too slow for fixed point" {
 }
 
 test "with several things wrong, one reason wins" {
-  model = star(["1"])
+  model = exact_star(["1"])
   expect fold_from(model, "3e18", "0", bins: 0) fails :bad_bin_count(0)
   expect fold_from(model, "3e18", "0", bins: 4) fails :bad_interval
   expect fold_from(model, "3e18", "1", bins: 4) fails :out_of_reach
   expect model.arrival(Seconds.parse("3e18"), Seconds.parse("-1")) fails :negative_uncertainty
   expect model.with_uncertainties(["abc", "-1"]) fails :too_many_uncertainties
-  expect star(["0", "abc"]) fails :not_a_number("abc")
+  expect exact_star(["0", "abc"]) fails :not_a_number("abc")
 }
 
 test "a refused batch's message says what was wrong with it" {

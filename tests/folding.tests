@@ -1,7 +1,8 @@
 // Folding, as a user of the package sees it.
 
-import pulsar { Fold, Model, Profile, Seconds, step_bound }
+import pulsar { Fold, Profile, Seconds, step_bound }
 import random
+import ./helpers { empty_profile, exact_star, fold_from }
 
 // The first star is stepped in whole blocks, and the second in short runs.
 fn new_fold(is_wild: Bool, bins: Int) -> Fold {
@@ -12,7 +13,7 @@ fn new_fold(is_wild: Bool, bins: Int) -> Fold {
   }
 
   start = if is_wild { "-2" } else { "1100000000.0123" }
-  Fold.new(Model.new(Seconds.parse("0"), rates), Seconds.parse(start), Seconds.parse("0.001"), bins)
+  fold_from(exact_star(rates), start, "0.001", bins)
 }
 
 // A long observation of any of these but i32 is folded in rows.
@@ -50,10 +51,6 @@ fn add_as_at(edit fold: Fold, time: Seconds, samples: [i32], kind: SampleType) {
   }
 }
 
-fn empty_profile(bins: Size) -> Profile {
-  Profile { sums: List.filled(bins, i128(0)), counts: List.filled(bins, 0) }
-}
-
 // The plain version, for a star of 7 Hz that gains 2 Hz a second and is sampled each millisecond.
 // Its phase is 7t + t^2, which is a whole number of millionths, and is often on a bin's edge.
 fn plain_add(edit profile: Profile, sample_number: Int, sample: i32) {
@@ -75,8 +72,8 @@ fn is_repeat(batches: [(Int, Int)], start: Int, count: Int) -> Bool {
 
 test "a fold agrees with the plain version" (steps: Steps, extra_bins: u8) {
   bins = Int(extra_bins) + 1
-  model = Model.new(Seconds.parse("0"), ["7", "2"])
-  var fold = Fold.new(model, Seconds.parse("0"), Seconds.parse("0.001"), bins)
+  model = exact_star(["7", "2"])
+  var fold = fold_from(model, "0", "0.001", bins)
   var expected = empty_profile(bins), next = 0, batches = List<(Int, Int)>()
   for step in steps {
     match step {
@@ -206,8 +203,8 @@ test "batches of any sizes give the same profile, in one fold or in several" (
 }
 
 test "a batch that runs out of reach is refused whole" {
-  model = Model.new(Seconds.parse("0"), ["716"])
-  var fold = Fold.new(model, Seconds.parse("{model.reach() - 5000}"), Seconds.parse("1"), 8)
+  model = exact_star(["716"])
+  var fold = fold_from(model, "{model.reach() - 5000}", "1", bins: 8)
   expect fold.add(recording[..5001]) fails :out_of_reach
   expect fold.skip(5001) fails :out_of_reach
   expect fold.next_sample == 0 and fold.profile() == empty_profile(8)
@@ -219,8 +216,8 @@ test "a batch that runs out of reach is refused whole" {
 }
 
 test "sample numbers never wrap" {
-  model = Model.new(Seconds.parse("0"), ["716"])
-  var fold = Fold.new(model, Seconds.parse("0"), Seconds.parse("1e-9"), 8)
+  model = exact_star(["716"])
+  var fold = fold_from(model, "0", "1e-9", bins: 8)
   fold.skip(Int.max_value() - 2)
   expect fold.add(recording[..3]) fails :too_many_samples
   fold.add(recording[..2])

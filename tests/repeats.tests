@@ -1,19 +1,10 @@
 // Samples that are given twice, as a user of the package sees them.
 
-import pulsar { Fold, Model, Profile, Seconds }
-
-// Sample n is at n / 4 seconds, and goes into bin n % 4.
-fn new_fold() -> Fold {
-  model = Model.new(Seconds.parse("0"), ["1"]).with_uncertainties(["0.001"])
-  Fold.new(model, Seconds.parse("0"), Seconds.parse("0.25"), bins: 4)
-}
-
-fn add(edit fold: Fold, samples: [i16]) { fold.add(samples) }
-
-fn add_at(edit fold: Fold, time: Str, samples: [i16]) { fold.add_at(Seconds.parse(time), samples) }
+import pulsar { Fold, Profile, Seconds }
+import ./helpers { add, add_at, exact_star, fold_from, is_just_above, one_hertz_fold }
 
 test "a batch that repeats or overlaps an earlier one is refused, whatever its values" {
-  var fold = new_fold()
+  var fold = one_hertz_fold()
   add_at(edit fold, "0", [1, 2, 3, 4])
   expect add_at(edit fold, "0", [1, 2, 3, 4]) fails :already_folded
   expect add_at(edit fold, "0.5", [30, 40, 50, 60]) fails :already_folded
@@ -25,7 +16,7 @@ test "a batch that repeats or overlaps an earlier one is refused, whatever its v
 }
 
 test "a batch with no time can't run on into one that's already folded" {
-  var fold = new_fold()
+  var fold = one_hertz_fold()
   add_at(edit fold, "1", [10, 20, 30, 40])
   add_at(edit fold, "0", [1, 2, 3])
   expect add(edit fold, [4, 5]) fails :already_folded
@@ -40,7 +31,7 @@ test "a batch with no time can't run on into one that's already folded" {
 }
 
 test "samples that were skipped or refused can still be folded" {
-  var fold = new_fold()
+  var fold = one_hertz_fold()
   add(edit fold, [1, 2])
   fold.skip(3)
   add(edit fold, [6])
@@ -52,7 +43,7 @@ test "samples that were skipped or refused can still be folded" {
 }
 
 test "an empty batch and a skip can trim an overlap" {
-  var fold = new_fold()
+  var fold = one_hertz_fold()
   add_at(edit fold, "0", [1, 2, 3, 4, 5, 6])
   add_at(edit fold, "1", [])
   expect fold.next_sample == 4
@@ -65,24 +56,24 @@ test "an empty batch and a skip can trim an overlap" {
   expect fold.next_sample == 8
 }
 
-// 31 places that match put a smear less than 2^-100 above its exact value.
-fn has_smear(fold: Fold, exact: Str) -> Bool {
-  fold.smear().to_decimal(128).starts_with(exact.pad_end("0.".size + 31, '0'))
+// It's `one_hertz_fold` with an uncertain F0, for the tests that look at the smear.
+fn fold_with_smear() -> Fold {
+  fold_from(exact_star(["1"]).with_uncertainties(["0.001"]), "0", interval: "0.25")
 }
 
 test "a batch around an earlier one is refused, and leaves the smear as it was" {
-  var fold = new_fold()
+  var fold = fold_with_smear()
   add_at(edit fold, "1", [1, 1, 1, 1])
   expect add_at(edit fold, "0", List.filled(12, i16(1))) fails :already_folded
   expect fold.next_sample == 8 and fold.profile().counts == [1, 1, 1, 1]
-  expect has_smear(fold, "0.00075")
+  expect is_just_above(fold.smear(), "0.00075")
 
   add_at(edit fold, "0", [1, 1, 1, 1])
-  expect has_smear(fold, "0.00175")
+  expect is_just_above(fold.smear(), "0.00175")
 }
 
 test "a repeat that's refused for another reason too keeps that reason" {
-  var fold = new_fold()
+  var fold = one_hertz_fold()
   add_at(edit fold, "0", [1, 2, 3, 4])
   expect add_at(edit fold, "0.125", [1, 2]) fails :between_samples
   expect add_at(edit fold, "-0.25", [1, 2]) fails :before_start
@@ -93,8 +84,8 @@ test "a repeat that's refused for another reason too keeps that reason" {
   expect add_at(edit fold, "2305843009213693951.5", [1, 2]) fails :too_many_samples
 
   // This fold has only one sample in reach.
-  model = Model.new(Seconds.parse("0"), ["716"])
-  var late = Fold.new(model, Seconds.parse("{model.reach() - 1}"), Seconds.parse("1"), bins: 4)
+  model = exact_star(["716"])
+  var late = fold_from(model, "{model.reach() - 1}")
   add(edit late, [1])
   add_at(edit late, "{model.reach() - 1}", [])
   expect add(edit late, [1, 2]) fails :out_of_reach
@@ -102,7 +93,7 @@ test "a repeat that's refused for another reason too keeps that reason" {
 }
 
 test "a copy of a fold goes by its own samples, and merging counts those of both" {
-  var fold = new_fold()
+  var fold = one_hertz_fold()
   add(edit fold, [1, 2])
   var other = copy fold
   add(edit fold, [3])
@@ -125,7 +116,7 @@ fn marked(first: Int, count: Int) -> List<i32> {
 
 // Folds these samples in order, without ever going back.
 fn fold_of(numbers: Set<Int>) -> Fold {
-  var fold = new_fold()
+  var fold = fold_with_smear()
   for number in numbers.keys().sorted() {
     fold.skip(number - fold.next_sample)
     fold.add(marked(number, 1))
@@ -145,7 +136,7 @@ fn Step.apply(self, edit fold: Fold) {
 test "whatever the calls, each sample is counted once, and only a repeat is refused" (
   steps: List<Step>,
 ) {
-  var fold = new_fold(), folded = Set<Int>(), next = 0
+  var fold = fold_with_smear(), folded = Set<Int>(), next = 0
   for step in steps {
     (first, count) = match step {
       :add(count) => (next, Int(count))

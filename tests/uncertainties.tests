@@ -1,9 +1,10 @@
 // Uncertain rates, as a user of the package sees them.
 
-import pulsar { Arrival, Fixed, Fold, Model, Problem, Seconds }
+import pulsar { Arrival, Fixed, Model, Problem, Seconds }
+import ./helpers { all_uncertain, exact_star, fold_from, is_just_above }
 
 fn star(rates: [Str], uncertainties: [Str], phase: Str = "0") -> Model {
-  Model.new(Seconds.parse("0"), rates).with_uncertainties(uncertainties, phase)
+  exact_star(rates).with_uncertainties(uncertainties, phase)
 }
 
 fn crab() -> Model {
@@ -11,20 +12,12 @@ fn crab() -> Model {
     .with_uncertainties(["1e-6", "2e-15"])
 }
 
-fn all_uncertain() -> Model { star(["10", "0"], ["0.001", "0.0002"], phase: "0.05") }
-
 // Its doubt outgrows fixed point long before its reach ends.
 fn uncertain_f4() -> Model {
   star(["1", "0", "0", "0", "0"], ["0", "0", "0", "0", "1.2e-48"])
 }
 
 const zero = Fixed { whole: 0 }
-
-// 128 places show a Fixed exactly. 31 that match put it less than 2^-100 above the exact value.
-fn is_just_above(turns: Fixed, exact: Str) -> Bool {
-  point = exact.find('.') else panic("an exact value is written with a point")
-  turns.to_decimal(128).starts_with(exact.pad_end(point + 1 + 31, '0'))
-}
 
 test "the doubt grows alike before the epoch and after it" {
   expect is_just_above(crab().doubt_at(Seconds.parse_days(each("50030", "49970"))), "2.598718464")
@@ -34,7 +27,7 @@ test "the doubt grows alike before the epoch and after it" {
 
 test "without uncertainties the doubt is exactly 0" {
   time = Seconds.parse("1000")
-  expect Model.new(Seconds.parse("0"), ["10"]).doubt_at(time) == zero
+  expect exact_star(["10"]).doubt_at(time) == zero
   expect star(["10", "0"], ["0", "-0e5"]).doubt_at(time) == zero
   expect all_uncertain().with_uncertainties(["0", "0"], phase: "0").doubt_at(time) == zero
 }
@@ -106,7 +99,7 @@ fn turns_at(model: Model, time: Str, uncertainty: Str) -> Text {
 }
 
 test "an exact star's arrival has a range of turns too" {
-  model = Model.new(Seconds.parse("0"), ["10"])
+  model = exact_star(["10"])
   expect turns_at(model, "1", "0.01") == "10: 10 to 10"
   expect turns_at(model, "1", "0.26") == "10: 7 to 13, flagged"
   expect turns_at(model, "0.05", "0").ends_with(": 0 to 1, flagged")
@@ -160,10 +153,6 @@ test "there's no range if an allowed star doesn't turn, or too slowly to tell" {
   expect turns_at(model, "0", "0") == "0: no range, flagged"
 }
 
-fn fold_from(model: Model, start: Str, interval: Str = "1") -> Fold {
-  Fold.new(model, Seconds.parse(start), Seconds.parse(interval), bins: 4)
-}
-
 fn samples(count: Size) -> List<i16> { List.filled_by(count, i => i16.wrap(i * i)) }
 
 test "the smear runs from the first sample to the last" {
@@ -181,7 +170,7 @@ test "batches don't change the smear, and uncertainties don't change the profile
   // The second is long enough to be folded in rows.
   (interval, count) = each(("1", 31), ("0.0009765625", 30 * 1024 + 1))
   var whole = fold_from(all_uncertain(), "-10", interval), batched = copy whole
-  var certain = fold_from(Model.new(Seconds.parse("0"), ["10", "0"]), "-10", interval)
+  var certain = fold_from(exact_star(["10", "0"]), "-10", interval)
   recording = samples(count)
   whole.add(recording)
   certain.add(recording)
@@ -305,7 +294,7 @@ fn answers_of(model: Model) -> Text {
 test "uncertainties that are given bit by bit do just what they would all at once" (
   calls: List<Call>,
 ) {
-  fresh = Model.new(Seconds.parse("0"), ["10", "0", "0"])
+  fresh = exact_star(["10", "0", "0"])
   var model = copy fresh, phase = Width.zero, rates = List.filled(3, Width.zero)
   for call in calls {
     all = Call {
