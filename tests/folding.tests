@@ -70,40 +70,43 @@ fn is_repeat(batches: [(Int, Int)], start: Int, count: Int) -> Bool {
   batches.any(((first, end)) => max(first, start) < min(end, start + count))
 }
 
+// Adds a batch by `add_at` if it has a time, and otherwise by `add`.
+fn add_batch(edit fold: Fold, time: Seconds?, samples: [i32], kind: SampleType) {
+  if time is some(given) {
+    add_as_at(edit fold, given, samples, kind)
+  } else {
+    add_as(edit fold, samples, kind)
+  }
+}
+
 test "a fold agrees with the plain version" (steps: Steps, extra_bins: u8) {
   bins = Int(extra_bins) + 1
-  model = exact_star(["7", "2"])
-  var fold = fold_from(model, "0", "0.001", bins)
+  var fold = fold_from(exact_star(["7", "2"]), "0", "0.001", bins)
   var expected = empty_profile(bins), next = 0, batches = List<(Int, Int)>()
   for step in steps {
-    match step {
-      :add(count, kind) => {
-        samples = noise(count, kind)
-        if is_repeat(batches, next, count) {
-          expect add_as(edit fold, samples, kind) fails :already_folded
-        } else {
-          add_as(edit fold, samples, kind)
-          for i, sample in samples { plain_add(edit expected, next + i, sample) }
-          batches.push((next, next + count))
-          next += count
-        }
+    var time: Seconds? = none
+    (first, count, kind) = match step {
+      :add(count, kind) => (next, count, kind)
+      :add_at(first, slip, count, kind) => {
+        time = Seconds.parse("{1000 * Int(first) + slip}e-6")
+        (Int(first), count, kind)
       }
       :skip(count) => {
         fold.skip(count)
         next += count
+        expect fold.next_sample == next and fold.profile() == expected
+        continue
       }
-      :add_at(first, slip, count, kind) => {
-        samples = noise(count, kind)
-        time = Seconds.parse("{1000 * Int(first) + slip}e-6")
-        if is_repeat(batches, first, count) {
-          expect add_as_at(edit fold, time, samples, kind) fails :already_folded
-        } else {
-          add_as_at(edit fold, time, samples, kind)
-          for i, sample in samples { plain_add(edit expected, first + i, sample) }
-          next = first + count
-          batches.push((first, next))
-        }
-      }
+    }
+
+    samples = noise(count, kind)
+    if is_repeat(batches, first, count) {
+      expect add_batch(edit fold, time, samples, kind) fails :already_folded
+    } else {
+      add_batch(edit fold, time, samples, kind)
+      for i, sample in samples { plain_add(edit expected, first + i, sample) }
+      next = first + count
+      batches.push((first, next))
     }
 
     expect fold.next_sample == next and fold.profile() == expected
@@ -147,24 +150,38 @@ test "each sample of a long observation is in that one bin too, whatever its typ
   expect fold.profile() == profile_by_phases(fold.phases(late, samples.size), samples, bins)
 }
 
-test "batches of any sizes and types give a long observation the same profile" (
+// Cuts the samples into these batches, and a last one for the rest. Expects this profile if they're
+// all added to one copy of `fresh`, and also if each is added to its own, and those are merged.
+fn check_batches(
+  fresh: Fold,
+  samples: [i32],
   batches: List<(BatchSize, SampleType)>,
+  last_kind: SampleType,
+  expected: Profile,
 ) {
-  samples = noise(30_000).map(sample => sample & 127)  // These fit in every type.
-  var fold = late_fold(100), merged = empty_profile(100), at: Size = 0
-  for (size, kind) in batches.map(((size, kind)) => (Int(size), kind)) + [(samples.size, :as_i16)] {
+  var fold = copy fresh, merged = empty_profile(expected.counts.size), at: Size = 0
+  rest = (samples.size, last_kind)
+  for (size, kind) in batches.map(((size, kind)) => (Int(size), kind)) + [rest] {
     batch = samples[at..].first_items(size)
     add_as(edit fold, batch, kind)
 
-    var separate = late_fold(100)
+    var separate = copy fresh
     separate.skip(at)
     add_as(edit separate, batch, kind)
     merged.merge(separate.profile())
     at += batch.size
   }
 
-  expected = profile_by_phases(fold.phases(late, samples.size), samples, 100)
   expect fold.profile() == expected and merged == expected
+}
+
+test "batches of any sizes and types give a long observation the same profile" (
+  batches: List<(BatchSize, SampleType)>,
+) {
+  samples = noise(30_000).map(sample => sample & 127)  // These fit in every type.
+  fresh = late_fold(100)
+  expected = profile_by_phases(fresh.phases(late, samples.size), samples, 100)
+  check_batches(fresh, samples, batches, :as_i16, expected)
 }
 
 const recording = noise(13_000)
@@ -186,20 +203,8 @@ test "batches of any sizes give the same profile, in one fold or in several" (
   is_wild: Bool,
   sizes: List<BatchSize>,
 ) {
-  var fold = new_fold(is_wild, 100), merged = empty_profile(100), at: Size = 0
-  for size in sizes.map(size => Int(size)) + [recording.size] {
-    batch = recording[at..].first_items(size)
-    fold.add(batch)
-
-    var separate = new_fold(is_wild, 100)
-    separate.skip(at)
-    separate.add(batch)
-    merged.merge(separate.profile())
-    at += batch.size
-  }
-
-  expected = whole_profile(is_wild)
-  expect fold.profile() == expected and merged == expected
+  batches = sizes.map(size => (size, SampleType.as_i32))
+  check_batches(new_fold(is_wild, 100), recording, batches, :as_i32, whole_profile(is_wild))
 }
 
 test "a batch that runs out of reach is refused whole" {
