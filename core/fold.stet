@@ -2,6 +2,7 @@
 
 part proofs/fold
 
+import ./block { Block }
 import ./coverage { Coverage }
 import ./entries { Entry, Measure, one_more, total_of }
 import ./fixed { Fixed }
@@ -42,24 +43,6 @@ pub type Fold {
   claim every pub method {
     if (old self).counts_each_once() { @counts_each_once() }
   }
-
-// The bins of the last block that was stepped, kept for a batch that ends partway through it.
-type Block { number: Int? = none, bins: List<u32> } where bins.size == block_size
-
-spec fn Block.is_of(self, stepper: Stepper) -> Bool {
-  if @number is some(number) { stepper.are_bins_of(number, @bins) } else { true }
-}
-
-// Steps the block that has this sample, unless that was the last one.
-fn Block.move_to(edit self, stepper: Stepper, sample: Int) {
-  proved require @is_of(stepper)
-  claim @number == sample / block_size and @is_of(stepper)
-
-  number = sample / block_size
-  if @number == number { return }
-  stepper.write_bins(number, edit @bins)
-  @number = number
-}
 
 // The count or the sum of the samples that a bin has so far.
 internal spec fn Fold.total(self, bin: Int, measure: Measure) -> Int {
@@ -143,8 +126,7 @@ pub fn Fold.new(take model: Model, start: Seconds, interval: Seconds, bins: Int)
 
   stepper = Stepper.new(model, start, interval, bins)
   tally = Tally.new(stepper.bins)
-  block = Block { bins: List.filled(block_size, u32(0)) }
-  fold = Fold { stepper, tally, next_sample: 0, block }
+  fold = Fold { stepper, tally, next_sample: 0, block: Block.new() }
   proof fold.first_bins_are_empty(bins)
   fold
 }
@@ -328,16 +310,6 @@ inline fn move_doubtful<T: Sample>(
   }
 
   proof none_to_move(tally, old tally, stepper.bins, in_row, stepped, done)
-}
-
-// Returns a sample's bin, and only steps its block if direct evaluation doesn't settle that.
-fn Block.bin_of(edit self, stepper: Stepper, sample: Int) -> Size {
-  proved require @is_of(stepper), 0 <= sample < stepper.samples_in_reach
-  claim @is_of(stepper) and result == stepper.bin_of(sample)
-
-  if stepper.certain_bin(sample) is some(bin) { return bin }
-  @move_to(stepper, sample)
-  @bins[sample % block_size]
 }
 
 // Rows take time to set up, so they're put off until the observation is known to be long enough.
