@@ -1,4 +1,7 @@
 // Folds a stream of evenly spaced samples into a pulse profile.
+//
+// The public calls come first. A long observation is mostly folded by fold_in_rows.stet, and the
+// terms that the claims use are defined in proofs/fold.stet.
 
 part fold_in_rows, proofs/fold
 
@@ -39,69 +42,6 @@ pub type Fold {
   claim every pub method {
     if (old self).counts_each_once() { @counts_each_once() }
   }
-
-// The count or the sum of the samples that a bin has so far.
-internal spec fn Fold.total(self, bin: Int, measure: Measure) -> Int {
-  require 0 <= bin < @stepper.bins
-
-  @tally.total(bin, measure)
-    + if @rows is some(rows) { total_of(rows.entries(), bin, measure) } else { 0 }
-}
-
-spec fn Fold.in_all_bins(self, measure: Measure) -> Int { @in_first_bins(@stepper.bins, measure) }
-
-// Says that the bins' counts add up to the number of different samples that have been folded.
-spec fn Fold.counts_each_once(self) -> Bool {
-  @in_all_bins(:count) == @folded.count_below(@stepper.samples_in_reach)
-}
-
-spec fn Fold.in_first_bins(self, bins: Int, measure: Measure) -> Int {
-  decreases bins
-
-  if 0 < bins <= @stepper.bins {
-    @in_first_bins(bins - 1, measure) + @total(bins - 1, measure)
-  } else {
-    0
-  }
-}
-
-// Puts each sample, from number `first` on, in the one bin that stepping gives its number.
-spec fn stepped_entries<T: Sample>(stepper: Stepper, first: Int, samples: [T]) -> [Entry] {
-  range_list(0, samples.size)
-    .map(i => Entry { sample: samples[i].widened(), bin: stepper.bin_of(first + i) })
-}
-
-// Says that each bin has what it had before, and just these entries more.
-spec fn Fold.has_gained(self, before: Fold, entries: [Entry]) -> Bool {
-  identical(@stepper, before.stepper) and every bin in 0..@stepper.bins {
-    every measure: Measure {
-      @total(bin, measure) == before.total(bin, measure) + total_of(entries, bin, measure)
-    }
-  }
-}
-
-spec fn Fold.has_folded<T: Sample>(self, before: Fold, samples: [T]) -> Bool {
-  @next_sample == before.next_sample + samples.size
-    and @has_gained(before, stepped_entries(before.stepper, before.next_sample, samples))
-}
-
-// Says that the span has grown to take in the next `count` samples.
-spec fn Fold.has_spanned(self, before: Fold, count: Int) -> Bool {
-  @has_spanned_from(before, before.next_sample, count)
-}
-
-spec fn Fold.has_spanned_from(self, before: Fold, first: Int, count: Int) -> Bool {
-  last = first + count - 1
-  identical(@stepper, before.stepper)
-    and @next_sample == first + count
-    and if count == 0 {
-      @folded.span == before.folded.span
-    } else {
-      @folded.span is some(span)
-        and span.first == min(first, before.folded.span?.first else first)
-        and span.last == max(last, before.folded.span?.last else last)
-    }
-}
 
 // Sample n is at the time `start + n * interval`. `bins` is from 1 to `max_bins`.
 pub fn Fold.new(take model: Model, start: Seconds, interval: Seconds, bins: Int) -> Fold
@@ -221,34 +161,13 @@ pub fn Fold.add_at<T: Sample>(edit self, time: Seconds, samples: [T]) fails Prob
   }
 
   first = @stepper.sample_at(time)
+
+  // `add` checks the batch too, but only after the move, and a refused batch mustn't move the fold.
   @check_batch(first, samples.size)
   @move_to(first)
   proof @first_bins_gain(old self, [], @stepper.bins, :count)
   proof @first_bins_gain(old self, [], @stepper.bins, :sum)
   @add(samples)
-}
-
-// Fails unless the `count` samples from number `first` on can all be stepped, and are all new.
-inline fn Fold.check_batch(self, first: Int, count: Size) fails Problem {
-  @stepper.check_range(first, count)
-  if @folded.has_any(first, count) { fail :already_folded }
-}
-
-// Folds samples up to the end of a block, and returns how many.
-fn Fold.add_one_by_one<T: Sample>(edit self, samples: [T]) -> Size {
-  proved require @rows is none, @next_sample + samples.size <= @stepper.samples_in_reach
-  claim min(samples.size, 1) <= result <= samples.size
-  claim @rows is none and @has_folded(old self, samples[..result])
-
-  @block.move_to(@stepper, @next_sample)
-  at = @next_sample % block_size
-  count = min(block_size - at, samples.size)
-  prove paired(samples[..count], @block.bins[at..at + count])
-    == stepped_entries(@stepper, @next_sample, samples[..count])
-  @tally.add(samples[..count], @block.bins[at..at + count])
-  @next_sample += count
-  @samples_to_wait -= count
-  count
 }
 
 // Passes over samples that were lost, are spoiled, or belong to another Fold. It takes no longer
@@ -267,14 +186,6 @@ pub fn Fold.skip(edit self, count: Int) fails Problem {
   @stepper.check_range(@next_sample, count)
   @move_to(@next_sample + count)
   proof @first_bins_gain(old self, [], @stepper.bins, :count)
-}
-
-// Makes this sample the next one. Rows can only carry on from where they are.
-fn Fold.move_to(edit self, sample: Int) {
-  claim @next_sample == sample and identical(@folded, old @folded) and @has_gained(old self, [])
-
-  if sample != @next_sample { @end_rows() }
-  @next_sample = sample
 }
 
 // Returns the profile of the samples so far. More can be added afterward. It may have to add up a
@@ -302,37 +213,6 @@ pub fn Fold.smear(self) -> Fixed fails DoubtProblem {
   }
 }
 
-// Two batches leave the same span, and so the same smear, as one that has all of their samples.
-internal proof fn Fold.batches_keep_smear(
-  self,
-  whole: Fold,
-  middle: Fold,
-  split: Fold,
-  sizes: (Size, Size),
-) {
-  require whole.has_spanned(self, sizes.0 + sizes.1)
-  require middle.has_spanned(self, sizes.0), split.has_spanned(middle, sizes.1)
-  claim split.has_spanned(self, sizes.0 + sizes.1) and split.folded.span == whole.folded.span
-  claim (split.smear() catch _ { none }) == (whole.smear() catch _ { none })
-}
-
-// Two batches with times leave the same span, and so the same smear, in either order. Each is given
-// as the number of its first sample, and its size.
-internal proof fn Fold.order_keeps_smear(
-  self,
-  a: (Int, Size),
-  b: (Int, Size),
-  after_a: Fold,
-  after_ab: Fold,
-  after_b: Fold,
-  after_ba: Fold,
-) {
-  require after_a.has_spanned_from(self, a.0, a.1), after_ab.has_spanned_from(after_a, b.0, b.1)
-  require after_b.has_spanned_from(self, b.0, b.1), after_ba.has_spanned_from(after_b, a.0, a.1)
-  claim after_ab.folded.span == after_ba.folded.span
-  claim (after_ab.smear() catch _ { none }) == (after_ba.smear() catch _ { none })
-}
-
 // Returns the stepped phases, from 0 up to 1, that decide the bins of the `count` samples from
 // number `first` on.
 pub fn Fold.phases(self, first: Int, count: Size) -> List<F64> fails Problem {
@@ -343,4 +223,35 @@ pub fn Fold.phases(self, first: Int, count: Size) -> List<F64> fails Problem {
   }
 
   @stepper.phases(first, count)
+}
+
+// Fails unless the `count` samples from number `first` on can all be stepped, and are all new.
+inline fn Fold.check_batch(self, first: Int, count: Size) fails Problem {
+  @stepper.check_range(first, count)
+  if @folded.has_any(first, count) { fail :already_folded }
+}
+
+// Makes this sample the next one. Rows can only carry on from where they are.
+fn Fold.move_to(edit self, sample: Int) {
+  claim @next_sample == sample and identical(@folded, old @folded) and @has_gained(old self, [])
+
+  if sample != @next_sample { @end_rows() }
+  @next_sample = sample
+}
+
+// Folds samples up to the end of a block, and returns how many.
+fn Fold.add_one_by_one<T: Sample>(edit self, samples: [T]) -> Size {
+  proved require @rows is none, @next_sample + samples.size <= @stepper.samples_in_reach
+  claim min(samples.size, 1) <= result <= samples.size
+  claim @rows is none and @has_folded(old self, samples[..result])
+
+  @block.move_to(@stepper, @next_sample)
+  at = @next_sample % block_size
+  count = min(block_size - at, samples.size)
+  prove paired(samples[..count], @block.bins[at..at + count])
+    == stepped_entries(@stepper, @next_sample, samples[..count])
+  @tally.add(samples[..count], @block.bins[at..at + count])
+  @next_sample += count
+  @samples_to_wait -= count
+  count
 }
