@@ -12,8 +12,11 @@
 // Those come to less than 2^-33 either way. Every phase is given a lead of 2^-33, so that it's
 // never behind, and a sample that's exactly on the edge of a bin always goes into the bin that
 // starts there.
+//
+// Folding in rows uses the same cubics and bounds, and also `step_after` and `certain_bin`, which
+// come last. The samples' times are in sample_times.stet.
 
-part proofs/stepper
+part sample_times, proofs/sample_times, proofs/stepper
 
 import big { Integer }
 import ./differences { Order }
@@ -69,9 +72,7 @@ pub type Stepper {
     is_short_enough(block_size, fourth) and @has_differences(4, 0, many_samples, 1, fourth)
   }
 
-// A sample's time from the epoch, and its directly evaluated phase, in units of 2^-128.
-spec fn Stepper.time_of(self, sample: Int) -> Int { @start.units() + sample * @interval.units() }
-
+// A sample's directly evaluated phase, in units of 2^-128 turns.
 pub spec fn Stepper.direct(self, sample: Int) -> Int { @model.phase(@time_of(sample)) }
 
 // The unwrapped position that stepping gives a sample. It depends on nothing but the sample's
@@ -165,71 +166,6 @@ pub fn Stepper.new(take model: Model, start: Seconds, interval: Seconds, bins: I
   }
 
   stepper
-}
-
-// Fails unless the `count` samples from number `first` on can all be stepped.
-pub fn Stepper.check_range(self, first: Int, count: Int) fails Problem {
-  require first >= 0, count >= 0
-
-  end = first.checked_add(count) else fail :too_many_samples
-  if end > @samples_in_reach { fail :out_of_reach }
-}
-
-// Says that a time is within a quarter of an interval of a sample's, ends included.
-pub spec fn Stepper.names(self, time: Seconds, sample: Int) -> Bool {
-  4 * magnitude(@model.since_epoch(time) - @time_of(sample)) <= @interval.units()
-}
-
-// The errors of the start, of a sample's time, and of the interval times its number add up. A total
-// under a quarter of an interval names that sample, and one under three quarters names no other.
-pub proof fn Stepper.errors_add_up(
-  self,
-  true_start: Int,
-  true_interval: Int,
-  sample: Int,
-  time: Seconds,
-) {
-  require sample >= 0
-
-  spec total = magnitude(@start.units() - true_start)
-    + magnitude(@model.since_epoch(time) - (true_start + sample * true_interval))
-    + sample * magnitude(@interval.units() - true_interval)
-
-  claim if 4 * total < @interval.units() { @names(time, sample) }
-  claim if 4 * total < 3 * @interval.units() {
-    every other: Int { other == sample or not @names(time, other) }
-  }
-}
-
-// Returns the number of the sample that's within a quarter of an interval of `time`, and fails
-// unless that sample can be stepped. The time itself may be anywhere, so this uses big integers.
-pub fn Stepper.sample_at(self, time: Seconds) -> Int fails Problem | TimeProblem {
-  claim terminates
-  claim if succeeds { 0 <= result < @samples_in_reach and @names(time, result) }
-  claim every sample in 0..@samples_in_reach {
-    if @names(time, sample) { succeeds and result == sample }
-  }
-
-  since_start = time.value.to_units().sub(@model.epoch.value.to_units()).sub(@start.to_units())
-  interval = @interval.to_units()
-
-  // In quarters of a unit, sample n is named from 4n - 1 intervals after the start, to 4n + 1.
-  named = since_start.mul_int(4).add(interval).div_rem_floor(interval.mul_int(4))
-    else panic("the interval is above 0")
-  prove every sample in 0..@samples_in_reach {
-    @names(time, sample)
-      == (sample == named.quotient.value() and named.remainder.value() <= 2 * interval.value())
-  } by {
-    @names_the_quotient(time, named.quotient.value(), named.remainder.value(), sample)
-  }
-
-  if named.quotient.compare(Integer.from_int(0)) < 0 { fail TimeProblem.before_start }
-  if named.remainder.compare(interval.mul_int(2)) > 0 { fail TimeProblem.between_samples }
-  if named.quotient.to_int() is some(sample) and sample < @samples_in_reach { return sample }
-
-  elapsed = Fixed.from_units(@start.to_units().add(interval.mul(named.quotient)))
-  if elapsed is some(seconds) and @model.reaches(seconds) { fail Problem.too_many_samples }
-  fail Problem.out_of_reach
 }
 
 // Returns the stepped phases of the `count` samples from number `first` on, each from 0 up to 1.
@@ -404,23 +340,6 @@ pub fn Stepper.max_difference(
   if most.whole == 0 { most } else { none }
 }
 
-// Returns the smear between two samples, unless either's doubt is refused.
-pub fn Stepper.smear(self, first: Int, last: Int) -> Fixed? {
-  @model.smear(@elapsed_at(first), @elapsed_at(last))
-}
-
-fn Stepper.elapsed_at(self, sample: Int) -> Fixed {
-  require 0 <= sample < @samples_in_reach
-  claim never panics
-  claim result.units() == @time_of(sample)
-    and @model.covers(result.units())
-    and result.units() >= @start.units()
-
-  proof @times_rise(0, sample)
-  proof @times_rise(sample, @samples_in_reach - 1)
-  @start.add(@interval.times_count(sample))
-}
-
 // Writes the positions of a run's first samples. These are stepped with all 128 bits of the
 // fraction, since the lanes magnify any error in them.
 fn Stepper.restart(self, first: Int, edit seeds: [u64]) {
@@ -499,29 +418,6 @@ pub inline fn Cubic.advance(edit self) {
   @exact = proof_only(@exact.next())
 }
 
-// Returns how far the position moves from this sample to the next, which has to be in reach.
-pub fn Stepper.step_after(self, sample: Int) -> u64 {
-  claim result == position_for(@difference(1, sample, 1).floor_mod(1 << 128), whole_turn(@bins))
-
-  next = @model.phase_after(@elapsed_at(sample + 1))
-  step = next.sub_fractions(@model.phase_after(@elapsed_at(sample)))
-  prove is_fraction_of(step, @difference(1, sample, 1))
-  prove step.units().floor_div(1 << 64) == step.high
-  step.high.mul_high(whole_turn(@bins))
-}
-
-// Returns the bin that stepping gives a sample, if every phase within the bound of its direct
-// evaluation is in that bin.
-pub fn Stepper.certain_bin(self, sample: Int) -> Size? {
-  claim if result is some(bin) { bin == @bin_of(sample) }
-
-  least = @model.phase_after(@elapsed_at(sample)).high
-  bin = least.mul_high(u64(@bins))
-  if (least +% (2 * lead.high + 1)).mul_high(u64(@bins)) != bin { return none }
-  proof @ends_settle_the_bin(sample, least)
-  Int(bin)
-}
-
 // Carries a run on from its seeds, with additions alone.
 simd fn step_lanes<T: Plain>(
   seeds: [u64; seed_count],
@@ -597,4 +493,27 @@ inline fn advance_lanes(
     table[1][lane] = add_positions(table[1][lane], table[2][lane], turn)
     table[2][lane] = add_positions(table[2][lane], table[3][lane], turn)
   }
+}
+
+// Returns how far the position moves from this sample to the next, which has to be in reach.
+pub fn Stepper.step_after(self, sample: Int) -> u64 {
+  claim result == position_for(@difference(1, sample, 1).floor_mod(1 << 128), whole_turn(@bins))
+
+  next = @model.phase_after(@elapsed_at(sample + 1))
+  step = next.sub_fractions(@model.phase_after(@elapsed_at(sample)))
+  prove is_fraction_of(step, @difference(1, sample, 1))
+  prove step.units().floor_div(1 << 64) == step.high
+  step.high.mul_high(whole_turn(@bins))
+}
+
+// Returns the bin that stepping gives a sample, if every phase within the bound of its direct
+// evaluation is in that bin.
+pub fn Stepper.certain_bin(self, sample: Int) -> Size? {
+  claim if result is some(bin) { bin == @bin_of(sample) }
+
+  least = @model.phase_after(@elapsed_at(sample)).high
+  bin = least.mul_high(u64(@bins))
+  if (least +% (2 * lead.high + 1)).mul_high(u64(@bins)) != bin { return none }
+  proof @ends_settle_the_bin(sample, least)
+  Int(bin)
 }

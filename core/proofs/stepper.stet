@@ -2,28 +2,6 @@
 
 part of stepper
 
-proof fn Stepper.times_rise(self, earlier: Int, later: Int) {
-  require earlier <= later
-  claim @time_of(earlier) <= @time_of(later)
-}
-
-// A time can name no sample but the quotient, and the remainder says whether it does.
-proof fn Stepper.names_the_quotient(
-  self,
-  time: Seconds,
-  quotient: Int,
-  remainder: Int,
-  sample: Int,
-) {
-  spec interval = @interval.units()
-  spec since_start = @model.since_epoch(time) - @start.units()
-
-  require 0 <= remainder < 4 * interval
-  require quotient * (4 * interval) + remainder == 4 * since_start + interval
-
-  claim @names(time, sample) == (sample == quotient and remainder <= 2 * interval)
-}
-
 pub spec fn Stepper.difference(self, order: Int, sample: Int, stride: Int) -> Int {
   @model.difference(order, @time_of(sample), stride * @interval.units())
 }
