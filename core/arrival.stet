@@ -108,14 +108,13 @@ spec fn Model.is_within(self, range: TurnRange, elapsed: Int) -> Bool {
 internal proof fn Model.range_has_every_star(
   self,
   range: TurnRange,
-  texts: [Str],
   stated: Exact,
   gap: Exact,
   time: Seconds,
 ) {
-  require @is_within(range, @since_epoch(time)), @has_uncertainties(texts)
+  require @is_within(range, @since_epoch(time))
   require stated.is_near(@coefficients), stated.x == of_reach(@since_epoch(time), @scale)
-  require is_allowed(gap, texts, @scale), gap.x == stated.x, gap.unit() == stated.unit()
+  require is_allowed(gap, @uncertainties, @scale), gap.x == stated.x, gap.unit() == stated.unit()
 
   spec half_turn = (1 << 127) * stated.unit()
 
@@ -124,7 +123,7 @@ internal proof fn Model.range_has_every_star(
     < (2 * range.highest + 1) * half_turn
 
   @phase_is_close(stated, time)
-  @doubt.covers_allowed(gap, texts, @scale)
+  @doubt.covers_allowed(gap, @uncertainties, @scale)
   spec phase = @phase(@since_epoch(time))
   spec room = @doubt_units(@since_epoch(time)) + 2 * @coefficients.size
   factor_cancels((2 * range.lowest - 1) * (1 << 127), phase - room, stated.unit())

@@ -61,7 +61,7 @@ pub fn Doubt.zero() -> Doubt {
 }
 
 // Reads the uncertainties of the phase and then of the rates, for a reach of 2^scale seconds.
-pub fn Doubt.new(texts: [Str], scale: Int) -> Doubt fails Problem {
+pub fn Doubt.new(texts: [Text], scale: Int) -> Doubt fails Problem {
   require texts.size >= 1, 1 <= scale <= 62
   claim if succeeds { result.is_for(texts, scale) }
 
@@ -92,7 +92,7 @@ pub fn Doubt.new(texts: [Str], scale: Int) -> Doubt fails Problem {
 }
 
 // Says that each coefficient is what its text comes to at the horizon.
-pub spec fn Doubt.is_for(self, texts: [Str], scale: Int) -> Bool {
+pub spec fn Doubt.is_for(self, texts: [Text], scale: Int) -> Bool {
   @coefficients.size <= texts.size and every power in 0..texts.size {
     width_in(texts, power).digits >= 0
       and is_term(units_of(@coefficients, power), width_in(texts, power), power, Horizon {
@@ -103,7 +103,7 @@ pub spec fn Doubt.is_for(self, texts: [Str], scale: Int) -> Bool {
 }
 
 // An uncertainty that's left out is 0, and so is its coefficient.
-spec fn width_in(texts: [Str], power: Int) -> Written {
+spec fn width_in(texts: [Text], power: Int) -> Written {
   if 0 <= power < texts.size and written(texts[power].trim()) is some(width) {
     width
   } else {
@@ -138,7 +138,7 @@ spec fn are_terms(coefficients: [Fixed], widths: [Numeral], horizon: Horizon) ->
 }
 
 // Leaves off the last rates' uncertainties if they're 0.
-fn read_widths(texts: [Str]) -> List<Numeral> fails Problem {
+fn read_widths(texts: [Text]) -> List<Numeral> fails Problem {
   claim succeeds
     == every text in texts { written(text.trim()) is some(width) and width.digits >= 0 }
   claim if succeeds {

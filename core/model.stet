@@ -42,7 +42,7 @@ pub type Model {
   doubt: Doubt,
 } where coefficients.size >= 2 and uncertainties.size >= 1
   claim is_light(@coefficients)
-  claim @has_uncertainties(@uncertainties.map(text => text[..]))
+  claim @doubt.is_for(@uncertainties, @scale)
   claim if @estimator is some(estimator) { estimator.is_for(@coefficients, @scale) }
   claim if @max_acceleration is some(most) { accelerates_at_most(@coefficients, @scale, most) }
 

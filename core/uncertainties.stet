@@ -26,15 +26,10 @@ pub fn Model.with_uncertainties(self, rates: [Str], phase: Str? = none) -> Model
 
   if rates.size >= @coefficients.size { fail DoubtProblem.too_many_uncertainties }
 
-  var texts: List<Str> = [phase else @uncertainties[0]]
-  texts.extend(rates)
+  var texts: List<Text> = [phase else @uncertainties[0]]
+  texts.append(rates.map(rate => copy rate))
   for power in texts.size..@uncertainties.size { texts.push(@uncertainties[power]) }
-  Model { ..self, uncertainties: texts.map(text => copy text), doubt: Doubt.new(texts, @scale) }
-}
-
-// `texts` has the phase's uncertainty, and then the rates'.
-internal spec fn Model.has_uncertainties(self, texts: [Str]) -> Bool {
-  @doubt.is_for(texts, @scale)
+  Model { ..self, doubt: Doubt.new(texts, @scale), uncertainties: texts }
 }
 
 // Returns how many turns the uncertainties could move the phase at `time`. It's never below the
@@ -53,17 +48,17 @@ pub fn Model.doubt_at(self, time: Seconds) -> Fixed fails Problem | DoubtProblem
 
 // No allowed star's exact phase is further from the stated star's than the doubt. `gap` is the
 // difference of their polynomials.
-internal proof fn Model.doubt_covers_every_star(self, texts: [Str], gap: Exact, elapsed: Int) {
-  require @has_uncertainties(texts), is_allowed(gap, texts, @scale)
+internal proof fn Model.doubt_covers_every_star(self, gap: Exact, elapsed: Int) {
+  require is_allowed(gap, @uncertainties, @scale)
   require @gives_doubt(elapsed), gap.x == of_reach(elapsed, @scale)
   claim magnitude(gap.value()) <= @doubt_units(elapsed) * gap.unit()
 
-  @doubt.covers_allowed(gap, texts, @scale)
+  @doubt.covers_allowed(gap, @uncertainties, @scale)
 }
 
 // The doubt is less than 2^-100 above its `exact` value, and is given if that's under 2^40 turns.
-internal proof fn Model.doubt_is_close(self, texts: [Str], exact: Exact, elapsed: Int) {
-  require @has_uncertainties(texts), is_furthest(exact, texts, @scale), exact.terms.size <= 1 << 26
+internal proof fn Model.doubt_is_close(self, exact: Exact, elapsed: Int) {
+  require is_furthest(exact, @uncertainties, @scale), exact.terms.size <= 1 << 26
   require @covers(elapsed), exact.x == @distance(elapsed)
   claim if @gives_doubt(elapsed) {
     (@doubt_units(elapsed) - (1 << (128 - 100))) * exact.unit() < exact.value()
@@ -72,7 +67,7 @@ internal proof fn Model.doubt_is_close(self, texts: [Str], exact: Exact, elapsed
   }
 
   @is_short_of_one(elapsed)
-  @doubt.is_near_furthest(exact, texts, @scale)
+  @doubt.is_near_furthest(exact, @uncertainties, @scale)
   factor_cancels(exact.terms.size, 1 << 26, exact.unit())
 }
 

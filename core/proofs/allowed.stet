@@ -6,13 +6,13 @@ part of doubt
 
 // The sizes of a term, in units of 2^-128 turns at the end of the reach, and of what its
 // uncertainty allows, over a common divisor.
-spec fn term_and_limit(gap: Exact, texts: [Str], scale: Int, power: Int) -> (Int, Int) {
+spec fn term_and_limit(gap: Exact, texts: [Text], scale: Int, power: Int) -> (Int, Int) {
   limit = width_in(texts, power).in_units(big.power(2, scale * power), factorial_of(power))
   ((gap.terms.get(power) else 0) * limit.below, limit.above * gap.divisor)
 }
 
 // Says that every term is within its uncertainty.
-pub spec fn is_allowed(gap: Exact, texts: [Str], scale: Int) -> Bool {
+pub spec fn is_allowed(gap: Exact, texts: [Text], scale: Int) -> Bool {
   gap.divisor > 0 and gap.terms.size >= texts.size and every power in 0..gap.terms.size {
     magnitude(term_and_limit(gap, texts, scale, power).0)
       <= term_and_limit(gap, texts, scale, power).1
@@ -20,13 +20,13 @@ pub spec fn is_allowed(gap: Exact, texts: [Str], scale: Int) -> Bool {
 }
 
 // Says that every term is at the top of its interval. After the epoch, that's the exact doubt.
-pub spec fn is_furthest(gap: Exact, texts: [Str], scale: Int) -> Bool {
+pub spec fn is_furthest(gap: Exact, texts: [Text], scale: Int) -> Bool {
   gap.divisor > 0 and gap.terms.size >= texts.size and every power in 0..gap.terms.size {
     term_and_limit(gap, texts, scale, power).0 == term_and_limit(gap, texts, scale, power).1
   }
 }
 
-pub proof fn Doubt.covers_allowed(self, gap: Exact, texts: [Str], scale: Int) {
+pub proof fn Doubt.covers_allowed(self, gap: Exact, texts: [Text], scale: Int) {
   require @is_for(texts, scale), is_allowed(gap, texts, scale), @sees(magnitude(gap.x))
   claim magnitude(gap.value()) <= @turns(magnitude(gap.x)) * gap.unit()
 
@@ -53,7 +53,7 @@ pub proof fn Doubt.covers_allowed(self, gap: Exact, texts: [Str], scale: Int) {
 
 // The doubt is at most 3 units a term above the exact value, and is refused only if that's nearly
 // `max_doubt`.
-pub proof fn Doubt.is_near_furthest(self, gap: Exact, texts: [Str], scale: Int) {
+pub proof fn Doubt.is_near_furthest(self, gap: Exact, texts: [Text], scale: Int) {
   require @is_for(texts, scale), is_furthest(gap, texts, scale), 0 <= gap.x < one()
 
   spec turns = if @is_given(gap.x) { @turns(gap.x) } else { max_doubt * (1 << 128) }
@@ -86,7 +86,7 @@ spec fn Doubt.is_near_term(self, gap: Exact, power: Int) -> Bool {
       >= (units_of(@coefficients, power) - 1) * (@at_horizon(power) * gap.divisor)
 }
 
-proof fn Doubt.term_is_rounded_up(self, gap: Exact, texts: [Str], scale: Int, power: Int) {
+proof fn Doubt.term_is_rounded_up(self, gap: Exact, texts: [Text], scale: Int, power: Int) {
   require @is_for(texts, scale), gap.divisor > 0, power >= 0
 
   spec pair = term_and_limit(gap, texts, scale, power)
