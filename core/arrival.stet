@@ -26,8 +26,6 @@ pub fn Arrival.possible_turns(self) -> TurnRange? {
   if @is_ambiguous { @several_turns } else { TurnRange { lowest: @turn, highest: @turn } }
 }
 
-spec fn TurnRange.has_phase(self, phase: Int) -> Bool { @lowest <= turn_number(phase) <= @highest }
-
 // Numbers a pulse that arrived between `time - uncertainty` and `time + uncertainty`.
 pub fn Model.arrival(self, time: Seconds, uncertainty: Seconds) -> Arrival fails Problem {
   spec center = @since_epoch(time)
@@ -100,7 +98,6 @@ spec fn Model.is_within(self, range: TurnRange, elapsed: Int) -> Bool {
     and @doubt.sees(@distance(elapsed))
     and range.lowest <= turn_number(@phase(elapsed) - room)
     and turn_number(@phase(elapsed) + room) <= range.highest
-    and range.has_phase(@phase(elapsed))
 }
 
 // So it has the turn of every allowed star's exact phase, which is the `stated` star's plus a

@@ -102,12 +102,13 @@ proof fn Model.stays_between_ends(self, range: TurnRange, center: Int, spread: I
 
 proof fn Model.range_holds_throughout(self, range: TurnRange, center: Int, spread: Int) {
   require @is_range(range, center, spread), spread >= 0
-  claim range.has_phase(@phase(center))
+  claim range.lowest <= turn_number(@phase(center)) <= range.highest
   claim every time: Seconds {
     if magnitude(@since_epoch(time) - center) <= spread { @is_within(range, @since_epoch(time)) }
   }
 
   @stays_between_ends(range, center, spread, center)
+  @doubt.never_falls(0, @distance(center))  // So the doubt isn't negative.
 }
 
 // What `range_by_tangent` works out.
