@@ -115,7 +115,7 @@ test "a short observation isn't folded in rows, but a longer one comes to be" {
   expect fold.rows is not none
 }
 
-// A turn takes 16 samples, and each is in the middle of a sixteenth, so none is ever in doubt.
+// A turn takes 16 samples, and each is in the middle of a sixteenth, so none is ever borderline.
 test "no sample is lost or wrapped when rows restart at a limit" {
   set_time_limit(120s)
   (width, bins, limit) = each(

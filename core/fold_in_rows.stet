@@ -31,7 +31,7 @@ fn Fold.add_to_row<T: Sample>(edit self, samples: [T]) -> Size {
 
   edit rows = @rows else panic("rows have been started")
   count = rows.add(samples, @stepper)
-  move_doubtful(samples[..count], @next_sample, @stepper, edit rows, edit @block, edit @tally)
+  move_borderline(samples[..count], @next_sample, @stepper, edit rows, edit @block, edit @tally)
   @next_sample += count
   if not rows.go_on(@stepper) {
     ended = @rows.take() else panic("rows have been started")
@@ -41,9 +41,9 @@ fn Fold.add_to_row<T: Sample>(edit self, samples: [T]) -> Size {
   count
 }
 
-// Moves each doubtful sample of those that a row just took, from number `first` on, to its stepped
-// bin.
-inline fn move_doubtful<T: Sample>(
+// Moves each borderline sample of those that a row just took, from number `first` on, to its
+// stepped bin.
+inline fn move_borderline<T: Sample>(
   samples: [T],
   first: Int,
   stepper: Stepper,
@@ -61,19 +61,19 @@ inline fn move_doubtful<T: Sample>(
   claim block.is_of(stepper) and has_moved(tally, old tally, stepper.bins, in_row, stepped)
 
   var done: Size = 0
-  while rows.pop_doubtful(stepper, proof_only(first + done)) is some(doubtful) {
+  while rows.pop_borderline(stepper, proof_only(first + done)) is some(borderline) {
     decreases samples.size - done
 
-    // Each later sample is either in its stepped bin, or still listed as doubtful.
+    // Each later sample is either in its stepped bin, or still listed as borderline.
     invariant rows.has_same_samples(old rows) and rows.is_sure_from(stepper, first + done)
     invariant has_moved(tally, old tally, stepper.bins, in_row[..done], stepped[..done])
 
-    at = doubtful.sample - first
+    at = borderline.sample - first
     proof none_to_move(tally, old tally, stepper.bins, in_row[..at], stepped[..at], done)
     proof one_more(in_row, at)
     proof one_more(stepped, at)
-    bin = block.bin_of(stepper, doubtful.sample)
-    tally.move(samples[at].widened(), from: doubtful.bin, to: bin)
+    bin = block.bin_of(stepper, borderline.sample)
+    tally.move(samples[at].widened(), from: borderline.bin, to: bin)
     done = at + 1
   }
 

@@ -4,7 +4,7 @@
 // Rows restart from direct evaluation. The phase at the start of each row is then stepped by the
 // finite differences of a cubic, and the phase along a row by a fixed difference. That's less exact
 // than the Stepper, but by a known *margin*. A sample that's further than that from any edge is in
-// the right bin. The few others are *doubtful*, and the caller has to check them.
+// the right bin. The few others are *borderline*, and the caller has to check them.
 //
 // The margin, in turns, after n samples:
 // - The Stepper's own error, whose spare part covers all the rounding here.
@@ -38,7 +38,7 @@ const row_cost = 30.0
 const crossing_cost = 0.8
 const column_cost = 3  // To sort it at the start, and add it up at the end
 const bin_cost = 3
-const doubt_cost = 40
+const check_cost = 40           // To check one borderline sample
 const likely_samples = 1 << 23  // How many are expected to share the cost of a restart
 
 pub data Layout {
@@ -83,19 +83,19 @@ pub fn Layout.best(stepper: Stepper, first: Int) -> Layout? {
 
 // `drift` is how many bins the columns move in each row.
 fn cost_of_a_sample(width: Width, drift: F64, bins: Int, second: F64) -> F64 {
-  // Rows last until their limits, or until their doubtful samples have cost as much as a restart.
+  // Rows last until their limits, or until their borderline samples have cost as much as a restart.
   restart = F64(restart_cost(width, bins))
-  doubts_over_n_squared = F64(bins) * F64(width) * second
+  checks_over_n_squared = F64(bins) * F64(width) * second
   samples = min(
     F64(min(likely_samples, max_rows * width)),
-    (restart / F64(doubt_cost) / doubts_over_n_squared).sqrt(),
+    (restart / F64(check_cost) / checks_over_n_squared).sqrt(),
   )
 
   (if width <= max_cached_width { sample_cost } else { wide_sample_cost })
     + row_cost / F64(width)
     + crossing_cost * drift
     + restart / samples
-    + F64(doubt_cost) * doubts_over_n_squared * samples
+    + F64(check_cost) * checks_over_n_squared * samples
 }
 
 fn restart_cost(width: Size, bins: Int) -> Int { column_cost * width + bin_cost * bins + 2000 }
@@ -108,12 +108,12 @@ pub type Rows {
   row_start: Int,  // The number of this row's first sample
   cubic: Cubic,
   // The columns of this row that are still to be checked. The next is last.
-  doubtful: List<Placed> = [],
-  doubts_left: Int,
+  borderline: List<Placed> = [],
+  checks_left: Int,
 }
   claim @columns.is_valid(@bins) and @columns.width() == @layout.width
 
-// Begins at sample `first`. Returns none if too many samples would be doubtful.
+// Begins at sample `first`. Returns none if too many samples would be borderline.
 internal fn Rows.new(stepper: Stepper, first: Int, layout: Layout) -> Rows? {
   proved require first >= 0, layout.is_for(stepper, first)
   claim if result is some(rows) {
@@ -132,16 +132,16 @@ internal fn Rows.new(stepper: Stepper, first: Int, layout: Layout) -> Rows? {
     first,
     row_start: first,
     cubic,
-    doubts_left: layout.restart_cost / doubt_cost,
+    checks_left: layout.restart_cost / check_cost,
   }
 
-  if rows.find_doubtful(stepper) { rows } else { none }
+  if rows.find_borderline(stepper) { rows } else { none }
 }
 
-// Returns false if the row has more doubtful samples than are worth checking.
-fn Rows.find_doubtful(edit self, stepper: Stepper) -> Bool {
-  proved require @follows(stepper), @doubtful.is_empty()
-  claim identical(self, Rows { ..old self, doubtful: @doubtful, doubts_left: @doubts_left })
+// Returns false if the row has more borderline samples than are worth checking.
+fn Rows.find_borderline(edit self, stepper: Stepper) -> Bool {
+  proved require @follows(stepper), @borderline.is_empty()
+  claim identical(self, Rows { ..old self, borderline: @borderline, checks_left: @checks_left })
   claim if result { @is_sure_from(stepper, @row_start) }
 
   margin = @margin() else return false
@@ -151,10 +151,10 @@ fn Rows.find_doubtful(edit self, stepper: Stepper) -> Bool {
     @clear_column_is_right(stepper, column, margin)
   }
 
-  @columns.find_near_edges(margin, edit @doubtful)
-  @doubts_left -= @doubtful.size
-  if @doubts_left < 0 { return false }
-  if @doubtful.size > 1 { put_first_last(edit @doubtful) }
+  @columns.find_near_edges(margin, edit @borderline)
+  @checks_left -= @borderline.size
+  if @checks_left < 0 { return false }
+  if @borderline.size > 1 { put_first_last(edit @borderline) }
   true
 }
 
@@ -198,30 +198,30 @@ internal fn Rows.add<T: Sample>(edit self, samples: [T], stepper: Stepper) -> Si
 }
 
 // A sample's number, and the bin that it was counted in.
-pub data Doubtful { sample: Int, bin: Size }
+pub data Borderline { sample: Int, bin: Size }
 
-// Returns the next doubtful sample of those that have been added. The caller has dealt with those
+// Returns the next borderline sample of those that have been added. The caller has dealt with those
 // before number `from`.
-internal inline fn Rows.pop_doubtful(
+internal inline fn Rows.pop_borderline(
   edit self,
   stepper: Stepper,
   from: ProofOnly<Int>,
-) -> Doubtful? {
+) -> Borderline? {
   proved require @is_sure_from(stepper, from), from <= @next_sample()
   claim @has_same_samples(old self)
-  claim if result is some(doubtful) {
-    from <= doubtful.sample < @next_sample()
-      and doubtful.bin == @bin_of(doubtful.sample)
-      and @are_right(stepper, from, doubtful.sample)
-      and @is_sure_from(stepper, doubtful.sample + 1)
+  claim if result is some(borderline) {
+    from <= borderline.sample < @next_sample()
+      and borderline.bin == @bin_of(borderline.sample)
+      and @are_right(stepper, from, borderline.sample)
+      and @is_sure_from(stepper, borderline.sample + 1)
   } else {
     @are_right(stepper, from, @next_sample()) and @is_sure_from(stepper, @next_sample())
   }
 
-  Placed { column, bin } = try @doubtful.last()
+  Placed { column, bin } = try @borderline.last()
   if column >= @columns.next_column { return none }
-  _ = @doubtful.pop()
-  Doubtful { sample: @row_start + column, bin }
+  _ = @borderline.pop()
+  Borderline { sample: @row_start + column, bin }
 }
 
 // Begins another row if this one is full. Returns false if it's time to restart instead.
@@ -237,7 +237,7 @@ internal fn Rows.go_on(edit self, stepper: Stepper) -> Bool {
   }
 
   @next_row(stepper)
-  @find_doubtful(stepper)
+  @find_borderline(stepper)
 }
 
 inline fn Rows.next_row(edit self, stepper: Stepper) {

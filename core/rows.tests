@@ -5,7 +5,7 @@ import ./setup { stepper_for }
 import ./stepper { block_size }
 
 // Folds rows of any width until `count` samples are done or the margin is half a bin, and expects
-// the profile that stepping gives. Returns how many samples were in doubt.
+// the profile that stepping gives. Returns how many samples were borderline.
 fn check_rows(stepper: Stepper, width: Width, count: Size) -> Int {
   layout = Layout {
     width,
@@ -22,16 +22,16 @@ fn check_rows(stepper: Stepper, width: Width, count: Size) -> Int {
     stepper.write_bins(block, edit bins.chunk(block, block_size))
   }
 
-  // What's expected is stepping's bin for each sample, unless the rows say that they're in doubt.
+  // What's expected is stepping's bin for each sample, unless the rows say that they're borderline.
   var expected = empty_profile(stepper.bins)
-  var profile = copy expected, rng = random.new(1), done: Size = 0, doubts = 0
+  var profile = copy expected, rng = random.new(1), done: Size = 0, checks = 0
   samples = List.filled_by(count, _ => i16.wrap(rng.next()))
   while done < count {
     added = rows.add(samples[done..].first_items(rng.between(1, 300)), stepper)
-    while rows.pop_doubtful(stepper, proof_only(done)) is some(doubtful) {
-      expect done <= doubtful.sample < done + added
-      bins[doubtful.sample] = u32(doubtful.bin)
-      doubts += 1
+    while rows.pop_borderline(stepper, proof_only(done)) is some(borderline) {
+      expect done <= borderline.sample < done + added
+      bins[borderline.sample] = u32(borderline.bin)
+      checks += 1
     }
 
     done += added
@@ -45,10 +45,10 @@ fn check_rows(stepper: Stepper, width: Width, count: Size) -> Int {
 
   rows.add_to(edit profile)
   expect profile == expected
-  doubts
+  checks
 }
 
-test "a sample that isn't in doubt is in the bin that stepping gives, for any star" (seed: u64) {
+test "a sample that isn't borderline is in the bin that stepping gives, for any star" (seed: u64) {
   var rng = random.new(seed)
   model = any_star(edit rng).model()
   start = seconds_of(any_time(edit rng, model.reach() / 2))
@@ -67,7 +67,7 @@ test "the margin covers a star that speeds up or slows down, or is far from a cu
   expect check_rows(stepper_for(rates, "0", "1e-3", 100), each(1, 10, 97), 12_000) > 0
 }
 
-test "samples that are exactly on edges are only in doubt if the bins are few" {
+test "samples that are exactly on edges are only borderline if the bins are few" {
   expect check_rows(stepper_for(["10"], "-1e9", "0.001", 100), 200, 5000) == 0
   expect check_rows(stepper_for(["10"], "-1e9", "0.001", 2), 200, 5000) == 100
 }

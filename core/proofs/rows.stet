@@ -1,4 +1,4 @@
-// Why a sample that isn't doubtful is in the bin that stepping gives. None of this is built.
+// Why a sample that isn't borderline is in the bin that stepping gives. None of this is built.
 
 part of rows
 
@@ -40,7 +40,7 @@ pub spec fn Rows.next_sample(self) -> Int { @row_start + @columns.next_column }
 pub spec fn Rows.has_room(self) -> Bool { @columns.next_column < @layout.width }
 
 pub spec fn Rows.has_same_samples(self, before: Rows) -> Bool {
-  identical(self, Rows { ..before, doubtful: @doubtful })
+  identical(self, Rows { ..before, borderline: @borderline })
 }
 
 // The bin that this row counts a sample in.
@@ -67,17 +67,17 @@ spec fn are_falling(found: [Placed]) -> Bool {
 }
 
 // Says that each of the row's samples from this one on is in the right bin, or else is listed as
-// doubtful.
+// borderline.
 pub spec fn Rows.is_sure_from(self, stepper: Stepper, sample: Int) -> Bool {
   @follows(stepper)
     and sample >= @row_start
-    and are_falling(@doubtful)
-    and (every placed in @doubtful {
+    and are_falling(@borderline)
+    and (every placed in @borderline {
       sample - @row_start <= placed.column < @layout.width
         and placed.bin == @columns.bin_of(placed.column)
     })
     and every column in sample - @row_start..@layout.width {
-      @is_right(stepper, column) or has_column(@doubtful, column)
+      @is_right(stepper, column) or has_column(@borderline, column)
     }
 }
 
