@@ -270,7 +270,7 @@ fn Model.keeps_turning(self, elapsed: Fixed, spread: Fixed) -> Bool {
   if slowest <= rounding_margin or change.is_negative() { return false }
   if (lost.checked_add(lost) else return false) >= slowest { return false }
 
-  proof @rises_with_its_tangent(elapsed.units(), spread.units(), Bend {
+  proof @rises_with_its_tangent(elapsed.units(), spread.units(), PhaseBend {
     far: far.units(),
     change: change.units(),
     pace: slowing.speed.units() + slowing.change.units(),

@@ -284,7 +284,7 @@ internal fn Doubt.slowing(self, center: Fraction, spread: Fraction, far: Fractio
     center.units(),
     spread.units(),
     most.speed.units() + most.change.units(),
-    Bend { far: end.units(), change: change.units() },
+    DoubtBend { far: end.units(), change: change.units() },
   )
 
   most

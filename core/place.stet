@@ -44,7 +44,7 @@ internal inline fn Place.value_of(self, coefficients: [Fixed]) -> Fixed {
     invariant magnitude(value.units()) <= weight_from(coefficients, power)
 
     proof weight_falls(coefficients, power)
-    value = @multiply_add(value, coefficients[power])
+    value = @horner_step(value, coefficients[power])
   }
 
   value
@@ -61,7 +61,7 @@ internal inline fn Place.value_and_slope_of(self, coefficients: [Fixed]) -> (Fix
   var slope = coefficients[last]
   proof weight_falls(coefficients, last - 1)
   prove weight_from(coefficients, last) == last * magnitude(slope.units())
-  var value = @multiply_add(slope, coefficients[last - 1])
+  var value = @horner_step(slope, coefficients[last - 1])
   for power in reverse 0..last - 1 {
     invariant value.units() == horner(coefficients, power, @units())
     invariant magnitude(value.units()) <= weight_from(coefficients, power)
@@ -72,8 +72,8 @@ internal inline fn Place.value_and_slope_of(self, coefficients: [Fixed]) -> (Fix
     proof weight_falls(coefficients, power)
     spec slope_before = slope.units()
     spec value_before = value.units()
-    slope = @multiply_add(slope, value)
-    value = @multiply_add(value, coefficients[power])
+    slope = @horner_step(slope, value)
+    value = @horner_step(value, coefficients[power])
     proof weight_covers_step(coefficients, power, slope_before, value_before, value.units())
   }
 
@@ -81,7 +81,7 @@ internal inline fn Place.value_and_slope_of(self, coefficients: [Fixed]) -> (Fix
 }
 
 // Returns `self * factor + term`.
-inline fn Place.multiply_add(self, factor: Fixed, term: Fixed) -> Fixed {
+inline fn Place.horner_step(self, factor: Fixed, term: Fixed) -> Fixed {
   proved require magnitude(factor.units()) + magnitude(term.units()) < 1 << 191
   claim never panics
   claim result.units() == term.units() + rounded_product(factor.units(), @units())

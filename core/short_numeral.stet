@@ -91,12 +91,13 @@ inline fn in_seconds(digits: u64, places: Int, unit: Unit) -> Fixed? {
   claim if result is some(nearest) { is_nearest(nearest.units(), digits, places, unit) }
 
   if not (0 <= places <= max_places) { return none }
-  nearest = try rounded_product(digits, place_values[Int(unit)][places])
+  nearest = try times_place_value(digits, place_values[Int(unit)][places])
   proof product_is_nearest(digits, places, unit)
   nearest
 }
 
-inline fn rounded_product(digits: u64, value: PlaceValue) -> Fixed? {
+// Returns the product, rounded to the nearest unit, or none if it doesn't fit.
+inline fn times_place_value(digits: u64, value: PlaceValue) -> Fixed? {
   claim never panics
   claim if result is some(product) {
     product.units() == (digits * units_in(value) + (1 << 127)) / (1 << 128)

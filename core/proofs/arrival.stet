@@ -7,11 +7,11 @@ spec fn accelerates_at_most(coefficients: [Fixed], scale: Scale, most: Int) -> B
   bends_at_most(coefficients, curve.one() - 1, of_reach(1 << 128, scale), most * (1 << 128))
 }
 
-// The most that the slope changes within an uncertainty that goes no further out than `far`, and
-// the fastest that the doubt changes there.
-spec data Bend { far: Int, change: Int, pace: Int }
+// The most that the phase's slope changes within an uncertainty that goes no further out than
+// `far`, and the fastest that the doubt changes there.
+spec data PhaseBend { far: Int, change: Int, pace: Int }
 
-spec fn Model.has_bend(self, center: Int, spread: Int, bend: Bend) -> Bool {
+spec fn Model.has_bend(self, center: Int, spread: Int, bend: PhaseBend) -> Bool {
   spread >= 0
     and magnitude(of_reach(center, @scale)) + of_reach(spread, @scale) <= bend.far <= curve.one()
     and bends_at_most(@coefficients, bend.far, of_reach(spread, @scale), bend.change)
@@ -22,18 +22,25 @@ spec fn Model.has_bend(self, center: Int, spread: Int, bend: Bend) -> Bool {
 spec fn Model.rises(self, center: Int, spread: Int) -> Bool {
   opaque
 
-  any bend: Bend {
+  any bend: PhaseBend {
     @has_bend(center, spread, bend) and bend.change + bend.pace <= @slope(center)
   }
 }
 
-proof fn Model.rises_with_its_tangent(self, center: Int, spread: Int, bend: Bend) {
+proof fn Model.rises_with_its_tangent(self, center: Int, spread: Int, bend: PhaseBend) {
   require @has_bend(center, spread, bend), bend.change + bend.pace <= @slope(center)
   claim @rises(center, spread)
 }
 
 // The 2^60 units are for rounding.
-proof fn Model.rise_is_bounded(self, center: Int, spread: Int, bend: Bend, from: Int, to: Int) {
+proof fn Model.rise_is_bounded(
+  self,
+  center: Int,
+  spread: Int,
+  bend: PhaseBend,
+  from: Int,
+  to: Int,
+) {
   require @has_bend(center, spread, bend), center - spread <= from <= to <= center + spread
 
   spec rise = @phase(to) - @phase(from)
@@ -64,7 +71,7 @@ proof fn Model.never_falls(self, center: Int, spread: Int, from: Int, to: Int) {
   require @rises(center, spread), center - spread <= from <= to <= center + spread
   claim @outruns_doubt(from, to)
 
-  prove every bend: Bend {
+  prove every bend: PhaseBend {
     if @has_bend(center, spread, bend) and bend.change + bend.pace <= @slope(center) {
       @outruns_doubt(from, to)
     }
@@ -130,8 +137,8 @@ spec fn Model.has_tangent(self, center: Int, spread: Int, tangent: Tangent) -> B
 
 spec fn in_units(ticks: Int) -> Int { ticks * (1 << (128 - tick_bits)) }
 
-spec fn Tangent.bend(self) -> Bend {
-  Bend { far: curve.one() - 1, change: @change * (1 << 128), pace: 0 }
+spec fn Tangent.bend(self) -> PhaseBend {
+  PhaseBend { far: curve.one() - 1, change: @change * (1 << 128), pace: 0 }
 }
 
 proof fn Model.tangent_has_bend(self, center: Int, spread: Int, tangent: Tangent) {

@@ -43,13 +43,13 @@ pub spec fn Doubt.grows_at_most(self, center: Int, spread: Int, pace: Int) -> Bo
   opaque
 
   pace >= 0
-    and (@coefficients.size == 1 or any bend: Bend { @has_pace(center, spread, pace, bend) })
+    and (@coefficients.size == 1 or any bend: DoubtBend { @has_pace(center, spread, pace, bend) })
 }
 
-// The most that the slope changes out to `far`, both in terms of the horizon.
-spec data Bend { far: Int, change: Int }
+// The most that the doubt's slope changes out to `far`, both in terms of the horizon.
+spec data DoubtBend { far: Int, change: Int }
 
-spec fn Doubt.has_pace(self, center: Int, spread: Int, pace: Int, bend: Bend) -> Bool {
+spec fn Doubt.has_pace(self, center: Int, spread: Int, pace: Int, bend: DoubtBend) -> Bool {
   steepest = horner_slope(@coefficients, 0, @x_of(center)) + bend.change
   center >= 0
     and @x_of(center) + @x_of(spread) + 1 <= bend.far <= one()
@@ -58,7 +58,7 @@ spec fn Doubt.has_pace(self, center: Int, spread: Int, pace: Int, bend: Bend) ->
     and steepest * Int(@stretch) <= pace * (1 << 64)
 }
 
-proof fn Doubt.bend_limits_growth(self, center: Int, spread: Int, pace: Int, bend: Bend) {
+proof fn Doubt.bend_limits_growth(self, center: Int, spread: Int, pace: Int, bend: DoubtBend) {
   require pace >= 0, @has_pace(center, spread, pace, bend)
   claim @grows_at_most(center, spread, pace)
 }
@@ -83,7 +83,7 @@ pub proof fn Doubt.growth_is_bounded(
 
   claim pace >= 0 and (growth - (1 << 60)) * one() <= pace * (to - from)
 
-  prove every bend: Bend {
+  prove every bend: DoubtBend {
     if @has_pace(center, spread, pace, bend) { (growth - (1 << 60)) * one() <= pace * (to - from) }
   } by {
     @bend_bounds_growth(
@@ -94,7 +94,7 @@ pub proof fn Doubt.growth_is_bounded(
 }
 
 proof fn Doubt.bend_bounds_growth(self, near: Near, pace: Int) {
-  require @has_pace(near.x, near.spread, pace, Bend { far: near.far, change: near.change })
+  require @has_pace(near.x, near.spread, pace, DoubtBend { far: near.far, change: near.change })
   require near.x - near.spread <= near.from <= near.to <= near.x + near.spread
   claim (magnitude(@turns(near.to) - @turns(near.from)) - (1 << 60)) * one()
     <= pace * (near.to - near.from)
