@@ -17,9 +17,28 @@ import ./polynomial {
 const window_bits = 33
 const half_window = 1 << (window_bits - 1)
 
-// How many units an estimate can be from the full evaluation. Each step of Horner's rule loses
-// under 4, and at least halves what was lost before. The full evaluation loses under 1 in all.
-const max_error = 16
+// How many of its own units an estimate can be from the full evaluation. Each step of Horner's rule
+// adds under 4 to that, and at least halves what there was before.
+const max_error = 8
+
+// `settled` reads a word as a float between 0 and 1. That keeps this many of its top bits, so it
+// moves in *notches* of 2^-53.
+const float_bits = 53
+const dropped_bits = 64 - float_bits
+const notches_in_one = 1 << float_bits
+
+// The fewest notches that a margin can have. With this many, over half of it is left however the
+// floats round, as `is_clear_of_ends` proves. So a margin has to be twice its error.
+const min_margin = 8
+
+// A notch is 2^11 of the slope's units, so the smallest margin covers both its error and the bits
+// that are dropped.
+const slope_margin = F64(min_margin) / F64(notches_in_one)
+
+// Returns twice the phase's error, in notches of the word that follows its residual.
+inline fn phase_notches(extra_bits: ExtraBits) -> Int {
+  (2 * max_error) << (float_bits - extra_bits)
+}
 
 // What an arrival needs to know of the phase.
 pub data Reading {
@@ -39,14 +58,14 @@ pub spec fn Reading.is_of(self, phase: Int, slope: Int) -> Bool {
 // 2^-(64 + extra_bits) turns, and its slope's in units of 2^-64 turns per reach.
 data Term { phase: i128, slope: i128 }
 
-// With fewer, an estimate would seldom settle anything. With more, its error would be too small for
-// `settled`.
+// With fewer, an estimate would seldom settle anything. With more, its margin would be too small
+// for `settled`.
 type ExtraBits = Int where 8 <= it <= 48
 
 pub type Estimator {
   terms: List<Term>,  // The highest power is first.
   extra_bits: ExtraBits,
-  phase_error: F64,  // In units of 2^-64 turns
+  phase_margin: F64,  // In units of 2^-64 turns
   per_reach: F64,
   // The model's own
   coefficients: ProofOnly<List<Fixed>>,
@@ -54,7 +73,7 @@ pub type Estimator {
 } where terms.size >= 2
   claim window_bits <= @scale <= 64 and @terms.size == @coefficients.size and have_room(@terms)
   claim are_for(@terms, @coefficients, @scale - window_bits, @extra_bits)
-  claim @phase_error == F64(max_error << (53 - @extra_bits)) / F64(1 << 53)
+  claim @phase_margin == F64(phase_notches(@extra_bits)) / F64(notches_in_one)
 
 pub spec fn Estimator.is_for(self, coefficients: [Fixed], scale: Int) -> Bool {
   @coefficients == coefficients and @scale == scale
@@ -97,7 +116,7 @@ pub fn Estimator.new(coefficients: [Fixed], scale: Int) -> Estimator? {
   Estimator {
     terms,
     extra_bits,
-    phase_error: F64(max_error << (53 - extra_bits)) / F64(1 << 53),
+    phase_margin: F64(phase_notches(extra_bits)) / F64(notches_in_one),
     per_reach: 0.5.powi(scale),
     coefficients: proof_only(coefficients),
     scale: proof_only(scale),
@@ -149,13 +168,13 @@ pub inline fn Estimator.read(self, elapsed: Fixed) -> Reading? {
   // The residual's words are complemented if it's negative, as `Fixed.to_float` does.
   (turn, residual, rest) = split(phase, @extra_bits)
   sign = residual >> 63
-  size = try settled(residual ^ sign, rest ^ u64.wrap(sign), @phase_error)
-  proof is_clear_of_ends(rest ^ u64.wrap(sign), max_error << (53 - @extra_bits))
+  size = try settled(residual ^ sign, rest ^ u64.wrap(sign), @phase_margin)
+  proof is_clear_of_ends(rest ^ u64.wrap(sign), phase_notches(@extra_bits))
   proof flips_or_keeps(rest, sign)
 
   if slope < 0 { return none }
-  turns_per_reach = try settled(high_word(slope), u64.wrap(slope), min_doubt)
-  proof is_clear_of_ends(u64.wrap(slope), 8)
+  turns_per_reach = try settled(high_word(slope), u64.wrap(slope), slope_margin)
+  proof is_clear_of_ends(u64.wrap(slope), min_margin)
   Reading {
     turn,
     residual,
@@ -261,17 +280,14 @@ inline fn Words.times(self, number: i128) -> i128 {
   i128(@high) * other.high + crossed
 }
 
-// `settled` drops the 11 bits of a fraction that `Fixed.to_float` would round. This covers that,
-// and `max_error` in the same word.
-const min_doubt = 1.0 / F64(1 << 50)
-
 // Returns what `Fixed.to_float` gives for `whole + fraction / 2^64`, if it would give the same for
-// each number within `doubt` of that. It never falls as the fraction grows, so the two ends decide.
-inline fn settled(whole: Int, fraction: u64, doubt: F64) -> F64? {
-  claim if result is not none { is_clear(fraction, doubt) }
+// each number within `margin` of that. It never falls as the fraction grows, so the two ends
+// decide.
+inline fn settled(whole: Int, fraction: u64, margin: F64) -> F64? {
+  claim if result is not none { is_clear(fraction, margin) }
 
-  middle = F64(Int(fraction >> 11)) / F64(1 << 53)
-  (least, most) = (middle - doubt, middle + doubt)
+  middle = F64(Int(fraction >> dropped_bits)) / F64(notches_in_one)
+  (least, most) = (middle - margin, middle + margin)
   float = F64(whole) + least
   if least > 0.0 and most < 1.0 and float == F64(whole) + most { float } else { none }
 }

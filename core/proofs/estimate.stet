@@ -1,4 +1,4 @@
-// Why an estimate is within 8 units of the full evaluation. None of this is built.
+// Why an estimate is within `max_error` units of the full evaluation. None of this is built.
 
 part of estimate
 
@@ -7,7 +7,7 @@ spec fn is_rounded_down(count: Int, exact: Int, unit: Int) -> Bool {
 }
 
 spec fn is_close(count: Int, exact: Int, unit: Int) -> Bool {
-  magnitude(count * unit - exact) <= 8 * unit
+  magnitude(count * unit - exact) <= max_error * unit
 }
 
 // Says that `product` is within 2.25 of `a * b / 2^128`.
@@ -197,7 +197,8 @@ proof fn product_stays_close(time: Time, unit: Int, estimate: Int, exact: Int, p
     is_small(estimate),
     is_close(estimate, exact, unit * time.widening)
   require is_product(product, time.elapsed.floor_div(1 << window_bits), estimate)
-  claim magnitude(product * unit * (1 << 192) - exact * time.x) <= 27 * (1 << 190) * unit
+  claim magnitude(product * unit * (1 << 192) - exact * time.x)
+    <= (2 * max_error + 11) * (1 << 190) * unit
   claim magnitude(product) <= magnitude(estimate) + 3
 
   spec place = time.elapsed.floor_div(1 << window_bits)
@@ -211,7 +212,7 @@ proof fn product_stays_close(time: Time, unit: Int, estimate: Int, exact: Int, p
   product_is_bounded(product * (1 << 161) - time.elapsed * estimate, 11 << 159, unit, unit)
   product_is_bounded(
     estimate * unit * time.widening - exact,
-    8 * unit * time.widening,
+    max_error * unit * time.widening,
     time.x,
     magnitude(time.x),
   )
@@ -247,16 +248,20 @@ proof fn derivative_steps(coefficients: [Fixed], power: Int, x: Int) {
   )
 }
 
-// Says that a fraction is more than `doubt` from 0 and from 1, in floats.
-spec fn is_clear(fraction: u64, doubt: F64) -> Bool {
-  middle = F64(Int(fraction >> 11)) / F64(1 << 53)
-  middle - doubt > 0.0 and middle + doubt < 1.0
+// Says that a fraction is more than `margin` from 0 and from 1, in floats.
+spec fn is_clear(fraction: u64, margin: F64) -> Bool {
+  middle = F64(Int(fraction >> dropped_bits)) / F64(notches_in_one)
+  middle - margin > 0.0 and middle + margin < 1.0
 }
 
 // However the floats round, that leaves it over half as far.
-proof fn is_clear_of_ends(fraction: u64, units: Int) {
-  require 8 <= units <= 1 << 52, is_clear(fraction, F64(units) / F64(1 << 53))
-  claim 5 * Int(fraction >> 11) > 3 * units and 5 * ((1 << 53) - Int(fraction >> 11)) > 3 * units
+proof fn is_clear_of_ends(fraction: u64, notches: Int) {
+  require min_margin <= notches <= notches_in_one / 2
+  require is_clear(fraction, F64(notches) / F64(notches_in_one))
+
+  spec kept = Int(fraction >> dropped_bits)
+
+  claim 5 * kept > 3 * notches and 5 * (notches_in_one - kept) > 3 * notches
 }
 
 proof fn flips_or_keeps(bits: u64, sign: Int) {
