@@ -1,4 +1,9 @@
 // The types that the package's calls fail with.
+//
+// There are three so that a user only has to handle what their calls can give. Problem is the usual
+// one, and the other two each belong to a few calls. A new case breaks a user's `match` that lists
+// them all, so a refusal only joins Problem if it comes from a call that fails with nothing else,
+// as `already_folded` does from `Fold.add`.
 
 // This keeps the narrowest bin 256 times as wide as the error of a stepped phase.
 pub const max_bins = 1 << 24
@@ -32,8 +37,7 @@ pub Problem is Shown {
   }
 }
 
-// The refusals that only calls about uncertain rates give. They aren't cases of Problem, since that
-// would break a user's `match` that lists all of those.
+// The refusals that only calls about uncertainties give.
 pub type DoubtProblem = too_many_uncertainties | too_much_doubt | bad_limit(Text)
 
 pub DoubtProblem is Shown {
@@ -46,7 +50,7 @@ pub DoubtProblem is Shown {
   }
 }
 
-// Why a batch's time names no sample. These aren't cases of Problem, for the same reason.
+// Why a batch's time names no sample. Only `Fold.add_at` gives these.
 pub type TimeProblem = before_start | between_samples
 
 pub TimeProblem is Shown {

@@ -218,7 +218,7 @@ test "where the doubt is refused, samples are still folded, and one alone has no
   expect fold.profile().counts.sum() == 2
 }
 
-// This stops compiling if Problem gains a case.
+// This stops compiling if Problem gains a case, as a user's `match` would.
 fn is_about_text(problem: Problem) -> Bool {
   match problem {
     :not_a_number(_) | :too_large(_) => true
@@ -227,10 +227,12 @@ fn is_about_text(problem: Problem) -> Bool {
   }
 }
 
-test "a program from before there were uncertainties can match its failures and build its arrivals" {
-  epoch = Seconds.parse("0")
-  expect Model.new(epoch, ["abc"]) fails problem and is_about_text(problem)
-  expect Model.new(epoch, ["10"]).arrival(Seconds.parse("1"), Seconds.parse("0.01"))
+test "a bad model's failure can be matched by the cases of Problem alone" {
+  expect exact_star(["abc"]) fails problem and is_about_text(problem)
+}
+
+test "an unflagged arrival equals one that's built from its first four fields" {
+  expect exact_star(["10"]).arrival(Seconds.parse("1"), Seconds.parse("0.01"))
     == Arrival { turn: 10, offset: 0.0, phase_offset: 0.0, is_ambiguous: false }
 }
 
