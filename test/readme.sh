@@ -1,18 +1,33 @@
 #!/bin/sh
-# Follows README.md as a new user would: adds the package to an empty project, and releases the
-# example. It has to print what the comments at the ends of its lines say.
+# Follows README.md as a new user would: makes a project by its commands, and runs each example in
+# it. An example has to print what the comments at the ends of its lines say, also once it's
+# released.
 set -e
 package=$PWD
 folder=$(mktemp -d)
 trap 'rm -rf "$folder"' EXIT
 
-cd "$folder"
-stet new user tool empty > /dev/null
-cd user
-stet add "$package" sky/pulsar > /dev/null
-sed -n '/^```stet$/,/^```$/p' "$package/README.md" | grep -v '^```' > src/main.stet
-stet release
+# Prints the code of README.md's block number $2, of those in the language $1.
+block() {
+  awk -v fence="\`\`\`$1" -v wanted="$2" '
+    /^```/ { is_inside = $0 == fence && ++count == wanted; next }
+    is_inside' "$package/README.md"
+}
 
-printed=$(out/main)
-echo "$printed"
-test "$printed" = "$(sed -n 's|.*Console\.print.*  // ||p' src/main.stet)"
+cd "$folder"
+eval "$(block sh 1 | sed 's|PATH/TO/THIS/FOLDER|"$package"|')" > /dev/null
+
+examples=$(grep -c '^```stet$' "$package/README.md")
+for number in $(seq "$examples"); do
+  block stet "$number" > src/main.stet
+  expected=$(sed -n 's|.*Console\.print.*  // ||p' src/main.stet)
+  test -n "$expected"
+
+  printed=$(eval "$(block sh 2)")
+  echo "$printed"
+  test "$printed" = "$expected"
+
+  stet release
+  printed=$(out/main)
+  test "$printed" = "$expected"
+done
