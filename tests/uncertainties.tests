@@ -195,6 +195,21 @@ test "a gap only counts toward the smear if it's between samples" {
   expect is_just_above(late.smear(), "0.04") and late.profile().counts == [11, 0, 0, 0]
 }
 
+test "the parts' smears fall short of the whole's, which its two end samples give" {
+  var first = fold_from(star(["1"], ["0.001"]), "0", interval: "0.25")
+  var second = copy first, whole = copy first, ends = copy first
+  first.add(samples(400))
+  second.skip(400)
+  second.add(samples(400))
+  expect is_just_above(first.smear(), "0.09975") and is_just_above(second.smear(), "0.09975")
+
+  whole.add(samples(800))
+  ends.add(samples(1))
+  ends.skip(798)
+  ends.add(samples(1))
+  expect is_just_above(whole.smear(), "0.19975") and ends.smear() == whole.smear()
+}
+
 test "the phase's uncertainty leaves no smear" {
   var fold = fold_from(star(["10"], [], phase: "0.3"), each("-10", "10"))
   fold.add(samples(31))
