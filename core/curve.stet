@@ -192,8 +192,6 @@ proof fn change_is_bounded(coefficients: [Fixed], power: Int, near: Near) {
       there * (near.to - near.x),
       rest.value * near.spread,
     )
-    prove bounds(coefficients, power, near.far).slope * near.spread
-      == rest.value * near.spread + product_up(rest.slope, near.far) * near.spread
   }
 }
 

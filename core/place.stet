@@ -40,6 +40,7 @@ internal inline fn Place.value_of(self, coefficients: [Fixed]) -> Fixed {
   last = coefficients.size - 1
   var value = coefficients[last]
   for power in reverse 0..last {
+    // The value is Horner's rule for the terms so far.
     invariant value.units() == horner(coefficients, power, @units())
     invariant magnitude(value.units()) <= weight_from(coefficients, power)
 
@@ -59,12 +60,13 @@ internal inline fn Place.value_and_slope_of(self, coefficients: [Fixed]) -> (Fix
 
   last = coefficients.size - 1
   var slope = coefficients[last]
-  proof weight_falls(coefficients, last - 1)
   prove weight_from(coefficients, last) == last * magnitude(slope.units())
   var value = @horner_step(slope, coefficients[last - 1])
   for power in reverse 0..last - 1 {
     invariant value.units() == horner(coefficients, power, @units())
     invariant magnitude(value.units()) <= weight_from(coefficients, power)
+
+    // The slope is that of the terms so far too.
     invariant slope.units() == horner_slope(coefficients, power, @units())
     invariant magnitude(slope.units()) + power * magnitude(value.units())
       <= weight_from(coefficients, power)

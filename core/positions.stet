@@ -114,9 +114,8 @@ pub proof fn place_is_near(unwrapped: Int, phase: Int, error: Int, bins: BinCoun
     and (phase - error) * bins < (place + 1) * (1 << 96)
 
   spec unit = 1 << (bin_shift(bins) - 32)
-  place_rounds_down(wrapped(unwrapped, turn), bins)
+  place_rounds_down(wrapped(unwrapped, turn), bins)  // A place loses less than one `unit`.
   big.multiply_both_sides(turns_in(unwrapped, bins), Int(turn), bins * (1 << 32) * unit)
-  big.multiply_both_sides(phase - error, Int(turn), bins * (1 << 32) * unit)
   factor_cancels(place * (1 << 96), (phase + error) * bins, unit)
 }
 
